@@ -1,0 +1,170 @@
+// The plan of one issue, and every change that can be made to it.
+import json { Json }
+import ./items { Item, Piece }
+import ./layouts { Frame, Layout }
+import ./pages { Page, Slot }
+import ./towns { Town, all_towns, town_count }
+
+// Where a slot is. Both parts count from 0.
+pub data Spot { page: Size, slot: Size }
+
+pub type Plan {
+  pub title: Text,
+  pub town_names: [Text; town_count],
+  pub readonly items: Map<Int, Item>,
+  pub readonly pages: List<Page>,
+}
+  // No slot holds an item that has been deleted, or a part that its story no longer has.
+  claim every page in @pages {
+    every slot in page.slots {
+      every held in slot.pieces { is_known(@items, held) }
+    }
+  }
+
+pub Plan is Json
+
+fn is_known(items: Map<Int, Item>, held: Piece?) -> Bool {
+  piece = held else return true
+  items.get(piece.item) is some(item) and piece.part < item.parts
+}
+
+pub fn Plan.new(take title: Text, take town_names: [Text; town_count]) -> Plan {
+  Plan { title, town_names, items: Map(), pages: [] }
+}
+
+pub fn Plan.has_spot(self, spot: Spot) -> Bool {
+  spot.page < @pages.size and spot.slot < @pages[spot.page].slots.size
+}
+
+pub fn Plan.has_piece(self, piece: Piece) -> Bool { is_known(@items, piece) }
+
+pub fn Plan.slot(self, spot: Spot) -> read Slot {
+  require @has_spot(spot)
+
+  @pages[spot.page].slots[spot.slot]
+}
+
+pub fn Plan.frame(self, spot: Spot) -> read Frame {
+  require @has_spot(spot)
+
+  @pages[spot.page].layout.frames()[spot.slot]
+}
+
+// How many times an edition prints this piece.
+pub fn Plan.count(self, piece: Piece, town: Town) -> Int {
+  @pages.sum(page => page.count(piece, town))
+}
+
+// The first page on which an edition prints this piece.
+pub fn Plan.page_of(self, piece: Piece, town: Town) -> Int? {
+  @pages.find_where(page => page.count(piece, town) > 0)
+}
+
+// Puts a piece in a slot for some towns, in place of what they had there. None empties it.
+pub fn Plan.assign(edit self, spot: Spot, towns: [Town], held: Piece?) {
+  require @has_spot(spot) and is_known(@items, held)
+  claim every town in all_towns {
+    @slot(spot).pieces[town]
+      == if towns.has(town) { held } else { (old self).slot(spot).pieces[town] }
+  }
+
+  claim every other: Spot {
+    if other != spot and (old self).has_spot(other) { @slot(other) == (old self).slot(other) }
+  }
+
+  for town in towns { @pages[spot.page].slots[spot.slot].pieces[town] = held }
+}
+
+// Swaps what two slots hold in some towns.
+pub fn Plan.exchange(edit self, a: Spot, b: Spot, towns: [Town]) {
+  require @has_spot(a) and @has_spot(b)
+
+  // No edition gains or loses anything.
+  claim every piece: Piece {
+    every town in all_towns { @count(piece, town) == (old self).count(piece, town) }
+  }
+
+  claim identical(@items, old @items)
+
+  for town in all_towns {
+    if not towns.has(town) { continue }
+    (at_a, at_b) = (@slot(a).pieces[town], @slot(b).pieces[town])
+    @pages[a.page].slots[a.slot].pieces[town] = at_b
+    @pages[b.page].slots[b.slot].pieces[town] = at_a
+  }
+}
+
+pub fn Plan.set_pinned(edit self, spot: Spot, is_pinned: Bool) {
+  require @has_spot(spot)
+
+  @pages[spot.page].slots[spot.slot].is_pinned = is_pinned
+}
+
+// Returns the new item's id.
+pub fn Plan.add_item(edit self, take item: Item) -> ignorable Int {
+  id = unused_id(@items.keys())
+  @items[id] = item
+  id
+}
+
+// If a story has fewer parts than before, those that it has lost are taken off the pages.
+pub fn Plan.replace_item(edit self, id: Int, take item: Item) {
+  @items[id] = item
+  @pages = without_unknown(@pages, @items)
+}
+
+pub fn Plan.remove_item(edit self, id: Int) {
+  @items.retain((other, _) => other != id)
+  @pages = without_unknown(@pages, @items)
+}
+
+fn without_unknown(pages: [Page], items: Map<Int, Item>) -> List<Page> {
+  pages.map(page => Page { ..page, slots: page.slots.map(slot => known_only(slot, items)) })
+}
+
+fn known_only(slot: Slot, items: Map<Int, Item>) -> Slot {
+  var kept = slot
+  for town in 0..town_count {
+    if not is_known(items, slot.pieces[town]) { kept.pieces[town] = none }
+  }
+
+  kept
+}
+
+// Adds an empty page at the end.
+pub fn Plan.add_page(edit self, take section: Text, layout: Layout, is_color: Bool) {
+  id = unused_id(@pages.map(page => page.id))
+  slots = List.filled(layout.frames().size, Slot {})
+  @pages.push(Page { id, section, is_color, layout, slots })
+}
+
+pub fn Plan.set_up_page(
+  edit self,
+  index: Size,
+  take section: Text,
+  layout: Layout,
+  is_color: Bool,
+) {
+  require index < @pages.size
+
+  @pages[index] = Page { ..@pages[index].laid_out(layout), section, is_color }
+}
+
+pub fn Plan.move_page(edit self, from: Size, to: Size) {
+  require from < @pages.size and to < @pages.size
+
+  page = @pages.remove(from)
+  @pages.insert(to, page)
+}
+
+pub fn Plan.remove_page(edit self, index: Size) {
+  require index < @pages.size
+
+  @pages.remove(index)
+}
+
+fn unused_id(ids: [Int]) -> Int {
+  claim not ids.has(result)
+
+  (ids.max() else 0) + 1
+}

@@ -1,0 +1,31 @@
+// The chain's five editions. A town is known by its place in the list, so it can be renamed freely.
+
+pub const town_count = 5
+
+pub type Town = Size where it < town_count
+
+pub const all_towns: List<Town> = [0, 1, 2, 3, 4]
+
+// Sorts the towns into groups that have equal values, given a value for each town. The groups are
+// in the order of their first towns.
+pub fn group_alike<T: Equal>(values: [T]) -> List<List<Town>> {
+  require values.size == town_count
+  claim every group in result { not group.is_empty() }
+  claim every town in all_towns { result.count(group => group.has(town)) == 1 }
+  claim every group in result {
+    every a in group {
+      every b in all_towns { group.has(b) == (values[a] == values[b]) }
+    }
+  }
+
+  var groups = List<List<Town>>()
+  for first in all_towns {
+    if groups.any(group => group.has(first)) { continue }
+    groups.push(all_towns.filter(town => values[town] == values[first]))
+  }
+
+  groups
+}
+
+expect group_alike([7, 7, 7, 7, 7]) == [[0, 1, 2, 3, 4]]
+expect group_alike([9, 7, 9, 8, 7]) == [[0, 2], [1, 4], [3]]
