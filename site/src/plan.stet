@@ -21,6 +21,11 @@ pub type Plan {
     }
   }
 
+  // allow(slow-guard): A newspaper has a few dozen pages.
+  claim every later in 0..@pages.size {
+    every earlier in 0..later { @pages[earlier].id != @pages[later].id }
+  }
+
 pub Plan is Json
 
 fn is_known(items: Map<Int, Item>, held: Piece?) -> Bool {
@@ -78,19 +83,28 @@ pub fn Plan.assign(edit self, spot: Spot, towns: [Town], held: Piece?) {
 // Swaps what two slots hold in some towns.
 pub fn Plan.exchange(edit self, a: Spot, b: Spot, towns: [Town]) {
   require @has_spot(a) and @has_spot(b)
-
-  // No edition gains or loses anything.
-  claim every piece: Piece {
-    every town in all_towns { @count(piece, town) == (old self).count(piece, town) }
-  }
-
-  claim identical(@items, old @items)
+  claim @has_contents_of(old self)
 
   for town in all_towns {
-    if not towns.has(town) { continue }
-    (at_a, at_b) = (@slot(a).pieces[town], @slot(b).pieces[town])
-    @pages[a.page].slots[a.slot].pieces[town] = at_b
-    @pages[b.page].slots[b.slot].pieces[town] = at_a
+    invariant @has_spot(a) and @has_spot(b) and @has_contents_of(old self)
+
+    if towns.has(town) { @exchange_in(town, a, b) }
+  }
+}
+
+fn Plan.exchange_in(edit self, town: Town, a: Spot, b: Spot) {
+  require @has_spot(a) and @has_spot(b)
+  claim @has_spot(a) and @has_spot(b) and @has_contents_of(old self)
+
+  (at_a, at_b) = (@slot(a).pieces[town], @slot(b).pieces[town])
+  @pages[a.page].slots[a.slot].pieces[town] = at_b
+  @pages[b.page].slots[b.slot].pieces[town] = at_a
+}
+
+// Whether every edition prints just what it does in the other plan, wherever that may be.
+pub spec fn Plan.has_contents_of(self, other: Plan) -> Bool {
+  identical(@items, other.items) and every piece: Piece {
+    every town in all_towns { @count(piece, town) == other.count(piece, town) }
   }
 }
 

@@ -19,12 +19,22 @@ pub fn group_alike<T: Equal>(values: [T]) -> List<List<Town>> {
   }
 
   var groups = List<List<Town>>()
-  for first in all_towns {
+  for first in 0..town_count {
+    invariant every town in 0..first { groups.count(group => group.has(town)) == 1 }
+    invariant every town in all_towns { groups.count(group => group.has(town)) <= 1 }
+    invariant every group in groups { is_alike(group, values) }
+
     if groups.any(group => group.has(first)) { continue }
     groups.push(all_towns.filter(town => values[town] == values[first]))
   }
 
   groups
+}
+
+spec fn is_alike<T: Equal>(group: [Town], values: [T]) -> Bool {
+  not group.is_empty() and every a in group {
+    every b in all_towns { group.has(b) == (values[a] == values[b]) }
+  }
 }
 
 expect group_alike([7, 7, 7, 7, 7]) == [[0, 1, 2, 3, 4]]
