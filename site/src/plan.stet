@@ -83,10 +83,10 @@ pub fn Plan.assign(edit self, spot: Spot, towns: [Town], held: Piece?) {
 // Swaps what two slots hold in some towns.
 pub fn Plan.exchange(edit self, a: Spot, b: Spot, towns: [Town]) {
   require @has_spot(a) and @has_spot(b)
-  claim @has_contents_of(old self)
+  claim @has_contents_of(old self) and @differs_only_at(old self, a, b)
 
   for town in all_towns {
-    invariant @has_spot(a) and @has_spot(b) and @has_contents_of(old self)
+    invariant @has_contents_of(old self) and @differs_only_at(old self, a, b)
 
     if towns.has(town) { @exchange_in(town, a, b) }
   }
@@ -94,7 +94,7 @@ pub fn Plan.exchange(edit self, a: Spot, b: Spot, towns: [Town]) {
 
 fn Plan.exchange_in(edit self, town: Town, a: Spot, b: Spot) {
   require @has_spot(a) and @has_spot(b)
-  claim @has_spot(a) and @has_spot(b) and @has_contents_of(old self)
+  claim @has_contents_of(old self) and @differs_only_at(old self, a, b)
 
   (at_a, at_b) = (@slot(a).pieces[town], @slot(b).pieces[town])
   @pages[a.page].slots[a.slot].pieces[town] = at_b
@@ -105,6 +105,14 @@ fn Plan.exchange_in(edit self, town: Town, a: Spot, b: Spot) {
 pub spec fn Plan.has_contents_of(self, other: Plan) -> Bool {
   identical(@items, other.items) and every piece: Piece {
     every town in all_towns { @count(piece, town) == other.count(piece, town) }
+  }
+}
+
+pub spec fn Plan.differs_only_at(self, other: Plan, a: Spot, b: Spot) -> Bool {
+  every spot: Spot {
+    if other.has_spot(spot) {
+      @has_spot(spot) and (spot == a or spot == b or @slot(spot) == other.slot(spot))
+    }
   }
 }
 
