@@ -66,6 +66,12 @@ pub fn plates_per_version(page: Page) -> Int {
 // `local_pages` counts the pages that have more than one version.
 pub data Cost { plates: Int, local_pages: Int }
 
+pub fn Cost.zero() -> Cost { Cost { plates: 0, local_pages: 0 } }
+
+pub fn Cost.plus(self, other: Cost) -> Cost {
+  Cost { plates: @plates + other.plates, local_pages: @local_pages + other.local_pages }
+}
+
 pub fn cost_of(plan: Plan) -> Cost {
   Cost {
     plates: plan.pages.sum(page => plates_for(plan, page)),

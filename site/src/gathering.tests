@@ -1,0 +1,73 @@
+import ./helpers { add, at, blank_plan, put }
+import ./plan { Spot }
+import ./sample { sample_plan }
+import ./swaps { Swap }
+import ./towns { Town, all_towns }
+import ./versions { Cost }
+
+fn add_local(edit plan: Plan, spot: Spot, town: Town) {
+  put(edit plan, spot, [town], add(edit plan, :story, [town]))
+}
+
+test "nothing is suggested for an empty plan, or one that's already gathered" {
+  var plan = blank_plan(0)
+  expect suggestions_for(plan) == []
+  plan = blank_plan(3)
+  add_local(edit plan, at(1, 0), 0)
+  add_local(edit plan, at(1, 1), 1)
+  expect suggestions_for(plan) == []
+}
+
+test "two items are moved together when moving one would save nothing" {
+  var plan = blank_plan(2)
+  for spot in [at(0, 0), at(0, 1), at(1, 0), at(1, 1)] { add_local(edit plan, spot, 2) }
+
+  plan.set_pinned(at(1, 0), true)
+  expect suggestions_for(plan).map(found => (found.swaps, found.cost)) == [
+    (
+      [Swap { from: at(0, 0), to: at(1, 2) }, Swap { from: at(0, 1), to: at(1, 3) }],
+      Cost { plates: 3, local_pages: 1 },
+    ),
+  ]
+}
+
+test "a local item is moved from a color page to a black one" {
+  var plan = blank_plan(2)
+  plan.set_up_page(0, "Front", :boxes, true)
+  add_local(edit plan, at(0, 4), 3)
+  expect suggestions_for(plan).map(found => (found.swaps, found.cost))
+    == [([Swap { from: at(0, 4), to: at(1, 4) }], Cost { plates: 6, local_pages: 1 })]
+}
+
+test "a local story stays before its ending, though a later page would be cheaper" {
+  var plan = blank_plan(4)
+  plan.set_up_page(0, "Front", :boxes, true)
+  story = add(edit plan, :story, [0], parts: 2)
+  put(edit plan, at(0, 0), [0], story)
+  put(edit plan, at(2, 0), [0], story, part: 1)
+  plan.set_pinned(at(2, 0), true)
+  expect suggestions_for(plan).map(found => found.swaps)
+    == [[Swap { from: at(0, 0), to: at(1, 0) }]]
+}
+
+test "gathering the sample leaves only the pinned sports lead in local color" {
+  // Page 8 has two versions in color, and page 4 has five in black. One more black page has to hold
+  // the two local columns, which don't fit on page 4, in two versions.
+  expect cost_of(gather_all(sample_plan()))
+    == Cost { plates: 3 * 4 + 8 + 5 + 2 + 2, local_pages: 3 }
+}
+
+type PageIndex = Size where it < 3
+type SlotIndex = Size where it < 5
+
+test "if any single swap would save something, there's a suggestion" (
+  locals: List<(PageIndex, SlotIndex, Town)>,
+) {
+  var plan = blank_plan(3)
+  plan.set_up_page(1, "Color", :boxes, true)
+  for (page, slot, town) in locals { add_local(edit plan, at(page, slot), town) }
+
+  spots = List.filled_by(15, i => at(i / 5, i % 5))
+  can_save = spots.any(from => spots.any(to => check_swaps(plan, [Swap { from, to }]) is not none))
+  if can_save { expect not suggestions_for(plan).is_empty() }
+}
