@@ -1,0 +1,18 @@
+// The colored initials that stand for towns all over the page.
+import ./desk
+import ./towns { Town, all_towns }
+import ./wording { town_mark, towns_in_words }
+
+pub view TownBadge(town: Town) {
+  <span class="town town-{town}" aria-hidden="true">{town_mark(desk.plan.town_names, town)}</span>
+}
+
+pub view TownBadges(towns: [Town]) {
+  live names = towns_in_words(desk.plan, towns)
+
+  <span class="towns" role="img" aria-label={@names} data-tip={@names}>
+    for town in all_towns {
+      if towns.has(town) { <TownBadge town={town}/> }
+    }
+  </span>
+}

@@ -1,0 +1,60 @@
+// Every page of the issue, side by side.
+import ./badges { TownBadge, TownBadges }
+import ./desk
+import ./pages { Page }
+import ./plan { Spot }
+import ./session
+import ./slot_view { SlotView }
+import ./towns { all_towns }
+import ./versions { plates_for, versions_of }
+
+pub view Flatplan() {
+  <EditionPicker/>
+  <ul class="pages" aria-label="Pages">
+    for index, page in desk.plan.pages key page.id {
+      <li><PageCard index={index} page={page}/></li>
+    }
+  </ul>
+}
+
+view EditionPicker() {
+  <div class="editions" role="group" aria-label="Edition to show">
+    <button aria-pressed={session.edition is none} on.click={session.show_edition(none)}>
+      "All editions"
+    </button>
+    for town in all_towns {
+      <button aria-pressed={session.edition == town} on.click={session.show_edition(town)}>
+        <TownBadge town={town}/>
+        {desk.plan.town_names[town]}
+      </button>
+    }
+  </div>
+}
+
+view PageCard(index: Size, page: Page) {
+  live versions = versions_of(desk.plan, page)
+
+  <article id="page-{index}" class="page" aria-label="Page {index + 1}">
+    <header>
+      <h3><span class="folio">{index + 1}</span>" {page.section}"</h3>
+      <Inks is_color={page.is_color}/>
+    </header>
+    <div class="sheet">
+      for slot, frame in page.layout.frames() key slot {
+        <SlotView spot={Spot { page: index, slot }} slot={page.slots[slot]} frame={frame}/>
+      }
+    </div>
+    <footer>
+      <span class="versions">
+        for towns in @versions key towns[0] { <TownBadges towns={towns}/> }
+      </span>
+      <span class="plate-count">{plates_for(desk.plan, page).with_noun("plate", "plates")}</span>
+    </footer>
+  </article>
+}
+
+pub view Inks(is_color: Bool) {
+  live label = if is_color { "Color" } else { "Black only" }
+
+  <span class="inks" class.color={is_color} role="img" aria-label={@label} data-tip={@label}></span>
+}

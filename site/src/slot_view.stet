@@ -1,0 +1,60 @@
+// One slot on a page. If the towns differ in it, it has a band for each group that agrees.
+import icons { Icon }
+import ./badges { TownBadges }
+import ./desk
+import ./flags { is_flagged }
+import ./layouts { Frame }
+import ./pages { Slot }
+import ./plan { Spot }
+import ./session
+import ./towns { Town }
+import ./versions { Print, print_in, slot_groups }
+
+pub view SlotView(spot: Spot, slot: Slot, frame: Frame) {
+  live groups = slot_groups(desk.plan, slot)
+  live shown = @groups.filter(towns => towns.any(town => session.shown_towns.has(town)))
+
+  <div
+    id="slot-{spot.page}-{spot.slot}"
+    class="slot plain {frame.shape.name}"
+    class.local={@groups.size > 1}
+    class.divided={@shown.size > 1}
+    style.grid-column="{frame.column} / span {frame.shape.columns}"
+    style.grid-row="{frame.row} / span {frame.shape.rows}"
+  >
+    <span class="slot-name">
+      {frame.name}
+      if slot.is_pinned { <Icon name={icons.pin}/> }
+    </span>
+    for towns in @shown key towns[0] {
+      <Band towns={towns} print={print_in(desk.plan, slot, towns[0])} is_local={@groups.size > 1}/>
+    }
+  </div>
+}
+
+view Band(towns: [Town], print: Print?, is_local: Bool) {
+  live item = if print is some(found) { desk.plan.items.get(found.piece.item) } else { none }
+  live has_flag = print is some(found)
+    and session.shown_towns.any(
+      town => towns.has(town) and is_flagged(desk.flags, found.piece.item, town)
+    )
+
+  <span class="band {@item?.kind.name else "blank"}" class.flagged={@has_flag}>
+    if is_local { <TownBadges towns={towns}/> }
+    <span class="headline">{@item?.title else "Empty"}</span>
+    if print is some(found) { <TurnLines print={found} parts={@item?.parts else 1}/> }
+  </span>
+}
+
+view TurnLines(print: Print, parts: Int) {
+  if print.piece.part > 0 {
+    <span class="turn from" class.broken={print.previous_page is none}>
+      if print.previous_page is some(page) { "From page {page + 1}" } else { "From nowhere" }
+    </span>
+  }
+  if print.piece.part + 1 < parts {
+    <span class="turn on" class.broken={print.next_page is none}>
+      if print.next_page is some(page) { "Turn to page {page + 1}" } else { "Turns nowhere" }
+    </span>
+  }
+}

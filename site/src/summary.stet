@@ -1,0 +1,22 @@
+// The figures at the top of the page.
+import ./desk
+import ./towns { town_count }
+import ./versions { plates_per_version }
+
+pub view Summary() {
+  live page_count = desk.plan.pages.size
+  live least_plates = desk.plan.pages.sum(plates_per_version)
+
+  <dl class="summary">
+    <div id="plates-figure">
+      <dt>"Plates to make"</dt>
+      <dd>{desk.cost.plates}</dd>
+      <dd>"{@least_plates} if all were shared, {@least_plates * town_count} if none"</dd>
+    </div>
+    <div id="common-figure">
+      <dt>"Pages in common"</dt>
+      <dd>"{@page_count - desk.cost.local_pages} of {@page_count}"</dd>
+      <dd>"The same in all five towns"</dd>
+    </div>
+  </dl>
+}
