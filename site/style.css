@@ -83,6 +83,23 @@ body { background: var(--desk) }
 .summary dd { margin: 0; color: var(--muted-foreground); font-size: 12px }
 .summary dt + dd { color: var(--foreground); font: 700 30px/1.1 var(--serif) }
 
+/* The sharing map */
+
+.sharing-map { margin: 12px 0; padding: 6px 8px; border-radius: var(--radius); background: var(--panel); overflow-x: auto }
+.sharing-map svg { display: block; width: 100%; height: auto; margin-inline: auto }
+.sharing-map figcaption { position: sticky; left: 0; margin: 2px 0 0; font-size: 12px; text-align: center }
+.strand { pointer-events: none; transition: opacity 0.2s }
+.strand.dimmed { opacity: 0.2 }
+.strand path { fill: none; stroke: var(--town); stroke-width: 3.5; stroke-linecap: round; transition: d 0.5s }
+.strand text { fill: var(--foreground); font-size: 12px; font-weight: 600; text-anchor: end }
+.crossing { cursor: pointer }
+.crossing .target { fill: transparent }
+.crossing:hover .target { fill: var(--desk) }
+.crossing .bundle { fill: var(--paper); stroke: var(--input); transition: y 0.5s, height 0.5s }
+.crossing.local .bundle { fill: var(--local) }
+.crossing text { fill: var(--muted-foreground); font-size: 11px; text-anchor: middle }
+.crossing .page-number { fill: var(--foreground); font-weight: 600 }
+
 /* Pages */
 
 .editions { display: flex; flex-wrap: wrap; gap: 6px; margin-block: 12px }

@@ -4,11 +4,13 @@ import ./desk
 import ./pages { Page }
 import ./plan { Spot }
 import ./session
+import ./sharing_map { SharingMap }
 import ./slot_view { SlotView }
 import ./towns { all_towns }
 import ./versions { plates_for, versions_of }
 
 pub view Flatplan() {
+  <SharingMap/>
   <EditionPicker/>
   <ul class="pages" aria-label="Pages">
     for index, page in desk.plan.pages key page.id {

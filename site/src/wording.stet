@@ -24,8 +24,8 @@ pub fn towns_in_words(plan: Plan, towns: [Town]) -> Text {
 // What goes on a town's badge. That's as few letters as tell the towns apart, or else a number.
 pub fn town_mark(names: [Text], town: Town) -> Text {
   for length in 1..=2 {
-    mark = first_letters(names[town], length)
-    if names.count(name => first_letters(name, length) == mark) == 1 { return mark }
+    mark = unicode.upper(first_letters(names[town], length))
+    if names.count(name => unicode.upper(first_letters(name, length)) == mark) == 1 { return mark }
   }
 
   "{town + 1}"
@@ -37,7 +37,11 @@ fn first_letters(name: Str, length: Int) -> Text {
     if letters.char_count() < length { letters.push_char(letter) }
   }
 
-  unicode.upper(letters)
+  letters
+}
+
+pub fn shortened(name: Str, length: Int) -> Text {
+  if name.char_count() <= length { name } else { "{first_letters(name, length - 1)}…" }
 }
 
 pub fn part_name(item: Item, part: Part) -> Str {
