@@ -83,6 +83,13 @@ body { background: var(--desk) }
 .summary dd { margin: 0; color: var(--muted-foreground); font-size: 12px }
 .summary dt + dd { color: var(--foreground); font: 700 30px/1.1 var(--serif) }
 
+.summary .flagged dt + dd { color: var(--destructive) }
+
+.app > aside { position: relative; overflow: auto; padding: 14px; background: var(--panel) }
+.app > aside h2 { margin: 0; font: 700 18px/1.3 var(--serif) }
+.app > aside section { outline: none }
+.review { grid-area: review; display: grid; align-content: start; gap: 20px; border-left: 1px solid var(--rule) }
+
 /* The sharing map */
 
 .sharing-map { margin: 12px 0; padding: 6px 8px; border-radius: var(--radius); background: var(--panel); overflow-x: auto }
@@ -192,3 +199,19 @@ body { background: var(--desk) }
 .turn { display: block; color: var(--primary-text); font: 600 10px/1.2 var(--font-sans) }
 .turn.on { order: 2; text-align: end }
 .turn.broken { color: var(--destructive) }
+
+.band.traced { outline: 2.5px solid var(--ring); outline-offset: 1px; animation: arrive 0.6s }
+@keyframes arrive { from { outline-offset: 12px; outline-color: transparent } }
+
+/* Flags and suggestions */
+
+.notes { display: grid; gap: 8px; margin: 8px 0 0; padding: 0; list-style: none }
+.note { display: grid; gap: 3px; margin: 0; padding: 8px 10px; border: 1px solid var(--rule); border-radius: var(--radius); background: var(--paper); font-size: 13px; overflow-wrap: anywhere }
+.note h3, .note p { margin: 0; line-height: 1.35 }
+.note h3 { font: 700 15px/1.2 var(--serif) }
+.note .row { --gap: 6px }
+.note .row:not(:empty) { margin-top: 3px }
+.note.problem p { color: var(--destructive) }
+.note.hole { border-style: dashed; background: none; color: var(--muted-foreground) }
+.all-clear { display: flex; gap: 6px; margin: 6px 0 0; color: var(--success); font-size: 13px }
+.all-clear svg { flex: none; margin-top: 2px }

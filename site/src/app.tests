@@ -26,8 +26,8 @@ test "a local slot shows every town's item, or one edition's" {
 test "continuations say where they lead, and flagged items stand out" {
   tab = open_tab("/")
   expect tab.texts(css(".turn")) == ["Turn to page 6", "Turns nowhere", "From page 1"]
-  expect tab.texts(css(".flagged .headline"))
+  expect tab.texts(css(".band.flagged .headline"))
     == ["Mill flats approved", "Fun run record", "Fun run record"]
   tab.click("Ashby")
-  expect tab.count(css(".flagged")) == 0
+  expect tab.count(css(".band.flagged")) == 0
 }

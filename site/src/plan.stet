@@ -65,6 +65,17 @@ pub fn Plan.page_of(self, piece: Piece, town: Town) -> Int? {
   @pages.find_where(page => page.count(piece, town) > 0)
 }
 
+// The first slot that holds any part of an item in one of these towns.
+pub fn Plan.first_spot_of(self, item: Int, towns: [Town]) -> Spot? {
+  for index, page in @pages {
+    slot = page.slots.find_where(slot => towns.any(town => slot.pieces[town]?.item == item))
+      else continue
+    return Spot { page: index, slot }
+  }
+
+  none
+}
+
 // Puts a piece in a slot for some towns, in place of what they had there. None empties it.
 pub fn Plan.assign(edit self, spot: Spot, towns: [Town], held: Piece?) {
   require @has_spot(spot) and is_known(@items, held)

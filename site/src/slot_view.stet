@@ -39,7 +39,11 @@ view Band(towns: [Town], print: Print?, is_local: Bool) {
       town => towns.has(town) and is_flagged(desk.flags, found.piece.item, town)
     )
 
-  <span class="band {@item?.kind.name else "blank"}" class.flagged={@has_flag}>
+  <span
+    class="band {@item?.kind.name else "blank"}"
+    class.flagged={@has_flag}
+    class.traced={print is some(found) and session.traced == found.piece.item}
+  >
     if is_local { <TownBadges towns={towns}/> }
     <span class="headline">{@item?.title else "Empty"}</span>
     if print is some(found) { <TurnLines print={found} parts={@item?.parts else 1}/> }

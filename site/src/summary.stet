@@ -2,6 +2,7 @@
 import ./desk
 import ./towns { town_count }
 import ./versions { plates_per_version }
+import ./wording { towns_in_words }
 
 pub view Summary() {
   live page_count = desk.plan.pages.size
@@ -17,6 +18,11 @@ pub view Summary() {
       <dt>"Pages in common"</dt>
       <dd>"{@page_count - desk.cost.local_pages} of {@page_count}"</dd>
       <dd>"The same in all five towns"</dd>
+    </div>
+    <div id="flags-figure" class.flagged={not desk.problems.is_empty()}>
+      <dt>"Flags"</dt>
+      <dd>{desk.problems.size}</dd>
+      <dd>"In {towns_in_words(desk.plan, desk.flags.map(flag => flag.town))}"</dd>
     </div>
   </dl>
 }

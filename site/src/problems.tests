@@ -1,0 +1,34 @@
+import ./flags { flags_of }
+import ./helpers { add, at, blank_plan, put }
+
+fn sentences(plan: Plan) -> List<Text> {
+  problems_from(flags_of(plan)).map(problem => problem.in_words(plan))
+}
+
+test "an ad's faults are each said once, with their towns" {
+  var plan = blank_plan(1)
+  ad = add(edit plan, :ad, [0, 1, 2])
+  put(edit plan, at(0, 0), [0, 3, 4], ad)
+  put(edit plan, at(0, 1), [0], ad)
+  expect sentences(plan) == [
+    "It is repeated in A, on page 1.",
+    "Sold for B and C, but not placed there.",
+    "Runs in D and E, where it wasn't sold.",
+  ]
+}
+
+test "a continued story's faults name the part" {
+  var plan = blank_plan(3)
+  story = add(edit plan, :story, [0, 1, 2], parts: 3)
+  put(edit plan, at(1, 0), [0, 1, 4], story)
+  put(edit plan, at(0, 0), [0], story, part: 1)
+  put(edit plan, at(2, 0), [0, 1], story, part: 2)
+  put(edit plan, at(1, 1), [0], story, part: 2)
+  expect sentences(plan) == [
+    "Its middle must be on a later page than its start in A.",
+    "Its ending is repeated in A, on pages 2 and 3.",
+    "It has no middle in B.",
+    "Missing in C.",
+    "Runs in E, where it isn't meant to.",
+  ]
+}
