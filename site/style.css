@@ -76,6 +76,8 @@ body { background: var(--desk) }
   white-space: nowrap;
 }
 
+.tools { display: flex; gap: 2px; margin-left: auto }
+
 .summary { display: flex; gap: 20px; margin: 0 0 10px }
 .summary > div { flex: 1 1 auto }
 .summary > div + div { padding-left: 20px; border-left: 1px solid var(--rule) }
@@ -200,7 +202,7 @@ body { background: var(--desk) }
 .turn.on { order: 2; text-align: end }
 .turn.broken { color: var(--destructive) }
 
-.band.traced { outline: 2.5px solid var(--ring); outline-offset: 1px; animation: arrive 0.6s }
+.band.traced, .slot.pointed-out { outline: 2.5px solid var(--ring); outline-offset: 1px; animation: arrive 0.6s }
 @keyframes arrive { from { outline-offset: 12px; outline-color: transparent } }
 
 /* Flags and suggestions */
@@ -215,3 +217,9 @@ body { background: var(--desk) }
 .note.hole { border-style: dashed; background: none; color: var(--muted-foreground) }
 .all-clear { display: flex; gap: 6px; margin: 6px 0 0; color: var(--success); font-size: 13px }
 .all-clear svg { flex: none; margin-top: 2px }
+.hint { margin: 6px 0 0; color: var(--muted-foreground); font-size: 13px }
+.swap { display: grid; grid-template-columns: 1fr auto 1fr; gap: 8px; margin-top: 3px }
+.swap svg { width: 14px; color: var(--muted-foreground) }
+.swap p { font-size: 12.5px }
+.swap small { display: block; color: var(--muted-foreground); font-size: 11px }
+.caution { color: var(--warning); font-size: 12px }

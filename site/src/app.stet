@@ -1,23 +1,24 @@
+import widgets/toasts
 import widgets/tooltips
-import ./desk
 import ./flag_list { FlagList }
 import ./flatplan { Flatplan }
-import ./session
+import ./keys
+import ./suggestion_list { SuggestionList }
 import ./summary { Summary }
+import ./toolbar { Toolbar }
 
 view Page() {
-  <div class="app" on.keydown.escape={session.let_go()}>
-    <header class="masthead">
-      <span class="brand">"Common Pages"</span>
-      <h1>{desk.plan.title}</h1>
-    </header>
+  <div class="app" on.keydown={keys.press(event)}>
+    <Toolbar/>
     <main>
       <Summary/>
       <Flatplan/>
     </main>
     <aside class="review" aria-label="Review">
       <FlagList/>
+      <SuggestionList/>
     </aside>
+    <toasts.ToastList/>
     <tooltips.Tooltips/>
   </div>
 }

@@ -1,13 +1,48 @@
-// The plan that's open, and what follows from it.
+// The plan that's open, its history, and what follows from it. Every change is saved at once.
 import storage
+import extra/undo
 import ./flags { flags_of }
+import ./plan { Plan }
 import ./problems { problems_from }
 import ./sample { sample_plan }
+import ./session
 import ./versions { cost_of }
 
-live saved = storage.slot("plan", sample_plan())
+live saved = storage.slot("plan", sample_plan(), on.outside_change: follow_other_tab())
+var history = undo.History<Plan>.new(max_steps: 200)
 
 pub live plan = @saved.value
 pub live cost = cost_of(@plan)
 pub live flags = flags_of(@plan)
 pub live problems = problems_from(@flags)
+pub live can_undo = @history.can_undo()
+pub live can_redo = @history.can_redo()
+
+// This is one step for Undo, unless nothing has changed.
+pub fn replace_plan(next: Plan) {
+  if next == @plan { return }
+  @history.record(@plan)
+  save(next)
+}
+
+pub fn undo_change() {
+  var earlier = copy @plan
+  if @history.undo(edit earlier) { save(earlier) }
+}
+
+pub fn redo_change() {
+  var later = copy @plan
+  if @history.redo(edit later) { save(later) }
+}
+
+// What was marked or picked up may no longer be where it was.
+fn save(next: Plan) {
+  @saved.set(next)
+  session.let_go()
+}
+
+// Undo would now erase the other tab's work.
+fn follow_other_tab() {
+  @history.clear()
+  session.let_go()
+}

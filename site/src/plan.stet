@@ -1,6 +1,6 @@
 // The plan of one issue, and every change that can be made to it.
 import json { Json }
-import ./items { Item, Piece }
+import ./items { Item, Kind, Piece }
 import ./layouts { Frame, Layout }
 import ./pages { Page, Slot }
 import ./towns { Town, all_towns, town_count }
@@ -53,6 +53,12 @@ pub fn Plan.frame(self, spot: Spot) -> read Frame {
   require @has_spot(spot)
 
   @pages[spot.page].layout.frames()[spot.slot]
+}
+
+pub fn Plan.has_ad_at(self, spot: Spot) -> Bool {
+  require @has_spot(spot)
+
+  @slot(spot).pieces.any(held => held is some(piece) and @items.get(piece.item)?.kind == Kind.ad)
 }
 
 // How many times an edition prints this piece.

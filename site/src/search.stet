@@ -1,8 +1,6 @@
 // Looks for swaps that would take the local items off a page. It works on a quick sketch of the
 // plan, and only proposes: swaps.stet decides.
-import ./items { Kind }
 import ./layouts { Shape }
-import ./pages { Slot }
 import ./plan { Plan, Spot }
 import ./swaps { Swap, is_saving }
 import ./towns { all_towns, town_count }
@@ -30,14 +28,14 @@ fn sketch_page(plan: Plan, index: Size) -> SketchedPage {
     spot: Spot { page: index, slot },
     shape: page.layout.frames()[slot].shape,
     is_free: not page.slots[slot].is_pinned,
-    contents: contents_of(plan, page.slots[slot]),
+    contents: contents_of(plan, Spot { page: index, slot }),
   })
 
   SketchedPage { plates_per_version: plates_per_version(page), slots }
 }
 
-fn contents_of(plan: Plan, slot: Slot) -> Contents {
-  prints = all_towns.map(town => print_in(plan, slot, town))
+fn contents_of(plan: Plan, spot: Spot) -> Contents {
+  prints = all_towns.map(town => print_in(plan, plan.slot(spot), town))
   var differences: Differences = 0
   for a in all_towns {
     for b in 0..a {
@@ -49,9 +47,7 @@ fn contents_of(plan: Plan, slot: Slot) -> Contents {
     differences,
     earliest: (prints.filter_map(print => print?.previous_page).max() else -1) + 1,
     latest: (prints.filter_map(print => print?.next_page).min() else plan.pages.size) - 1,
-    has_ad: prints.any(
-      print => print is some(found) and plan.items.get(found.piece.item)?.kind == Kind.ad
-    ),
+    has_ad: plan.has_ad_at(spot),
   }
 }
 

@@ -1,5 +1,6 @@
 // What the designer is looking at and working on. None of this is saved.
 import ./desk
+import ./plan { Spot }
 import ./towns { Town, all_towns }
 
 // The edition that the pages show, or none for all of them at once.
@@ -13,6 +14,7 @@ pub var traced: Int? = none
 
 // Marks an item, and scrolls to where it first runs in one of these towns.
 pub fn trace(item: Int, towns: [Town]) {
+  let_go()
   @traced = item
   if @edition is some(town) and not towns.has(town) { @edition = none }
   if desk.plan.first_spot_of(item, towns) is some(spot) {
@@ -20,4 +22,16 @@ pub fn trace(item: Int, towns: [Town]) {
   }
 }
 
-pub fn let_go() { @traced = none }
+// The slots that a suggestion would swap.
+pub var pointed_out = List<Spot>()
+
+pub fn point_out(spots: [Spot]) {
+  let_go()
+  @pointed_out = spots
+  if spots.first() is some(spot) { Window.scroll_into_view("page-{spot.page}") }
+}
+
+pub fn let_go() {
+  @traced = none
+  @pointed_out = []
+}

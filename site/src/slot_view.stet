@@ -18,6 +18,7 @@ pub view SlotView(spot: Spot, slot: Slot, frame: Frame) {
     id="slot-{spot.page}-{spot.slot}"
     class="slot plain {frame.shape.name}"
     class.local={@groups.size > 1}
+    class.pointed-out={session.pointed_out.has(spot)}
     class.divided={@shown.size > 1}
     style.grid-column="{frame.column} / span {frame.shape.columns}"
     style.grid-row="{frame.row} / span {frame.shape.rows}"

@@ -56,6 +56,12 @@ pub fn piece_name(plan: Plan, piece: Piece) -> Text {
 
 pub fn spot_name(plan: Plan, spot: Spot) -> Text { "Page {spot.page + 1}, {plan.frame(spot).name}" }
 
+// Everything that a slot holds, in any edition.
+pub fn contents_in_words(plan: Plan, spot: Spot) -> Text {
+  pieces = Set.of(plan.slot(spot).pieces.filter_map(held => held))
+  if pieces.is_empty() { "Empty" } else { pieces.map(piece => piece_name(plan, piece)).join(" / ") }
+}
+
 expect listed([]) == "" and listed(["A"]) == "A" and listed(["A", "B", "C"]) == "A, B and C"
 
 test "towns with the same initial still get different marks" {

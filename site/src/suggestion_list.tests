@@ -1,0 +1,47 @@
+import test_tabs { css, open_tab }
+
+with test_tabs
+
+test "a suggestion says what moves, and saves what it said" {
+  tab = open_tab("/")
+  first = ".suggestion:first-child"
+  expect tab.texts(css("{first} h3")) == ["8 plates fewer and 1 more page in common"]
+  expect tab.texts(css("{first} small")) == ["Page 7, Middle right", "Page 4, Middle right"]
+  expect tab.has_text(css(first), "This moves an ad from color to black only.")
+  tab.click("Show suggestion 1")
+  expect tab.count(css(".pointed-out")) == 2
+  expect tab.count(css("#slot-6-3.pointed-out, #slot-3-3.pointed-out")) == 2
+
+  tab.click("Apply suggestion 1")
+  expect tab.texts(css(".summary dt + dd")) == ["38", "3 of 8", "3"]
+  expect tab.texts(css("#slot-6-3 .headline")) == ["Lowe Opticians"]
+  expect tab.texts(css("#slot-3-3 .headline")) == ["Crossword", "Dray's Garage", "Fun run record"]
+  expect tab.count(css(".pointed-out")) == 0
+}
+
+test "a double click applies one suggestion" {
+  tab = open_tab("/")
+  tab.double_click("Apply suggestion 1")
+  expect tab.texts(css(".summary dt + dd"))[0] == "38"
+}
+
+test "Gather all is one step to undo and redo, and outlasts a reload" {
+  tab = open_tab("/")
+  expect tab.is_disabled("Undo") and tab.is_disabled("Redo")
+  tab.click("Gather all")
+  expect tab.is_visible("Gathered. 17 plates fewer and 3 more pages in common.")
+  expect tab.count(css(".suggestion")) == 0
+  tab.click("Undo")
+  expect tab.texts(css(".summary dt + dd")) == ["46", "2 of 8", "3"]
+  tab.press("control+shift+z")
+  tab.reload()
+  expect tab.texts(css(".summary dt + dd")) == ["29", "5 of 8", "3"]
+}
+
+test "two tabs show the same plan, and neither can undo the other's work" {
+  (one, two) = (open_tab("/"), open_tab("/"))
+  one.click("Apply suggestion 1")
+  expect two.texts(css(".summary dt + dd"))[0] == "38"
+  two.click("Gather all")
+  expect one.texts(css(".summary dt + dd"))[0] == "29" and one.is_disabled("Undo")
+}
