@@ -153,6 +153,7 @@ body { background: var(--desk) }
   text-align: start;
   white-space: normal;
 }
+.slot:hover { outline: 1.5px solid var(--input) }
 .slot.local { background: var(--local) }
 .slot-name {
   display: flex;
@@ -223,3 +224,23 @@ body { background: var(--desk) }
 .swap p { font-size: 12.5px }
 .swap small { display: block; color: var(--muted-foreground); font-size: 11px }
 .caution { color: var(--warning); font-size: 12px }
+
+/* Dialogs */
+
+dialog.editor { width: min(36rem, 100vw - 1.5rem); max-width: none }
+dialog.editor.roomy { width: min(62rem, 100vw - 1.5rem) }
+.editor > header { display: flex; align-items: start; justify-content: space-between; gap: 12px }
+.editor h2 { font: 700 22px/1.2 var(--serif); overflow-wrap: anywhere }
+.editor label[for] + * { margin-top: -8px }
+
+.occupants { margin-bottom: 10px; padding: 0; outline: none; list-style: none }
+.occupants li { display: flex; align-items: center; gap: 10px; min-height: 36px; margin: 0; border-top: 1px solid var(--border) }
+.occupants li:last-child { border-bottom: 1px solid var(--border) }
+.occupants .towns { flex: none }
+.occupants strong { flex: 1; font: 700 15px/1.2 var(--serif); overflow-wrap: anywhere }
+.option-name { flex: 1 }
+
+.choices { display: flex; flex-flow: row wrap; align-items: center; gap: 8px 14px }
+.choices label { display: flex; align-items: center; gap: 5px; margin: 0 }
+.effects { padding: 8px 10px; border-radius: var(--radius); background: var(--secondary) }
+.effects p { margin: 0; font-size: 13px }

@@ -3,6 +3,8 @@ import widgets/tooltips
 import ./flag_list { FlagList }
 import ./flatplan { Flatplan }
 import ./keys
+import ./session { Subject }
+import ./slot_editor { SlotEditor }
 import ./suggestion_list { SuggestionList }
 import ./summary { Summary }
 import ./toolbar { Toolbar }
@@ -18,7 +20,14 @@ view Page() {
       <FlagList/>
       <SuggestionList/>
     </aside>
+    if session.editing is some(subject) { <OpenEditor subject={subject}/> }
     <toasts.ToastList/>
     <tooltips.Tooltips/>
   </div>
+}
+
+view OpenEditor(subject: Subject) {
+  match subject {
+    :slot(spot) => <SlotEditor spot={spot}/>
+  }
 }

@@ -1,6 +1,7 @@
 // The plan that's open, its history, and what follows from it. Every change is saved at once.
 import storage
 import extra/undo
+import widgets/toasts
 import ./flags { flags_of }
 import ./plan { Plan }
 import ./problems { problems_from }
@@ -25,6 +26,12 @@ pub fn replace_plan(next: Plan) {
   save(next)
 }
 
+pub fn change(make_change: fn(edit Plan)) {
+  var next = copy @plan
+  make_change(edit next)
+  replace_plan(next)
+}
+
 pub fn undo_change() {
   var earlier = copy @plan
   if @history.undo(edit earlier) { save(earlier) }
@@ -41,8 +48,10 @@ fn save(next: Plan) {
   session.let_go()
 }
 
-// Undo would now erase the other tab's work.
+// Undo would now erase the other tab's work, and an open dialog may be about something that's gone.
 fn follow_other_tab() {
   @history.clear()
   session.let_go()
+  if session.editing is not none { toasts.show("The plan was changed in another tab.") }
+  session.close()
 }

@@ -1,5 +1,7 @@
 // What the designer is looking at and working on. None of this is saved.
 import ./desk
+import ./items { Piece }
+import ./placing { likely_towns }
 import ./plan { Spot }
 import ./towns { Town, all_towns }
 
@@ -8,6 +10,23 @@ pub var edition: Town? = none
 pub live shown_towns: List<Town> = if @edition is some(town) { [town] } else { all_towns }
 
 pub fn show_edition(town: Town?) { @edition = town }
+
+// While one edition is shown, a placement is for that edition alone.
+pub fn towns_for(piece: Piece, spot: Spot) -> List<Town> {
+  if @edition is some(town) { [town] } else { likely_towns(desk.plan, piece, spot) }
+}
+
+// What the open dialog is about.
+pub type Subject = slot(Spot)
+
+pub var editing: Subject? = none
+
+pub fn open(subject: Subject) {
+  let_go()
+  @editing = subject
+}
+
+pub fn close() { @editing = none }
 
 // The item whose places are marked on the pages.
 pub var traced: Int? = none

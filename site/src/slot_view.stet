@@ -14,7 +14,7 @@ pub view SlotView(spot: Spot, slot: Slot, frame: Frame) {
   live groups = slot_groups(desk.plan, slot)
   live shown = @groups.filter(towns => towns.any(town => session.shown_towns.has(town)))
 
-  <div
+  <button
     id="slot-{spot.page}-{spot.slot}"
     class="slot plain {frame.shape.name}"
     class.local={@groups.size > 1}
@@ -22,6 +22,7 @@ pub view SlotView(spot: Spot, slot: Slot, frame: Frame) {
     class.divided={@shown.size > 1}
     style.grid-column="{frame.column} / span {frame.shape.columns}"
     style.grid-row="{frame.row} / span {frame.shape.rows}"
+    on.click={session.open(:slot(spot))}
   >
     <span class="slot-name">
       {frame.name}
@@ -30,7 +31,7 @@ pub view SlotView(spot: Spot, slot: Slot, frame: Frame) {
     for towns in @shown key towns[0] {
       <Band towns={towns} print={print_in(desk.plan, slot, towns[0])} is_local={@groups.size > 1}/>
     }
-  </div>
+  </button>
 }
 
 view Band(towns: [Town], print: Print?, is_local: Bool) {
