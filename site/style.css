@@ -206,6 +206,21 @@ body { background: var(--desk) }
 .band.traced, .slot.pointed-out { outline: 2.5px solid var(--ring); outline-offset: 1px; animation: arrive 0.6s }
 @keyframes arrive { from { outline-offset: 12px; outline-color: transparent } }
 
+/* The tray */
+
+.tray { grid-area: tray; display: grid; grid-template-columns: minmax(0, 1fr); align-content: start; gap: 18px; border-right: 1px solid var(--rule) }
+.tray input { width: 100%; margin-top: 8px }
+.tray h3 { margin: 14px 0 2px; font-size: 12px; font-weight: 700 }
+.tray h3 small { color: var(--muted-foreground); font-weight: 400 }
+.items { margin: 0 -6px; padding: 0; outline: none; list-style: none }
+.items li { display: flex; align-items: center; gap: 2px; margin: 0; border-radius: 4px }
+.items li:hover { background: var(--desk) }
+.items li:has([aria-pressed="true"]) { background: var(--selected) }
+.items .flagged .item-title { color: var(--destructive) }
+.items .icon { color: var(--muted-foreground) }
+.item-title { display: block; flex: 1; min-width: 0; padding: 4px 6px; font: 14px/1.15 var(--serif); overflow-wrap: anywhere; text-align: start; white-space: normal }
+.item-title svg { display: inline; width: 12px; height: 12px; margin-left: 4px; vertical-align: -1px }
+
 /* Flags and suggestions */
 
 .notes { display: grid; gap: 8px; margin: 8px 0 0; padding: 0; list-style: none }
@@ -244,3 +259,4 @@ dialog.editor.roomy { width: min(62rem, 100vw - 1.5rem) }
 .choices label { display: flex; align-items: center; gap: 5px; margin: 0 }
 .effects { padding: 8px 10px; border-radius: var(--radius); background: var(--secondary) }
 .effects p { margin: 0; font-size: 13px }
+.editor .apart { margin-right: auto }

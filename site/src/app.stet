@@ -1,17 +1,24 @@
 import widgets/toasts
 import widgets/tooltips
+import ./desk
 import ./flag_list { FlagList }
 import ./flatplan { Flatplan }
+import ./item_editor { ItemEditor }
+import ./items { Item }
 import ./keys
 import ./session { Subject }
 import ./slot_editor { SlotEditor }
 import ./suggestion_list { SuggestionList }
 import ./summary { Summary }
 import ./toolbar { Toolbar }
+import ./tray { Tray }
 
 view Page() {
   <div class="app" on.keydown={keys.press(event)}>
     <Toolbar/>
+    <aside class="tray" aria-label="Stories and ads">
+      <Tray/>
+    </aside>
     <main>
       <Summary/>
       <Flatplan/>
@@ -29,5 +36,10 @@ view Page() {
 view OpenEditor(subject: Subject) {
   match subject {
     :slot(spot) => <SlotEditor spot={spot}/>
+    :new_item => <ItemEditor
+      id={none}
+      first={Item { kind: :story, title: "", towns: session.shown_towns }}
+    />
+    :item(id) => if desk.plan.items.get(id) is some(item) { <ItemEditor id={id} first={item}/> }
   }
 }

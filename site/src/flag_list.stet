@@ -44,6 +44,13 @@ view ProblemNote(problem: Problem) {
           "Show"
         </button>
       }
+      <button
+        class="small ghost"
+        aria-label="Edit flagged {item.title}"
+        on.click={session.open(:item(problem.item))}
+      >
+        "Edit"
+      </button>
     </div>
   </li>
 }

@@ -1,0 +1,56 @@
+import test_tabs { css, open_tab }
+
+with test_tabs
+
+test "a new ad is flagged until it's placed" {
+  tab = open_tab("/")
+  tab.click("New item")
+  expect tab.is_disabled("Add")
+  tab.type("Length", "2")
+  tab.click("Advertisement")
+  tab.type("Advertiser", "  Quill Books ")
+  tab.click("None")
+  expect tab.is_visible("Choose at least one town.") and tab.is_disabled("Add")
+  tab.click(css("dialog label:has(.town-4)"))
+  tab.click(css("dialog label:has(.town-1)"))
+  tab.click("Add")
+  expect tab.texts(css(".problem:nth-child(4) :is(h3, p)"))
+    == ["Quill Books", "Sold for Brackwell and Elstow, but not placed there."]
+}
+
+test "a name that's taken is refused, even by Enter" {
+  tab = open_tab("/")
+  tab.click("New item")
+  tab.type("Headline", "crossword")
+  tab.press("enter")
+  expect tab.is_visible("Another item already has that name.") and tab.is_disabled("Undo")
+}
+
+test "shortening a story takes its ending off the page" {
+  tab = open_tab("/")
+  tab.click("Edit Valley line to reopen after 58 years")
+  tab.type("Length", "1")
+  tab.click("Save")
+  expect tab.texts(css("#slot-5-0 .headline")) == ["Empty"]
+  expect tab.texts(css(".turn")) == ["Turns nowhere"]
+  expect tab.texts(css(".hole p")) == ["Page 6 has empty space in all towns."]
+}
+
+test "a deleted item leaves the pages, and Undo brings it back" {
+  tab = open_tab("/")
+  tab.click("Edit Pike's Bakery")
+  tab.click("Delete")
+  expect tab.texts(css("#slot-2-3 .headline")) == ["Empty", "Subscribe and save"]
+  tab.press("control+z")
+  expect tab.texts(css("#slot-2-3 .headline")) == ["Pike's Bakery", "Subscribe and save"]
+}
+
+test "the list is searched, and a title marks every part of its story" {
+  tab = open_tab("/")
+  tab.type("Find an item", "VALLEY")
+  expect tab.texts(css(".item-title")) == ["Valley line to reopen after 58 years", "Valley Buses"]
+  tab.click(css(".item-title", text: "Valley line to reopen after 58 years"))
+  expect tab.texts(css(".traced .turn")) == ["Turn to page 6", "From page 1"]
+  tab.type("Find an item", "zzz")
+  expect tab.is_visible("Nothing has that in its name.")
+}
