@@ -221,6 +221,43 @@ body { background: var(--desk) }
 .item-title { display: block; flex: 1; min-width: 0; padding: 4px 6px; font: 14px/1.15 var(--serif); overflow-wrap: anywhere; text-align: start; white-space: normal }
 .item-title svg { display: inline; width: 12px; height: 12px; margin-left: 4px; vertical-align: -1px }
 
+.items .icon svg { width: 13px; height: 13px }
+
+/* Picking things up */
+
+.slip { display: flex; align-items: center; gap: 4px; width: 100%; margin-top: 6px; padding: 8px 8px 8px 4px; border-radius: 2px; background: var(--paper); box-shadow: 0 1px 2px #0004; cursor: grab; text-align: start; white-space: normal }
+.slip > svg { flex: none; color: var(--muted-foreground) }
+.slip-name { flex: 1; font: 700 14px/1.15 var(--serif); overflow-wrap: anywhere }
+.slip[aria-pressed="true"] { outline: 2px solid var(--ring) }
+
+.holding .slot { outline: 1px dashed var(--ring); outline-offset: -1px; cursor: copy }
+.holding .slot.aimed { outline: 2.5px solid var(--ring); outline-offset: 0 }
+.holding .slot.lifted { opacity: 0.4 }
+.holding > main { padding-bottom: 140px }
+
+/* The bar lets the pointer through, so that it never hides a slot from a drag. */
+.hand-bar {
+  position: fixed;
+  z-index: 5;
+  inset: auto 0 12px;
+  display: flex;
+  align-items: start;
+  justify-content: space-between;
+  gap: 12px;
+  width: min(42rem, 100vw - 1rem);
+  margin-inline: auto;
+  padding: 10px 14px;
+  border: 2px solid var(--ring);
+  border-radius: 8px;
+  background: var(--paper);
+  box-shadow: 0 6px 24px #0004;
+  overflow-wrap: anywhere;
+  pointer-events: none;
+}
+.hand-bar button { flex: none; pointer-events: auto }
+.hand-bar .instruction { margin: 2px 0; font-weight: 600 }
+.hand-bar .effects { padding: 0; background: none }
+
 /* Flags and suggestions */
 
 .notes { display: grid; gap: 8px; margin: 8px 0 0; padding: 0; list-style: none }

@@ -3,6 +3,7 @@ import widgets/tooltips
 import ./desk
 import ./flag_list { FlagList }
 import ./flatplan { Flatplan }
+import ./hand { HandBar }
 import ./item_editor { ItemEditor }
 import ./items { Item }
 import ./keys
@@ -12,11 +13,13 @@ import ./suggestion_list { SuggestionList }
 import ./summary { Summary }
 import ./toolbar { Toolbar }
 import ./tray { Tray }
+import ./waiting_list { WaitingList }
 
 view Page() {
-  <div class="app" on.keydown={keys.press(event)}>
+  <div class="app" class.holding={session.held is not none} on.keydown={keys.press(event)}>
     <Toolbar/>
     <aside class="tray" aria-label="Stories and ads">
+      <WaitingList/>
       <Tray/>
     </aside>
     <main>
@@ -27,6 +30,7 @@ view Page() {
       <FlagList/>
       <SuggestionList/>
     </aside>
+    if session.held is some(held) { <HandBar held={held}/> }
     if session.editing is some(subject) { <OpenEditor subject={subject}/> }
     <toasts.ToastList/>
     <tooltips.Tooltips/>

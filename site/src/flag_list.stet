@@ -3,7 +3,7 @@ import icons { Icon }
 import ./desk
 import ./problems { Problem, towns_with_holes }
 import ./session
-import ./wording { towns_in_words }
+import ./wording { piece_name, towns_in_words }
 
 pub view FlagList() {
   <section id="flags" aria-labelledby="flags-title" tabindex="-1">
@@ -35,6 +35,15 @@ view ProblemNote(problem: Problem) {
     <h3>{item.title}</h3>
     <p>{problem.in_words(desk.plan)}</p>
     <div class="row">
+      if problem.wanted_piece() is some(piece) {
+        <button
+          class="small"
+          aria-label="Find a slot for {piece_name(desk.plan, piece)}"
+          on.click={session.pick_up(:piece(piece))}
+        >
+          "Find a slot"
+        </button>
+      }
       if desk.plan.first_spot_of(problem.item, problem.towns) is not none {
         <button
           class="small"

@@ -77,7 +77,7 @@ fn lay_out_towns(edit plan: Plan) {
 
 fn lay_out_back_pages(edit plan: Plan) {
   run(edit plan, 6, "Side", :story, "Your letters")
-  run(edit plan, 6, "Foot left", :story, "Fifty years ago")
+  run(edit plan, 6, "Foot left", :filler, "Fifty years ago")
   run(edit plan, 6, "Foot right", :ad, "Regal Cinema")
 
   run(edit plan, 7, "Top left", :story, "Panto review")

@@ -1,7 +1,7 @@
 // What the designer is looking at and working on. None of this is saved.
 import ./desk
 import ./items { Piece }
-import ./placing { likely_towns }
+import ./placing { likely_towns, towns_lacking }
 import ./plan { Spot }
 import ./towns { Town, all_towns }
 
@@ -28,6 +28,27 @@ pub fn open(subject: Subject) {
 
 pub fn close() { @editing = none }
 
+// What has been picked up, to be put in a slot, and the slot that it's over.
+pub type Held = piece(Piece) | slot(Spot)
+
+pub var held: Held? = none
+pub var aim: Spot? = none
+
+pub fn pick_up(thing: Held) {
+  close()
+  let_go()
+  @held = thing
+
+  // It would otherwise go into an edition that has no need of it.
+  if thing is :piece(piece) and @edition is some(town) {
+    if not towns_lacking(desk.plan, piece).has(town) { @edition = none }
+  }
+}
+
+pub fn aim_at(spot: Spot?) {
+  if @held is not none { @aim = spot }
+}
+
 // The item whose places are marked on the pages.
 pub var traced: Int? = none
 
@@ -53,4 +74,6 @@ pub fn point_out(spots: [Spot]) {
 pub fn let_go() {
   @traced = none
   @pointed_out = []
+  @held = none
+  @aim = none
 }

@@ -57,7 +57,7 @@ view Occupant(spot: Spot, towns: [Town], held: Piece?) {
 view PlaceForm(spot: Spot) {
   var query = ""
   var chosen: Piece? = none
-  var towns: List<Town> = session.shown_towns
+  var towns = List<Town>()
 
   live after = if @chosen is some(piece) and not @towns.is_empty() {
     some(with_piece(desk.plan, spot, @towns, piece))
@@ -90,9 +90,12 @@ view PlaceForm(spot: Spot) {
     >
       view row(piece) { <PieceOption piece={piece}/> }
     </Combobox>
-    <TownPicker legend="For" towns={edit @towns}/>
+    if @chosen is not none { <TownPicker legend="For" towns={edit @towns}/> }
     if @after is some(after) { <Effects after={after}/> }
     <footer>
+      <button type="button" class="apart" on.click={session.pick_up(:slot(spot))}>
+        "Swap with another slot"
+      </button>
       <button class="primary" disabled={@after is none}>"Place"</button>
     </footer>
   </form>

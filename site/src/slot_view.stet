@@ -3,10 +3,11 @@ import icons { Icon }
 import ./badges { TownBadges }
 import ./desk
 import ./flags { is_flagged }
+import ./hand
 import ./layouts { Frame }
 import ./pages { Slot }
 import ./plan { Spot }
-import ./session
+import ./session { Held }
 import ./towns { Town }
 import ./versions { Print, print_in, slot_groups }
 
@@ -19,10 +20,14 @@ pub view SlotView(spot: Spot, slot: Slot, frame: Frame) {
     class="slot plain {frame.shape.name}"
     class.local={@groups.size > 1}
     class.pointed-out={session.pointed_out.has(spot)}
+    class.lifted={session.held == Held.slot(spot)}
+    class.aimed={session.aim == spot}
     class.divided={@shown.size > 1}
     style.grid-column="{frame.column} / span {frame.shape.columns}"
     style.grid-row="{frame.row} / span {frame.shape.rows}"
-    on.click={session.open(:slot(spot))}
+    on.click={hand.click_slot(spot)}
+    on.pointerenter={session.aim_at(spot)}
+    on.focus={session.aim_at(spot)}
   >
     <span class="slot-name">
       {frame.name}

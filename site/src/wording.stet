@@ -56,9 +56,9 @@ pub fn piece_name(plan: Plan, piece: Piece) -> Text {
 
 pub fn spot_name(plan: Plan, spot: Spot) -> Text { "Page {spot.page + 1}, {plan.frame(spot).name}" }
 
-// Everything that a slot holds, in any edition.
-pub fn contents_in_words(plan: Plan, spot: Spot) -> Text {
-  pieces = Set.of(plan.slot(spot).pieces.filter_map(held => held))
+// Everything that a slot holds in these editions.
+pub fn contents_in_words(plan: Plan, spot: Spot, towns: [Town] = all_towns) -> Text {
+  pieces = Set.of(towns.filter_map(town => plan.slot(spot).pieces[town]))
   if pieces.is_empty() { "Empty" } else { pieces.map(piece => piece_name(plan, piece)).join(" / ") }
 }
 

@@ -1,0 +1,57 @@
+import test_tabs { css, open_tab }
+
+with test_tabs
+
+test "an ending is picked up and put on a later page, and the story leads to it" {
+  tab = open_tab("/")
+  expect tab.texts(css(".slip-name")) == ["Mill flats approved (ending)", "Dray's Garage"]
+  tab.click("Place Mill flats approved (ending)")
+  tab.hover(css("#slot-1-2"))
+  expect tab.texts(css(".hand-bar p")) == [
+    "Put “Mill flats approved (ending)” in Page 2, Foot left, for Colne.",
+    "Plates go from 46 to 47.",
+    "New flag on “Bin days change”: Missing in Colne.",
+    "New flag on “Mill flats approved”: Its ending must be on a later page than its start in Colne.",
+  ]
+  tab.click(css("#slot-5-2"))
+  expect tab.texts(css(".turn"))
+    == ["Turn to page 6", "Turn to page 6", "From page 1", "From page 4"]
+  expect tab.texts(css(".summary dt + dd")) == ["47", "1 of 8", "2"]
+  expect tab.count(css(".hand-bar, dialog")) == 0
+}
+
+test "an ad that's picked up in another town's edition still goes where it was sold" {
+  tab = open_tab("/")
+  tab.click("Ashby")
+  tab.click("Find a slot for Dray's Garage")
+  tab.click(css("#slot-6-3"))
+  expect tab.count(css(`#slot-6-3 .band.ad [aria-label="Colne and Dunmore"]`)) == 1
+}
+
+test "a swap made in one edition leaves the others alone" {
+  tab = open_tab("/")
+  tab.click("Colne")
+  tab.click(css("#slot-1-2"))
+  tab.click("Swap with another slot")
+  tab.click(css("#slot-1-3"))
+  expect tab.texts(css("#slot-1-2 .headline")) == ["Wend Water"]
+  tab.press("0")
+  expect tab.texts(css("#slot-1-2 .headline")) == ["Bin days change", "Wend Water"]
+  expect tab.texts(css(".summary dt + dd")) == ["47", "2 of 8", "3"]
+}
+
+test "Escape, a second click and Undo each drop what's held" {
+  tab = open_tab("/")
+  tab.click("Apply suggestion 1")
+  for way in 0..3 {
+    tab.click("Place Dray's Garage")
+    expect tab.count(css(".hand-bar")) == 1
+    match way {
+      0 => tab.press("escape")
+      1 => tab.click("Place Dray's Garage")
+      else => tab.click("Undo")
+    }
+
+    expect tab.count(css(".hand-bar")) == 0
+  }
+}
