@@ -235,6 +235,19 @@ body { background: var(--desk) }
 .holding .slot.lifted { opacity: 0.4 }
 .holding > main { padding-bottom: 140px }
 
+.ghost-slip {
+  position: fixed;
+  z-index: 6;
+  max-width: 14rem;
+  padding: 6px 10px;
+  background: var(--paper);
+  box-shadow: 0 4px 14px #0006;
+  font: 700 14px/1.15 var(--serif);
+  translate: 12px 10px;
+  rotate: -2deg;
+  pointer-events: none;
+}
+
 /* The bar lets the pointer through, so that it never hides a slot from a drag. */
 .hand-bar {
   position: fixed;

@@ -1,6 +1,7 @@
 import widgets/toasts
 import widgets/tooltips
 import ./desk
+import ./dragged
 import ./flag_list { FlagList }
 import ./flatplan { Flatplan }
 import ./hand { HandBar }
@@ -16,7 +17,12 @@ import ./tray { Tray }
 import ./waiting_list { WaitingList }
 
 view Page() {
-  <div class="app" class.holding={session.held is not none} on.keydown={keys.press(event)}>
+  <div
+    class="app"
+    class.holding={session.held is not none}
+    on.touchmove={if dragged.is_dragging { event.prevent_default() }}
+    on.keydown={keys.press(event)}
+  >
     <Toolbar/>
     <aside class="tray" aria-label="Stories and ads">
       <WaitingList/>
@@ -30,7 +36,10 @@ view Page() {
       <FlagList/>
       <SuggestionList/>
     </aside>
-    if session.held is some(held) { <HandBar held={held}/> }
+    if session.held is some(held) {
+      <HandBar held={held}/>
+      <dragged.Ghost held={held}/>
+    }
     if session.editing is some(subject) { <OpenEditor subject={subject}/> }
     <toasts.ToastList/>
     <tooltips.Tooltips/>

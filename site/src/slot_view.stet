@@ -2,6 +2,7 @@
 import icons { Icon }
 import ./badges { TownBadges }
 import ./desk
+import ./dragged
 import ./flags { is_flagged }
 import ./hand
 import ./layouts { Frame }
@@ -17,6 +18,8 @@ pub view SlotView(spot: Spot, slot: Slot, frame: Frame) {
 
   <button
     id="slot-{spot.page}-{spot.slot}"
+    data-page={spot.page}
+    data-slot={spot.slot}
     class="slot plain {frame.shape.name}"
     class.local={@groups.size > 1}
     class.pointed-out={session.pointed_out.has(spot)}
@@ -26,6 +29,8 @@ pub view SlotView(spot: Spot, slot: Slot, frame: Frame) {
     style.grid-column="{frame.column} / span {frame.shape.columns}"
     style.grid-row="{frame.row} / span {frame.shape.rows}"
     on.click={hand.click_slot(spot)}
+    on.pointerdown={if session.held is none { dragged.begin(:slot(spot), event) }}
+    on.pointerleave={session.aim_at(none)}
     on.pointerenter={session.aim_at(spot)}
     on.focus={session.aim_at(spot)}
   >

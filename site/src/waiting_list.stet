@@ -2,6 +2,7 @@
 import icons { Icon }
 import ./badges { TownBadges }
 import ./desk
+import ./dragged
 import ./items { Piece }
 import ./placing { all_pieces, towns_lacking }
 import ./session { Held }
@@ -32,6 +33,7 @@ view Slip(piece: Piece) {
     class="slip plain"
     aria-label="Place {@name}"
     aria-pressed={@is_held}
+    on.pointerdown={dragged.begin(:piece(piece), event)}
     on.click={if @is_held { session.let_go() } else { session.pick_up(:piece(piece)) }}
   >
     <Icon name={icons.grip_vertical}/>

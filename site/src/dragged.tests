@@ -1,0 +1,57 @@
+import test_tabs { BrowserTab, css, open_tab }
+
+with test_tabs
+
+fn wide_tab() -> BrowserTab {
+  tab = open_tab("/")
+  tab.resize(1400, 1500)
+  tab
+}
+
+fn lift_and_carry(tab: BrowserTab, from: Str, to: Str) {
+  tab.point_at(css(from), 20.0, 20.0)
+  tab.pointer_down()
+  tab.point_at(css(from), 35.0, 25.0)
+  tab.point_at(css(to), 20.0, 20.0)
+}
+
+test "a slip is dragged to a slot, and one slot to another" {
+  tab = wide_tab()
+  lift_and_carry(tab, ".slip:last-child", "#slot-6-3")
+  expect tab.texts(css(".hand-bar p"))
+    == ["Put “Dray's Garage” in Page 7, Middle right, for Dunmore.", "Plates stay at 46."]
+  tab.pointer_up()
+  expect tab.texts(css(".slip-name")) == ["Mill flats approved (ending)"]
+
+  lift_and_carry(tab, "#slot-2-3", "#slot-3-3")
+  tab.pointer_up()
+  expect tab.texts(css("#slot-3-3 .headline")) == ["Pike's Bakery", "Subscribe and save"]
+  expect tab.texts(css(".summary dt + dd")) == ["42", "3 of 8", "2"]
+  expect tab.count(css("dialog, .hand-bar")) == 0
+}
+
+test "a drag that's canceled, dropped outside or brought back changes nothing" {
+  tab = wide_tab()
+  lift_and_carry(tab, "#slot-2-3", "#slot-3-3")
+  expect tab.texts(css(".ghost-slip")) == ["Pike's Bakery / Subscribe and save"]
+  tab.press("escape")
+  tab.pointer_up()
+  expect tab.count(css("dialog, .hand-bar, .ghost-slip")) == 0
+
+  for end in [".summary", "#slot-2-3"] {
+    lift_and_carry(tab, "#slot-2-3", end)
+    tab.pointer_up()
+    expect tab.count(css("dialog, .hand-bar, .ghost-slip")) == 0
+  }
+
+  expect tab.is_disabled("Undo")
+}
+
+test "a drag is called off if another tab changes the plan meanwhile" {
+  (one, two) = (wide_tab(), wide_tab())
+  lift_and_carry(one, "#slot-1-2", "#slot-1-3")
+  two.click("Apply suggestion 1")
+  one.pointer_up()
+  expect one.texts(css("#slot-1-2 .headline")) == ["Bin days change"]
+  expect one.texts(css(".summary dt + dd"))[0] == "38"
+}
