@@ -119,13 +119,18 @@ body { background: var(--desk) }
   display: grid;
   grid-template-columns: repeat(auto-fill, minmax(204px, 1fr));
   gap: 20px 14px;
-  margin: 0;
+  margin: 10px 0 0;
   padding: 0;
   list-style: none;
 }
+.pages > li { position: relative; display: grid; grid-template-columns: minmax(0, 1fr); align-items: stretch; margin: 0; padding: 0; border: 0; background: var(--desk) }
+.pages > li > button { position: absolute; top: 0; left: -4px; width: 24px; height: 26px; min-height: 0 }
+.page > header { padding-left: 20px }
 .page { display: flex; flex-direction: column; gap: 5px; width: 100%; min-width: 0; height: 100% }
 .page > header, .page > footer { display: flex; align-items: center; gap: 6px; margin: 0 }
 .page h3 { flex: 1; min-width: 0; margin: 0; overflow: hidden; font-size: 15px; text-overflow: ellipsis; white-space: nowrap }
+.add-page { margin-top: 20px }
+mark { padding-inline: 3px; background: var(--local); color: var(--foreground) }
 .folio { font-size: 19px }
 .versions { display: flex; flex: 1; flex-wrap: wrap; gap: 5px }
 .plate-count { color: var(--muted-foreground); font-size: 12px; white-space: nowrap }
@@ -153,7 +158,7 @@ body { background: var(--desk) }
   text-align: start;
   white-space: normal;
 }
-.slot:hover { outline: 1.5px solid var(--input) }
+button.slot:hover { outline: 1.5px solid var(--input) }
 .slot.local { background: var(--local) }
 .slot-name {
   display: flex;
@@ -310,3 +315,8 @@ dialog.editor.roomy { width: min(62rem, 100vw - 1.5rem) }
 .effects { padding: 8px 10px; border-radius: var(--radius); background: var(--secondary) }
 .effects p { margin: 0; font-size: 13px }
 .editor .apart { margin-right: auto }
+
+.proofs { display: flex; justify-content: safe center; gap: 12px; margin-bottom: 14px; padding: 14px; border-radius: var(--radius); background: var(--desk); overflow-x: auto }
+.proof { display: flex; flex: 0 1 216px; flex-direction: column; gap: 6px; min-width: 166px; margin: 0 }
+.proof .sheet { flex: none }
+.proof figcaption { margin: 0; color: var(--foreground); font-size: 12px }

@@ -8,6 +8,7 @@ import ./hand { HandBar }
 import ./item_editor { ItemEditor }
 import ./items { Item }
 import ./keys
+import ./page_editor { PageEditor }
 import ./session { Subject }
 import ./slot_editor { SlotEditor }
 import ./suggestion_list { SuggestionList }
@@ -49,6 +50,7 @@ view Page() {
 view OpenEditor(subject: Subject) {
   match subject {
     :slot(spot) => <SlotEditor spot={spot}/>
+    :page(index) => <PageEditor index={index}/>
     :new_item => <ItemEditor
       id={none}
       first={Item { kind: :story, title: "", towns: session.shown_towns }}

@@ -1,4 +1,6 @@
 // Every page of the issue, side by side.
+import icons { Icon }
+import extra/sortable { Sortable }
 import ./badges { TownBadge, TownBadges }
 import ./desk
 import ./pages { Page }
@@ -8,15 +10,37 @@ import ./sharing_map { SharingMap }
 import ./slot_view { SlotView }
 import ./towns { all_towns }
 import ./versions { plates_for, versions_of }
+import ./wording { towns_in_words }
 
 pub view Flatplan() {
   <SharingMap/>
   <EditionPicker/>
-  <ul class="pages" aria-label="Pages">
-    for index, page in desk.plan.pages key page.id {
-      <li><PageCard index={index} page={page}/></li>
+  <p class="hint">
+    "Click a slot to fill it, or drag it onto another to swap them in {towns_in_words(desk.plan, session.shown_towns)}. "
+    <mark>"Yellow slots"</mark>" differ between towns."
+  </p>
+  <Sortable
+    class="pages"
+    label="Pages"
+    items={desk.plan.pages}
+    id={page => page.id}
+    name={page => "{page.section} page"}
+    flow={:across}
+    by_handle_only
+    on.move={desk.change(plan => plan.move_page(value.from.index, value.to.index))}
+  >
+    view row(page) {
+      if desk.plan.pages.find_where(other => other.id == page.id) is some(index) {
+        <PageCard index={index} page={page}/>
+      }
     }
-  </ul>
+  </Sortable>
+  <button
+    class="add-page"
+    on.click={desk.change(plan => plan.add_page("News", :lead_left, is_color: false))}
+  >
+    <Icon name={icons.plus}/>"Add a page"
+  </button>
 }
 
 view EditionPicker() {
@@ -40,6 +64,14 @@ view PageCard(index: Size, page: Page) {
     <header>
       <h3><span class="folio">{index + 1}</span>" {page.section}"</h3>
       <Inks is_color={page.is_color}/>
+      <button
+        class="ghost icon small"
+        aria-label="Versions and setup of page {index + 1}"
+        data-tip="Versions and setup"
+        on.click={session.open(:page(index))}
+      >
+        <Icon name={icons.layers}/>
+      </button>
     </header>
     <div class="sheet">
       for slot, frame in page.layout.frames() key slot {

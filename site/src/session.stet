@@ -17,7 +17,7 @@ pub fn towns_for(piece: Piece, spot: Spot) -> List<Town> {
 }
 
 // What the open dialog is about.
-pub type Subject = slot(Spot) | new_item | item(Int)
+pub type Subject = slot(Spot) | new_item | item(Int) | page(Size)
 
 pub var editing: Subject? = none
 

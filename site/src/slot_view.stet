@@ -39,24 +39,41 @@ pub view SlotView(spot: Spot, slot: Slot, frame: Frame) {
       if slot.is_pinned { <Icon name={icons.pin}/> }
     </span>
     for towns in @shown key towns[0] {
-      <Band towns={towns} print={print_in(desk.plan, slot, towns[0])} is_local={@groups.size > 1}/>
+      <Band
+        towns={towns}
+        print={print_in(desk.plan, slot, towns[0])}
+        flag_towns={towns.filter(town => session.shown_towns.has(town))}
+        has_badges={@groups.size > 1}
+      />
     }
   </button>
 }
 
-view Band(towns: [Town], print: Print?, is_local: Bool) {
+// A slot as one version of its page prints it.
+pub view SlotProof(slot: Slot, frame: Frame, towns: [Town]) {
+  <div
+    class="slot {frame.shape.name}"
+    class.local={slot_groups(desk.plan, slot).size > 1}
+    style.grid-column="{frame.column} / span {frame.shape.columns}"
+    style.grid-row="{frame.row} / span {frame.shape.rows}"
+  >
+    <span class="slot-name">{frame.name}</span>
+    <Band towns={towns} print={print_in(desk.plan, slot, towns[0])} flag_towns={towns}/>
+  </div>
+}
+
+// The band is marked if its item is flagged in any of `flag_towns`.
+view Band(towns: [Town], print: Print?, flag_towns: [Town], has_badges: Bool = false) {
   live item = if print is some(found) { desk.plan.items.get(found.piece.item) } else { none }
-  live has_flag = print is some(found)
-    and session.shown_towns.any(
-      town => towns.has(town) and is_flagged(desk.flags, found.piece.item, town)
-    )
+  live has_flag =
+    print is some(found) and flag_towns.any(town => is_flagged(desk.flags, found.piece.item, town))
 
   <span
     class="band {@item?.kind.name else "blank"}"
     class.flagged={@has_flag}
     class.traced={print is some(found) and session.traced == found.piece.item}
   >
-    if is_local { <TownBadges towns={towns}/> }
+    if has_badges { <TownBadges towns={towns}/> }
     <span class="headline">{@item?.title else "Empty"}</span>
     if print is some(found) { <TurnLines print={found} parts={@item?.parts else 1}/> }
   </span>
