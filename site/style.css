@@ -295,6 +295,14 @@ button.slot:hover { outline: 1.5px solid var(--input) }
 .swap small { display: block; color: var(--muted-foreground); font-size: 11px }
 .caution { color: var(--warning); font-size: 12px }
 
+/* Tables */
+
+[role="tabpanel"] { margin: 0; padding: 0 }
+.table-intro { margin-block: 12px }
+.table-intro p { margin: 0 }
+.table-intro + .alert { margin-bottom: 12px }
+.plates-cell { display: inline-flex; align-items: center; gap: 8px }
+
 /* Dialogs */
 
 dialog.editor { width: min(36rem, 100vw - 1.5rem); max-width: none }

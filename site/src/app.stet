@@ -1,3 +1,4 @@
+import widgets/tabs
 import widgets/toasts
 import widgets/tooltips
 import ./desk
@@ -9,7 +10,8 @@ import ./item_editor { ItemEditor }
 import ./items { Item }
 import ./keys
 import ./page_editor { PageEditor }
-import ./session { Subject }
+import ./plate_table { PlateTable }
+import ./session { Subject, Tab }
 import ./slot_editor { SlotEditor }
 import ./suggestion_list { SuggestionList }
 import ./summary { Summary }
@@ -31,7 +33,7 @@ view Page() {
     </aside>
     <main>
       <Summary/>
-      <Flatplan/>
+      <Workspace/>
     </main>
     <aside class="review" aria-label="Review">
       <FlagList/>
@@ -45,6 +47,24 @@ view Page() {
     <toasts.ToastList/>
     <tooltips.Tooltips/>
   </div>
+}
+
+view Workspace() {
+  <tabs.Tabs
+    id="views"
+    aria-label="Views"
+    items={Tab.all}
+    selected={session.tab}
+    on.select={session.show_tab(value)}
+  >
+    view label(tab) { {tab.label} }
+  </tabs.Tabs>
+  <tabs.Panel id="views">
+    match session.tab {
+      :pages => <Flatplan/>
+      :plates => <PlateTable/>
+    }
+  </tabs.Panel>
 }
 
 view OpenEditor(subject: Subject) {

@@ -5,6 +5,18 @@ import ./placing { likely_towns, towns_lacking }
 import ./plan { Spot }
 import ./towns { Town, all_towns }
 
+pub table Tab | label: Str {
+  pages       | "Pages"
+  plates      | "Plates"
+}
+
+pub var tab = Tab.pages
+
+pub fn show_tab(chosen: Tab) {
+  let_go()
+  @tab = chosen
+}
+
 // The edition that the pages show, or none for all of them at once.
 pub var edition: Town? = none
 pub live shown_towns: List<Town> = if @edition is some(town) { [town] } else { all_towns }
@@ -36,7 +48,7 @@ pub var aim: Spot? = none
 
 pub fn pick_up(thing: Held) {
   close()
-  let_go()
+  show_tab(:pages)
   @held = thing
 
   // It would otherwise go into an edition that has no need of it.
@@ -54,7 +66,7 @@ pub var traced: Int? = none
 
 // Marks an item, and scrolls to where it first runs in one of these towns.
 pub fn trace(item: Int, towns: [Town]) {
-  let_go()
+  show_tab(:pages)
   @traced = item
   if @edition is some(town) and not towns.has(town) { @edition = none }
   if desk.plan.first_spot_of(item, towns) is some(spot) {
@@ -66,7 +78,7 @@ pub fn trace(item: Int, towns: [Town]) {
 pub var pointed_out = List<Spot>()
 
 pub fn point_out(spots: [Spot]) {
-  let_go()
+  show_tab(:pages)
   @pointed_out = spots
   if spots.first() is some(spot) { Window.scroll_into_view("page-{spot.page}") }
 }

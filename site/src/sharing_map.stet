@@ -47,6 +47,7 @@ view Crossing(index: Size, versions: [List<Town>]) {
 
   <g
     class="crossing"
+    role="presentation"
     class.local={versions.size > 1}
     on.click={Window.scroll_into_view("page-{index}")}
   >

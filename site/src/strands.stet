@@ -42,6 +42,6 @@ pub fn strand_path(pages: [List<List<Town>>], town: Town) -> Text {
 
 test "lines that share a page lie together, and the others apart" {
   towns: List<Town> = [0, 1, 2, 3, 4]
-  expect towns.map(town => height_in([towns], town)) == [44, 50, 56, 62, 68]
+  expect towns.map(town => height_in([[0, 1, 2, 3, 4]], town)) == [44, 50, 56, 62, 68]
   expect towns.map(town => height_in([[0, 3], [1, 2, 4]], town)) == [37, 63, 69, 43, 75]
 }

@@ -1,0 +1,53 @@
+import csv
+import test_tabs { css, open_tab }
+
+with test_tabs
+
+data Line { set: Text, page: Int, ink: Text, editions: Text }
+
+Line is csv.Csv {
+  set as "Set"
+  page as "Page"
+  ink as "Ink"
+  editions as "Editions"
+}
+
+test "the list has a set for each version, and warns while there are flags" {
+  tab = open_tab("/")
+  tab.resize(1400, 1500)
+  tab.click("Plates")
+  expect tab.texts(css("#plate-total"))
+    == ["46 plates in 19 sets, one for each version of each page."]
+  expect tab.is_visible("The plan still has 3 flags, so these plates would print mistakes.")
+  expect tab.texts(css(".names")).last_items(6) == [
+    "Ashby, Brackwell and Dunmore", "Colne", "Elstow",
+    "Ashby, Brackwell and Colne", "Dunmore", "Elstow",
+  ]
+  expect tab.texts(css(".plates-cell")).join("")
+    == "4" + "11" + "44" + "11111" + "11" + "1" + "444" + "444"
+
+  tab.click("Gather all")
+  expect tab.texts(css("#plate-total strong")) == ["29 plates"]
+}
+
+test "the download has a row for each plate" {
+  tab = open_tab("/")
+  tab.click("Plates")
+  tab.click("Download CSV")
+  lines = csv.decode<Line>(tab.downloads()[0].text(), ',')
+  expect lines.size == 46
+  expect lines.filter(line => line.set == "P3-1").map(line => line.ink)
+    == ["Cyan", "Magenta", "Yellow", "Black"]
+  expect lines.filter(line => line.page == 5).map(line => "{line.set} {line.ink}: {line.editions}")
+    == ["P5-1 Black: Ashby, Brackwell", "P5-2 Black: Colne, Dunmore, Elstow"]
+}
+
+test "showing or placing something goes back to the pages" {
+  tab = open_tab("/")
+  for button in ["Show Fun run record", "Show suggestion 1", "Place Dray's Garage"] {
+    tab.click("Plates")
+    expect tab.count(css(".page")) == 0
+    tab.click(button)
+    expect tab.count(css(".page")) == 8
+  }
+}
