@@ -299,6 +299,7 @@ button.slot:hover { outline: 1.5px solid var(--input) }
 
 [role="tabpanel"] { margin: 0; padding: 0 }
 .table-intro { margin-block: 12px }
+.checklist { max-height: calc(100dvh - 340px); min-height: 16rem }
 .table-intro p { margin: 0 }
 .table-intro + .alert { margin-bottom: 12px }
 .plates-cell { display: inline-flex; align-items: center; gap: 8px }

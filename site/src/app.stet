@@ -1,6 +1,7 @@
 import widgets/tabs
 import widgets/toasts
 import widgets/tooltips
+import ./checklist { Checklist }
 import ./desk
 import ./dragged
 import ./flag_list { FlagList }
@@ -62,6 +63,7 @@ view Workspace() {
   <tabs.Panel id="views">
     match session.tab {
       :pages => <Flatplan/>
+      :checklist => <Checklist/>
       :plates => <PlateTable/>
     }
   </tabs.Panel>

@@ -7,6 +7,7 @@ import ./towns { Town, all_towns }
 
 pub table Tab | label: Str {
   pages       | "Pages"
+  checklist | "Checklist"
   plates      | "Plates"
 }
 
