@@ -3,9 +3,11 @@ import icons { Icon }
 import widgets/toasts
 import ./desk
 import ./gathering { gather_all, suggestions_for }
+import ./items { Piece }
 import ./plan { Plan }
 import ./session
 import ./swaps { Suggestion, Swap }
+import ./towns { Town, all_towns }
 import ./versions { Cost, cost_of }
 import ./wording { contents_in_words, listed, spot_name }
 
@@ -45,6 +47,9 @@ view SuggestionNote(number: Int, suggestion: Suggestion) {
   <li class="note suggestion">
     <h3>{saving_in_words(desk.cost, suggestion.cost)}</h3>
     for swap in suggestion.swaps key swap.from { <SwapLine swap={swap}/> }
+    if color_warning(desk.plan, suggestion.after) is some(warning) {
+      <p class="caution">{warning}</p>
+    }
     <div class="row">
       <button
         class="small"
@@ -69,23 +74,36 @@ view SwapLine(swap: Swap) {
 
   if not plan.has_spot(swap.from) or not plan.has_spot(swap.to) { return }
 
-  (from_color, to_color) = (plan.pages[swap.from.page].is_color, plan.pages[swap.to.page].is_color)
-  losing_color = if from_color { swap.from } else { swap.to }
-
   <div class="swap">
     <p>{contents_in_words(plan, swap.from)}<small>{spot_name(plan, swap.from)}</small></p>
     <span role="img" aria-label="swaps with"><Icon name={icons.arrow_left_right}/></span>
     <p>{contents_in_words(plan, swap.to)}<small>{spot_name(plan, swap.to)}</small></p>
   </div>
-  if from_color != to_color and plan.has_ad_at(losing_color) {
-    <p class="caution">"This moves an ad from color to black only."</p>
-  }
 }
 
 fn adopt(gathered: Plan) {
   saving = saving_in_words(desk.cost, cost_of(gathered))
+  warning = color_warning(desk.plan, gathered)
   desk.replace_plan(gathered)
-  toasts.show("Gathered. {saving}.", kind: :success)
+  toasts.show("Gathered: {saving}.", kind: :success)
+  if warning is some(text) { toasts.show(text, kind: :warning, duration: 12s) }
+}
+
+// An advertiser may have paid for color, which only the designer knows.
+fn color_warning(before: Plan, after: Plan) -> Text? {
+  var names = List<Text>()
+  for id, item in before.items {
+    if item.kind != :ad { continue }
+    if all_towns.any(town => is_in_color(before, id, town) and not is_in_color(after, id, town)) {
+      names.push(item.title)
+    }
+  }
+
+  if names.is_empty() { none } else { "This takes {listed(names)} from color to black only." }
+}
+
+fn is_in_color(plan: Plan, item: Int, town: Town) -> Bool {
+  plan.page_of(Piece { item }, town) is some(index) and plan.pages[index].is_color
 }
 
 fn saving_in_words(before: Cost, after: Cost) -> Text {

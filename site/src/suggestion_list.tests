@@ -7,7 +7,7 @@ test "a suggestion says what moves, and saves what it said" {
   first = ".suggestion:first-child"
   expect tab.texts(css("{first} h3")) == ["8 plates fewer and 1 more page in common"]
   expect tab.texts(css("{first} small")) == ["Page 7, Middle right", "Page 4, Middle right"]
-  expect tab.has_text(css(first), "This moves an ad from color to black only.")
+  expect tab.has_text(css(first), "This takes Dray's Garage from color to black only.")
   tab.click("Show suggestion 1")
   expect tab.count(css(".pointed-out")) == 2
   expect tab.count(css("#slot-6-3.pointed-out, #slot-3-3.pointed-out")) == 2
@@ -29,7 +29,8 @@ test "Gather all is one step to undo and redo, and outlasts a reload" {
   tab = open_tab("/")
   expect tab.is_disabled("Undo") and tab.is_disabled("Redo")
   tab.click("Gather all")
-  expect tab.is_visible("Gathered. 17 plates fewer and 3 more pages in common.")
+  expect tab.is_visible("Gathered: 17 plates fewer and 3 more pages in common.")
+  expect tab.is_visible("This takes Pike's Bakery and Dray's Garage from color to black only.")
   expect tab.count(css(".suggestion")) == 0
   tab.click("Undo")
   expect tab.texts(css(".summary dt + dd")) == ["46", "2 of 8", "3"]
