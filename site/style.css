@@ -329,3 +329,8 @@ dialog.editor.roomy { width: min(62rem, 100vw - 1.5rem) }
 .proof { display: flex; flex: 0 1 216px; flex-direction: column; gap: 6px; min-width: 166px; margin: 0 }
 .proof .sheet { flex: none }
 .proof figcaption { margin: 0; color: var(--foreground); font-size: 12px }
+
+.town-names { --column-width: 9rem }
+.town-names input { border-left: 5px solid var(--town) }
+.help { display: grid; gap: 8px; margin-bottom: 16px; padding-left: 1.2em }
+#unreadable { margin-bottom: 12px }

@@ -1,3 +1,4 @@
+import widgets/dialog
 import widgets/tabs
 import widgets/toasts
 import widgets/tooltips
@@ -7,10 +8,12 @@ import ./dragged
 import ./flag_list { FlagList }
 import ./flatplan { Flatplan }
 import ./hand { HandBar }
+import ./help { Help }
 import ./item_editor { ItemEditor }
 import ./items { Item }
 import ./keys
 import ./page_editor { PageEditor }
+import ./paper_editor { PaperEditor }
 import ./plate_table { PlateTable }
 import ./session { Subject, Tab }
 import ./slot_editor { SlotEditor }
@@ -33,6 +36,11 @@ view Page() {
       <Tray/>
     </aside>
     <main>
+      if desk.is_unreadable {
+        <p id="unreadable" class="alert warning">
+          "The plan that was saved in this browser couldn't be read, so this is the sample."
+        </p>
+      }
       <Summary/>
       <Workspace/>
     </main>
@@ -45,6 +53,7 @@ view Page() {
       <dragged.Ghost held={held}/>
     }
     if session.editing is some(subject) { <OpenEditor subject={subject}/> }
+    <dialog.ConfirmDialog/>
     <toasts.ToastList/>
     <tooltips.Tooltips/>
   </div>
@@ -73,6 +82,8 @@ view OpenEditor(subject: Subject) {
   match subject {
     :slot(spot) => <SlotEditor spot={spot}/>
     :page(index) => <PageEditor index={index}/>
+    :paper => <PaperEditor/>
+    :help => <Help/>
     :new_item => <ItemEditor
       id={none}
       first={Item { kind: :story, title: "", towns: session.shown_towns }}

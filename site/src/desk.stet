@@ -13,6 +13,7 @@ live saved = storage.slot("plan", sample_plan(), on.outside_change: follow_other
 var history = undo.History<Plan>.new(max_steps: 200)
 
 pub live plan = @saved.value
+pub live is_unreadable = @saved.is_unreadable
 pub live cost = cost_of(@plan)
 pub live flags = flags_of(@plan)
 pub live problems = problems_from(@flags)

@@ -7,7 +7,7 @@ import ./towns { Town, all_towns }
 
 pub table Tab | label: Str {
   pages       | "Pages"
-  checklist | "Checklist"
+  checklist   | "Checklist"
   plates      | "Plates"
 }
 
@@ -30,7 +30,7 @@ pub fn towns_for(piece: Piece, spot: Spot) -> List<Town> {
 }
 
 // What the open dialog is about.
-pub type Subject = slot(Spot) | new_item | item(Int) | page(Size)
+pub type Subject = slot(Spot) | new_item | item(Int) | page(Size) | paper | help
 
 pub var editing: Subject? = none
 

@@ -1,0 +1,28 @@
+// The rules in brief, and the keys.
+import widgets/shortcuts
+import ./controls { Editor }
+import ./keys
+
+pub view Help() {
+  <Editor title="How it works">
+    <ul class="help">
+      <li>
+        <strong>"Towns share a page only if every slot matches. "</strong>
+        "That includes lines such as “Turn to page 6”. Each version takes four plates in color, and one in black."
+      </li>
+      <li>
+        <strong>"Each story and ad runs once in each of its towns, "</strong>
+        "and a continued story ends on a later page of the same edition. Anything else is flagged."
+      </li>
+      <li>
+        <strong>"Suggestions swap slots of the same size, "</strong>
+        "to bring local items onto fewer pages. They never drop an item, raise a flag or touch a pinned slot."
+      </li>
+      <li>
+        <strong>"The plan is kept in this browser. "</strong>
+        "To take it elsewhere, save a copy from the Issue menu."
+      </li>
+    </ul>
+    <shortcuts.Sheet commands={keys.commands}/>
+  </Editor>
+}

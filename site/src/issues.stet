@@ -1,0 +1,49 @@
+// Starting another issue, and keeping one in a file.
+import browser
+import json
+import widgets/dialog
+import widgets/toasts
+import ./desk
+import ./plan { Plan }
+import ./sample { sample_plan }
+
+pub fn download() {
+  Files.download(File([json.encode(desk.plan)], "page-plan.json"))
+}
+
+pub action start_blank() {
+  skip if running
+
+  if await may_replace("Start an empty issue?", "Start") { desk.replace_plan(emptied(desk.plan)) }
+}
+
+pub action load_sample() {
+  skip if running
+
+  if await may_replace("Load the sample issue?", "Load") { desk.replace_plan(sample_plan()) }
+}
+
+pub action open_file(file: File) {
+  skip if running
+
+  plan = json.try_decode<Plan>((await Files.read_text(file)) else "") else {
+    toasts.show("That file isn't a plan from Common Pages, so nothing has changed.", kind: :error)
+    return
+  }
+
+  if await may_replace("Open “{plan.title}”?", "Open") { desk.replace_plan(plan) }
+}
+
+fn may_replace(question: Str, accept: Str) -> Bool {
+  detail =
+    "It replaces the plan that's here. Undo can bring that back until you close or reload this tab."
+  await dialog.confirm(question, detail: detail, accept: accept)
+}
+
+// The same paper and pages, with no stories or ads.
+fn emptied(plan: Plan) -> Plan {
+  var next = Plan(plan.title, plan.town_names)
+  for page in plan.pages { next.add_page(page.section, page.layout, page.is_color) }
+
+  next
+}

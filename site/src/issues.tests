@@ -1,0 +1,81 @@
+import test_tabs { BrowserTab, css, open_tab }
+import ./helpers { blank_plan }
+
+with test_tabs
+
+fn figures(tab: BrowserTab) -> List<Text> { tab.texts(css(".summary dt + dd")) }
+
+fn choose(tab: BrowserTab, item: Str) {
+  tab.click("Issue")
+  tab.click(item)
+}
+
+fn open_text(tab: BrowserTab, text: Str) {
+  tab.add_file("plan.json", "application/json", text.bytes)
+  tab.type(css("input[type=file]"), "plan.json")
+}
+
+test "an empty issue keeps the pages, and isn't started unless that's confirmed" {
+  tab = open_tab("/")
+  choose(tab, "Start an empty issue")
+  tab.click("Cancel")
+  expect figures(tab) == ["46", "2 of 8", "3"]
+  choose(tab, "Start an empty issue")
+  tab.click("Start")
+  expect figures(tab) == ["20", "8 of 8", "0"] and tab.count(css(".hole")) == 8
+  expect tab.is_visible("There are none yet. Add a story or an ad, and say which towns it's for.")
+  choose(tab, "Load the sample")
+  tab.click("Load")
+  expect figures(tab) == ["46", "2 of 8", "3"]
+}
+
+test "a saved copy opens in another browser, and a damaged one is refused" {
+  tab = open_tab("/")
+  tab.click("Gather all")
+  choose(tab, "Save a copy")
+  saved = tab.downloads()[0].text()
+
+  other = open_tab("/", browser: "other")
+  open_text(other, saved.replace(`"item":1,`, `"item":999,`))
+  expect other.is_visible("That file isn't a plan from Common Pages, so nothing has changed.")
+  expect other.is_disabled("Undo")
+  open_text(other, saved)
+  other.click("Open")
+  expect figures(other) == ["29", "5 of 8", "3"]
+}
+
+test "a renamed town is renamed everywhere, but can't take another's name" {
+  tab = open_tab("/")
+  choose(tab, "Title and towns")
+  tab.type("Town 3", " ashby")
+  tab.press("enter")
+  expect tab.is_visible("Two towns have the same name.") and tab.is_disabled("Save")
+  tab.type("Town 3", "Alton")
+  tab.click("Save")
+  expect tab.texts(css(".problem p"))[0] == "It has no ending in Alton."
+  expect tab.texts(css(".editions .town")) == ["AS", "B", "AL", "D", "E"]
+}
+
+test "the designer is told if the saved plan can't be read" {
+  tab = open_tab("/")
+  expect tab.count(css("#unreadable")) == 0
+  tab.store(:local, "plan", "\{")
+  tab.reload()
+  expect tab.count(css("#unreadable")) == 1 and figures(tab)[0] == "46"
+}
+
+test "every view copes with a paper that has no pages" {
+  tab = open_tab("/")
+  tab.store(:local, "plan", json.encode(blank_plan(1)))
+  tab.click("Versions and setup of page 1")
+  tab.click("Delete page")
+  expect figures(tab) == ["0", "0 of 0", "0"]
+  tab.click("Plates")
+  expect tab.is_visible("There are no pages yet.")
+}
+
+test "the help lists the keys" {
+  tab = open_tab("/")
+  tab.press("?")
+  expect tab.has_text(css("dialog"), "Show Elstow")
+}
