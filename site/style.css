@@ -17,6 +17,7 @@
 }
 
 body { background: var(--desk) }
+.app button:not(.plain, .ghost, .primary, .link, [role], .pages > li > *, [aria-pressed="true"]) { box-shadow: inset 0 0 0 1px var(--rule) }
 
 /* Towns */
 
@@ -41,10 +42,10 @@ body { background: var(--desk) }
 }
 .towns .town { border-radius: 0 }
 
-.inks { flex: none; width: 9px; height: 9px; border-radius: 2px; background: var(--foreground) }
+.inks { flex: none; width: 9px; height: 9px; border-radius: 2px; outline: 1px solid var(--rule); background: #111 }
 .inks.color {
   width: 32px;
-  background: linear-gradient(90deg, #00a6e0 25%, #e5308c 0 50%, #ffd900 0 75%, var(--foreground) 0);
+  background: linear-gradient(90deg, #00a6e0 25%, #e5308c 0 50%, #ffd900 0 75%, #111 0);
 }
 
 /* The frame */
@@ -111,7 +112,8 @@ body { background: var(--desk) }
 
 /* Pages */
 
-.editions { display: flex; flex-wrap: wrap; gap: 6px; margin-block: 12px }
+/* The chosen edition decides what a drag changes, so it stays in view. */
+.editions { position: sticky; z-index: 2; top: -14px; display: flex; flex-wrap: wrap; gap: 6px; margin: -6px -8px -6px; padding: 8px; background: var(--desk) }
 .editions button { min-height: 30px; padding: 0 10px; gap: 6px; font-size: 13px }
 .editions button[aria-pressed="true"] { background: var(--foreground); color: var(--background) }
 
@@ -124,7 +126,8 @@ body { background: var(--desk) }
   list-style: none;
 }
 .pages > li { position: relative; display: grid; grid-template-columns: minmax(0, 1fr); align-items: stretch; margin: 0; padding: 0; border: 0; background: var(--desk) }
-.pages > li > button { position: absolute; top: 0; left: -4px; width: 24px; height: 26px; min-height: 0 }
+.pages > li > button { position: absolute; top: 0; left: -6px; z-index: 1 }
+.page { scroll-margin-block: 56px 12px }
 .page > header { padding-left: 20px }
 .page { display: flex; flex-direction: column; gap: 5px; width: 100%; min-width: 0; height: 100% }
 .page > header, .page > footer { display: flex; align-items: center; gap: 6px; margin: 0 }
@@ -298,6 +301,9 @@ button.slot:hover { outline: 1.5px solid var(--input) }
 /* Tables */
 
 [role="tabpanel"] { margin: 0; padding: 0 }
+.listing { margin-inline: 0; border-radius: var(--radius) }
+.listing :is(th, td):first-child { padding-left: 12px }
+.listing :is(th, td):last-child { padding-right: 12px }
 .table-intro { margin-block: 12px }
 .checklist { max-height: calc(100dvh - 340px); min-height: 16rem }
 .table-intro p { margin: 0 }
@@ -334,3 +340,42 @@ dialog.editor.roomy { width: min(62rem, 100vw - 1.5rem) }
 .town-names input { border-left: 5px solid var(--town) }
 .help { display: grid; gap: 8px; margin-bottom: 16px; padding-left: 1.2em }
 #unreadable { margin-bottom: 12px }
+
+/* Smaller windows, and paper */
+
+.jumps { display: none }
+
+@media screen and (max-width: 1120px) {
+  .app { grid-template: "top top" auto "main review" minmax(0, 3fr) "main tray" minmax(0, 2fr) / minmax(0, 1fr) 280px }
+  .tray { border-top: 1px solid var(--rule); border-right: 0; border-left: 1px solid var(--rule) }
+}
+
+@media screen and (max-width: 760px) {
+  .app { grid-template: "top" "main" "review" "tray" / minmax(0, 1fr); height: auto }
+  .app > main { overflow: visible; padding: 12px 10px 24px }
+  .app > aside { border-top: 1px solid var(--rule); border-inline: 0 }
+  .masthead { flex-wrap: wrap; gap: 0 8px; padding-inline: 10px }
+  .masthead .brand { font-size: 19px }
+  .masthead h1 { order: 1; width: 100%; font-size: 15px }
+  .tools { gap: 0 }
+  .summary { gap: 10px }
+  .summary > div + div { padding-left: 10px }
+  .summary dd + dd { display: none }
+  .jumps { display: flex; gap: 16px; margin-bottom: 6px; font-size: 13px }
+  .pages { grid-template-columns: repeat(auto-fill, minmax(170px, 1fr)); gap: 16px 8px }
+  .editions { top: 0; flex-wrap: nowrap; overflow-x: auto }
+  .editions button { flex: none }
+  .sheet { padding: 3px }
+  .headline { font-size: 11.5px }
+  .large .headline { font-size: 17px }
+  .checklist { max-height: 75dvh }
+}
+
+@media print {
+  body, .pages > li { background: none }
+  .app { display: block; height: auto; print-color-adjust: exact }
+  .app > main { overflow: visible }
+  .checklist { max-height: none }
+  .app > aside, .tools, [role="tablist"], .hint, .add-page, .table-intro button, .pages > li > button, .page > header button { display: none }
+  .pages > li { break-inside: avoid }
+}

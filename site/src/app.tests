@@ -31,3 +31,24 @@ test "continuations say where they lead, and flagged items stand out" {
   tab.click("Ashby")
   expect tab.count(css(".band.flagged")) == 0
 }
+
+test "each view and dialog fits a phone" {
+  set_time_limit(2m)
+  tab = open_tab("/")
+  tab.resize(390, 800)
+  for view_name in ["Checklist", "Plates", "Pages"] {
+    tab.click(view_name)
+    expect not tab.overflows_horizontally(css("html"))
+  }
+
+  for opener in ["Versions and setup of page 4", "New item", css("#slot-3-0")] {
+    tab.click(opener)
+    expect not tab.overflows_horizontally(css("dialog"))
+    tab.click("Close")
+  }
+}
+
+test "random clicking and typing never breaks the page" {
+  set_time_limit(3m)
+  open_tab("/").run_random_steps(60)
+}

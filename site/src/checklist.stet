@@ -14,8 +14,13 @@ pub view Checklist() {
   // Ads come first, since they're what has been paid for.
   live rows =
     desk.plan.items.map((id, item) => ItemRow { id, title: item.title, kind: item.kind.label })
-  live columns = [column("title", "Item", cell_class: "wrap"), column("kind", "Kind", filter: true)]
-    + all_towns.map(town => column("{town}", desk.plan.town_names[town], has_data: false))
+  live columns = [
+    column("title", "Item", cell_class: "wrap"),
+    column("kind", "Kind", filter: true, width: 116),
+  ]
+    + all_towns.map(
+      town => column("{town}", desk.plan.town_names[town], width: 84, has_data: false)
+    )
   live table =
     data_table.table(@rows, row => "{row.id}", @columns, default_sort: "kind", is_paged: false)
 
@@ -25,7 +30,7 @@ pub view Checklist() {
   <DataTable
     table={@table}
     label="Checklist"
-    class="checklist"
+    class="listing checklist"
     empty="There are no stories or ads yet."
   >
     view cell(row, field) {

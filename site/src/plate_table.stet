@@ -8,6 +8,7 @@ import ./desk
 import ./flatplan { Inks }
 import ./plan { Plan }
 import ./plates { plate_order, plate_sets }
+import ./problems { towns_with_holes }
 import ./towns { Town }
 import ./wording { towns_in_words }
 
@@ -38,11 +39,11 @@ fn rows_of(plan: Plan) -> List<PlateRow> {
 pub view PlateTable() {
   live rows = rows_of(desk.plan)
   live columns = [
-    column("code", "Set", sortable: false),
-    column("page", "Page"),
-    column("section", "Section"),
+    column("code", "Set", sortable: false, width: 80),
+    column("page", "Page", width: 76),
+    column("section", "Section", width: 140),
     column("editions", "Editions", cell_class: "wrap"),
-    column("plates", "Plates"),
+    column("plates", "Plates", width: 96),
   ]
   live table = data_table.table(@rows, row => row.code, @columns, is_paged: false)
 
@@ -60,8 +61,10 @@ pub view PlateTable() {
     <p class="alert warning">
       "The plan still has {desk.problems.size.with_noun("flag", "flags")}, so these plates would print mistakes."
     </p>
+  } else if desk.plan.pages.any(page => not towns_with_holes(page).is_empty()) {
+    <p class="alert warning">"Some slots are still empty, and would print blank."</p>
   }
-  <data_table.Table table={@table} label="Plates" empty="There are no pages yet.">
+  <data_table.Table table={@table} label="Plates" class="listing" empty="There are no pages yet.">
     view cell(row, field) {
       match field {
         "editions" => <span>

@@ -51,3 +51,27 @@ test "showing or placing something goes back to the pages" {
     expect tab.count(css(".page")) == 8
   }
 }
+
+test "with no flags left, it warns of empty slots until they're filled" {
+  set_time_limit(2m)
+  tab = open_tab("/")
+  tab.click("Place Dray's Garage")
+  tab.click(css("#slot-6-3"))
+  tab.click("Place Mill flats approved (ending)")
+  tab.click(css("#slot-5-2"))
+  tab.click(css("#slot-6-3"))
+  tab.click("Take off Fun run record")
+  tab.click("Close")
+  tab.click("Plates")
+  expect tab.texts(css("#flags-figure dd")) == ["0", "No mistakes found"]
+  expect tab.texts(css("main .alert")) == ["Some slots are still empty, and would print blank."]
+
+  tab.click("Pages")
+  tab.click(css("#slot-6-3"))
+  tab.type("Put in this slot", "cross")
+  tab.press("enter")
+  tab.click("Place")
+  tab.click("Plates")
+  expect tab.count(css("main .alert")) == 0
+  expect tab.texts(css("#plate-total strong")) == ["43 plates"]
+}

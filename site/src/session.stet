@@ -52,10 +52,13 @@ pub fn pick_up(thing: Held) {
   show_tab(:pages)
   @held = thing
 
+  :piece(piece) = thing else return
+
   // It would otherwise go into an edition that has no need of it.
-  if thing is :piece(piece) and @edition is some(town) {
-    if not towns_lacking(desk.plan, piece).has(town) { @edition = none }
-  }
+  if @edition is some(town) and not towns_lacking(desk.plan, piece).has(town) { @edition = none }
+
+  // On a phone, the pages are well above the list that it was picked from.
+  if Window.matches_media("(max-width: 760px)") { Window.scroll_into_view("page-0") }
 }
 
 pub fn aim_at(spot: Spot?) {

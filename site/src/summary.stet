@@ -22,7 +22,20 @@ pub view Summary() {
     <div id="flags-figure" class.flagged={not desk.problems.is_empty()}>
       <dt>"Flags"</dt>
       <dd>{desk.problems.size}</dd>
-      <dd>"In {towns_in_words(desk.plan, desk.flags.map(flag => flag.town))}"</dd>
+      <dd>
+        if desk.flags.is_empty() {
+          "No mistakes found"
+        } else {
+          "In {towns_in_words(desk.plan, desk.flags.map(flag => flag.town))}"
+        }
+      </dd>
     </div>
   </dl>
+
+  // On a phone, these sections come after the pages.
+  <nav class="jumps" aria-label="Sections">
+    <a href="#flags">"Flags"</a>
+    <a href="#suggestions">"Suggestions"</a>
+    <a href="#waiting">"Stories and ads"</a>
+  </nav>
 }
