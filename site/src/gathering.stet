@@ -4,16 +4,18 @@ import ./search { Sketch }
 import ./swaps { Suggestion, check_swaps, does_no_harm }
 import ./versions { cost_of }
 
-// At most one for each page, with the cheapest first. Each is an alternative to the others.
-pub fn suggestions_for(plan: Plan) -> List<Suggestion> {
+// The few that look best, with at most one for each page. Each is an alternative to the others.
+pub fn suggestions_for(plan: Plan, limit: Size = 5) -> List<Suggestion> {
   claim every suggestion in result { is_sound(plan, suggestion) }
 
-  sketch = Sketch(plan)
-  var found = List<Suggestion>()
-  for page in 0..plan.pages.size {
+  var found = List<Suggestion>(), served_pages = Set<Size>()
+  for proposal in Sketch(plan).proposals() {
     invariant every suggestion in found { is_sound(plan, suggestion) }
 
-    suggestion = best_for_page(plan, sketch, page) else continue
+    if found.size == limit { break }
+    if served_pages.has(proposal.page) { continue }
+    suggestion = check_swaps(plan, proposal.swaps) else continue
+    served_pages.add(proposal.page)
     if not found.any(other => other.after == suggestion.after) { found.push(suggestion) }
   }
 
@@ -29,16 +31,6 @@ spec fn is_sound(plan: Plan, suggestion: Suggestion) -> Bool {
     and suggestion.cost != cost_of(plan)
 }
 
-fn best_for_page(plan: Plan, sketch: Sketch, page: Size) -> Suggestion? {
-  claim if result is some(suggestion) { is_sound(plan, suggestion) }
-
-  for swaps in sketch.proposals_for(page) {
-    if check_swaps(plan, swaps) is some(suggestion) { return suggestion }
-  }
-
-  none
-}
-
 // Takes the best suggestion again and again. Each lowers the cost, so they run out.
 pub fn gather_all(plan: Plan) -> Plan {
   claim does_no_harm(plan, result)
@@ -48,7 +40,7 @@ pub fn gather_all(plan: Plan) -> Plan {
   loop {
     invariant does_no_harm(plan, gathered) and cost_of(gathered).plates <= cost_of(plan).plates
 
-    suggestions = suggestions_for(gathered)
+    suggestions = suggestions_for(gathered, limit: 1)
     best = suggestions.first() else return gathered
     gathered = best.after
   }

@@ -1,7 +1,7 @@
 // Small plans for the tests of the rules.
 import ./items { Item, Kind, Piece, Part, PartCount }
 import ./plan { Plan, Spot }
-import ./towns { Town }
+import ./towns { Town, all_towns }
 
 // Black-only pages of five slots. The first four are boxes, and the last is a strip.
 pub fn blank_plan(page_count: Int) -> Plan {
@@ -19,4 +19,28 @@ pub fn add(edit plan: Plan, kind: Kind, towns: List<Town>, parts: PartCount = 1)
 
 pub fn put(edit plan: Plan, spot: Spot, towns: List<Town>, item: Int, part: Part = 0) {
   plan.assign(spot, towns, Piece { item, part })
+}
+
+// A full paper in which every third page is in color, every seventh slot is local, and each of the
+// first few pages starts a story that ends near the back.
+pub fn large_plan(page_count: Size) -> Plan {
+  var plan = blank_plan(page_count)
+  for page in 0..page_count {
+    plan.set_up_page(page, "News", :boxes, page % 3 == 0)
+    for slot in 0..5 {
+      number = page * 5 + slot
+      put(edit plan, at(page, slot), all_towns, add(edit plan, :filler, []))
+      if number % 7 == 0 {
+        put(edit plan, at(page, slot), [number % 5], add(edit plan, :ad, [number % 5]))
+      }
+    }
+  }
+
+  for page in 0..page_count / 6 {
+    story = add(edit plan, :story, all_towns, parts: 2)
+    put(edit plan, at(page, 1), all_towns, story)
+    put(edit plan, at(page_count - 1 - page, 1), all_towns, story, part: 1)
+  }
+
+  plan
 }

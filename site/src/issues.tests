@@ -1,5 +1,5 @@
 import test_tabs { BrowserTab, css, open_tab }
-import ./helpers { blank_plan }
+import ./helpers { blank_plan, large_plan }
 
 with test_tabs
 
@@ -78,4 +78,14 @@ test "the help lists the keys" {
   tab = open_tab("/")
   tab.press("?")
   expect tab.has_text(css("dialog"), "Show Elstow")
+}
+
+test "a paper of 48 pages can be gathered" {
+  set_time_limit(3m)
+  tab = open_tab("/")
+  tab.store(:local, "plan", json.encode(large_plan(48)))
+  expect figures(tab) == ["162", "15 of 48", "2"]
+  tab.click("Apply suggestion 1")
+  tab.click("Gather all")
+  expect figures(tab) == ["111", "41 of 48", "2"]
 }

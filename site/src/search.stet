@@ -77,25 +77,31 @@ fn SketchedPage.change_with(self, index: Size, contents: Contents) -> Cost {
 }
 
 data Move { swap: Swap, change: Cost, awkwardness: (Bool, Bool, Int) }
-data Proposal { swaps: List<Swap>, change: Cost }
 
-// Returns the lists of swaps that seem to save something, best first.
-pub fn Sketch.proposals_for(self, page: Size) -> List<List<Swap>> {
-  var proposals = clearing_steps(self, page)
-  if @moves_from(page).first_where(move => is_saving(Cost.zero(), move.change)) is some(move) {
-    proposals.push(Proposal { swaps: [move.swap], change: move.change })
+// Swaps that take local items off one page.
+pub data Proposal { page: Size, swaps: List<Swap>, change: Cost }
+
+// Returns what seems to save something, best first.
+pub fn Sketch.proposals(self) -> List<Proposal> {
+  var proposals = List<Proposal>()
+  for page in 0..@pages.size {
+    proposals.append(clearing_steps(copy self, page))
+
+    // The steps begin with the move that saves most plates, which may make another page local.
+    if @moves_from(page).first_where(move => is_saving(Cost.zero(), move.change)) is some(move) {
+      proposals.push(Proposal { page, swaps: [move.swap], change: move.change })
+    }
   }
 
   proposals.retain(proposal => is_saving(Cost.zero(), proposal.change))
-  proposals.sort_by(proposal => (proposal.change.plates, proposal.change.local_pages))
-  proposals.map(proposal => proposal.swaps)
+  proposals.sorted_by(proposal => (proposal.change.plates, proposal.change.local_pages))
 }
 
 // Moves a page's local items off it one at a time, and gives a proposal for each stage. It goes on
 // past moves that save nothing, since the saving often comes only when the last item has gone.
 fn clearing_steps(take sketch: Sketch, page: Size) -> List<Proposal> {
   var steps = List<Proposal>()
-  var so_far = Proposal { swaps: [], change: Cost.zero() }
+  var so_far = Proposal { page, swaps: [], change: Cost.zero() }
   loop {
     moves = sketch.moves_from(page)
     move = moves.first() else return steps
