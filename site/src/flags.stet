@@ -94,6 +94,13 @@ pub proof fn ads_run_as_sold(plan: Plan, id: Int, ad: Item, town: Town) {
     == (plan.count(Piece { item: id }, town) != if ad.towns.has(town) { 1 } else { 0 })
 }
 
+// Nor is any part of a story missing, repeated or in the wrong town, unless it's flagged there.
+pub proof fn stories_run_once(plan: Plan, id: Int, story: Item, town: Town, part: Part) {
+  require plan.items.get(id) == story and story.kind == :story and part < story.parts
+  require not is_flagged(flags_of(plan), id, town)
+  claim plan.count(Piece { item: id, part }, town) == if story.towns.has(town) { 1 } else { 0 }
+}
+
 // A reader who meets a continued story finds its next part further on in the same edition, unless
 // the story is flagged there.
 pub proof fn readers_find_the_ending(
