@@ -36,11 +36,7 @@ view Page() {
       <Tray/>
     </aside>
     <main>
-      if desk.is_unreadable {
-        <p id="unreadable" class="alert warning">
-          "The plan that was saved in this browser couldn't be read, so this is the sample."
-        </p>
-      }
+      <StorageTrouble/>
       <Summary/>
       <Workspace/>
     </main>
@@ -57,6 +53,18 @@ view Page() {
     <toasts.ToastList/>
     <tooltips.Tooltips/>
   </div>
+}
+
+view StorageTrouble() {
+  if desk.is_unsaved {
+    <p id="unsaved" class="alert danger storage-trouble" role="alert">
+      "This browser couldn't keep your last change. Save a copy from the Issue menu."
+    </p>
+  } else if desk.is_unreadable {
+    <p id="unreadable" class="alert warning storage-trouble" role="alert">
+      "The plan that was saved in this browser couldn't be read, so this is the sample."
+    </p>
+  }
 }
 
 view Workspace() {

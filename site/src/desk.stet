@@ -9,11 +9,12 @@ import ./sample { sample_plan }
 import ./session
 import ./versions { cost_of }
 
-live saved = storage.slot("plan", sample_plan(), on.outside_change: follow_other_tab())
+live saved = storage.slot("plan", sample_plan(), shows_notice: false, on.outside_change: follow_other_tab())
 var history = undo.History<Plan>.new(max_steps: 200)
 
 pub live plan = @saved.value
 pub live is_unreadable = @saved.is_unreadable
+pub live is_unsaved = @saved.has_failed
 pub live cost = cost_of(@plan)
 pub live flags = flags_of(@plan)
 pub live problems = problems_from(@flags)

@@ -89,3 +89,13 @@ test "a paper of 48 pages can be gathered" {
   tab.click("Gather all")
   expect figures(tab) == ["111", "41 of 48", "2"]
 }
+
+test "the designer is told when a change can't be saved" {
+  tab = open_tab("/")
+  tab.set_storage_full(true)
+  tab.click("Apply suggestion 1")
+  expect tab.count(css("#unsaved")) == 1 and figures(tab)[0] == "38"
+  tab.set_storage_full(false)
+  tab.click("Undo")
+  expect tab.count(css("#unsaved")) == 0
+}

@@ -205,5 +205,8 @@ pub fn Plan.remove_page(edit self, index: Size) {
 fn unused_id(ids: [Int]) -> Int {
   claim not ids.has(result)
 
-  (ids.max() else 0) + 1
+  var id = ids.size + 1
+  while ids.has(id) { id += 1 }
+
+  id
 }

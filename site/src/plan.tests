@@ -61,3 +61,12 @@ test "a saved plan reads back, unless a slot holds something unknown" {
   expect json.try_decode<Plan>(saved.replace(`"part":0`, `"part":1`)) is none
   expect json.try_decode<Plan>(saved.replace("boxes", "full")) is none
 }
+
+test "an item can be added to a file's plan, whatever ids that has" {
+  var plan = blank_plan(0)
+  _ = add(edit plan, :story, [0])
+  saved = json.encode(plan).replace("[[1,", "[[{Int.max_value()},")
+  plan = json.decode<Plan>(saved)
+  _ = add(edit plan, :story, [0])
+  expect plan.items.keys() == [Int.max_value(), 2]
+}
