@@ -17,7 +17,9 @@
 }
 
 body { background: var(--desk) }
-.app button:not(.plain, .ghost, .primary, .link, [role], .pages > li > *, [aria-pressed="true"]) { box-shadow: inset 0 0 0 1px var(--rule) }
+.app button:not(.plain, .ghost, .primary, .link, [role], th *, .pages > li > *, [aria-pressed="true"]) {
+  box-shadow: inset 0 0 0 1px var(--rule);
+}
 
 /* Towns */
 
@@ -27,7 +29,13 @@ body { background: var(--desk) }
 .town-3 { --town: #ab5f00 }
 .town-4 { --town: #c0337d }
 
-.towns { display: inline-flex; flex: none; width: fit-content; border-radius: 4px; overflow: hidden }
+.towns {
+  display: inline-flex;
+  flex: none;
+  width: fit-content;
+  border-radius: 4px;
+  overflow: hidden;
+}
 .town {
   display: inline-grid;
   place-items: center;
@@ -42,7 +50,14 @@ body { background: var(--desk) }
 }
 .towns .town { border-radius: 0 }
 
-.inks { flex: none; width: 9px; height: 9px; border-radius: 2px; outline: 1px solid var(--rule); background: #111 }
+.inks {
+  flex: none;
+  width: 9px;
+  height: 9px;
+  border-radius: 2px;
+  outline: 1px solid var(--rule);
+  background: #111;
+}
 .inks.color {
   width: 32px;
   background: linear-gradient(90deg, #00a6e0 25%, #e5308c 0 50%, #ffd900 0 75%, #111 0);
@@ -91,16 +106,40 @@ body { background: var(--desk) }
 .app > aside { position: relative; overflow: auto; padding: 14px; background: var(--panel) }
 .app > aside h2 { margin: 0; font: 700 18px/1.3 var(--serif) }
 .app > aside section { outline: none }
-.review { grid-area: review; display: grid; align-content: start; gap: 20px; border-left: 1px solid var(--rule) }
+.review {
+  grid-area: review;
+  display: grid;
+  align-content: start;
+  gap: 20px;
+  border-left: 1px solid var(--rule);
+}
 
 /* The sharing map */
 
-.sharing-map { margin: 12px 0; padding: 6px 8px; border-radius: var(--radius); background: var(--panel); overflow-x: auto }
+.sharing-map {
+  margin: 12px 0;
+  padding: 6px 8px;
+  border-radius: var(--radius);
+  background: var(--panel);
+  overflow-x: auto;
+}
 .sharing-map svg { display: block; width: 100%; height: auto; margin-inline: auto }
-.sharing-map figcaption { position: sticky; left: 0; margin: 2px 0 0; font-size: 12px; text-align: center }
+.sharing-map figcaption {
+  position: sticky;
+  left: 0;
+  margin: 2px 0 0;
+  font-size: 12px;
+  text-align: center;
+}
 .strand { pointer-events: none; transition: opacity 0.2s }
 .strand.dimmed { opacity: 0.2 }
-.strand path { fill: none; stroke: var(--town); stroke-width: 3.5; stroke-linecap: round; transition: d 0.5s }
+.strand path {
+  fill: none;
+  stroke: var(--town);
+  stroke-width: 3.5;
+  stroke-linecap: round;
+  transition: d 0.5s;
+}
 .strand text { fill: var(--foreground); font-size: 12px; font-weight: 600; text-anchor: end }
 .crossing { cursor: pointer }
 .crossing .target { fill: transparent }
@@ -113,7 +152,17 @@ body { background: var(--desk) }
 /* Pages */
 
 /* The chosen edition decides what a drag changes, so it stays in view. */
-.editions { position: sticky; z-index: 2; top: -14px; display: flex; flex-wrap: wrap; gap: 6px; margin: -6px -8px -6px; padding: 8px; background: var(--desk) }
+.editions {
+  position: sticky;
+  z-index: 2;
+  top: -14px;
+  display: flex;
+  flex-wrap: wrap;
+  gap: 6px;
+  margin: -6px -8px -6px;
+  padding: 8px;
+  background: var(--desk);
+}
 .editions button { min-height: 30px; padding: 0 10px; gap: 6px; font-size: 13px }
 .editions button[aria-pressed="true"] { background: var(--foreground); color: var(--background) }
 
@@ -125,13 +174,30 @@ body { background: var(--desk) }
   padding: 0;
   list-style: none;
 }
-.pages > li { position: relative; display: grid; grid-template-columns: minmax(0, 1fr); align-items: stretch; margin: 0; padding: 0; border: 0; background: var(--desk) }
-.pages > li > button { position: absolute; top: 0; left: -6px; z-index: 1 }
+.pages > li {
+  position: relative;
+  display: grid;
+  grid-template-columns: minmax(0, 1fr);
+  align-items: stretch;
+  margin: 0;
+  padding: 0;
+  border: 0;
+  background: var(--desk);
+}
+.pages > li > button { position: absolute; top: -3px; left: -6px; z-index: 1 }
 .page { scroll-margin-block: 56px 12px }
 .page > header { padding-left: 20px }
 .page { display: flex; flex-direction: column; gap: 5px; width: 100%; min-width: 0; height: 100% }
 .page > header, .page > footer { display: flex; align-items: center; gap: 6px; margin: 0 }
-.page h3 { flex: 1; min-width: 0; margin: 0; overflow: hidden; font-size: 15px; text-overflow: ellipsis; white-space: nowrap }
+.page h3 {
+  flex: 1;
+  min-width: 0;
+  margin: 0;
+  overflow: hidden;
+  font-size: 15px;
+  text-overflow: ellipsis;
+  white-space: nowrap;
+}
 .add-page { margin-top: 20px }
 mark { padding-inline: 3px; background: var(--local); color: var(--foreground) }
 .folio { font-size: 19px }
@@ -189,19 +255,37 @@ button.slot:hover { outline: 1.5px solid var(--input) }
 .local .band.story::after { --type-lines: color-mix(in srgb, var(--local), var(--foreground) 10%) }
 .large .band.story::after { mask: linear-gradient(90deg, #000 48%, #0000 0 52%, #000 0) }
 
-.band.ad, .band.filler, .band.blank { align-items: center; justify-content: center; text-align: center }
-.band.ad { border: 1px solid color-mix(in srgb, var(--ad), var(--foreground) 30%); background: var(--ad) }
+.band.ad, .band.filler, .band.blank {
+  align-items: center;
+  justify-content: center;
+  text-align: center;
+}
+.band.ad {
+  border: 1px solid color-mix(in srgb, var(--ad), var(--foreground) 30%);
+  background: var(--ad);
+}
 .band.ad .headline { font: 700 11.5px/1.15 var(--font-sans) }
 .band.filler .headline { font-style: italic; font-weight: 400 }
 .band.blank { border: 1px dashed var(--input) }
 .band.blank .headline { color: var(--muted-foreground); font: 400 11px/1.1 var(--font-sans) }
-.band.flagged { outline: 1.5px solid var(--destructive); outline-offset: -1px; background: var(--destructive-soft) }
+.band.flagged {
+  outline: 1.5px solid var(--destructive);
+  outline-offset: -1px;
+  background: var(--destructive-soft);
+}
 
-.divided .band + .band.story, .divided .band + .band.filler { border-top: 1px solid color-mix(in srgb, var(--local), var(--foreground) 20%) }
+.divided .band + .band.story, .divided .band + .band.filler {
+  border-top: 1px solid color-mix(in srgb, var(--local), var(--foreground) 20%);
+}
 .divided.large .headline { font-size: 16px }
 
 /* A small slot that's divided has room only for a line or two from each group. */
-.divided:is(.box, .strip) .band { display: block; align-content: center; line-height: 1; text-align: start }
+.divided:is(.box, .strip) .band {
+  display: block;
+  align-content: center;
+  line-height: 1;
+  text-align: start;
+}
 .divided:is(.box, .strip) .band::after { content: none }
 .divided:is(.box, .strip) .band .towns { margin-right: 3px; vertical-align: -1px }
 .divided:is(.box, .strip) .band .headline { font-size: 11.5px }
@@ -211,12 +295,23 @@ button.slot:hover { outline: 1.5px solid var(--input) }
 .turn.on { order: 2; text-align: end }
 .turn.broken { color: var(--destructive) }
 
-.band.traced, .slot.pointed-out { outline: 2.5px solid var(--ring); outline-offset: 1px; animation: arrive 0.6s }
+.band.traced, .slot.pointed-out {
+  outline: 2.5px solid var(--ring);
+  outline-offset: 1px;
+  animation: arrive 0.6s;
+}
 @keyframes arrive { from { outline-offset: 12px; outline-color: transparent } }
 
 /* The tray */
 
-.tray { grid-area: tray; display: grid; grid-template-columns: minmax(0, 1fr); align-content: start; gap: 18px; border-right: 1px solid var(--rule) }
+.tray {
+  grid-area: tray;
+  display: grid;
+  grid-template-columns: minmax(0, 1fr);
+  align-content: start;
+  gap: 18px;
+  border-right: 1px solid var(--rule);
+}
 .tray input { width: 100%; margin-top: 8px }
 .tray h3 { margin: 14px 0 2px; font-size: 12px; font-weight: 700 }
 .tray h3 small { color: var(--muted-foreground); font-weight: 400 }
@@ -226,14 +321,42 @@ button.slot:hover { outline: 1.5px solid var(--input) }
 .items li:has([aria-pressed="true"]) { background: var(--selected) }
 .items .flagged .item-title { color: var(--destructive) }
 .items .icon { color: var(--muted-foreground) }
-.item-title { display: block; flex: 1; min-width: 0; padding: 4px 6px; font: 14px/1.15 var(--serif); overflow-wrap: anywhere; text-align: start; white-space: normal }
-.item-title svg { display: inline; width: 12px; height: 12px; margin-left: 4px; vertical-align: -1px }
+.item-title {
+  display: block;
+  flex: 1;
+  min-width: 0;
+  padding: 4px 6px;
+  font: 14px/1.15 var(--serif);
+  overflow-wrap: anywhere;
+  text-align: start;
+  white-space: normal;
+}
+.item-title svg {
+  display: inline;
+  width: 12px;
+  height: 12px;
+  margin-left: 4px;
+  vertical-align: -1px;
+}
 
 .items .icon svg { width: 13px; height: 13px }
 
 /* Picking things up */
 
-.slip { display: flex; align-items: center; gap: 4px; width: 100%; margin-top: 6px; padding: 8px 8px 8px 4px; border-radius: 2px; background: var(--paper); box-shadow: 0 1px 2px #0004; cursor: grab; text-align: start; white-space: normal }
+.slip {
+  display: flex;
+  align-items: center;
+  gap: 4px;
+  width: 100%;
+  margin-top: 6px;
+  padding: 8px 8px 8px 4px;
+  border-radius: 2px;
+  background: var(--paper);
+  box-shadow: 0 1px 2px #0004;
+  cursor: grab;
+  text-align: start;
+  white-space: normal;
+}
 .slip > svg { flex: none; color: var(--muted-foreground) }
 .slip-name { flex: 1; font: 700 14px/1.15 var(--serif); overflow-wrap: anywhere }
 .slip[aria-pressed="true"] { outline: 2px solid var(--ring) }
@@ -282,7 +405,17 @@ button.slot:hover { outline: 1.5px solid var(--input) }
 /* Flags and suggestions */
 
 .notes { display: grid; gap: 8px; margin: 8px 0 0; padding: 0; list-style: none }
-.note { display: grid; gap: 3px; margin: 0; padding: 8px 10px; border: 1px solid var(--rule); border-radius: var(--radius); background: var(--paper); font-size: 13px; overflow-wrap: anywhere }
+.note {
+  display: grid;
+  gap: 3px;
+  margin: 0;
+  padding: 8px 10px;
+  border: 1px solid var(--rule);
+  border-radius: var(--radius);
+  background: var(--paper);
+  font-size: 13px;
+  overflow-wrap: anywhere;
+}
 .note h3, .note p { margin: 0; line-height: 1.35 }
 .note h3 { font: 700 15px/1.2 var(--serif) }
 .note .row { --gap: 6px }
@@ -301,7 +434,7 @@ button.slot:hover { outline: 1.5px solid var(--input) }
 /* Tables */
 
 [role="tabpanel"] { margin: 0; padding: 0 }
-.listing { margin-inline: 0; border-radius: var(--radius) }
+.listing { margin-inline: 0; padding-inline: 0; border-radius: var(--radius) }
 .listing :is(th, td):first-child { padding-left: 12px }
 .listing :is(th, td):last-child { padding-right: 12px }
 .table-intro { margin-block: 12px }
@@ -319,7 +452,14 @@ dialog.editor.roomy { width: min(62rem, 100vw - 1.5rem) }
 .editor label[for] + * { margin-top: -8px }
 
 .occupants { margin-bottom: 10px; padding: 0; outline: none; list-style: none }
-.occupants li { display: flex; align-items: center; gap: 10px; min-height: 36px; margin: 0; border-top: 1px solid var(--border) }
+.occupants li {
+  display: flex;
+  align-items: center;
+  gap: 10px;
+  min-height: 36px;
+  margin: 0;
+  border-top: 1px solid var(--border);
+}
 .occupants li:last-child { border-bottom: 1px solid var(--border) }
 .occupants .towns { flex: none }
 .occupants strong { flex: 1; font: 700 15px/1.2 var(--serif); overflow-wrap: anywhere }
@@ -331,8 +471,24 @@ dialog.editor.roomy { width: min(62rem, 100vw - 1.5rem) }
 .effects p { margin: 0; font-size: 13px }
 .editor .apart { margin-right: auto }
 
-.proofs { display: flex; justify-content: safe center; gap: 12px; margin-bottom: 14px; padding: 14px; border-radius: var(--radius); background: var(--desk); overflow-x: auto }
-.proof { display: flex; flex: 0 1 216px; flex-direction: column; gap: 6px; min-width: 166px; margin: 0 }
+.proofs {
+  display: flex;
+  justify-content: safe center;
+  gap: 12px;
+  margin-bottom: 14px;
+  padding: 14px;
+  border-radius: var(--radius);
+  background: var(--desk);
+  overflow-x: auto;
+}
+.proof {
+  display: flex;
+  flex: 0 1 216px;
+  flex-direction: column;
+  gap: 6px;
+  min-width: 166px;
+  margin: 0;
+}
 .proof .sheet { flex: none }
 .proof figcaption { margin: 0; color: var(--foreground); font-size: 12px }
 
@@ -346,7 +502,9 @@ dialog.editor.roomy { width: min(62rem, 100vw - 1.5rem) }
 .jumps { display: none }
 
 @media screen and (max-width: 1120px) {
-  .app { grid-template: "top top" auto "main review" minmax(0, 3fr) "main tray" minmax(0, 2fr) / minmax(0, 1fr) 280px }
+  .app {
+    grid-template: "top top" auto "main review" minmax(0, 3fr) "main tray" minmax(0, 2fr) / minmax(0, 1fr) 280px;
+  }
   .tray { border-top: 1px solid var(--rule); border-right: 0; border-left: 1px solid var(--rule) }
 }
 
@@ -376,6 +534,8 @@ dialog.editor.roomy { width: min(62rem, 100vw - 1.5rem) }
   .app { display: block; height: auto; print-color-adjust: exact }
   .app > main { overflow: visible }
   .checklist { max-height: none }
-  .app > aside, .tools, [role="tablist"], .hint, .add-page, .table-intro button, .pages > li > button, .page > header button { display: none }
+  .app > aside, .tools, [role="tablist"], .hint, .add-page, .table-intro button, .pages > li > button, .page > header button {
+    display: none;
+  }
   .pages > li { break-inside: avoid }
 }

@@ -82,6 +82,7 @@ view PlaceForm(spot: Spot) {
       id="piece"
       autofocus
       placeholder="Find a story, an ad or a filler"
+      no_options="Nothing has that name. Add it with New, under Stories and ads."
       mode={:auto_highlight}
       text={@query}
       options={matching_pieces(desk.plan, @query)}
