@@ -9,7 +9,9 @@ import ./sample { sample_plan }
 import ./session
 import ./versions { cost_of }
 
-live saved = storage.slot("plan", sample_plan(), shows_notice: false, on.outside_change: follow_other_tab())
+live saved =
+  storage.slot("plan", sample_plan(), shows_notice: false, on.outside_change: follow_other_tab())
+
 var history = undo.History<Plan>.new(max_steps: 200)
 
 pub live plan = @saved.value

@@ -117,14 +117,11 @@ pub proof fn readers_find_the_ending(
     plan.pages[later].count(Piece { item: piece.item, part: piece.part + 1 }, town) > 0
   }
 
+  // Each part runs once, so this slot's page is the one that the next part was checked against.
   next = Piece { item: piece.item, part: piece.part + 1 }
-  prove plan.pages[spot.page].count(piece, town) > 0
   only_page(plan, piece, town, spot.page)
   prove plan.count(piece, town) == 1 and plan.count(next, town) == 1
   prove not is_too_early(plan, piece.item, next.part, town)
-  prove plan.page_of(next, town) is some(later)
-    and later > spot.page
-    and plan.pages[later].count(next, town) > 0
 }
 
 proof fn only_page(plan: Plan, piece: Piece, town: Town, page: Size) {

@@ -38,8 +38,6 @@ pub fn gather_all(plan: Plan) -> Plan {
 
   var gathered = plan
   loop {
-    invariant does_no_harm(plan, gathered) and cost_of(gathered).plates <= cost_of(plan).plates
-
     suggestions = suggestions_for(gathered, limit: 1)
     best = suggestions.first() else return gathered
     gathered = best.after

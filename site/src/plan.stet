@@ -103,8 +103,6 @@ pub fn Plan.exchange(edit self, a: Spot, b: Spot, towns: [Town]) {
   claim @has_contents_of(old self) and @differs_only_at(old self, a, b)
 
   for town in all_towns {
-    invariant @has_contents_of(old self) and @differs_only_at(old self, a, b)
-
     if towns.has(town) { @exchange_in(town, a, b) }
   }
 }

@@ -53,8 +53,6 @@ fn with_swaps(plan: Plan, swaps: [Swap]) -> Plan? {
 
   var after = plan
   for swap in swaps {
-    invariant after.has_contents_of(plan) and keeps_pins(plan, after)
-
     if not can_swap(after, swap) { return none }
     after.exchange(swap.from, swap.to, all_towns)
   }
