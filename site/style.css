@@ -198,7 +198,8 @@ body { background: var(--desk) }
   text-overflow: ellipsis;
   white-space: nowrap;
 }
-.add-page { margin-top: 20px }
+.pages-intro { display: flex; align-items: center; gap: 12px; margin-top: 6px }
+.pages-intro .hint { flex: 1; margin: 0 }
 mark { padding-inline: 3px; background: var(--local); color: var(--foreground) }
 .folio { font-size: 19px }
 .versions { display: flex; flex: 1; flex-wrap: wrap; gap: 5px }
@@ -534,7 +535,7 @@ dialog.editor.roomy { width: min(62rem, 100vw - 1.5rem) }
   .app { display: block; height: auto; print-color-adjust: exact }
   .app > main { overflow: visible }
   .checklist { max-height: none }
-  .app > aside, .tools, [role="tablist"], .hint, .add-page, .table-intro button, .pages > li > button, .page > header button {
+  .app > aside, .tools, [role="tablist"], .hint, .pages-intro, .table-intro button, .pages > li > button, .page > header button {
     display: none;
   }
   .pages > li { break-inside: avoid }

@@ -15,10 +15,7 @@ import ./wording { towns_in_words }
 pub view Flatplan() {
   <SharingMap/>
   <EditionPicker/>
-  <p class="hint">
-    "Click a slot to fill it, or drag it onto another to swap them in {towns_in_words(desk.plan, session.shown_towns)}. "
-    <mark>"Yellow slots"</mark>" differ between towns."
-  </p>
+  <PagesIntro/>
   <Sortable
     class="pages"
     label="Pages"
@@ -35,12 +32,23 @@ pub view Flatplan() {
       }
     }
   </Sortable>
-  <button
-    class="add-page"
-    on.click={desk.change(plan => plan.add_page("News", :lead_left, is_color: false))}
-  >
-    <Icon name={icons.plus}/>"Add a page"
-  </button>
+}
+
+view PagesIntro() {
+  live towns = towns_in_words(desk.plan, session.shown_towns)
+
+  fn add_page() {
+    desk.change(plan => plan.add_page("News", :lead_left, is_color: false))
+    Window.scroll_into_view("page-{desk.plan.pages.size - 1}")
+  }
+
+  <div class="pages-intro">
+    <p class="hint">
+      "Click a slot to fill it, or drag it onto another to swap them in {@towns}. "
+      <mark>"Yellow slots"</mark>" differ."
+    </p>
+    <button class="small" on.click={add_page()}><Icon name={icons.plus}/>"Add a page"</button>
+  </div>
 }
 
 view EditionPicker() {

@@ -58,3 +58,10 @@ test "moving a story's start past its ending is flagged" {
   expect tab.texts(css(".problem p"))[0]
     == "Its ending must be on a later page than its start in all towns."
 }
+
+test "a page can be added while another has been lifted by its handle" {
+  tab = open_tab("/")
+  tab.click("Move Comment page")
+  tab.click("Add a page")
+  expect tab.count(css(".page")) == 9
+}
