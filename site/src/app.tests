@@ -13,6 +13,15 @@ test "the sample's figures, and each page's versions and plates" {
     == ["ABC", "D", "E"]
 }
 
+test "the local slots, the color pages and the flagged items are marked" {
+  tab = open_tab("/")
+  expect tab.texts(css(".slot.local .slot-name"))
+    == ["Side", "Foot right", "Top left", "Center", "Middle right", "Lead", "Foot left"]
+  expect tab.texts(css(".page:has(.inks.color) .folio")) == ["1", "3", "7", "8"]
+  expect tab.texts(css(".items .flagged .item-title"))
+    == ["Mill flats approved", "Fun run record", "Dray's Garage"]
+}
+
 test "a local slot shows every town's item, or one edition's" {
   tab = open_tab("/")
   expect tab.texts(css("#slot-1-1 .headline")) == ["Bypass inquiry opens", "Ferry fares frozen"]

@@ -19,6 +19,8 @@ test "the list has a set for each version, and warns while there are flags" {
   expect tab.texts(css("#plate-total"))
     == ["46 plates in 19 sets, one for each version of each page."]
   expect tab.is_visible("The plan still has 3 flags, so these plates would print mistakes.")
+  expect tab.texts(css("tr:has(.names) > :nth-child(-n + 3)")).last_items(6)
+    == ["P8-2", "8", "Sport", "P8-3", "8", "Sport"]
   expect tab.texts(css(".names")).last_items(6) == [
     "Ashby, Brackwell and Dunmore", "Colne", "Elstow",
     "Ashby, Brackwell and Colne", "Dunmore", "Elstow",

@@ -70,3 +70,10 @@ test "a change in another tab closes the dialog, whose slot may have changed" {
   two.click("Gather all")
   expect one.count(css("dialog")) == 0 and one.is_visible("The plan was changed in another tab.")
 }
+
+test "Take off empties the slot for every town that has the item" {
+  tab = open_tab("/")
+  tab.click(css("#slot-1-1"))
+  tab.click("Take off Ferry fares frozen")
+  expect tab.texts(css(".hole p")) == ["Page 2 has empty space in Colne, Dunmore and Elstow."]
+}

@@ -7,6 +7,11 @@ test "a suggestion says what moves, and saves what it said" {
   first = ".suggestion:first-child"
   expect tab.texts(css("{first} h3")) == ["8 plates fewer and 1 more page in common"]
   expect tab.texts(css("{first} small")) == ["Page 7, Middle right", "Page 4, Middle right"]
+  expect tab.has_text(
+    css("{first} .swap p:first-child"),
+    "Crossword / Dray's Garage / Fun run record",
+  )
+  expect tab.has_text(css("{first} .swap p:last-child"), "Lowe Opticians")
   expect tab.has_text(css(first), "This takes Dray's Garage from color to black only.")
   tab.click("Show suggestion 1")
   expect tab.count(css(".pointed-out")) == 2
