@@ -61,7 +61,11 @@ test "moving a story's start past its ending is flagged" {
 
 test "a page can be added while another has been lifted by its handle" {
   tab = open_tab("/")
-  tab.click("Move Comment page")
   tab.click("Add a page")
-  expect tab.count(css(".page")) == 9
+  tab.click("Add a page")
+
+  // The rows change height as this taller page follows the pointer, which moves whatever is below.
+  tab.click("Move Your town page")
+  tab.click("Add a page")
+  expect tab.count(css(".page")) == 11
 }
