@@ -24,3 +24,13 @@ pub fn Page.laid_out(self, layout: Layout) -> Page {
   slots = List.filled_by(layout.frames().size, i => @slots.get(i) else Slot {})
   Page { ..self, layout, slots }
 }
+
+// Whether the two pages are the same in all but what their slots hold.
+pub spec fn Page.is_set_up_as(self, other: Page) -> Bool {
+  @id == other.id
+    and @section == other.section
+    and @is_color == other.is_color
+    and @layout == other.layout
+    and @slots.size == other.slots.size
+    and every index, slot in @slots { slot.is_pinned == other.slots[index].is_pinned }
+}

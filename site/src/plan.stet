@@ -85,6 +85,7 @@ pub fn Plan.first_spot_of(self, item: Int, towns: [Town]) -> Spot? {
 // Puts a piece in a slot for some towns, in place of what they had there. None empties it.
 pub fn Plan.assign(edit self, spot: Spot, towns: [Town], held: Piece?) {
   require @has_spot(spot) and is_known(@items, held)
+  claim @is_set_up_as(old self)
   claim every town in all_towns {
     @slot(spot).pieces[town]
       == if towns.has(town) { held } else { (old self).slot(spot).pieces[town] }
@@ -100,20 +101,65 @@ pub fn Plan.assign(edit self, spot: Spot, towns: [Town], held: Piece?) {
 // Swaps what two slots hold in some towns.
 pub fn Plan.exchange(edit self, a: Spot, b: Spot, towns: [Town]) {
   require @has_spot(a) and @has_spot(b)
-  claim @has_contents_of(old self) and @differs_only_at(old self, a, b)
+  claim @is_set_up_as(old self) and @has_contents_of(old self)
+  claim @differs_only_at(old self, a, b)
 
-  for town in all_towns {
+  // The chosen towns get the swap, and the others keep what they had.
+  claim every town: Town {
+    @held_at(a, b, town)
+      == if towns.has(town) {
+        (old self).held_at(b, a, town)
+      } else {
+        (old self).held_at(a, b, town)
+      }
+  }
+
+  for town in 0..town_count {
+    invariant @is_set_up_as(old self)
+    invariant every other: Town {
+      @held_at(a, b, other)
+        == if other < town and towns.has(other) {
+          (old self).held_at(b, a, other)
+        } else {
+          (old self).held_at(a, b, other)
+        }
+    }
+
     if towns.has(town) { @exchange_in(town, a, b) }
   }
 }
 
 fn Plan.exchange_in(edit self, town: Town, a: Spot, b: Spot) {
   require @has_spot(a) and @has_spot(b)
-  claim @has_contents_of(old self) and @differs_only_at(old self, a, b)
+  claim @is_set_up_as(old self) and @has_contents_of(old self)
+  claim @differs_only_at(old self, a, b)
+  claim @held_at(a, b, town) == (old self).held_at(b, a, town)
+  claim every other: Town {
+    other == town or @held_at(a, b, other) == (old self).held_at(a, b, other)
+  }
 
   (at_a, at_b) = (@slot(a).pieces[town], @slot(b).pieces[town])
   @pages[a.page].slots[a.slot].pieces[town] = at_b
   @pages[b.page].slots[b.slot].pieces[town] = at_a
+}
+
+spec fn Plan.held_at(self, first: Spot, second: Spot, town: Town) -> (Piece?, Piece?) {
+  require @has_spot(first) and @has_spot(second)
+
+  (@slot(first).pieces[town], @slot(second).pieces[town])
+}
+
+// Whether the two plans are the same in all but what their slots hold.
+pub spec fn Plan.is_set_up_as(self, other: Plan) -> Bool {
+  @has_names_of(other) and identical(@items, other.items) and are_set_up_alike(@pages, other.pages)
+}
+
+pub spec fn Plan.has_names_of(self, other: Plan) -> Bool {
+  @title == other.title and @town_names == other.town_names
+}
+
+spec fn are_set_up_alike(pages: [Page], others: [Page]) -> Bool {
+  pages.size == others.size and every index, page in pages { page.is_set_up_as(others[index]) }
 }
 
 // Whether every edition prints just what it does in the other plan, wherever that may be.

@@ -6,6 +6,11 @@ pub type Town = Size where it < town_count
 
 pub const all_towns: List<Town> = [0, 1, 2, 3, 4]
 
+// The code and its claims both go by this list, so neither would notice a town that it left out.
+pub proof fn no_town_is_left_out(town: Town) {
+  claim all_towns.size == town_count and all_towns[town] == town
+}
+
 // Sorts the towns into groups that have equal values, given a value for each town. The groups are
 // in the order of their first towns.
 pub fn group_alike<T: Equal>(values: [T]) -> List<List<Town>> {
