@@ -151,7 +151,11 @@ spec fn Plan.held_at(self, first: Spot, second: Spot, town: Town) -> (Piece?, Pi
 
 // Whether the two plans are the same in all but what their slots hold.
 pub spec fn Plan.is_set_up_as(self, other: Plan) -> Bool {
-  @has_names_of(other) and identical(@items, other.items) and are_set_up_alike(@pages, other.pages)
+  @keeps_all_but_pages_of(other) and are_set_up_alike(@pages, other.pages)
+}
+
+spec fn Plan.keeps_all_but_pages_of(self, other: Plan) -> Bool {
+  @has_names_of(other) and identical(@items, other.items)
 }
 
 pub spec fn Plan.has_names_of(self, other: Plan) -> Bool {
@@ -179,12 +183,18 @@ pub spec fn Plan.differs_only_at(self, other: Plan, a: Spot, b: Spot) -> Bool {
 
 pub fn Plan.set_pinned(edit self, spot: Spot, is_pinned: Bool) {
   require @has_spot(spot)
+  claim @slot(spot) == Slot { ..(old self).slot(spot), is_pinned }
+  claim @keeps_all_but_pages_of(old self) and @differs_only_at(old self, spot, spot)
 
   @pages[spot.page].slots[spot.slot].is_pinned = is_pinned
 }
 
 // Returns the new item's id.
 pub fn Plan.add_item(edit self, take item: Item) -> ignorable Int {
+  claim not (old @items).has(result) and @items.get(result) == old item
+  claim @has_other_items_of(old self, result)
+  claim @has_names_of(old self) and @pages == old @pages
+
   id = unused_id(@items.keys())
   @items[id] = item
   id
@@ -192,13 +202,38 @@ pub fn Plan.add_item(edit self, take item: Item) -> ignorable Int {
 
 // If a story has fewer parts than before, those that it has lost are taken off the pages.
 pub fn Plan.replace_item(edit self, id: Int, take item: Item) {
+  claim @items.get(id) == old item and @has_other_items_of(old self, id)
+  claim @has_names_of(old self) and only_loses(@pages, old @pages, id, from_part: (old item).parts)
+
   @items[id] = item
   @pages = without_unknown(@pages, @items)
 }
 
 pub fn Plan.remove_item(edit self, id: Int) {
+  claim not @items.has(id) and @has_other_items_of(old self, id)
+  claim @has_names_of(old self) and only_loses(@pages, old @pages, id, from_part: 0)
+
   @items.retain((other, _) => other != id)
   @pages = without_unknown(@pages, @items)
+}
+
+// Whether every item but this one is as it is in the other plan.
+pub spec fn Plan.has_other_items_of(self, other: Plan, changed: Int) -> Bool {
+  every id: Int { id == changed or @items.get(id) == other.items.get(id) }
+}
+
+// Whether an item's parts from this one on have left the pages, and all else is where it was. That
+// includes what other towns have in the same slots.
+spec fn only_loses(pages: [Page], before: [Page], item: Int, from_part: Int) -> Bool {
+  are_set_up_alike(pages, before) and every index, page in before {
+    every at, slot in page.slots {
+      every town: Town {
+        is_lost =
+          slot.pieces[town] is some(piece) and piece.item == item and piece.part >= from_part
+        pages[index].slots[at].pieces[town] == if is_lost { none } else { slot.pieces[town] }
+      }
+    }
+  }
 }
 
 fn without_unknown(pages: [Page], items: Map<Int, Item>) -> List<Page> {
@@ -216,6 +251,10 @@ fn known_only(slot: Slot, items: Map<Int, Item>) -> Slot {
 
 // Adds an empty page at the end.
 pub fn Plan.add_page(edit self, take section: Text, layout: Layout, is_color: Bool) {
+  claim @keeps_all_but_pages_of(old self)
+  claim @pages.size == old @pages.size + 1 and @pages[..old @pages.size] == old @pages
+  claim every slot in @pages[old @pages.size].slots { slot == Slot {} }
+
   id = unused_id(@pages.map(page => page.id))
   slots = List.filled(layout.frames().size, Slot {})
   @pages.push(Page { id, section, is_color, layout, slots })
@@ -229,12 +268,22 @@ pub fn Plan.set_up_page(
   is_color: Bool,
 ) {
   require index < @pages.size
+  claim @keeps_all_but_pages_of(old self) and @pages.size == old @pages.size
+  claim every other, page in old @pages { other == index or @pages[other] == page }
+  claim @pages[index].section == old section
+  claim @pages[index].layout == layout and @pages[index].is_color == is_color
+  claim every at, slot in @pages[index].slots {
+    slot == ((old @pages)[index].slots.get(at) else Slot {})
+  }
 
   @pages[index] = Page { ..@pages[index].laid_out(layout), section, is_color }
 }
 
 pub fn Plan.move_page(edit self, from: Size, to: Size) {
   require from < @pages.size and to < @pages.size
+  claim @keeps_all_but_pages_of(old self) and @pages.size == old @pages.size
+  claim @pages[to] == (old @pages)[from]
+  claim all_but(@pages, to) == all_but(old @pages, from)
 
   page = @pages.remove(from)
   @pages.insert(to, page)
@@ -242,8 +291,15 @@ pub fn Plan.move_page(edit self, from: Size, to: Size) {
 
 pub fn Plan.remove_page(edit self, index: Size) {
   require index < @pages.size
+  claim @keeps_all_but_pages_of(old self) and @pages == all_but(old @pages, index)
 
   @pages.remove(index)
+}
+
+spec fn all_but(pages: [Page], index: Int) -> [Page] {
+  require 0 <= index < pages.size
+
+  pages[..index] + pages[index + 1..]
 }
 
 fn unused_id(ids: [Int]) -> Int {
