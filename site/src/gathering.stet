@@ -1,7 +1,7 @@
 // Suggestions for gathering local items onto fewer pages.
 import ./plan { Plan }
 import ./search { Sketch }
-import ./swaps { Suggestion, check_swaps, does_no_harm }
+import ./swaps { Suggestion, check_swaps, does_no_harm, is_just_swapped }
 import ./versions { cost_of }
 
 // The few that look best, with at most one for each page. Each is an alternative to the others.
@@ -25,6 +25,7 @@ pub fn suggestions_for(plan: Plan, limit: Size = 5) -> List<Suggestion> {
 
 spec fn is_sound(plan: Plan, suggestion: Suggestion) -> Bool {
   does_no_harm(plan, suggestion.after)
+    and is_just_swapped(plan, suggestion.after, suggestion.swaps)
     and suggestion.cost == cost_of(suggestion.after)
     and suggestion.cost.plates <= cost_of(plan).plates
     and suggestion.cost.local_pages <= cost_of(plan).local_pages
@@ -35,6 +36,7 @@ spec fn is_sound(plan: Plan, suggestion: Suggestion) -> Bool {
 pub fn gather_all(plan: Plan) -> Plan {
   claim does_no_harm(plan, result)
   claim cost_of(result).plates <= cost_of(plan).plates
+  claim cost_of(result).local_pages <= cost_of(plan).local_pages
 
   var gathered = plan
   loop {

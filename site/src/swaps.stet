@@ -12,7 +12,8 @@ pub data Suggestion { swaps: List<Swap>, after: Plan, cost: Cost }
 
 // What the designer can count on, whichever suggestions are taken.
 pub spec fn does_no_harm(before: Plan, after: Plan) -> Bool {
-  after.has_contents_of(before)
+  after.is_set_up_as(before)
+    and after.has_contents_of(before)
     and keeps_pins(before, after)
     and every flag in flags_of(after) { flags_of(before).has(flag) }
 }
@@ -25,9 +26,43 @@ spec fn keeps_pins(before: Plan, after: Plan) -> Bool {
   }
 }
 
+// Whether these swaps are the whole difference between the plans. Each is listed with what its
+// slots hold now, so no slot may be in two of them.
+pub spec fn is_just_swapped(before: Plan, after: Plan, swaps: [Swap]) -> Bool {
+  after.is_set_up_as(before)
+    and (every swap in swaps { is_made(before, after, swap) })
+    and (every later, swap in swaps {
+      not is_listed(swaps[..later], swap.from) and not is_listed(swaps[..later], swap.to)
+    })
+    and every spot: Spot {
+      if before.has_spot(spot) and not is_listed(swaps, spot) {
+        after.slot(spot) == before.slot(spot)
+      }
+    }
+}
+
+spec fn is_made(before: Plan, after: Plan, swap: Swap) -> Bool {
+  before.has_spot(swap.from)
+    and before.has_spot(swap.to)
+    and after.has_spot(swap.from)
+    and after.has_spot(swap.to)
+    and swap.from != swap.to
+    and before.frame(swap.from).shape == before.frame(swap.to).shape
+    and after.slot(swap.from) == before.slot(swap.to)
+    and after.slot(swap.to) == before.slot(swap.from)
+}
+
+spec fn is_listed(swaps: [Swap], spot: Spot) -> Bool {
+  any swap in swaps { spot == swap.from or spot == swap.to }
+}
+
 // Returns none unless the swaps are allowed, save something, and raise no new flag.
 pub fn check_swaps(plan: Plan, swaps: [Swap]) -> Suggestion? {
   claim if result is some(found) { does_no_harm(plan, found.after) }
+  claim if result is some(found) {
+    found.swaps == swaps and is_just_swapped(plan, found.after, swaps)
+  }
+
   claim if result is some(found) { found.cost == cost_of(found.after) }
   claim if result is some(found) {
     found.cost.plates <= cost_of(plan).plates
@@ -50,18 +85,28 @@ pub fn is_saving(before: Cost, after: Cost) -> Bool {
 
 fn with_swaps(plan: Plan, swaps: [Swap]) -> Plan? {
   claim if result is some(after) { after.has_contents_of(plan) and keeps_pins(plan, after) }
+  claim if result is some(after) { is_just_swapped(plan, after, swaps) }
 
   var after = plan
-  for swap in swaps {
-    if not can_swap(after, swap) { return none }
+  for done, swap in swaps {
+    invariant is_just_swapped(plan, after, swaps[..done])
+
+    if not can_swap(plan, swap) { return none }
+    if swaps[..done].any(earlier => earlier.touches(swap.from) or earlier.touches(swap.to)) {
+      return none
+    }
+
     after.exchange(swap.from, swap.to, all_towns)
   }
 
   after
 }
 
+fn Swap.touches(self, spot: Spot) -> Bool { @from == spot or @to == spot }
+
 fn can_swap(plan: Plan, swap: Swap) -> Bool {
-  plan.has_spot(swap.from)
+  swap.from != swap.to
+    and plan.has_spot(swap.from)
     and plan.has_spot(swap.to)
     and plan.frame(swap.from).shape == plan.frame(swap.to).shape
     and not plan.slot(swap.from).is_pinned

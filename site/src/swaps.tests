@@ -37,3 +37,13 @@ test "a swap is refused if it would put an ending before its start" {
   expect cost_after(plan, at(0, 0), at(2, 1)) is none
   expect cost_after(plan, at(0, 0), at(2, 2)) is not none
 }
+
+test "swaps are refused if they name a slot twice, since their list would mislead" {
+  first = Swap { from: at(0, 0), to: at(1, 0) }
+  expect check_swaps(two_local_pages(), [first, Swap { from: at(1, 0), to: at(2, 1) }]) is none
+
+  saving = Swap { from: at(0, 0), to: at(2, 1) }
+  expect check_swaps(two_local_pages(), [saving, Swap { from: at(1, 0), to: at(1, 0) }]) is none
+  expect check_swaps(two_local_pages(), [saving, Swap { from: at(1, 0), to: at(1, 1) }])?.cost
+    == Cost { plates: 4, local_pages: 1 }
+}
