@@ -19,6 +19,10 @@ pub fn Page.count(self, piece: Piece, town: Town) -> Int {
   @slots.count(slot => slot.pieces[town] == piece)
 }
 
+pub spec fn Page.has(self, piece: Piece, town: Town) -> Bool {
+  any slot in @slots { slot.pieces[town] == piece }
+}
+
 // The same page in another layout. Slots keep their contents in order, as far as there's room.
 pub fn Page.laid_out(self, layout: Layout) -> Page {
   slots = List.filled_by(layout.frames().size, i => @slots.get(i) else Slot {})

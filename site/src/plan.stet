@@ -63,12 +63,25 @@ pub fn Plan.has_ad_at(self, spot: Spot) -> Bool {
 
 // How many times an edition prints this piece.
 pub fn Plan.count(self, piece: Piece, town: Town) -> Int {
+  claim result == @pages.sum(page => page.slots.count(slot => slot.pieces[town] == piece))
+
   @pages.sum(page => page.count(piece, town))
 }
 
 // The first page on which an edition prints this piece.
 pub fn Plan.page_of(self, piece: Piece, town: Town) -> Int? {
+  claim @is_first_page(result, piece, town)
+
   @pages.find_where(page => page.count(piece, town) > 0)
+}
+
+// Whether that's where a reader of this edition first meets the piece. None says that they never
+// do.
+pub spec fn Plan.is_first_page(self, found: Int?, piece: Piece, town: Town) -> Bool {
+  first = found else return every page in @pages { not page.has(piece, town) }
+  0 <= first < @pages.size
+    and @pages[first].has(piece, town)
+    and every earlier in 0..first { not @pages[earlier].has(piece, town) }
 }
 
 // The first slot that holds any part of an item in one of these towns.

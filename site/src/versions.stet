@@ -1,5 +1,5 @@
 // Which editions can share a page, and the plates that follow from that.
-import ./items { Piece }
+import ./items { Piece, max_parts }
 import ./pages { Page, Slot }
 import ./plan { Plan }
 import ./towns { Town, all_towns, group_alike }
@@ -12,12 +12,25 @@ pub data Print { piece: Piece, previous_page: Int? = none, next_page: Int? = non
 pub fn print_in(plan: Plan, slot: Slot, town: Town) -> Print? {
   claim result?.piece == slot.pieces[town]
 
+  // The "From" and "Turn to" lines give this edition's own pages, and never another's.
+  claim if result is some(print) {
+    leads_to(plan, town, print.piece.item, print.piece.part - 1, print.previous_page)
+      and leads_to(plan, town, print.piece.item, print.piece.part + 1, print.next_page)
+  }
+
   piece = try slot.pieces[town]
   Print {
     piece,
     previous_page: page_of_part(plan, piece.item, piece.part - 1, town),
     next_page: page_of_part(plan, piece.item, piece.part + 1, town),
   }
+}
+
+// Whether a line has the page on which this edition first prints that part of a story. It has none
+// if the edition lacks the part, or there's no such part.
+spec fn leads_to(plan: Plan, town: Town, item: Int, part: Int, line: Int?) -> Bool {
+  if part < 0 or part >= max_parts { return line is none }
+  plan.is_first_page(line, Piece { item, part }, town)
 }
 
 fn page_of_part(plan: Plan, item: Int, part: Int, town: Town) -> Int? {
@@ -27,6 +40,15 @@ fn page_of_part(plan: Plan, item: Int, part: Int, town: Town) -> Int? {
 
 // The towns that match in one slot.
 pub fn slot_groups(plan: Plan, slot: Slot) -> List<List<Town>> {
+  claim every town in all_towns { result.count(group => group.has(town)) == 1 }
+  claim every group in result {
+    not group.is_empty() and every a in group {
+      every b in all_towns {
+        group.has(b) == (print_in(plan, slot, a) == print_in(plan, slot, b))
+      }
+    }
+  }
+
   group_alike(all_towns.map(town => print_in(plan, slot, town)))
 }
 
@@ -56,6 +78,24 @@ pub fn versions_of(plan: Plan, page: Page) -> List<List<Town>> {
 
 spec fn every_slot_matches(plan: Plan, page: Page, a: Town, b: Town) -> Bool {
   every slot in page.slots { print_in(plan, slot, a) == print_in(plan, slot, b) }
+}
+
+// No reader is sent to another town's page. Whichever of a version's towns its plate is made from,
+// the "Turn to" line is right for them all.
+pub proof fn shared_lines_lead_home(
+  plan: Plan,
+  page: Page,
+  version: List<Town>,
+  slot: Slot,
+  maker: Town,
+  reader: Town,
+) {
+  require versions_of(plan, page).has(version) and page.slots.has(slot)
+  require version.has(maker) and version.has(reader)
+  claim if print_in(plan, slot, maker) is some(print) {
+    leads_to(plan, reader, print.piece.item, print.piece.part - 1, print.previous_page)
+      and leads_to(plan, reader, print.piece.item, print.piece.part + 1, print.next_page)
+  }
 }
 
 // A color page takes a plate each for cyan, magenta, yellow and black.

@@ -36,6 +36,22 @@ test "a continuation's page number is part of what's printed, at both ends" {
   expect versions(plan, 2) == [[0], [1, 2, 3, 4]]
 }
 
+test "each edition's lines have its own pages, or none if it lacks the part" {
+  var plan = blank_plan(5)
+  story = add(edit plan, :story, all_towns, parts: 3)
+  put(edit plan, at(0, 0), [0, 2, 4], story)
+  put(edit plan, at(1, 0), [1, 4], story)
+  put(edit plan, at(2, 0), all_towns, story, part: 1)
+  put(edit plan, at(3, 0), [0, 3, 4], story, part: 2)
+  put(edit plan, at(4, 0), [1, 4], story, part: 2)
+
+  // The last town has the start and the ending twice each, and its lines give the first.
+  prints = all_towns.filter_map(town => print_in(plan, plan.slot(at(2, 0)), town))
+  expect prints.map(print => print.previous_page else -1) == [0, 1, 0, -1, 0]
+  expect prints.map(print => print.next_page else -1) == [3, 4, -1, 3, 3]
+  expect versions(plan, 2) == [[0, 4], [1], [2], [3]]
+}
+
 test "each version takes four plates in color, and one in black" {
   var plan = blank_plan(3)
   plan.set_up_page(0, "Front", :boxes, true)
