@@ -1,7 +1,7 @@
 // What's wrong in each edition: things that are missing, repeated, unwanted or cut short.
 import ./items { Item, Part, Piece }
 import ./plan { Plan, Spot }
-import ./towns { Town, all_towns }
+import ./towns { Town, all_towns, town_count }
 
 pub type Fault =
   | missing   // None of it is in an edition that should have it.
@@ -23,7 +23,34 @@ spec fn is_right(plan: Plan, id: Int, item: Item, town: Town) -> Bool {
   if is_absent { not item.must_run_in(town) } else { item.may_run_in(town) and is_whole }
 }
 
+// What each fault says of an edition.
+pub spec fn has_fault(plan: Plan, id: Int, item: Item, town: Town, fault: Fault) -> Bool {
+  is_absent = every part in 0..item.parts { plan.count(Piece { item: id, part }, town) == 0 }
+  is_for_town = item.towns.has(town)
+  belongs = not is_absent and (is_for_town or item.kind == :filler)
+  match fault {
+    :missing => is_absent and is_for_town and item.kind != :filler
+    :unwanted => not is_absent and not belongs
+    :repeated(part) =>
+      belongs and part < item.parts and plan.count(Piece { item: id, part }, town) > 1
+    :lacks(part) =>
+      belongs and part < item.parts and plan.count(Piece { item: id, part }, town) == 0
+    :too_early(part) => belongs and part < item.parts and is_out_of_order(plan, id, part, town)
+  }
+}
+
+// Whether the edition has this part and the one before it, and a reader meets this one no later.
+spec fn is_out_of_order(plan: Plan, item: Int, part: Part, town: Town) -> Bool {
+  if part == 0 { return false }
+  page = plan.page_of(Piece { item, part }, town) else return false
+  previous = Piece { item, part: part - 1 }
+  plan.count(previous, town) > 0
+    and every earlier in 0..page { not plan.pages[earlier].has(previous, town) }
+}
+
 fn is_too_early(plan: Plan, item: Int, part: Part, town: Town) -> Bool {
+  claim result == is_out_of_order(plan, item, part, town)
+
   if part == 0 { return false }
   page = plan.page_of(Piece { item, part }, town) else return false
   previous = plan.page_of(Piece { item, part: part - 1 }, town) else return false
@@ -32,6 +59,7 @@ fn is_too_early(plan: Plan, item: Int, part: Part, town: Town) -> Bool {
 
 pub fn faults_of(plan: Plan, id: Int, item: Item, town: Town) -> List<Fault> {
   claim result.is_empty() == is_right(plan, id, item, town)
+  claim every fault: Fault { result.has(fault) == has_fault(plan, id, item, town, fault) }
 
   counts = List.filled_by(item.parts, part => plan.count(Piece { item: id, part }, town))
   if counts.all(count => count == 0) {
@@ -57,8 +85,15 @@ pub fn flags_of(plan: Plan) -> List<Flag> {
     }
   }
 
+  // Each flag names a fault that its edition has, and each fault has a flag.
+  claim every flag: Flag { result.has(flag) == is_true(plan, flag) }
+
   var flags = List<Flag>()
   for id, item in plan.items {
+    invariant every flag: Flag {
+      flags.has(flag) == (not _rest.has(flag.item) and is_true(plan, flag))
+    }
+
     invariant every other, checked in plan.items {
       every town in all_towns {
         is_flagged(flags, other, town)
@@ -72,17 +107,53 @@ pub fn flags_of(plan: Plan) -> List<Flag> {
   flags
 }
 
+pub spec fn is_true(plan: Plan, flag: Flag) -> Bool {
+  plan.items.get(flag.item) is some(item)
+    and has_fault(plan, flag.item, item, flag.town, flag.fault)
+}
+
 fn flags_on(plan: Plan, id: Int, item: Item) -> List<Flag> {
+  claim every flag: Flag {
+    result.has(flag) == (flag.item == id and has_fault(plan, id, item, flag.town, flag.fault))
+  }
+
   claim every flag in result { flag.item == id }
   claim every town in all_towns {
     is_flagged(result, id, town) == not is_right(plan, id, item, town)
   }
 
-  all_towns.flat_map(town => faults_of(plan, id, item, town)
-    .map(fault => Flag { item: id, town, fault }))
+  var flags = List<Flag>()
+  for town in 0..town_count {
+    invariant every flag: Flag {
+      flags.has(flag)
+        == (flag.item == id
+          and flag.town < town
+          and has_fault(plan, id, item, flag.town, flag.fault))
+    }
+
+    invariant every other in all_towns {
+      is_flagged(flags, id, other) == (other < town and not is_right(plan, id, item, other))
+    }
+
+    flags.append(flags_in(plan, id, item, town))
+  }
+
+  flags
+}
+
+fn flags_in(plan: Plan, id: Int, item: Item, town: Town) -> List<Flag> {
+  claim result.is_empty() == is_right(plan, id, item, town)
+  claim every flag: Flag {
+    result.has(flag)
+      == (flag.item == id and flag.town == town and has_fault(plan, id, item, town, flag.fault))
+  }
+
+  faults_of(plan, id, item, town).map(fault => Flag { item: id, town, fault })
 }
 
 pub fn is_flagged(flags: [Flag], item: Int, town: Town) -> Bool {
+  claim result == any flag in flags { flag.item == item and flag.town == town }
+
   flags.any(flag => flag.item == item and flag.town == town)
 }
 
@@ -99,6 +170,35 @@ pub proof fn stories_run_once(plan: Plan, id: Int, story: Item, town: Town, part
   require plan.items.get(id) == story and story.kind == :story and part < story.parts
   require not is_flagged(flags_of(plan), id, town)
   claim plan.count(Piece { item: id, part }, town) == if story.towns.has(town) { 1 } else { 0 }
+}
+
+// Said of the slots themselves, with no counting: nobody gets the same thing twice unless it's
+// flagged.
+pub proof fn nothing_runs_twice(plan: Plan, piece: Piece, town: Town, a: Spot, b: Spot) {
+  require plan.prints(piece, town, a) and plan.prints(piece, town, b)
+  require not is_flagged(flags_of(plan), piece.item, town)
+  claim a == b
+
+  only_page(plan, piece, town, a.page)
+  only_page(plan, piece, town, b.page)
+  prove plan.count(piece, town) == 1
+  prove a.page == b.page
+  prove plan.pages[a.page].count(piece, town) == 1
+}
+
+// Nor does an advertiser pay for an edition and get no slot in it, or get a slot in one for
+// nothing.
+pub proof fn advertisers_get_what_they_bought(plan: Plan, id: Int, ad: Item, town: Town) {
+  require plan.items.get(id) == ad and ad.kind == :ad
+  require not is_flagged(flags_of(plan), id, town)
+  claim ad.towns.has(town) == any page in plan.pages { page.has(Piece { item: id }, town) }
+
+  ads_run_as_sold(plan, id, ad, town)
+  is_counted(plan, Piece { item: id }, town)
+}
+
+proof fn is_counted(plan: Plan, piece: Piece, town: Town) {
+  claim (plan.count(piece, town) > 0) == any page in plan.pages { page.has(piece, town) }
 }
 
 // A reader who meets a continued story finds its next part further on in the same edition, unless

@@ -61,6 +61,14 @@ pub fn Plan.has_ad_at(self, spot: Spot) -> Bool {
   @slot(spot).pieces.any(held => held is some(piece) and @items.get(piece.item)?.kind == Kind.ad)
 }
 
+// Whether an edition prints this piece in this slot. Claims use it to speak of the slots
+// themselves.
+pub spec fn Plan.prints(self, piece: Piece, town: Town, spot: Spot) -> Bool {
+  spot.page < @pages.size
+    and spot.slot < @pages[spot.page].slots.size
+    and @pages[spot.page].slots[spot.slot].pieces[town] == piece
+}
+
 // How many times an edition prints this piece.
 pub fn Plan.count(self, piece: Piece, town: Town) -> Int {
   claim result == @pages.sum(page => page.slots.count(slot => slot.pieces[town] == piece))
