@@ -2,9 +2,8 @@
 import storage
 import extra/undo
 import widgets/toasts
-import ./flags { flags_of }
 import ./plan { Plan }
-import ./problems { problems_from }
+import ./problems { review_of }
 import ./sample { sample_plan }
 import ./session
 import ./versions { cost_of }
@@ -14,12 +13,14 @@ live saved =
 
 var history = undo.History<Plan>.new(max_steps: 200)
 
+live review = review_of(@plan)
+
 pub live plan = @saved.value
 pub live is_unreadable = @saved.is_unreadable
 pub live is_unsaved = @saved.has_failed
 pub live cost = cost_of(@plan)
-pub live flags = flags_of(@plan)
-pub live problems = problems_from(@flags)
+pub live flags = @review.flags
+pub live problems = @review.problems
 pub live can_undo = @history.can_undo()
 pub live can_redo = @history.can_redo()
 

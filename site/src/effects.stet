@@ -1,13 +1,12 @@
 // Tells the designer what a change would do, before it's made.
 import ./desk
-import ./flags { flags_of }
 import ./plan { Plan }
-import ./problems { problems_from }
+import ./problems { problems_raised }
 import ./versions { cost_of }
 
 pub view Effects(after: Plan) {
   live plates = cost_of(after).plates
-  live raised = problems_from(flags_of(after).filter(flag => not desk.flags.has(flag)))
+  live raised = problems_raised(desk.flags, after)
 
   <div class="effects" role="status">
     <p>{plates_in_words(desk.cost.plates, @plates)}</p>

@@ -1,5 +1,5 @@
 // The flags as the designer reads them: each fault once, with all the towns that have it.
-import ./flags { Fault, Flag }
+import ./flags { Fault, Flag, flags_of, is_true }
 import ./items { Item, Part, Piece }
 import ./pages { Page }
 import ./plan { Plan }
@@ -8,7 +8,50 @@ import ./wording { listed, part_name, towns_in_words }
 
 pub data Problem { item: Int, fault: Fault, towns: List<Town> }
 
-pub fn problems_from(flags: [Flag]) -> List<Problem> {
+// `problems` is the list that the designer reads, and `flags` marks the same faults on the pages.
+pub data Review { flags: List<Flag>, problems: List<Problem> }
+
+pub fn review_of(plan: Plan) -> Review {
+  claim result.flags == flags_of(plan)
+
+  // The list has each fault of each edition, and none that isn't there.
+  claim every flag: Flag { is_listed(result.problems, flag) == is_true(plan, flag) }
+
+  flags = flags_of(plan)
+  Review { flags, problems: problems_from(flags) }
+}
+
+// What a change would add to the list, given the flags that there are now.
+pub fn problems_raised(flags: [Flag], after: Plan) -> List<Problem> {
+  claim every flag: Flag {
+    is_listed(result, flag) == (is_true(after, flag) and not flags.has(flag))
+  }
+
+  problems_from(flags_of(after).filter(flag => not flags.has(flag)))
+}
+
+// An ad that's left out of an edition which it was sold for never goes unseen.
+pub proof fn missing_ads_are_listed(plan: Plan, id: Int, ad: Item, town: Town) {
+  require plan.items.get(id) == ad and ad.kind == :ad and ad.towns.has(town)
+  require every page in plan.pages { not page.has(Piece { item: id }, town) }
+  claim is_listed(review_of(plan).problems, Flag { item: id, town, fault: :missing })
+}
+
+spec fn is_listed(problems: [Problem], flag: Flag) -> Bool {
+  any problem in problems {
+    problem.item == flag.item and problem.fault == flag.fault and problem.towns.has(flag.town)
+  }
+}
+
+fn problems_from(flags: [Flag]) -> List<Problem> {
+  claim every flag: Flag { is_listed(result, flag) == flags.has(flag) }
+  claim every problem in result { not problem.towns.is_empty() }
+  claim every later, problem in result {
+    every earlier in result[..later] {
+      (earlier.item, earlier.fault) != (problem.item, problem.fault)
+    }
+  }
+
   flags
     .group_by(flag => (flag.item, flag.fault))
     .map(((item, fault), alike) => Problem { item, fault, towns: alike.map(flag => flag.town) })
@@ -54,5 +97,9 @@ fn Problem.pages_with(self, plan: Plan, part: Part) -> Text {
 
 // The towns that would print a hole somewhere on this page.
 pub fn towns_with_holes(page: Page) -> List<Town> {
+  claim every town: Town {
+    result.has(town) == any slot in page.slots { slot.pieces[town] is none }
+  }
+
   all_towns.filter(town => page.slots.any(slot => slot.pieces[town] is none))
 }

@@ -1,8 +1,7 @@
-import ./flags { flags_of }
 import ./helpers { add, at, blank_plan, put }
 
 fn sentences(plan: Plan) -> List<Text> {
-  problems_from(flags_of(plan)).map(problem => problem.in_words(plan))
+  review_of(plan).problems.map(problem => problem.in_words(plan))
 }
 
 test "an ad's faults are each said once, with their towns" {
