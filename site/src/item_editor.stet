@@ -5,7 +5,7 @@ import ./controls { Editor, TownPicker }
 import ./desk
 import ./effects { Effects }
 import ./items { Item, Kind, PartCount }
-import ./plan { Plan }
+import ./names { Objection, objection_to_item, with_item }
 import ./session
 import ./towns { all_towns }
 
@@ -23,8 +23,8 @@ pub view ItemEditor(id: Int?, first: Item) {
     parts: if @kind == :story { @parts } else { 1 },
   }
 
-  live objection = objection_to(desk.plan, id, @item)
-  live is_ready = not @item.title.is_empty() and @objection is none
+  live objection = objection_to_item(desk.plan, id, @item)
+  live is_ready = @objection is none
   live after = with_item(desk.plan, id, @item)
 
   fn save() {
@@ -65,7 +65,7 @@ pub view ItemEditor(id: Int?, first: Item) {
           </select>
         </label>
       }
-      if @objection is some(reason) {
+      if @objection is some(objection) and complaint_about(objection) is some(reason) {
         <p class="danger" role="alert">{reason}</p>
       } else if id is not none and @is_ready and @item != first {
         <Effects after={@after}/>
@@ -90,19 +90,14 @@ table title_label(kind: Kind) -> Str {
   :filler => "Name"
 }
 
-// Two items with one title would look like the same thing on a page, yet need different plates.
-fn objection_to(plan: Plan, id: Int?, item: Item) -> Str? {
-  name = unicode.name_key(item.title)
-  if plan.items.any((other_id, other) => id != other_id and unicode.name_key(other.title) == name) {
-    return "Another item already has that name."
+// A field that's still blank needs no telling off.
+fn complaint_about(objection: Objection) -> Text? {
+  match objection {
+    :unnamed_item => none
+    :same_items(_) => "Another item already has that name."
+    :for_no_town(_) => "Choose at least one town."
+    else => objection.in_words()
   }
-
-  if item.towns.is_empty() { "Choose at least one town." } else { none }
-}
-
-fn with_item(take plan: Plan, id: Int?, item: Item) -> Plan {
-  if id is some(known) { plan.replace_item(known, item) } else { plan.add_item(item) }
-  plan
 }
 
 fn delete(id: Int, title: Str) {

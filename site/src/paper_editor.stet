@@ -2,22 +2,21 @@
 import unicode
 import ./controls { Editor }
 import ./desk
+import ./names { objection_to_paper }
+import ./plan { Plan }
 import ./session
-import ./towns { all_towns, town_count }
+import ./towns { all_towns }
 
 pub view PaperEditor() {
   var title = desk.plan.title
   var names = desk.plan.town_names
 
-  live objection = objection_to(@title, @names)
+  live after = renamed(desk.plan, @title, @names)
+  live objection = objection_to_paper(@after.title, @after.town_names)
 
   fn save() {
     if @objection is not none { return }
-    desk.change(plan => {
-      plan.title = unicode.trim(@title)
-      for town in all_towns { plan.town_names[town] = unicode.trim(@names[town]) }
-    })
-
+    desk.replace_plan(copy @after)
     session.close()
   }
 
@@ -29,18 +28,15 @@ pub view PaperEditor() {
           <label>"Town {town + 1}" <input class="town-{town}" value={edit @names[town]}/></label>
         }
       </div>
-      if @objection is some(reason) { <p class="danger" role="alert">{reason}</p> }
+      if @objection is some(reason) { <p class="danger" role="alert">{reason.in_words()}</p> }
       <footer><button class="primary" disabled={@objection is not none}>"Save"</button></footer>
     </form>
   </Editor>
 }
 
-fn objection_to(title: Str, names: [Text]) -> Str? {
-  if unicode.trim(title).is_empty() { return "The paper needs a title." }
-  if names.any(name => unicode.trim(name).is_empty()) { return "Every town needs a name." }
-  if Set.of(names.map(name => unicode.name_key(name))).size < town_count {
-    return "Two towns have the same name."
-  }
+fn renamed(take plan: Plan, title: Str, names: [Text]) -> Plan {
+  plan.title = unicode.trim(title)
+  for town in all_towns { plan.town_names[town] = unicode.trim(names[town]) }
 
-  none
+  plan
 }
