@@ -497,6 +497,7 @@ dialog.editor.roomy { width: min(62rem, 100vw - 1.5rem) }
 .town-names input { border-left: 5px solid var(--town) }
 .help { display: grid; gap: 8px; margin-bottom: 16px; padding-left: 1.2em }
 .storage-trouble { position: sticky; z-index: 3; top: 0; margin-bottom: 12px }
+.name-trouble { margin-bottom: 12px }
 
 /* Smaller windows, and paper */
 

@@ -12,6 +12,7 @@ import ./help { Help }
 import ./item_editor { ItemEditor }
 import ./items { Item }
 import ./keys
+import ./names { objection_to_plan }
 import ./page_editor { PageEditor }
 import ./paper_editor { PaperEditor }
 import ./plate_table { PlateTable }
@@ -37,6 +38,7 @@ view Page() {
     </aside>
     <main>
       <StorageTrouble/>
+      <NameTrouble/>
       <Summary/>
       <Workspace/>
     </main>
@@ -63,6 +65,17 @@ view StorageTrouble() {
   } else if desk.is_unreadable {
     <p id="unreadable" class="alert warning storage-trouble" role="alert">
       "The plan that was saved in this browser couldn't be read, so this is the sample."
+    </p>
+  }
+}
+
+// The browser may hold a plan that was opened before files were checked. It's kept, to be mended.
+view NameTrouble() {
+  live objection = objection_to_plan(desk.plan)
+
+  if @objection is some(objection) {
+    <p id="misnamed" class="alert warning name-trouble" role="alert">
+      "{objection.in_words()} Until that's mended, a saved copy of this plan won't open."
     </p>
   }
 }

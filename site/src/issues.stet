@@ -1,14 +1,14 @@
 // Starting another issue, and keeping one in a file.
 import browser
-import json
 import widgets/dialog
 import widgets/toasts
+import ./copies { read_copy, write_copy }
 import ./desk
 import ./plan { Plan }
 import ./sample { sample_plan }
 
 pub fn download() {
-  Files.download(File([json.encode(desk.plan)], "page-plan.json"))
+  Files.download(File([write_copy(desk.plan)], "page-plan.json"))
 }
 
 pub action start_blank() {
@@ -26,12 +26,15 @@ pub action load_sample() {
 pub action open_file(file: File) {
   skip if running
 
-  plan = json.try_decode<Plan>((await Files.read_text(file)) else "") else {
-    toasts.show("That file isn't a plan from Common Pages, so nothing has changed.", kind: :error)
-    return
+  match read_copy((await Files.read_text(file)) else "") {
+    :plan(plan) => if await may_replace("Open “{plan.title}”?", "Open") { desk.replace_plan(plan) }
+    :not_a_plan =>
+      toasts.show("That file isn't a plan from Common Pages, so nothing has changed.", kind: :error)
+    :refused(objection) => toasts.show(
+      "That file wasn't opened, so nothing has changed. {objection.in_words()}",
+      kind: :error,
+    )
   }
-
-  if await may_replace("Open “{plan.title}”?", "Open") { desk.replace_plan(plan) }
 }
 
 fn may_replace(question: Str, accept: Str) -> Bool {

@@ -1,5 +1,8 @@
-import test_tabs { BrowserTab, css, open_tab }
+import json
+import test_tabs { BrowserTab, css, open_tab, wait }
 import ./helpers { blank_plan, large_plan }
+import ./items { Item }
+import ./towns { all_towns }
 
 with test_tabs
 
@@ -42,6 +45,57 @@ test "a saved copy opens in another browser, and a damaged one is refused" {
   open_text(other, saved)
   other.click("Open")
   expect figures(other) == ["29", "5 of 8", "3"]
+}
+
+test "a file is refused, with the reason, if its names or towns couldn't have been typed in" {
+  var twins = blank_plan(1), nameless = blank_plan(1)
+  twins.town_names = ["Ashby", "Ashby", "Ashby", "Ashby", "Ashby"]
+  nameless.town_names = ["", "", "", "", ""]
+
+  var one_title = blank_plan(1), unsold = blank_plan(1)
+  for town in all_towns {
+    one_title.add_item(Item { kind: :story, title: "Fair", towns: [town] })
+  }
+
+  unsold.add_item(Item { kind: :ad, title: "Fair", towns: [] })
+
+  tab = open_tab("/")
+  for (plan, reason) in [
+    (twins, "Two towns have the same name."),
+    (nameless, "Every town needs a name."),
+    (one_title, "Two items are called “Fair”."),
+    (unsold, "“Fair” is for no town."),
+  ] {
+    open_text(tab, write_copy(plan))
+    expect tab.is_visible("That file wasn't opened, so nothing has changed. {reason}")
+    expect tab.count(css("dialog")) == 0 and figures(tab) == ["46", "2 of 8", "3"]
+    wait(1m)
+  }
+}
+
+test "a plan that the browser already has is kept, with a warning until its names are mended" {
+  var plan = blank_plan(1)
+  plan.town_names[4] = "a"
+  for town in 0..2 {
+    plan.add_item(Item { kind: :story, title: "Fair", towns: [town] })
+  }
+
+  tab = open_tab("/")
+  expect tab.count(css("#misnamed")) == 0
+  tab.store(:local, "plan", json.encode(plan))
+  tab.reload()
+  expect figures(tab) == ["1", "1 of 1", "2"]
+  expect tab.has_text(css("#misnamed"), "Two towns have the same name.")
+
+  choose(tab, "Title and towns")
+  tab.type("Town 5", "E")
+  tab.click("Save")
+  expect tab.has_text(css("#misnamed"), "Two items are called “Fair”.")
+
+  tab.click(css(".items li:last-child button.icon"))
+  tab.type("Headline", "Fete")
+  tab.click("Save")
+  expect tab.count(css("#misnamed")) == 0
 }
 
 test "a renamed town is renamed everywhere, but can't take another's name" {

@@ -1,0 +1,36 @@
+import ./helpers { add, at, blank_plan, put }
+import ./sample { sample_plan }
+
+fn small_copy() -> Text {
+  var plan = blank_plan(2)
+  put(edit plan, at(0, 0), [2], add(edit plan, :story, [2]))
+  _ = add(edit plan, :ad, [3])
+  write_copy(plan)
+}
+
+fn opened_with(from: Str, to: Str) -> Opened {
+  expect small_copy().contains(from)
+  read_copy(small_copy().replace(from, to))
+}
+
+test "a copy of the sample opens as it was saved" {
+  expect read_copy(write_copy(sample_plan())) == :plan(sample_plan())
+}
+
+test "a file is refused for what the dialogs would refuse" {
+  expect opened_with(`"Test"`, `" "`) == :refused(:untitled_paper)
+  expect opened_with(`"E"`, `""`) == :refused(:unnamed_town)
+  expect opened_with(`"E"`, `"a"`) == :refused(:same_towns)
+  expect opened_with(`"News"`, `""`) == :refused(:unnamed_section)
+  expect opened_with(`"Item 2"`, `""`) == :refused(:unnamed_item)
+  expect opened_with(`"Item 2"`, `"ITEM 1"`) == :refused(:same_items("ITEM 1"))
+  expect opened_with(`"towns":[3]`, `"towns":[]`) == :refused(:for_no_town("Item 2"))
+}
+
+test "a file isn't a plan if two items or two pages have one id, or it has a sixth town" {
+  expect opened_with(`[2,{`, `[1,{`) == :not_a_plan
+  expect opened_with(`"id":2`, `"id":1`) == :not_a_plan
+  expect opened_with(`"towns":[3]`, `"towns":[5]`) == :not_a_plan
+  expect opened_with(`"E"`, `"E","F"`) == :not_a_plan
+  expect read_copy("") == :not_a_plan
+}
