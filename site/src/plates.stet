@@ -16,8 +16,11 @@ pub fn plate_sets(plan: Plan) -> List<PlateSet> {
     every town in all_towns { sets_serving(result, page, town) == 1 }
   }
 
+  claim every set in result { is_right(plan, set) }
+
   var sets = List<PlateSet>()
   for index, page in plan.pages {
+    invariant every set in sets { is_right(plan, set) }
     invariant sets.sum(set => set.plates) == plan.pages[..index].sum(done => plates_for(plan, done))
     invariant every other in 0..plan.pages.size {
       every town in all_towns {
@@ -31,6 +34,13 @@ pub fn plate_sets(plan: Plan) -> List<PlateSet> {
   sets
 }
 
+// Whether the set is for just the towns that share one version of its page, in that page's inks.
+spec fn is_right(plan: Plan, set: PlateSet) -> Bool {
+  page = plan.pages.get(set.page) else return false
+  versions_of(plan, page).get(set.version) == set.towns
+    and set.plates == if page.is_color { 4 } else { 1 }
+}
+
 spec fn sets_serving(sets: [PlateSet], page: Int, town: Town) -> Int {
   sets.count(set => set.page == page and set.towns.has(town))
 }
@@ -39,6 +49,10 @@ fn sets_for(plan: Plan, page: Page, index: Int) -> List<PlateSet> {
   claim result.sum(set => set.plates) == plates_for(plan, page)
   claim result.map(set => set.towns) == versions_of(plan, page)
   claim every set in result { set.page == index }
+  claim every version, set in result {
+    set.version == version and set.plates == plates_per_version(page)
+  }
+
   claim every town in all_towns { sets_serving(result, index, town) == 1 }
 
   var sets = List<PlateSet>()
