@@ -1,13 +1,12 @@
 // The suggested swaps, and what each would save.
 import icons { Icon }
 import widgets/toasts
+import ./color { ads_losing_color }
 import ./desk
 import ./gathering { gather_all, suggestions_for }
-import ./items { Piece }
 import ./plan { Plan }
 import ./session
 import ./swaps { Suggestion, Swap }
-import ./towns { Town, all_towns }
 import ./versions { Cost, cost_of }
 import ./wording { contents_in_words, listed, spot_name }
 
@@ -89,21 +88,9 @@ fn adopt(gathered: Plan) {
   if warning is some(text) { toasts.show(text, kind: :warning, duration: 12s) }
 }
 
-// An advertiser may have paid for color, which only the designer knows.
 fn color_warning(before: Plan, after: Plan) -> Text? {
-  var names = List<Text>()
-  for id, item in before.items {
-    if item.kind != :ad { continue }
-    if all_towns.any(town => is_in_color(before, id, town) and not is_in_color(after, id, town)) {
-      names.push(item.title)
-    }
-  }
-
+  names = ads_losing_color(before, after).filter_map(id => before.items.get(id)?.title)
   if names.is_empty() { none } else { "This takes {listed(names)} from color to black only." }
-}
-
-fn is_in_color(plan: Plan, item: Int, town: Town) -> Bool {
-  plan.page_of(Piece { item }, town) is some(index) and plan.pages[index].is_color
 }
 
 fn saving_in_words(before: Cost, after: Cost) -> Text {

@@ -1,4 +1,6 @@
+import json
 import test_tabs { css, open_tab }
+import ./helpers { add, at, blank_plan, put }
 
 with test_tabs
 
@@ -50,4 +52,19 @@ test "two tabs show the same plan, and neither can undo the other's work" {
   expect two.texts(css(".summary dt + dd"))[0] == "38"
   two.click("Gather all")
   expect one.texts(css(".summary dt + dd"))[0] == "29" and one.is_disabled("Undo")
+}
+
+test "it warns of an ad that leaves color, even if that ad is repeated on an earlier black page" {
+  var plan = blank_plan(2)
+  plan.set_up_page(1, "Color", :boxes, true)
+  ad = add(edit plan, :ad, [3])
+  put(edit plan, at(0, 0), [3], ad)
+  put(edit plan, at(1, 0), [3], ad)
+
+  tab = open_tab("/")
+  tab.store(:local, "plan", json.encode(plan))
+  expect tab.texts(css(".suggestion:first-child small"))
+    == ["Page 2, Top left", "Page 1, Top right"]
+  expect tab.texts(css(".suggestion:first-child .caution"))
+    == ["This takes Item 1 from color to black only."]
 }
