@@ -10,23 +10,31 @@ pub fn ads_losing_color(before: Plan, after: Plan) -> List<Int> {
 
   var ids = List<Int>()
   for id, item in before.items {
-    invariant every other: Int { ids.has(other) == (not _rest.has(other) and loses_color(before, after, other)) }
+    invariant every other: Int {
+      ids.has(other) == (not _rest.has(other) and loses_color(before, after, other))
+    }
 
     if item.kind != :ad { continue }
-    if all_towns.any(town => color_slots(after, id, town) < color_slots(before, id, town)) { ids.push(id) }
+    if all_towns.any(town => color_slots(after, id, town) < color_slots(before, id, town)) {
+      ids.push(id)
+    }
   }
 
   ids
 }
 
 spec fn loses_color(before: Plan, after: Plan, id: Int) -> Bool {
-  before.items.get(id) is some(item)
-    and item.kind == :ad
-    and any town in all_towns { runs_in_color(after, id, town) < runs_in_color(before, id, town) }
+  before.items.get(id) is some(item) and item.kind == :ad and any town in all_towns {
+    runs_in_color(after, id, town) < runs_in_color(before, id, town)
+  }
 }
 
 spec fn runs_in_color(plan: Plan, item: Int, town: Town) -> Int {
-  plan.pages.sum(page => if page.is_color { page.slots.count(slot => slot.pieces[town] == Piece { item }) } else { 0 })
+  plan.pages.sum(page => if page.is_color {
+    page.slots.count(slot => slot.pieces[town] == Piece { item })
+  } else {
+    0
+  })
 }
 
 fn color_slots(plan: Plan, item: Int, town: Town) -> Int {
@@ -35,7 +43,8 @@ fn color_slots(plan: Plan, item: Int, town: Town) -> Int {
   plan.pages.sum(page => if page.is_color { page.count(Piece { item }, town) } else { 0 })
 }
 
-// No advertiser ends up with only black in an edition where they had color, and the designer not told.
+// No advertiser ends up with only black in an edition where they had color, and the designer not
+// told.
 pub proof fn lost_color_is_named(before: Plan, after: Plan, id: Int, town: Town) {
   require before.items.get(id) is some(item) and item.kind == :ad
   require any page in before.pages { page.is_color and page.has(Piece { item: id }, town) }

@@ -1,7 +1,7 @@
 // Suggestions for gathering local items onto fewer pages.
-import ./plan { Plan }
+import ./plan { Plan, Spot }
 import ./search { Sketch }
-import ./swaps { Suggestion, check_swaps, does_no_harm, is_just_swapped }
+import ./swaps { Suggestion, check_swaps, does_no_harm, is_just_swapped, is_rehoused }
 import ./versions { cost_of }
 
 // The few that look best, with at most one for each page. Each is an alternative to the others.
@@ -37,9 +37,16 @@ pub fn gather_all(plan: Plan) -> Plan {
   claim does_no_harm(plan, result)
   claim cost_of(result).plates <= cost_of(plan).plates
   claim cost_of(result).local_pages <= cost_of(plan).local_pages
+  claim suggestions_for(result, limit: 1).is_empty()
 
   var gathered = plan
+  prove every spot: Spot {
+    if plan.has_spot(spot) { is_rehoused(plan, spot, plan, spot) }
+  }
+
   loop {
+    invariant does_no_harm(plan, gathered)
+
     suggestions = suggestions_for(gathered, limit: 1)
     best = suggestions.first() else return gathered
     gathered = best.after

@@ -1,5 +1,4 @@
 import ./helpers { add, at, blank_plan, put }
-import ./plan { Spot }
 import ./sample { sample_plan }
 import ./swaps { Swap }
 import ./towns { Town, all_towns }

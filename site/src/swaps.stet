@@ -15,6 +15,7 @@ pub spec fn does_no_harm(before: Plan, after: Plan) -> Bool {
   after.is_set_up_as(before)
     and after.has_contents_of(before)
     and keeps_pins(before, after)
+    and keeps_sizes(before, after)
     and every flag in flags_of(after) { flags_of(before).has(flag) }
 }
 
@@ -24,6 +25,22 @@ spec fn keeps_pins(before: Plan, after: Plan) -> Bool {
       after.has_spot(spot) and after.slot(spot) == before.slot(spot)
     }
   }
+}
+
+// Whether each slot's contents are still together, in a slot of the same size.
+spec fn keeps_sizes(before: Plan, after: Plan) -> Bool {
+  every spot: Spot {
+    if before.has_spot(spot) {
+      any home: Spot { is_rehoused(before, spot, after, home) }
+    }
+  }
+}
+
+pub spec fn is_rehoused(before: Plan, spot: Spot, after: Plan, home: Spot) -> Bool {
+  before.has_spot(spot)
+    and after.has_spot(home)
+    and after.slot(home) == before.slot(spot)
+    and after.frame(home).shape == before.frame(spot).shape
 }
 
 // Whether these swaps are the whole difference between the plans. Each is listed with what its
@@ -71,11 +88,28 @@ pub fn check_swaps(plan: Plan, swaps: [Swap]) -> Suggestion? {
   }
 
   after = try with_swaps(plan, swaps)
+  proof swaps_keep_sizes(plan, after, swaps)
   cost = cost_of(after)
   if not is_saving(cost_of(plan), cost) { return none }
   old_flags = flags_of(plan)
   if not flags_of(after).all(flag => old_flags.has(flag)) { return none }
   Suggestion { swaps, after, cost }
+}
+
+proof fn swaps_keep_sizes(before: Plan, after: Plan, swaps: [Swap]) {
+  require is_just_swapped(before, after, swaps)
+  claim keeps_sizes(before, after)
+
+  prove every swap in swaps {
+    is_rehoused(before, swap.from, after, swap.to)
+      and is_rehoused(before, swap.to, after, swap.from)
+  }
+
+  prove every spot: Spot {
+    if before.has_spot(spot) and not is_listed(swaps, spot) {
+      is_rehoused(before, spot, after, spot)
+    }
+  }
 }
 
 // Gathering is worth it if it takes fewer plates or fewer local pages, and no more of the other.
