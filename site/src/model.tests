@@ -1,0 +1,108 @@
+// A slow, plain reading of the brief, for the tests to compare the page with. It looks only at a
+// plan's fields, and shares no code with the rules.
+import random
+import ./helpers { add, at, blank_plan, put }
+import ./items { Item, Part, Piece }
+import ./plan { Plan }
+import ./towns { Town }
+
+pub const editions: List<Town> = [0, 1, 2, 3, 4]
+
+// There are few pages, slots and items, so that repeats and continuations often meet.
+pub type PageIndex = Size where it < 4
+pub type SlotIndex = Size where it < 3
+pub type PieceIndex = Size where it < 8
+
+// Each bit of `towns` stands for one.
+pub type TownBits = u8 where 1 <= it < 32
+pub data Placement { page: PageIndex, slot: SlotIndex, piece: PieceIndex, towns: TownBits }
+
+pub fn plan_of(placements: [Placement]) -> Plan {
+  var plan = blank_plan(4)
+  plan.town_names = ["Ash", "Bay", "Cam", "Dee", "Ely"]
+  plan.set_up_page(1, "Color", :boxes, true)
+  long = add(edit plan, :story, editions, parts: 3)
+  short = add(edit plan, :story, [0, 2, 4], parts: 2)
+  (wide_ad, local_ad) = (add(edit plan, :ad, editions), add(edit plan, :ad, [1, 4]))
+  filler = add(edit plan, :filler, [])
+  pieces: List<(Int, Part)> =
+    [(long, 0), (long, 1), (long, 2), (short, 0), (short, 1), (wide_ad, 0), (local_ad, 0), (filler, 0)]
+
+  // The long story starts out whole, since chance would seldom make it so.
+  for part in 0..3 { put(edit plan, at(part, 3), editions, long, part) }
+
+  for placement in placements {
+    (item, part) = pieces[placement.piece]
+    chosen = editions.filter(town => ((placement.towns >> town) & 1) == 1)
+    put(edit plan, at(placement.page, placement.slot), chosen, item, part)
+  }
+
+  plan
+}
+
+// A page test takes too long for hundreds of generated plans, so it takes a few of these. The larger
+// the seed, the more is placed.
+pub fn random_plan(seed: Size) -> Plan {
+  var rng = random.new(seed), placements = List<Placement>()
+  for _ in 0..seed {
+    placements.push(Placement { page: rng.below(4), slot: rng.below(3), piece: rng.below(8), towns: u8(1 + rng.below(31)) })
+  }
+
+  plan_of(placements)
+}
+
+// The page numbers, from 1, of each slot in which an edition prints a part.
+pub fn pages_with(plan: Plan, item: Int, part: Int, town: Town) -> List<Int> {
+  var numbers = List<Int>()
+  for index, page in plan.pages {
+    for slot in page.slots {
+      if slot.pieces[town] is some(piece) and piece.item == item and piece.part == part {
+        numbers.push(index + 1)
+      }
+    }
+  }
+
+  numbers
+}
+
+pub fn is_wrong(plan: Plan, id: Int, item: Item, town: Town) -> Bool {
+  parts = List.filled_by(item.parts, part => pages_with(plan, id, part, town))
+  numbers = parts.flatten()
+  if item.kind == :filler { return numbers.size > 1 }
+  if not item.towns.has(town) { return numbers.size > 0 }
+  if parts.any(found => found.size != 1) { return true }
+  numbers != numbers.sorted() or Set.of(numbers).size < numbers.size
+}
+
+// The words on one page of one edition, slot by slot.
+pub fn printed(plan: Plan, page: Size, town: Town) -> List<Text> {
+  plan.pages[page].slots.flat_map(slot => words_for(plan, slot.pieces[town], town))
+}
+
+fn words_for(plan: Plan, held: Piece?, town: Town) -> List<Text> {
+  piece = held else return ["Empty"]
+  item = plan.items.get(piece.item) else panic("a slot holds a known item")
+  var words: List<Text> = [item.title]
+  if piece.part > 0 {
+    from = pages_with(plan, piece.item, piece.part - 1, town).first()
+    words.push(if from is some(number) { "From page {number}" } else { "From nowhere" })
+  }
+
+  if piece.part + 1 < item.parts {
+    to = pages_with(plan, piece.item, piece.part + 1, town).first()
+    words.push(if to is some(number) { "Turn to page {number}" } else { "Turns nowhere" })
+  }
+
+  words
+}
+
+// Towns share a page if it reads the same.
+pub fn versions(plan: Plan, page: Size) -> List<List<Town>> {
+  editions.group_by(town => printed(plan, page, town)).values()
+}
+
+pub fn inks(plan: Plan, page: Size) -> List<Text> {
+  if plan.pages[page].is_color { ["Cyan", "Magenta", "Yellow", "Black"] } else { ["Black"] }
+}
+
+pub fn plates(plan: Plan, page: Size) -> Int { versions(plan, page).size * inks(plan, page).size }
