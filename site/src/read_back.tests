@@ -1,8 +1,12 @@
 // No claim says what a view draws, so these read generated plans back from the page.
 import json
 import test_tabs { BrowserTab, css, open_tab }
+import ./helpers { at }
+import ./items { Piece }
 import ./model { editions, random_plan }
-import ./plan { Plan }
+import ./pages { Page }
+import ./plan { Plan, Spot }
+import ./towns { Town }
 
 with test_tabs
 
@@ -12,7 +16,30 @@ fn tab_with(plan: Plan) -> BrowserTab {
   tab
 }
 
+fn saved_in(tab: BrowserTab) -> Plan { json.decode<Plan>(tab.stored(:local, "plan") else "") }
+
+// The plan's pages, with two slots swapped in some towns.
+fn swapped(take pages: List<Page>, a: Spot, b: Spot, towns: [Town]) -> List<Page> {
+  for town in towns {
+    held = pages[a.page].slots[a.slot].pieces[town]
+    pages[a.page].slots[a.slot].pieces[town] = pages[b.page].slots[b.slot].pieces[town]
+    pages[b.page].slots[b.slot].pieces[town] = held
+  }
+
+  pages
+}
+
+// Reads a name such as "Page 2, Top right".
+fn spot_called(name: Str) -> Spot {
+  slots: List<Text> = ["Top left", "Top right", "Middle left", "Middle right", "Banner"]
+  at(
+    (name[5..6].to_int() else panic("a page number")) - 1,
+    slots.find(name[8..]) else panic("a slot's name"),
+  )
+}
+
 test "each edition shows its own items and turn lines, and shares the pages that read the same" {
+  set_time_limit(2m)
   plan = random_plan(each(0..16))
   tab = tab_with(plan)
   for page in 0..4 {
@@ -47,5 +74,88 @@ test "the list of flags names an item with a town just when it's wrong there" {
     expect editions.filter(
       town => said.contains(plan.town_names[town]) or said.contains("all towns")
     ) == editions.filter(town => model.is_wrong(plan, id, item, town))
+  }
+}
+
+test "Apply makes the swaps that its suggestion lists, and saves the plates that it said" {
+  set_time_limit(2m)
+  plan = random_plan(each(10..16))
+  tab = tab_with(plan)
+  count = tab.count(css(".suggestion"))
+  expect count > 0
+  for number in 1..=count {
+    note = ".suggestion:nth-child({number})"
+    var pages = copy plan.pages
+    for pair in tab.texts(css("{note} small")).chunks(2) {
+      pages = swapped(pages, spot_called(pair[0]), spot_called(pair[1]), editions)
+    }
+
+    promise = tab.texts(css("{note} h3"))[0]
+    tab.click("Apply suggestion {number}")
+    after = saved_in(tab)
+    expect after.pages == pages and after.items == plan.items
+
+    fewer = List.filled_by(4, page => model.plates(plan, page) - model.plates(after, page)).sum()
+    expect if fewer == 0 {
+      not promise.contains("plate")
+    } else {
+      promise.starts_with("{fewer} plate")
+    }
+
+    tab.click("Undo")
+    expect saved_in(tab) == plan
+  }
+}
+
+test "a swap changes the edition that's shown and no other, or else all five" {
+  set_time_limit(2m)
+  plan = random_plan(each(0, 15))
+  tab = tab_with(plan)
+  for key in 0..=5 {
+    tab.press("{key}")
+    tab.click(css("#slot-0-3"))
+    tab.click("Swap with another slot")
+    tab.click(css("#slot-3-1"))
+    shown: List<Town> = if key == 0 { editions } else { [key - 1] }
+    expect saved_in(tab).pages == swapped(plan.pages, at(0, 3), at(3, 1), shown)
+    tab.click("Undo")
+  }
+}
+
+test "a piece is placed in the edition that's shown and no other" {
+  set_time_limit(2m)
+  plan = random_plan(0)
+  tab = tab_with(plan)
+  for town in editions {
+    tab.click(plan.town_names[town])
+    tab.click("Place Item 3")
+    tab.click(css("#slot-0-3"))
+    var pages = copy plan.pages
+    pages[0].slots[3].pieces[town] = Piece { item: 3 }
+    expect saved_in(tab).pages == pages
+    tab.click("Undo")
+  }
+}
+
+test "the checklist has each item's pages in each edition, and marks those that are wrong" {
+  set_time_limit(2m)
+  tab = open_tab("/")
+  tab.resize(1400, 1500)
+  tab.click("Checklist")
+  for seed in 10..16 {
+    plan = random_plan(seed)
+    tab.store(:local, "plan", json.encode(plan))
+    for id, item in plan.items {
+      tab.type(css("main input"), item.title)
+      cells = tab.texts(css(".route"))
+      expect cells.map(cell => cell.contains("flagged"))
+        == editions.map(town => model.is_wrong(plan, id, item, town))
+      for town in editions {
+        numbers =
+          List.filled_by(item.parts, part => model.pages_with(plan, id, part, town)).flatten()
+        expect cells[town].bytes.filter_map(byte => byte.to_digit(10)).map(digit => Int(digit))
+          == numbers
+      }
+    }
   }
 }
