@@ -183,7 +183,6 @@ pub proof fn nothing_runs_twice(plan: Plan, piece: Piece, town: Town, a: Spot, b
   only_page(plan, piece, town, b.page)
   prove plan.count(piece, town) == 1
   prove a.page == b.page
-  prove plan.pages[a.page].count(piece, town) == 1
 }
 
 // Nor does an advertiser pay for an edition and get no slot in it, or get a slot in one for

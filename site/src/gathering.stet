@@ -1,7 +1,7 @@
 // Suggestions for gathering local items onto fewer pages.
-import ./plan { Plan, Spot }
+import ./plan { Plan }
 import ./search { Sketch }
-import ./swaps { Suggestion, check_swaps, does_no_harm, is_just_swapped, is_rehoused }
+import ./swaps { Suggestion, check_swaps, does_no_harm, is_just_swapped }
 import ./versions { cost_of }
 
 // The few that look best, with at most one for each page. Each is an alternative to the others.
@@ -40,10 +40,6 @@ pub fn gather_all(plan: Plan) -> Plan {
   claim suggestions_for(result, limit: 1).is_empty()
 
   var gathered = plan
-  prove every spot: Spot {
-    if plan.has_spot(spot) { is_rehoused(plan, spot, plan, spot) }
-  }
-
   loop {
     invariant does_no_harm(plan, gathered)
 

@@ -1,4 +1,5 @@
 import ./helpers { add, at, blank_plan, put }
+import ./plan { Spot }
 import ./sample { sample_plan }
 import ./swaps { Swap }
 import ./towns { Town, all_towns }

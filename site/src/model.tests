@@ -25,8 +25,16 @@ pub fn plan_of(placements: [Placement]) -> Plan {
   short = add(edit plan, :story, [0, 2, 4], parts: 2)
   (wide_ad, local_ad) = (add(edit plan, :ad, editions), add(edit plan, :ad, [1, 4]))
   filler = add(edit plan, :filler, [])
-  pieces: List<(Int, Part)> =
-    [(long, 0), (long, 1), (long, 2), (short, 0), (short, 1), (wide_ad, 0), (local_ad, 0), (filler, 0)]
+  pieces: List<(Int, Part)> = [
+    (long, 0),
+    (long, 1),
+    (long, 2),
+    (short, 0),
+    (short, 1),
+    (wide_ad, 0),
+    (local_ad, 0),
+    (filler, 0),
+  ]
 
   // The long story starts out whole, since chance would seldom make it so.
   for part in 0..3 { put(edit plan, at(part, 3), editions, long, part) }
@@ -40,12 +48,17 @@ pub fn plan_of(placements: [Placement]) -> Plan {
   plan
 }
 
-// A page test takes too long for hundreds of generated plans, so it takes a few of these. The larger
-// the seed, the more is placed.
+// A page test takes too long for hundreds of generated plans, so it takes a few of these. The
+// larger the seed, the more is placed.
 pub fn random_plan(seed: Size) -> Plan {
   var rng = random.new(seed), placements = List<Placement>()
   for _ in 0..seed {
-    placements.push(Placement { page: rng.below(4), slot: rng.below(3), piece: rng.below(8), towns: u8(1 + rng.below(31)) })
+    placements.push(Placement {
+      page: rng.below(4),
+      slot: rng.below(3),
+      piece: rng.below(8),
+      towns: u8(1 + rng.below(31)),
+    })
   }
 
   plan_of(placements)

@@ -104,8 +104,6 @@ pub fn objection_to_paper(title: Str, towns: [Text]) -> Objection? {
   if is_blank(title) { return :untitled_paper }
   if towns.any(name => is_blank(name)) { return :unnamed_town }
   for index, name in towns {
-    invariant are_different(towns[..index])
-
     if towns[..index].any(earlier => unicode.name_key(earlier) == unicode.name_key(name)) {
       return :same_towns
     }

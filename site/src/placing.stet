@@ -24,13 +24,7 @@ fn pieces_of(id: Int, item: Item) -> List<Piece> {
   }
 
   var pieces = List<Piece>()
-  for part in 0..item.parts {
-    invariant every piece: Piece {
-      pieces.has(piece) == (piece.item == id and piece.part < part)
-    }
-
-    pieces.push(Piece { item: id, part })
-  }
+  for part in 0..item.parts { pieces.push(Piece { item: id, part }) }
 
   pieces
 }

@@ -136,7 +136,6 @@ pub fn Plan.exchange(edit self, a: Spot, b: Spot, towns: [Town]) {
   }
 
   for town in 0..town_count {
-    invariant @is_set_up_as(old self)
     invariant every other: Town {
       @held_at(a, b, other)
         == if other < town and towns.has(other) {

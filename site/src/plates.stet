@@ -21,6 +21,8 @@ pub fn plate_sets(plan: Plan) -> List<PlateSet> {
   var sets = List<PlateSet>()
   for index, page in plan.pages {
     invariant every set in sets { is_right(plan, set) }
+
+    // The sets so far are those of the pages so far.
     invariant sets.sum(set => set.plates) == plan.pages[..index].sum(done => plates_for(plan, done))
     invariant every other in 0..plan.pages.size {
       every town in all_towns {

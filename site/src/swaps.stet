@@ -36,7 +36,7 @@ spec fn keeps_sizes(before: Plan, after: Plan) -> Bool {
   }
 }
 
-pub spec fn is_rehoused(before: Plan, spot: Spot, after: Plan, home: Spot) -> Bool {
+spec fn is_rehoused(before: Plan, spot: Spot, after: Plan, home: Spot) -> Bool {
   before.has_spot(spot)
     and after.has_spot(home)
     and after.slot(home) == before.slot(spot)
@@ -103,12 +103,6 @@ proof fn swaps_keep_sizes(before: Plan, after: Plan, swaps: [Swap]) {
   prove every swap in swaps {
     is_rehoused(before, swap.from, after, swap.to)
       and is_rehoused(before, swap.to, after, swap.from)
-  }
-
-  prove every spot: Spot {
-    if before.has_spot(spot) and not is_listed(swaps, spot) {
-      is_rehoused(before, spot, after, spot)
-    }
   }
 }
 

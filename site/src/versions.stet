@@ -136,21 +136,15 @@ proof fn one_version_is_common(plan: Plan, page: Page) {
   claim (versions_of(plan, page).size > 1) == not is_common(plan, page)
 
   versions = versions_of(plan, page)
-  prove versions.size > 0
   if versions.size > 1 {
     in_one_group(versions, versions[0][0])
-    prove not versions[1].has(versions[0][0])
     prove not every_slot_matches(plan, page, versions[1][0], versions[0][0])
-  } else {
-    prove every town in all_towns { versions[0].has(town) }
   }
 }
 
 proof fn in_one_group(groups: [List<Town>], town: Town) {
   require groups.size > 1 and groups[0].has(town) and groups.count(group => group.has(town)) == 1
   claim not groups[1].has(town)
-
-  count_join(groups[..1], groups[1..], group => group.has(town))
 }
 
 pub fn plates_for(plan: Plan, page: Page) -> Int {
