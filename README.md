@@ -37,6 +37,9 @@ The brief doesn't settle these, so they were decided here.
   that put two or four pages on a plate aren't modeled.
 - **May a suggestion take an ad out of color?** Yes, and it says so, though Gather all only tells
   you afterward. Pin an ad that was sold in color.
+- **What becomes of a file with blank or repeated names, or a story or an ad for no town?** It's
+  refused with the reason, since mending it would be a guess. Such files used to open, so a browser
+  may still hold one. That plan is kept, with a warning until it's mended in the dialogs.
 
 ## The rules that it keeps
 
@@ -44,36 +47,70 @@ Mistakes are flagged and not refused, since a plan is unfinished for most of its
 
 **Proved, for every plan:**
 
-- Two editions share a page when every slot on it matches, and only then. No town is given a version
-  that has another's story or ad.
-- An ad is flagged in an edition unless it's there exactly once and was sold for it, or is absent
-  and wasn't. An ad that's right is never flagged.
-- Unless a story is flagged in an edition, each part of it runs there once if it's meant to, and not
-  at all if it isn't, and a continued part has its next part on a later page of that edition.
-- The plate list has exactly one set for each page of each edition, and adds up to the plan's total.
-- A suggestion changes only where things run, and not what any edition prints. It leaves pinned
-  slots alone, and so does Gather all.
+- **Sharing.** Two editions share a page when every slot on it matches, and only then. No town is
+  given a version that has another's story or ad. "Pages in common" counts those that all five
+  share.
+- **Turn lines.** A "Turn to" or "From" line has the page on which that same edition first prints
+  the part, and has none if the edition lacks it. That holds for every town that shares the plate.
+- **Ads.** An ad is flagged in an edition unless it's there exactly once and was sold for it, or is
+  absent and wasn't. An ad that's right is never flagged.
+- **Stories.** Unless a story is flagged in an edition, each part of it runs there once if it's
+  meant to, and not at all if it isn't, and a continued part has its next part on a later page of
+  that edition.
+- **The list of flags** has each fault of each edition, of the right kind, and none that isn't
+  there. A change's preview has just the faults that it would add. The notes on empty space have
+  just the towns with an empty slot on that page.
+- **Plates.** The plate list has exactly one set for each page of each edition. Each set is for the
+  towns of one version, and has four plates in color or one in black. They add up to the plan's
+  total.
+- **A suggestion** makes the swaps that it lists, and no other change. Each is between two slots of
+  one size, and no slot is listed twice.
+- **A suggestion and Gather all** change only where things run. Each edition prints what it did, a
+  slot's contents stay together in a slot of their size, and pinned slots are left alone. So are the
+  items, the names, and each page's place, section, layout and color. The color warning has just the
+  ads that would be in fewer color slots in some edition.
+- **Assigning or swapping** changes those slots for the chosen towns, and nothing else.
+- **Deleting or shortening an item** takes off the parts that it loses, and leaves all else in
+  place, even what other towns have in the same slot. No slot ever holds a deleted item, and a file
+  in which one does is refused.
+- **Adding, moving, setting up or deleting a page** leaves the other pages' contents and order
+  alone.
+- **To place** goes by every part of every story and ad, and the towns that should have it and
+  don't. The towns that are worked out for a placement are all ones that the story or ad is for.
+- **Names.** A file opens only if no name in it is blank, no two towns or items have the same name,
+  and each story and ad has a town. A saved copy that meets that opens as it was saved. The checks
+  in the dialogs for items and for towns refuse just what breaks it.
+
+**Checked as it runs,** where what's proved is that nothing gets past the check:
+
 - A suggestion raises no new flag, costs what it says, and takes fewer plates or fewer local pages
-  with no more of the other. This is checked on every suggestion before it's offered, and what's
-  proved is that none gets past the check.
-- Assigning a slot changes that slot for the chosen towns, and no other slot. No slot ever holds a
-  deleted item, and a file in which one does is refused.
+  with no more of the other. Each is checked before it's offered. Gather all takes only those, so it
+  raises no flag and costs no more.
+- The open plan's names are checked after every change, and a warning shows while they're wrong.
+
+**Where the proofs stop.** They're about the values that the rules work out, in calls that finish.
+None says what a view draws, or which rule a click calls and with which towns. A search that found
+nothing would meet every claim about suggestions, and it isn't proved that Gather all finishes.
+Whether two names are the same, or one is blank, is left to Stet's Unicode library.
 
 **Only tested:**
 
-- Finding the page numbers in "Turn to" and "From" lines, which the matching of slots then uses.
-- Which fault a flag names, its wording, and the notes on empty slots.
-- That a version takes four plates or one, and the CSV.
-- Finding suggestions, and keeping them to slots of one size. The search is greedy, so it may miss
-  the cheapest plan.
-- All that's drawn, and the dialogs, dragging by mouse, keys, Undo, saving and a second tab. The
-  tests go up to 48 pages, where Gather all took about 0.6 seconds.
+- That the page shows what the rules work out. For random plans, the tests compare each edition's
+  pages and turn lines, the versions, the figures, the list of flags, the checklist and the CSV with
+  a plain model of the brief.
+- That Apply takes its own suggestion, and that placing and swapping go by the edition that's shown.
+- That the dialogs and Open use the checks of names, and that a page's section can't be left blank.
+- The wording of flags, warnings and suggestions.
+- Finding suggestions. The search is greedy, so it may miss the cheapest plan.
+- All else that's drawn, and the dialogs, dragging by mouse, keys, Undo, saving and a second tab.
+  The tests go up to 48 pages, where Gather all took about 0.6 seconds.
 
 Printing, dragging by touch and screen readers haven't been tried.
 
 **Other things that you'd notice:**
 
-- There are always five towns. No two towns, and no two items, can be given the same name.
+- There are always five towns. No two towns, and no two items, can be given the same name, in a
+  dialog or by a file. Case and outer spaces don't make a name different, but accents do.
 - A story has up to three parts. Making it shorter takes its last part off the pages.
 - A filler may run in any edition or none, and is only flagged if it's repeated.
 - Items have no size, so anything can be put in any slot by hand.
@@ -86,11 +123,13 @@ Printing, dragging by touch and screen readers haven't been tried.
 
 It's all in site/src. The rules have no vars or views: plan.stet has the plan and its changes,
 versions.stet the sharing, flags.stet the flags, and plates.stet the plates. search.stet proposes
-swaps, swaps.stet checks them, and gathering.stet joins the two. desk.stet keeps the plan and its
-history, and session.stet what's being looked at.
+swaps, swaps.stet checks them, gathering.stet joins the two, and color.stet finds the ads that would
+lose their color. problems.stet makes the list of flags, names.stet checks names, and copies.stet
+reads and writes files. desk.stet keeps the plan and its history, and session.stet what's being
+looked at. model.tests has the plain model, and read_back.tests compares the page with it.
 
-It uses Stet's look, icons, dialogs, toasts, tabs, menus, tooltips, shortcuts, combobox, file button,
-data table, sortable list, dragging and undo. These parts were left:
+It uses Stet's look, icons, dialogs, toasts, tabs, menus, tooltips, shortcuts, combobox, file
+button, data table, sortable list, dragging and undo. These parts were left:
 
 - **MultiSelect,** since five checkboxes show all the towns at once, and take one click each.
 - **Sortable's board** for slots, since a drop there swaps or replaces, and doesn't insert.
