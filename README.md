@@ -81,11 +81,11 @@ Mistakes are flagged and not refused, since a plan is unfinished for most of its
   and each story and ad has a town. A saved copy that meets that opens as it was saved. The checks
   in the dialogs for items and for towns refuse just what breaks it.
 
-**Checked as it runs,** where what's proved is that nothing gets past the check:
+**Checked as it runs:**
 
 - A suggestion raises no new flag, costs what it says, and takes fewer plates or fewer local pages
-  with no more of the other. Each is checked before it's offered. Gather all takes only those, so it
-  raises no flag and costs no more.
+  with no more of the other. Each is checked before it's offered, and what's proved is that none
+  gets past the check. Gather all takes only those, so it raises no flag and costs no more.
 - The open plan's names are checked after every change, and a warning shows while they're wrong.
 
 **Where the proofs stop.** They're about the values that the rules work out, in calls that finish.
