@@ -1,4 +1,5 @@
 import ./helpers { add, at, blank_plan, put }
+import ./model { pages_with }
 import ./plan { Spot }
 import ./sample { sample_plan }
 import ./swaps { Swap }
@@ -48,6 +49,28 @@ test "a local story stays before its ending, though a later page would be cheape
   plan.set_pinned(at(2, 0), true)
   expect suggestions_for(plan).map(found => found.swaps)
     == [[Swap { from: at(0, 0), to: at(1, 0) }]]
+}
+
+test "a story whose ending is still to be placed isn't moved to the last page" {
+  var plan = blank_plan(3)
+  plan.set_up_page(0, "Front", :boxes, true)
+  story = add(edit plan, :story, [0], parts: 2)
+  put(edit plan, at(0, 0), [0], story)
+  add_local(edit plan, at(2, 0), 0)
+  plan.set_pinned(at(2, 0), true)
+  expect pages_with(gather_all(plan), story, 0, 0) == [2]
+}
+
+test "a story whose middle is still to be placed keeps a page for it, and its ending stays last" {
+  var plan = blank_plan(5)
+  story = add(edit plan, :story, [0], parts: 3)
+  put(edit plan, at(2, 0), [0], story)
+  put(edit plan, at(4, 0), [0], story, part: 2)
+  add_local(edit plan, at(1, 0), 0)
+  for slot in 0..4 { plan.set_pinned(at(2, slot), true) }
+
+  plan.set_pinned(at(1, 0), true)
+  expect pages_with(gather_all(plan), story, 2, 0) == [5]
 }
 
 test "gathering the sample leaves only the pinned sports lead in local color" {
