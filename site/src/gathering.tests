@@ -1,5 +1,5 @@
 import ./helpers { add, at, blank_plan, put }
-import ./model { pages_with }
+import ./model { Placement, can_finish, pages_with, plan_of }
 import ./plan { Spot }
 import ./sample { sample_plan }
 import ./swaps { Swap }
@@ -93,4 +93,20 @@ test "if any single swap would save something, there's a suggestion" (
   spots = List.filled_by(15, i => at(i / 5, i % 5))
   can_save = spots.any(from => spots.any(to => check_swaps(plan, [Swap { from, to }]) is not none))
   if can_save { expect not suggestions_for(plan).is_empty() }
+}
+
+test "a story that could be finished still can, after any suggestion or Gather all" (
+  placements: List<Placement>,
+  unplaced: PageIndex,
+  towns: List<Town>,
+) {
+  var plan = plan_of(placements)
+  plan.assign(at(unplaced, 3), towns, none)
+  for after in suggestions_for(plan).map(found => found.after) + [gather_all(plan)] {
+    for id, item in plan.items {
+      for town in all_towns {
+        if can_finish(plan, id, item, town) { expect can_finish(after, id, item, town) }
+      }
+    }
+  }
 }

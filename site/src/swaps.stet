@@ -1,6 +1,7 @@
 // The check that a suggestion has to pass before it's offered.
 import ./flags { flags_of }
 import ./plan { Plan, Spot }
+import ./room { keeps_room }
 import ./towns { all_towns }
 import ./versions { Cost, cost_of }
 
@@ -16,6 +17,7 @@ pub spec fn does_no_harm(before: Plan, after: Plan) -> Bool {
     and after.has_contents_of(before)
     and keeps_pins(before, after)
     and keeps_sizes(before, after)
+    and keeps_room(before, after)
     and every flag in flags_of(after) { flags_of(before).has(flag) }
 }
 
