@@ -2,6 +2,7 @@
 // plan, and only proposes: swaps.stet decides.
 import ./layouts { Shape }
 import ./plan { Plan, Spot }
+import ./room { pages_open_to }
 import ./swaps { Swap, is_saving }
 import ./towns { all_towns, town_count }
 import ./versions { Cost, plates_per_version, print_in }
@@ -10,7 +11,7 @@ import ./versions { Cost, plates_per_version, print_in }
 type Differences = u32
 
 // What the search knows of a slot's contents. They can go on any page from `earliest` to `latest`
-// without getting out of order with the rest of their stories.
+// and leave room for the rest of their stories, in order.
 data Contents { differences: Differences, earliest: Int, latest: Int, has_ad: Bool }
 
 data SketchedSlot { spot: Spot, shape: Shape, is_free: Bool, contents: Contents }
@@ -43,12 +44,15 @@ fn contents_of(plan: Plan, spot: Spot) -> Contents {
     }
   }
 
-  Contents {
-    differences,
-    earliest: (prints.filter_map(print => print?.previous_page).max() else -1) + 1,
-    latest: (prints.filter_map(print => print?.next_page).min() else plan.pages.size) - 1,
-    has_ad: plan.has_ad_at(spot),
+  var earliest = 0, latest = plan.pages.size - 1
+  for town in all_towns {
+    piece = plan.slot(spot).pieces[town] else continue
+    item = plan.items.get(piece.item) else panic("a slot holds a known item")
+    (first, last) = pages_open_to(plan, piece.item, item, piece.part, town)
+    (earliest, latest) = (max(earliest, first), min(latest, last))
   }
+
+  Contents { differences, earliest, latest, has_ad: plan.has_ad_at(spot) }
 }
 
 fn pair_bit(a: Int, b: Int) -> Differences { u32(1) << (a * town_count + b) }

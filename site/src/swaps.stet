@@ -1,7 +1,7 @@
 // The check that a suggestion has to pass before it's offered.
 import ./flags { flags_of }
 import ./plan { Plan, Spot }
-import ./room { keeps_room }
+import ./room { keeps_room, takes_room }
 import ./towns { all_towns }
 import ./versions { Cost, cost_of }
 
@@ -75,7 +75,8 @@ spec fn is_listed(swaps: [Swap], spot: Spot) -> Bool {
   any swap in swaps { spot == swap.from or spot == swap.to }
 }
 
-// Returns none unless the swaps are allowed, save something, and raise no new flag.
+// Returns none unless the swaps are allowed, save something, raise no new flag, and leave each
+// story its room.
 pub fn check_swaps(plan: Plan, swaps: [Swap]) -> Suggestion? {
   claim if result is some(found) { does_no_harm(plan, found.after) }
   claim if result is some(found) {
@@ -95,6 +96,7 @@ pub fn check_swaps(plan: Plan, swaps: [Swap]) -> Suggestion? {
   if not is_saving(cost_of(plan), cost) { return none }
   old_flags = flags_of(plan)
   if not flags_of(after).all(flag => old_flags.has(flag)) { return none }
+  if takes_room(plan, after) { return none }
   Suggestion { swaps, after, cost }
 }
 

@@ -38,6 +38,13 @@ test "a swap is refused if it would put an ending before its start" {
   expect cost_after(plan, at(0, 0), at(2, 2)) is not none
 }
 
+test "a swap is refused if it would leave no page for an ending that's still to be placed" {
+  var plan = two_local_pages()
+  put(edit plan, at(0, 0), [0], add(edit plan, :story, [0], parts: 2))
+  expect cost_after(plan, at(0, 0), at(2, 1)) is none
+  expect cost_after(plan, at(2, 0), at(0, 1)) is not none
+}
+
 test "swaps are refused if they name a slot twice, since their list would mislead" {
   first = Swap { from: at(0, 0), to: at(1, 0) }
   expect check_swaps(two_local_pages(), [first, Swap { from: at(1, 0), to: at(2, 1) }]) is none
