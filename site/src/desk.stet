@@ -8,15 +8,28 @@ import ./sample { sample_plan }
 import ./session
 import ./versions { cost_of }
 
-live saved =
-  storage.slot("plan", sample_plan(), shows_notice: false, on.outside_change: follow_other_tab())
+// Unlike the usual area, :unsent outlasts a crash of the browser.
+live saved = storage.slot(
+  "plan",
+  sample_plan(),
+  area: :unsent,
+  shows_notice: false,
+  on.outside_change: follow_other_tab(),
+)
+
+// A plan that an older release kept stands in until the first change. It isn't copied over as the
+// page opens, since after a crash that could overwrite a newer one that's about to be put back.
+live older =
+  storage.slot("plan", sample_plan(), on.outside_change: if @uses_older { follow_other_tab() })
+
+live uses_older = @saved.found is none and not @saved.is_unreadable
 
 var history = undo.History<Plan>.new(max_steps: 200)
 
 live review = review_of(@plan)
 
-pub live plan = @saved.value
-pub live is_unreadable = @saved.is_unreadable
+pub live plan = if @uses_older { @older.value } else { @saved.value }
+pub live is_unreadable = if @uses_older { @older.is_unreadable } else { @saved.is_unreadable }
 pub live is_unsaved = @saved.has_failed
 pub live cost = cost_of(@plan)
 pub live flags = @review.flags

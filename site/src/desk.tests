@@ -1,4 +1,6 @@
-import test_tabs { TabStorageArea, open_tab }
+import json
+import test_tabs { TabStorageArea, css, open_tab }
+import ./helpers { blank_plan }
 
 with test_tabs
 
@@ -9,4 +11,27 @@ test "whatever is done, the page stores nothing where a crash of the browser wou
   tab.click("Gather all")
   tab.run_random_steps(20)
   expect TabStorageArea.all.filter(area => not tab.stored_keys(area).is_empty()) == [:unsent]
+}
+
+test "a plan that an older release kept opens, and doesn't come back once it has been changed" {
+  tab = open_tab("/")
+  tab.store(:local, "plan", json.encode(blank_plan(2)))
+  tab.reload()
+  expect tab.count(css(".page")) == 2
+  tab.click("Add a page")
+  tab.reload()
+  expect tab.count(css(".page")) == 3
+
+  tab.store(:unsent, "plan", "\{")
+  tab.reload()
+  expect tab.count(css("#unreadable")) == 1 and tab.count(css(".page")) == 8
+}
+
+test "the designer is told if an older release's plan can't be read, until there's a newer one" {
+  tab = open_tab("/")
+  tab.store(:local, "plan", "\{")
+  tab.reload()
+  expect tab.count(css("#unreadable")) == 1
+  tab.click("Add a page")
+  expect tab.count(css("#unreadable")) == 0 and tab.stored(:local, "plan") == "\{"
 }

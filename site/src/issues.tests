@@ -82,7 +82,7 @@ test "a plan that the browser already has is kept, with a warning until its name
 
   tab = open_tab("/")
   expect tab.count(css("#misnamed")) == 0
-  tab.store(:local, "plan", json.encode(plan))
+  tab.store(:unsent, "plan", json.encode(plan))
   tab.reload()
   expect figures(tab) == ["1", "1 of 1", "2"]
   expect tab.has_text(css("#misnamed"), "Two towns have the same name.")
@@ -113,14 +113,14 @@ test "a renamed town is renamed everywhere, but can't take another's name" {
 test "the designer is told if the saved plan can't be read" {
   tab = open_tab("/")
   expect tab.count(css("#unreadable")) == 0
-  tab.store(:local, "plan", "\{")
+  tab.store(:unsent, "plan", "\{")
   tab.reload()
   expect tab.count(css("#unreadable")) == 1 and figures(tab)[0] == "46"
 }
 
 test "every view copes with a paper that has no pages" {
   tab = open_tab("/")
-  tab.store(:local, "plan", json.encode(blank_plan(1)))
+  tab.store(:unsent, "plan", json.encode(blank_plan(1)))
   tab.click("Versions and setup of page 1")
   tab.click("Delete page")
   expect figures(tab) == ["0", "0 of 0", "0"]
@@ -137,7 +137,7 @@ test "the help lists the keys" {
 test "a paper of 48 pages can be gathered" {
   set_time_limit(3m)
   tab = open_tab("/")
-  tab.store(:local, "plan", json.encode(large_plan(48)))
+  tab.store(:unsent, "plan", json.encode(large_plan(48)))
   expect figures(tab) == ["162", "15 of 48", "2"]
   tab.click("Apply suggestion 1")
   tab.click("Gather all")

@@ -89,11 +89,19 @@ pub fn is_wrong(plan: Plan, id: Int, item: Item, town: Town) -> Bool {
 
 // Whether the parts that an edition lacks could be given pages, so that the story runs in order
 // from this part and this page number on. It tries every way.
-pub fn can_finish(plan: Plan, id: Int, item: Item, town: Town, part: Int = 0, from: Int = 1) -> Bool {
+pub fn can_finish(
+  plan: Plan,
+  id: Int,
+  item: Item,
+  town: Town,
+  part: Int = 0,
+  from: Int = 1,
+) -> Bool {
   if part == item.parts { return true }
   placed = pages_with(plan, id, part, town).first()
   for number in from..=plan.pages.size {
-    if (placed else number) == number and can_finish(plan, id, item, town, part: part + 1, from: number + 1) {
+    if (placed else number) == number
+        and can_finish(plan, id, item, town, part: part + 1, from: number + 1) {
       return true
     }
   }

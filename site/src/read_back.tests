@@ -12,11 +12,11 @@ with test_tabs
 
 fn tab_with(plan: Plan) -> BrowserTab {
   tab = open_tab("/")
-  tab.store(:local, "plan", json.encode(plan))
+  tab.store(:unsent, "plan", json.encode(plan))
   tab
 }
 
-fn saved_in(tab: BrowserTab) -> Plan { json.decode<Plan>(tab.stored(:local, "plan") else "") }
+fn saved_in(tab: BrowserTab) -> Plan { json.decode<Plan>(tab.stored(:unsent, "plan") else "") }
 
 // The plan's pages, with two slots swapped in some towns.
 fn swapped(take pages: List<Page>, a: Spot, b: Spot, towns: [Town]) -> List<Page> {
@@ -144,7 +144,7 @@ test "the checklist has each item's pages in each edition, and marks those that 
   tab.click("Checklist")
   for seed in 10..16 {
     plan = random_plan(seed)
-    tab.store(:local, "plan", json.encode(plan))
+    tab.store(:unsent, "plan", json.encode(plan))
     for id, item in plan.items {
       tab.type(css("main input"), item.title)
       cells = tab.texts(css(".route"))

@@ -62,7 +62,7 @@ test "it warns of an ad that leaves color, even if that ad is repeated on an ear
   put(edit plan, at(1, 0), [3], ad)
 
   tab = open_tab("/")
-  tab.store(:local, "plan", json.encode(plan))
+  tab.store(:unsent, "plan", json.encode(plan))
   expect tab.texts(css(".suggestion:first-child small"))
     == ["Page 2, Top left", "Page 1, Top right"]
   expect tab.texts(css(".suggestion:first-child .caution"))
