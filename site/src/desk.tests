@@ -35,3 +35,18 @@ test "the designer is told if an older release's plan can't be read, until there
   tab.click("Add a page")
   expect tab.count(css("#unreadable")) == 0 and tab.stored(:local, "plan") == "\{"
 }
+
+test "the browser asks before it leaves changes that it couldn't keep, and only then" {
+  tab = open_tab("/")
+  tab.set_storage_full(true)
+  tab.click("Gather all")
+  tab.reload()
+  expect tab.browser_messages() == ["Leave site?"]
+
+  tab.click("Apply suggestion 1")
+  tab.set_storage_full(false)
+  tab.click("Apply suggestion 1")
+  tab.reload()
+  expect tab.browser_messages() == ["Leave site?"]
+  expect tab.texts(css("#plates-figure dd"))[0] == "34"
+}
