@@ -1,4 +1,5 @@
 // The plan that's open, its history, and what follows from it. Every change is saved at once.
+import router
 import storage
 import extra/undo
 import widgets/toasts
@@ -36,6 +37,12 @@ pub live flags = @review.flags
 pub live problems = @review.problems
 pub live can_undo = @history.can_undo()
 pub live can_redo = @history.can_redo()
+
+task guard_unsaved_changes {
+  run while @is_unsaved
+
+  await router.ask_before_leaving("This browser couldn't keep your changes. Leave without them?")
+}
 
 // This is one step for Undo, unless nothing has changed.
 pub fn replace_plan(next: Plan) {
