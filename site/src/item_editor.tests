@@ -54,3 +54,13 @@ test "the list is searched, and a title marks every part of its story" {
   tab.type("Find an item", "zzz")
   expect tab.is_visible("Nothing has that in its name.")
 }
+
+test "a new item that's half entered outlasts a change in another tab" {
+  (one, two) = (open_tab("/"), open_tab("/"))
+  one.click("New item")
+  one.type("Headline", "Bridge to close for a year")
+  two.click("Gather all")
+  one.click("Add")
+  expect two.texts(css(".slip-name")).has("Bridge to close for a year")
+  expect two.texts(css("#plates-figure dd"))[0] == "29"
+}
