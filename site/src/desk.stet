@@ -77,6 +77,8 @@ fn save(next: Plan) {
 fn follow_other_tab() {
   @history.clear()
   session.let_go()
-  if session.editing is not none { toasts.show("The plan was changed in another tab.") }
-  session.close()
+  if session.is_dialog_stale() {
+    toasts.show("The plan was changed in another tab.")
+    session.close()
+  }
 }

@@ -2,7 +2,7 @@
 import ./desk
 import ./items { Piece }
 import ./placing { likely_towns, towns_lacking }
-import ./plan { Spot }
+import ./plan { Plan, Spot }
 import ./towns { Town, all_towns }
 
 pub table Tab | label: Str {
@@ -33,10 +33,26 @@ pub fn towns_for(piece: Piece, spot: Spot) -> List<Town> {
 pub type Subject = slot(Spot) | new_item | item(Int) | page(Size) | paper | help
 
 pub var editing: Subject? = none
+var plan_at_opening: Plan? = none
 
 pub fn open(subject: Subject) {
   let_go()
   @editing = subject
+  @plan_at_opening = desk.plan
+}
+
+// Whether the open dialog could now be about something else, given that another tab has changed the
+// plan. If it can't, what's been typed in it is still good.
+pub fn is_dialog_stale() -> Bool {
+  subject = @editing else return false
+  before = @plan_at_opening else panic("open notes the plan")
+  match subject {
+    :new_item | :help => false
+    :item(id) => desk.plan.items.get(id) != before.items.get(id)
+    :page(index) => desk.plan.pages.get(index) != before.pages.get(index)
+    :paper => desk.plan.title != before.title or desk.plan.town_names != before.town_names
+    :slot(_) => true  // The piece that's chosen in it may have gone too.
+  }
 }
 
 pub fn close() { @editing = none }
