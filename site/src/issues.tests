@@ -32,6 +32,19 @@ test "an empty issue keeps the pages, and isn't started unless that's confirmed"
   expect figures(tab) == ["46", "2 of 8", "3"]
 }
 
+test "the question before a plan is replaced says how another tab can lose it for good" {
+  (one, two) = (open_tab("/"), open_tab("/"))
+  choose(two, "Start an empty issue")
+  question = two.texts(css("dialog"))[0]
+  two.click("Start")
+  expect figures(one) == ["20", "8 of 8", "0"]
+  expect question.contains("in every tab")
+
+  one.click("Add a page")
+  expect two.is_disabled("Undo")
+  expect question.contains("or change the plan in another")
+}
+
 test "a saved copy opens in another browser, and a damaged one is refused" {
   tab = open_tab("/")
   tab.click("Gather all")
