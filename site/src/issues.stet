@@ -38,8 +38,7 @@ pub action open_file(file: File) {
 }
 
 fn may_replace(question: Str, accept: Str) -> Bool {
-  detail =
-    "It replaces the plan that's here. Undo can bring that back until you close or reload this tab."
+  detail = "It replaces the plan in every tab, so save a copy first if you'll need it. Undo can bring it back only until you close or reload this tab, or change the plan in another."
   await dialog.confirm(question, detail: detail, accept: accept)
 }
 
