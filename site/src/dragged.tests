@@ -55,3 +55,29 @@ test "a drag is called off if another tab changes the plan meanwhile" {
   expect one.texts(css("#slot-1-2 .headline")) == ["Bin days change"]
   expect one.texts(css(".summary dt + dd"))[0] == "38"
 }
+
+test "a slot that's undone between the press and the drag isn't picked up" {
+  tab = wide_tab()
+  tab.click("Add a page")
+  tab.point_at(css("#slot-8-0"), 20.0, 20.0)
+  tab.pointer_down()
+  tab.press("control+z")
+  tab.point_at(css("#slot-4-0"), 20.0, 20.0)
+  tab.point_at(css("#slot-4-1"), 20.0, 20.0)
+  tab.pointer_up()
+  expect tab.count(css("dialog, .hand-bar, .ghost-slip")) == 0 and tab.is_disabled("Undo")
+}
+
+test "nor is a story that's undone between the press and the drag" {
+  tab = wide_tab()
+  tab.click("New item")
+  tab.type("Headline", "Late news")
+  tab.click("Add")
+  tab.point_at(css(".slip:last-child"), 20.0, 20.0)
+  tab.pointer_down()
+  tab.press("control+z")
+  tab.point_at(css("#slot-4-0"), 20.0, 20.0)
+  tab.point_at(css("#slot-4-1"), 20.0, 20.0)
+  tab.pointer_up()
+  expect tab.count(css("dialog, .hand-bar, .ghost-slip")) == 0 and tab.is_disabled("Undo")
+}
