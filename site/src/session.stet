@@ -63,6 +63,17 @@ pub type Held = piece(Piece) | slot(Spot)
 pub var held: Held? = none
 pub var aim: Spot? = none
 
+// The hand bar and a drop both take it for granted that these are in the plan.
+tested claim if @held is some(thing) { is_in(desk.plan, thing) }
+tested claim if @aim is some(spot) { desk.plan.has_spot(spot) }
+
+fn is_in(plan: Plan, thing: Held) -> Bool {
+  match thing {
+    :piece(piece) => plan.has_piece(piece)
+    :slot(spot) => plan.has_spot(spot)
+  }
+}
+
 pub fn pick_up(thing: Held) {
   close()
   show_tab(:pages)
