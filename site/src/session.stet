@@ -75,6 +75,9 @@ fn is_in(plan: Plan, thing: Held) -> Bool {
 }
 
 pub fn pick_up(thing: Held) {
+  // A drag names its thing at the press, and the plan may have changed since.
+  if not is_in(desk.plan, thing) { return }
+
   close()
   show_tab(:pages)
   @held = thing
