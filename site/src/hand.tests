@@ -55,3 +55,14 @@ test "Escape, a second click and Undo each drop what's held" {
     expect tab.count(css(".hand-bar")) == 0
   }
 }
+
+test "the slot that Tab reaches isn't hidden by the bar that says what would go in it" {
+  tab = open_tab("/")
+  tab.resize(1400, 800)
+  tab.click("Place Mill flats approved (ending)")
+  tab.focus(css("#slot-0-0"))
+  for _ in 0..3 { tab.press("tab") }
+
+  expect tab.is_focused(css("#slot-0-3"))
+  expect not tab.bounding_box(css("#slot-0-3")).overlaps(tab.bounding_box(css(".hand-bar")))
+}
