@@ -66,3 +66,19 @@ test "the slot that Tab reaches isn't hidden by the bar that says what would go 
   expect tab.is_focused(css("#slot-0-3"))
   expect not tab.bounding_box(css("#slot-0-3")).overlaps(tab.bounding_box(css(".hand-bar")))
 }
+
+test "no bar covers the focused slot, going either way through the pages on any screen" {
+  set_time_limit(3m)
+  tab = open_tab("/")
+  tab.resize(each(1400, 900, 390), 800)
+  tab.click("Place Mill flats approved (ending)")
+  tab.focus(css("#slot-0-0"))
+  for key in ["tab", "shift+tab"] {
+    for _ in 0..36 {
+      tab.press(key)
+      if tab.count(css(".slot:focus")) == 0 { continue }
+      slot = tab.bounding_box(css(".slot:focus"))
+      expect not tab.bounding_boxes(css(".hand-bar, .editions")).any(bar => bar.overlaps(slot))
+    }
+  }
+}
