@@ -163,6 +163,8 @@ body { background: var(--desk) }
   padding: 8px;
   background: var(--desk);
 }
+/* Whatever is scrolled to or focused stays clear of that row. On a phone it's html that scrolls. */
+html, .app > main { scroll-padding-block: 56px 12px }
 .editions button { min-height: 30px; padding: 0 10px; gap: 6px; font-size: 13px }
 .editions button[aria-pressed="true"] { background: var(--foreground); color: var(--background) }
 
@@ -185,7 +187,6 @@ body { background: var(--desk) }
   background: var(--desk);
 }
 .pages > li > button { position: absolute; top: -3px; left: -6px; z-index: 1 }
-.page { scroll-margin-block: 56px 12px }
 .page > header { padding-left: 20px }
 .page { display: flex; flex-direction: column; gap: 5px; width: 100%; min-width: 0; height: 100% }
 .page > header, .page > footer { display: flex; align-items: center; gap: 6px; margin: 0 }
@@ -366,6 +367,7 @@ button.slot:hover { outline: 1.5px solid var(--input) }
 .holding .slot.aimed { outline: 2.5px solid var(--ring); outline-offset: 0 }
 .holding .slot.lifted { opacity: 0.4 }
 .holding > main { padding-bottom: 140px }
+html:has(.holding), .holding > main { scroll-padding-bottom: 35dvh }
 
 .ghost-slip {
   position: fixed;
