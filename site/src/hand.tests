@@ -1,4 +1,4 @@
-import test_tabs { css, open_tab }
+import test_tabs { css, open_tab, wait }
 
 with test_tabs
 
@@ -80,5 +80,19 @@ test "no bar covers the focused slot, going either way through the pages on any 
       slot = tab.bounding_box(css(".slot:focus"))
       expect not tab.bounding_boxes(css(".hand-bar, .editions")).any(bar => bar.overlaps(slot))
     }
+  }
+}
+
+test "the preview is for the focused slot, even as other slots scroll under a resting mouse" {
+  set_time_limit(2m)
+  tab = open_tab("/")
+  tab.resize(1400, 800)
+  tab.click("Place Mill flats approved (ending)")
+  tab.point_at(css("#slot-1-0"), 20.0, 20.0)
+  tab.focus(css("#slot-0-0"))
+  for _ in 0..24 {
+    tab.press("tab")
+    wait(200ms)
+    expect tab.count(css(".slot:focus:not(.aimed)")) == 0
   }
 }
