@@ -13,6 +13,8 @@ import ./towns { Town }
 import ./versions { Print, print_in, slot_groups }
 
 pub view SlotView(spot: Spot, slot: Slot, frame: Frame) {
+  var has_focus = false
+
   live groups = slot_groups(desk.plan, slot)
   live shown = @groups.filter(towns => towns.any(town => session.shown_towns.has(town)))
 
@@ -30,9 +32,15 @@ pub view SlotView(spot: Spot, slot: Slot, frame: Frame) {
     style.grid-row="{frame.row} / span {frame.shape.rows}"
     on.click={hand.click_slot(spot)}
     on.pointerdown={if session.held is none { dragged.begin(:slot(spot), event) }}
-    on.pointerleave={session.aim_at(none)}
-    on.pointerenter={session.aim_at(spot)}
-    on.focus={session.aim_at(spot)}
+    // Tab scrolls slots under a resting mouse, which mustn't take the aim from the focused one.
+    // This isn't pointermove, since the slot would then capture the pointer during a drag.
+    on.mousemove={session.aim_at(spot)}
+    on.mouseleave={if session.aim == spot and not @has_focus { session.aim_at(none) }}
+    on.focus={
+      @has_focus = true
+      session.aim_at(spot)
+    }
+    on.blur={@has_focus = false}
   >
     <span class="slot-name">
       {frame.name}
