@@ -68,3 +68,11 @@ test "towns with the same initial still get different marks" {
   names: List<Text> = ["Ashby", "Alton", "émile", "Stow", "Stoke"]
   expect all_towns.map(town => town_mark(names, town)) == ["AS", "AL", "É", "4", "5"]
 }
+
+test "a town's number isn't another's initial, and a space in a file doesn't make a mark blank" {
+  wards: List<Text> = ["Stow", "Stoke", "1st Ward", "2nd Ward", "Ely"]
+  expect all_towns.map(town => town_mark(wards, town)) == ["1", "2", "3", "4", "5"]
+
+  spaced: List<Text> = [" Ashby", "B", "C", "D", "E"]
+  expect all_towns.map(town => town_mark(spaced, town)) == ["A", "B", "C", "D", "E"]
+}
