@@ -31,6 +31,12 @@ pub fn town_mark(names: [Text], town: Town) -> Text {
   "{town + 1}"
 }
 
+// Whatever the towns are called, a badge says which one is meant.
+pub proof fn marks_tell_towns_apart(names: [Text; town_count], a: Town, b: Town) {
+  require a != b
+  claim town_mark(names, a) != town_mark(names, b)
+}
+
 fn first_letters(name: Str, length: Int) -> Text {
   var letters = ""
   for letter in name.chars {
