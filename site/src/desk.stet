@@ -1,5 +1,5 @@
 // The plan that's open, its history, and what follows from it. Every change is saved at once.
-import router
+import browser
 import storage
 import extra/undo
 import widgets/toasts
@@ -38,10 +38,10 @@ pub live problems = @review.problems
 pub live can_undo = @history.can_undo()
 pub live can_redo = @history.can_redo()
 
-task guard_unsaved_changes {
-  run while @is_unsaved
-
-  await router.ask_before_leaving("This browser couldn't keep your changes. Leave without them?")
+// This doesn't use router.ask_before_leaving. With the router in the page, the question that Open
+// asks is declined by itself, as if the page had moved on.
+task ask_before_losing_changes {
+  window.on_beforeunload(event => if @is_unsaved { event.prevent_default() })
 }
 
 // This is one step for Undo, unless nothing has changed.
