@@ -1,10 +1,12 @@
 // The colored initials that stand for towns all over the page.
 import ./desk
 import ./towns { Town, all_towns }
-import ./wording { town_mark, towns_in_words }
+import ./wording { town_marks, towns_in_words }
+
+live marks = town_marks(desk.plan.town_names)
 
 pub view TownBadge(town: Town) {
-  <span class="town town-{town}" aria-hidden="true">{town_mark(desk.plan.town_names, town)}</span>
+  <span class="town town-{town}" aria-hidden="true">{@marks[town]}</span>
 }
 
 pub view TownBadges(towns: [Town]) {

@@ -21,20 +21,26 @@ pub fn towns_in_words(plan: Plan, towns: [Town]) -> Text {
   }
 }
 
-// What goes on a town's badge. That's as few letters as tell the towns apart, or else a number.
-pub fn town_mark(names: [Text], town: Town) -> Text {
+// What goes on each town's badge. If their short marks clash, they all go by their numbers.
+pub fn town_marks(names: [Text; town_count]) -> List<Text> {
+  // Whatever the towns are called, a badge says which one is meant.
+  claim result.size == town_count and every a: Town {
+    every b: Town { a == b or result[a] != result[b] }
+  }
+
+  marks = all_towns.map(town => short_mark(names, town))
+  has_clash = all_towns.any(a => all_towns.any(b => a != b and marks[a] == marks[b]))
+  if has_clash { ["1", "2", "3", "4", "5"] } else { marks }
+}
+
+// As few letters as tell this town from the others, or else its number.
+fn short_mark(names: [Text], town: Town) -> Text {
   for length in 1..=2 {
-    mark = unicode.upper(first_letters(names[town], length))
-    if names.count(name => unicode.upper(first_letters(name, length)) == mark) == 1 { return mark }
+    marks = names.map(name => unicode.upper(first_letters(unicode.trim(name), length)))
+    if marks.count(mark => mark == marks[town]) == 1 { return marks[town] }
   }
 
   "{town + 1}"
-}
-
-// Whatever the towns are called, a badge says which one is meant.
-pub proof fn marks_tell_towns_apart(names: [Text; town_count], a: Town, b: Town) {
-  require a != b
-  claim town_mark(names, a) != town_mark(names, b)
 }
 
 fn first_letters(name: Str, length: Int) -> Text {
@@ -71,14 +77,11 @@ pub fn contents_in_words(plan: Plan, spot: Spot, towns: [Town] = all_towns) -> T
 expect listed([]) == "" and listed(["A"]) == "A" and listed(["A", "B", "C"]) == "A, B and C"
 
 test "towns with the same initial still get different marks" {
-  names: List<Text> = ["Ashby", "Alton", "émile", "Stow", "Stoke"]
-  expect all_towns.map(town => town_mark(names, town)) == ["AS", "AL", "É", "4", "5"]
+  expect town_marks(["Ashby", "Alton", "émile", "Stow", "Stoke"]) == ["AS", "AL", "É", "4", "5"]
 }
 
 test "a town's number isn't another's initial, and a space in a file doesn't make a mark blank" {
-  wards: List<Text> = ["Stow", "Stoke", "1st Ward", "2nd Ward", "Ely"]
-  expect all_towns.map(town => town_mark(wards, town)) == ["1", "2", "3", "4", "5"]
+  expect town_marks(["Stow", "Stoke", "1st Ward", "2nd Ward", "Ely"]) == ["1", "2", "3", "4", "5"]
 
-  spaced: List<Text> = [" Ashby", "B", "C", "D", "E"]
-  expect all_towns.map(town => town_mark(spaced, town)) == ["A", "B", "C", "D", "E"]
+  expect town_marks([" Ashby", "B", "C", "D", "E"]) == ["A", "B", "C", "D", "E"]
 }
