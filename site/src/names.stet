@@ -130,6 +130,13 @@ pub fn with_item(take plan: Plan, id: Int?, item: Item) -> Plan {
     is_well_named(result)
   }
 
+  // What was entered is saved, under its own id or a new one, and no other item changes.
+  claim any saved, found in result.items {
+    found == item
+      and result.has_other_items_of(old plan, saved)
+      and if id is some(known) { saved == known } else { not (old plan).items.has(saved) }
+  }
+
   if id is some(known) { plan.replace_item(known, item) } else { plan.add_item(item) }
   plan
 }

@@ -50,6 +50,11 @@ pub fn likely_towns(plan: Plan, piece: Piece, spot: Spot) -> List<Town> {
     every town in result { item.towns.has(town) }
   }
 
+  // While any town lacks it, it goes to just those, so placing it completes it and repeats nothing.
+  claim if any town: Town { is_owed(plan, piece, town) } {
+    every town: Town { result.has(town) == is_owed(plan, piece, town) }
+  }
+
   item = plan.items.get(piece.item) else return []
   needy = if item.kind == :filler { towns_empty_at(plan, spot) } else { towns_lacking(plan, piece) }
   if needy.is_empty() { all_towns.filter(town => item.may_run_in(town)) } else { needy }

@@ -274,6 +274,8 @@ pub fn Plan.add_page(edit self, take section: Text, layout: Layout, is_color: Bo
   claim @keeps_all_but_pages_of(old self)
   claim @pages.size == old @pages.size + 1 and @pages[..old @pages.size] == old @pages
   claim every slot in @pages[old @pages.size].slots { slot == Slot {} }
+  claim @pages[old @pages.size].section == old section
+  claim @pages[old @pages.size].layout == layout and @pages[old @pages.size].is_color == is_color
 
   id = unused_id(@pages.map(page => page.id))
   slots = List.filled(layout.frames().size, Slot {})

@@ -69,7 +69,10 @@ fn sets_for(plan: Plan, page: Page, index: Int) -> List<PlateSet> {
 pub fn PlateSet.code(self) -> Text { "P{@page + 1}-{@version + 1}" }
 
 pub fn inks_of(page: Page) -> List<Text> {
-  claim result.size == plates_per_version(page)
+  claim result.size == plates_per_version(page) and result.has("Black")
+  claim if page.is_color {
+    result.has("Cyan") and result.has("Magenta") and result.has("Yellow")
+  }
 
   if page.is_color { ["Cyan", "Magenta", "Yellow", "Black"] } else { ["Black"] }
 }
