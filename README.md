@@ -15,7 +15,8 @@ It's written in Stet, whose pages are experimental. It has only been tried in Ch
 
 - **Add** stories and ads with New, and say which towns each is for. They wait under To place.
 - **Place** one by dragging it to a slot, or by clicking it and then the slot. Or click any slot to
-  choose its contents town by town. You see the plates and any new flags before you commit.
+  choose its contents town by town. You see the plates and any new flags before you commit, unless
+  you tap the slot with a finger.
 - **Swap** two slots by dragging one onto the other. While a single edition is shown, placing and
   swapping change that edition alone.
 - **Compare** a page's versions with the button above it, which also sets its layout and color.
@@ -36,10 +37,22 @@ The brief doesn't settle these, so they were decided here.
 - **What's a plate?** One ink for one version of one page: four in color, and one in black. Presses
   that put two or four pages on a plate aren't modeled.
 - **May a suggestion take an ad out of color?** Yes, and it says so, though Gather all only tells
-  you afterward. Pin an ad that was sold in color.
+  you afterward. Pin an ad that was sold in color. A swap by hand, or setting a page to black,
+  gives no such warning. The alternative is to mark an ad as sold in color, and flag it in black.
+- **Should a new layout keep slots by their names?** It keeps them in order, pinned or not, and
+  drops those that it has no room for. So going from a lead to three columns moves the ad in Foot
+  left to Right, which is another size.
+- **Is Take off for the edition that's shown?** No. It's for all the towns on its row, even while
+  a single edition is shown.
+- **Are names the same if only their inner spaces differ?** No, so an ad that's entered again with
+  a double space looks the same, and can run twice with no flag. Refusing that would also refuse
+  some copies that open today.
 - **What becomes of a file with blank or repeated names, or a story or an ad for no town?** It's
   refused with the reason, since mending it would be a guess. Such files used to open, so a browser
-  may still hold one. That plan is kept, with a warning until it's mended in the dialogs.
+  may still hold one. That plan is kept, with a warning until it's mended in the dialogs. A copy
+  that's saved before then won't open.
+- **What becomes of a stored plan that can't be read?** The sample opens, with a warning. The text
+  stays in the browser's storage after the next change, but the page has no way to download it.
 
 ## The rules that it keeps
 
@@ -76,7 +89,9 @@ Mistakes are flagged and not refused, since a plan is unfinished for most of its
 - **Adding, moving, setting up or deleting a page** leaves the other pages' contents and order
   alone.
 - **To place** goes by every part of every story and ad, and the towns that should have it and
-  don't. The towns that are worked out for a placement are all ones that the story or ad is for.
+  don't. While all editions are shown, a story or an ad is offered only to towns that it's for, and
+  to just those that lack it, if any do. While one is shown, a slot's dialog offers it to that town
+  whether or not it's for it.
 - **Names.** A file opens only if no name in it is blank, no two towns or items have the same name,
   and each story and ad has a town. A saved copy that meets that opens as it was saved. The checks
   in the dialogs for items and for towns refuse just what breaks it.
@@ -86,12 +101,17 @@ Mistakes are flagged and not refused, since a plan is unfinished for most of its
 - A suggestion raises no new flag, costs what it says, and takes fewer plates or fewer local pages
   with no more of the other. Each is checked before it's offered, and what's proved is that none
   gets past the check. Gather all takes only those, so it raises no flag and costs no more.
+- A story that could be finished in order still can after a suggestion or Gather all, since the same
+  check leaves pages for its unplaced parts. It counts pages, and not their free slots, and goes by
+  a repeated part's first page.
+- No two towns have the same badge. If their initials would clash, they all get numbers.
 - The open plan's names are checked after every change, and a warning shows while they're wrong.
 
 **Where the proofs stop.** They're about the values that the rules work out, in calls that finish.
 None says what a view draws, or which rule a click calls and with which towns. A search that found
-nothing would meet every claim about suggestions, and it isn't proved that Gather all finishes.
-Whether two names are the same, or one is blank, is left to Stet's Unicode library.
+nothing would meet every claim about suggestions, and it isn't proved that Gather all finishes. A
+suggestion can also move a repeat, or a story that's already out of order, anywhere that raises no
+new flag. Whether two names are the same, or one is blank, is left to Stet's Unicode library.
 
 **Only tested:**
 
@@ -101,11 +121,16 @@ Whether two names are the same, or one is blank, is left to Stet's Unicode libra
 - That Apply takes its own suggestion, and that placing and swapping go by the edition that's shown.
 - That the dialogs and Open use the checks of names, and that a page's section can't be left blank.
 - The wording of flags, warnings and suggestions.
-- Finding suggestions. The search is greedy, so it may miss the cheapest plan.
+- Finding suggestions. The search is greedy, so it may miss the cheapest plan. Where stories are
+  continued it can also miss a single swap that saves plates, most often while they're flagged.
+- That what's picked up is still in the plan, and that the focused slot is in view and is the one
+  that's previewed.
+- That a change outlasts a killed browser, which test/killed_browser.py tries.
 - All else that's drawn, and the dialogs, dragging by mouse, keys, Undo, saving and a second tab.
-  The tests go up to 48 pages, where Gather all took about 0.6 seconds.
+  The tests go up to 48 pages, where Gather all took about 0.6 seconds. At 96 it took 3.
 
-Printing, dragging by touch and screen readers haven't been tried.
+Printing and dragging by touch have each been tried once, in headless Chromium, and have no test.
+Screen readers haven't been tried.
 
 **Other things that you'd notice:**
 
@@ -114,19 +139,24 @@ Printing, dragging by touch and screen readers haven't been tried.
 - A story has up to three parts. Making it shorter takes its last part off the pages.
 - A filler may run in any edition or none, and is only flagged if it's repeated.
 - Items have no size, so anything can be put in any slot by hand.
-- A new layout keeps a page's slots in order, and drops those that it has no room for.
 - Up to five suggestions show at once. They're alternatives, worked out again after each change.
-- Undo goes back 200 steps. It's cleared by a reload or by a change in another tab, which also
-  closes any dialog that's editing the plan.
+- All tabs show the same plan. A change in another one closes a slot's dialog, and any other dialog
+  whose item, page or names it changed.
+- Undo goes back 200 steps. It's cleared by a reload or by a change in another tab.
+- If the browser can't store a change, the page says so, and asks before it's left. That tab keeps
+  its own plan meanwhile, and its next save replaces what another tab has done.
+- A plan from a release that used the browser's ordinary storage still opens. That release won't
+  see later changes, so save a copy before going back to it.
 
 ## The code
 
 It's all in site/src. The rules have no vars or views: plan.stet has the plan and its changes,
 versions.stet the sharing, flags.stet the flags, and plates.stet the plates. search.stet proposes
-swaps, swaps.stet checks them, gathering.stet joins the two, and color.stet finds the ads that would
-lose their color. problems.stet makes the list of flags, names.stet checks names, and copies.stet
-reads and writes files. desk.stet keeps the plan and its history, and session.stet what's being
-looked at. model.tests has the plain model, and read_back.tests compares the page with it.
+swaps, swaps.stet checks them, and gathering.stet joins the two. room.stet has the pages that an
+unfinished story needs, and color.stet finds the ads that would lose their color. problems.stet
+makes the list of flags, names.stet checks names, and copies.stet reads and writes files. desk.stet
+keeps the plan and its history, and session.stet what's being looked at. model.tests has the plain
+model, and read_back.tests compares the page with it.
 
 It uses Stet's look, icons, dialogs, toasts, tabs, menus, tooltips, shortcuts, combobox, file
 button, data table, sortable list, dragging and undo. These parts were left:

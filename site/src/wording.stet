@@ -82,6 +82,5 @@ test "towns with the same initial still get different marks" {
 
 test "a town's number isn't another's initial, and a space in a file doesn't make a mark blank" {
   expect town_marks(["Stow", "Stoke", "1st Ward", "2nd Ward", "Ely"]) == ["1", "2", "3", "4", "5"]
-
   expect town_marks([" Ashby", "B", "C", "D", "E"]) == ["A", "B", "C", "D", "E"]
 }
