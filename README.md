@@ -30,15 +30,6 @@ issue. Press ? for the keys.
 
 The brief doesn't settle these, so they were decided here.
 
-- **Is "Turn to page 6" part of a slot?** Yes, since it's on the plate. Two towns that start a story
-  in the same slot, and end it on different pages, don't share the page that it starts on.
-- **Does a town's name on the masthead make a page local?** No. Only slots count. To have it count,
-  give each town an item of its own on that page.
-- **What's a plate?** One ink for one version of one page: four in color, and one in black. Presses
-  that put two or four pages on a plate aren't modeled.
-- **May a suggestion take an ad out of color?** Yes, and it says so, though Gather all only tells
-  you afterward. Pin an ad that was sold in color. A swap by hand, or setting a page to black,
-  gives no such warning. The alternative is to mark an ad as sold in color, and flag it in black.
 - **Should a new layout keep slots by their names?** It keeps them in order, pinned or not, and
   drops those that it has no room for. So going from a lead to three columns moves the ad in Foot
   left to Right, which is another size.
@@ -47,16 +38,30 @@ The brief doesn't settle these, so they were decided here.
 - **Are names the same if only their inner spaces differ?** No, so an ad that's entered again with
   a double space looks the same, and can run twice with no flag. Refusing that would also refuse
   some copies that open today.
-- **What becomes of a file with blank or repeated names, or a story or an ad for no town?** It's
-  refused with the reason, since mending it would be a guess. Such files used to open, so a browser
-  may still hold one. That plan is kept, with a warning until it's mended in the dialogs. A copy
-  that's saved before then won't open.
-- **What becomes of a stored plan that can't be read?** The sample opens, with a warning. The text
-  stays in the browser's storage after the next change, but the page has no way to download it.
 
 ## The rules that it keeps
 
 Mistakes are flagged and not refused, since a plan is unfinished for most of its life.
+
+- **Turn lines are part of a slot,** since they're on the plate. Two towns that start a story in the
+  same slot, and end it on different pages, don't share the page that it starts on.
+- **A masthead makes no page local.** Only slots count. To have it count, give each town an item of
+  its own on that page.
+- **A plate is one ink of one version of one page:** four in color, and one in black.
+- **An ad that's sold in color** is flagged in each edition that it was sold for where it runs on a
+  black page, even if it's also on a color one. No suggestion, nor Gather all, takes it out of color
+  in any edition, even if it's already flagged. Any other ad may be moved to black, with a warning.
+  The mark is off for new ads, the sample's, and those in older plans and copies. An ad loses it on
+  becoming a story or a filler.
+- **A badly named file is refused** with the reason, even one that was saved here. That's one with a
+  blank or repeated name, or a story or an ad for no town. If the browser already holds such a plan,
+  it's kept, with a warning until it's mended in the dialogs.
+- **An unreadable stored plan gets no download.** The sample opens, with a warning. The text stays
+  in the browser's storage after the next change.
+- **The search may miss a saving.** It's greedy, so it may miss the cheapest plan. Where stories are
+  continued it can also miss a single swap that saves plates, most often while they're flagged.
+
+## What's proved and what's tested
 
 **Proved, for every plan:**
 
@@ -121,8 +126,7 @@ new flag. Whether two names are the same, or one is blank, is left to Stet's Uni
 - That Apply takes its own suggestion, and that placing and swapping go by the edition that's shown.
 - That the dialogs and Open use the checks of names, and that a page's section can't be left blank.
 - The wording of flags, warnings and suggestions.
-- Finding suggestions. The search is greedy, so it may miss the cheapest plan. Where stories are
-  continued it can also miss a single swap that saves plates, most often while they're flagged.
+- Finding suggestions.
 - That what's picked up is still in the plan, and that the focused slot is in view and is the one
   that's previewed.
 - That a change outlasts a killed browser, which test/killed_browser.py tries.
