@@ -14,6 +14,7 @@
   --type-lines: light-dark(#e4dfd3, #403d37);
   --local: light-dark(#fdf0c4, #4a3f1e);
   --ad: light-dark(#e5edf3, #283642);
+  --four-inks: linear-gradient(90deg, #00a6e0 25%, #e5308c 0 50%, #ffd900 0 75%, #111 0);
 }
 
 body { background: var(--desk) }
@@ -58,9 +59,14 @@ body { background: var(--desk) }
   outline: 1px solid var(--rule);
   background: #111;
 }
-.inks.color {
-  width: 32px;
-  background: linear-gradient(90deg, #00a6e0 25%, #e5308c 0 50%, #ffd900 0 75%, #111 0);
+.inks.color { width: 32px; background: var(--four-inks) }
+.color-mark {
+  display: block;
+  width: fit-content;
+  padding-bottom: 3px;
+  background: var(--four-inks) bottom / 100% 3px no-repeat;
+  color: var(--foreground);
+  font: 600 10px/1.4 var(--font-sans);
 }
 
 /* The frame */

@@ -1,4 +1,4 @@
-// The colored initials that stand for towns all over the page.
+// The marks that show all over the page: initials for towns, and a tag for an ad sold in color.
 import ./desk
 import ./towns { Town, all_towns }
 import ./wording { town_marks, towns_in_words }
@@ -17,4 +17,9 @@ pub view TownBadges(towns: [Town]) {
       if towns.has(town) { <TownBadge town={town}/> }
     }
   </span>
+}
+
+// It draws nothing unless the item is an ad that was sold in color.
+pub view ColorMark(item: Int) {
+  if desk.plan.is_sold_in_color(item) { <span class="color-mark">"Sold in color"</span> }
 }

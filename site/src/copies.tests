@@ -34,3 +34,13 @@ test "a file isn't a plan if two items or two pages have one id, or it has a six
   expect opened_with(`"E"`, `"E","F"`) == :not_a_plan
   expect read_copy("") == :not_a_plan
 }
+
+test "a copy from before ads could be sold in color opens, with its ads unmarked" {
+  :plan(plan) = opened_with(`,"is_sold_in_color":false`, "") else panic("it opens")
+  expect plan.items.values().map(item => (item.kind.name, item.is_sold_in_color))
+    == [("story", false), ("ad", false)]
+}
+
+test "a file isn't a plan if a story in it is sold in color" {
+  expect opened_with(`"is_sold_in_color":false`, `"is_sold_in_color":true`) == :not_a_plan
+}

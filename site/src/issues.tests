@@ -166,3 +166,22 @@ test "the designer is told when a change can't be saved" {
   tab.click("Undo")
   expect tab.count(css("#unsaved")) == 0
 }
+
+test "the marks on ads sold in color outlast a reload, and saving and opening a copy" {
+  marked = css(".band:has(.color-mark) .headline")
+  tab = open_tab("/")
+  for title in ["Pike's Bakery", "Dray's Garage"] {
+    tab.click("Edit {title}")
+    tab.click("Sold in color")
+    tab.click("Save")
+  }
+
+  tab.reload()
+  expect tab.texts(marked) == ["Pike's Bakery", "Dray's Garage"]
+  choose(tab, "Save a copy")
+
+  other = open_tab("/", browser: "other")
+  open_text(other, tab.downloads()[0].text())
+  other.click("Open")
+  expect other.texts(marked) == ["Pike's Bakery", "Dray's Garage"]
+}

@@ -15,12 +15,14 @@ pub view ItemEditor(id: Int?, first: Item) {
   var title = first.title
   var towns = first.towns
   var parts: PartCount = first.parts
+  var is_sold_in_color = first.is_sold_in_color
 
   live item = Item {
     kind: @kind,
     title: unicode.trim(@title),
     towns: if @kind == :filler { all_towns } else { @towns },
     parts: if @kind == :story { @parts } else { 1 },
+    is_sold_in_color: @kind == :ad and @is_sold_in_color,
   }
 
   live objection = objection_to_item(desk.plan, id, @item)
@@ -54,6 +56,9 @@ pub view ItemEditor(id: Int?, first: Item) {
           legend={if @kind == :ad { "Sold for" } else { "Meant for" }}
           towns={edit @towns}
         />
+      }
+      if @kind == :ad {
+        <label><input type="checkbox" checked={edit @is_sold_in_color}/>"Sold in color"</label>
       }
       if @kind == :story {
         <label>

@@ -64,3 +64,21 @@ test "a new item that's half entered outlasts a change in another tab" {
   expect two.texts(css(".slip-name")).has("Bridge to close for a year")
   expect two.texts(css("#plates-figure dd"))[0] == "29"
 }
+
+test "only an ad can be sold in color, and a new one isn't until that's chosen" {
+  tab = open_tab("/")
+  tab.click("New item")
+  expect not tab.is_visible("Sold in color")
+  tab.click("Advertisement")
+  tab.type("Advertiser", "Quill Books")
+  expect not tab.is_checked("Sold in color")
+  tab.click("Sold in color")
+  tab.click("Add")
+  expect tab.count(css(".items .color-mark")) == 1
+
+  tab.click("Edit Quill Books")
+  expect tab.is_checked("Sold in color")
+  tab.click("Filler")
+  tab.click("Save")
+  expect tab.count(css(".color-mark")) == 0
+}

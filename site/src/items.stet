@@ -16,8 +16,15 @@ pub type Part = Size where it < max_parts
 
 // `towns` has the editions that a story is meant for, or that an ad was sold for. A story with
 // several parts is continued, and each part takes a slot of its own.
-pub data Item { kind: Kind, title: Text, towns: List<Town>, parts: PartCount = 1 }
-  where kind == :story or parts == 1, "only a story can be continued"
+pub data Item {
+  kind: Kind,
+  title: Text,
+  towns: List<Town>,
+  parts: PartCount = 1,
+  is_sold_in_color: Bool = false,
+}
+  where kind == :story or parts == 1, "only a story can be continued",
+    kind == :ad or not is_sold_in_color, "only an ad can be sold in color"
 
 pub Item is Json
 

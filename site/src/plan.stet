@@ -61,6 +61,10 @@ pub fn Plan.has_ad_at(self, spot: Spot) -> Bool {
   @slot(spot).pieces.any(held => held is some(piece) and @items.get(piece.item)?.kind == Kind.ad)
 }
 
+pub fn Plan.is_sold_in_color(self, id: Int) -> Bool {
+  @items.get(id) is some(item) and item.is_sold_in_color
+}
+
 // Whether an edition prints this piece in this slot. Claims use it to speak of the slots
 // themselves.
 pub spec fn Plan.prints(self, piece: Piece, town: Town, spot: Spot) -> Bool {

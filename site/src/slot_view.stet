@@ -1,6 +1,6 @@
 // One slot on a page. If the towns differ in it, it has a band for each group that agrees.
 import icons { Icon }
-import ./badges { TownBadges }
+import ./badges { ColorMark, TownBadges }
 import ./desk
 import ./dragged
 import ./flags { is_flagged }
@@ -83,7 +83,10 @@ view Band(towns: [Town], print: Print?, flag_towns: [Town], has_badges: Bool = f
   >
     if has_badges { <TownBadges towns={towns}/> }
     <span class="headline">{@item?.title else "Empty"}</span>
-    if print is some(found) { <TurnLines print={found} parts={@item?.parts else 1}/> }
+    if print is some(found) {
+      <ColorMark item={found.piece.item}/>
+      <TurnLines print={found} parts={@item?.parts else 1}/>
+    }
   </span>
 }
 

@@ -66,12 +66,22 @@ pub fn piece_name(plan: Plan, piece: Piece) -> Text {
   if item.parts == 1 { item.title } else { "{item.title} ({part_name(item, piece.part)})" }
 }
 
+// A piece's name among others in a line of text, where its color mark can't be drawn.
+pub fn marked_name(plan: Plan, piece: Piece) -> Text {
+  name = piece_name(plan, piece)
+  if plan.is_sold_in_color(piece.item) { "{name} (sold in color)" } else { name }
+}
+
 pub fn spot_name(plan: Plan, spot: Spot) -> Text { "Page {spot.page + 1}, {plan.frame(spot).name}" }
 
 // Everything that a slot holds in these editions.
 pub fn contents_in_words(plan: Plan, spot: Spot, towns: [Town] = all_towns) -> Text {
   pieces = Set.of(towns.filter_map(town => plan.slot(spot).pieces[town]))
-  if pieces.is_empty() { "Empty" } else { pieces.map(piece => piece_name(plan, piece)).join(" / ") }
+  if pieces.is_empty() {
+    "Empty"
+  } else {
+    pieces.map(piece => marked_name(plan, piece)).join(" / ")
+  }
 }
 
 expect listed([]) == "" and listed(["A"]) == "A" and listed(["A", "B", "C"]) == "A, B and C"
