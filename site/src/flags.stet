@@ -1,4 +1,5 @@
-// What's wrong in each edition: things that are missing, repeated, unwanted or cut short.
+// What's wrong in each edition: things that are missing, repeated, unwanted, cut short, or in black
+// when they were sold in color.
 import ./items { Item, Part, Piece }
 import ./plan { Plan, Spot }
 import ./towns { Town, all_towns, town_count }
@@ -9,18 +10,21 @@ pub type Fault =
   | repeated(Part)
   | lacks(Part)      // Another part of the story is there, but this one isn't.
   | too_early(Part)  // This part isn't on a later page than the one that it follows.
+  | in_black         // It was sold in color for this edition, which has it on a black page.
 
 pub data Flag { item: Int, town: Town, fault: Fault }
 
 // The rule for one item in one edition. Either it's left out and may be, or it's allowed there and
-// is whole: each part runs exactly once, on a later page than the part before.
+// is whole: each part runs exactly once, on a later page than the part before. An ad also has any
+// color that it was sold.
 spec fn is_right(plan: Plan, id: Int, item: Item, town: Town) -> Bool {
   is_absent = every part in 0..item.parts { plan.count(Piece { item: id, part }, town) == 0 }
   is_whole = every part in 0..item.parts {
     plan.count(Piece { item: id, part }, town) == 1 and not is_too_early(plan, id, part, town)
   }
 
-  if is_absent { not item.must_run_in(town) } else { item.may_run_in(town) and is_whole }
+  if is_absent { return not item.must_run_in(town) }
+  item.may_run_in(town) and is_whole and not lacks_paid_color(plan, id, item, town)
 }
 
 // What each fault says of an edition.
@@ -36,7 +40,19 @@ pub spec fn has_fault(plan: Plan, id: Int, item: Item, town: Town, fault: Fault)
     :lacks(part) =>
       belongs and part < item.parts and plan.count(Piece { item: id, part }, town) == 0
     :too_early(part) => belongs and part < item.parts and is_out_of_order(plan, id, part, town)
+    :in_black => belongs and lacks_paid_color(plan, id, item, town)
   }
+}
+
+spec fn lacks_paid_color(plan: Plan, id: Int, item: Item, town: Town) -> Bool {
+  item.is_sold_in_color
+    and any page in plan.pages { not page.is_color and page.has(Piece { item: id }, town) }
+}
+
+fn runs_in_black(plan: Plan, piece: Piece, town: Town) -> Bool {
+  claim result == any page in plan.pages { not page.is_color and page.has(piece, town) }
+
+  plan.pages.any(page => not page.is_color and page.count(piece, town) > 0)
 }
 
 // Whether the edition has this part and the one before it, and a reader meets this one no later.
@@ -73,6 +89,10 @@ pub fn faults_of(plan: Plan, id: Int, item: Item, town: Town) -> List<Fault> {
     if count == 0 { faults.push(:lacks(part)) }
     if count > 1 { faults.push(:repeated(part)) }
     if is_too_early(plan, id, part, town) { faults.push(:too_early(part)) }
+  }
+
+  if item.is_sold_in_color and runs_in_black(plan, Piece { item: id }, town) {
+    faults.push(:in_black)
   }
 
   faults
@@ -157,12 +177,13 @@ pub fn is_flagged(flags: [Flag], item: Int, town: Town) -> Bool {
   flags.any(flag => flag.item == item and flag.town == town)
 }
 
-// An ad goes unflagged in an edition just when it's there once and was sold for it, or isn't there
-// and wasn't.
+// An ad goes unflagged in an edition just when it's there once and was sold for it, with any color
+// that was sold too, or isn't there and wasn't.
 pub proof fn ads_run_as_sold(plan: Plan, id: Int, ad: Item, town: Town) {
   require plan.items.get(id) == ad and ad.kind == :ad
   claim is_flagged(flags_of(plan), id, town)
-    == (plan.count(Piece { item: id }, town) != if ad.towns.has(town) { 1 } else { 0 })
+    == (plan.count(Piece { item: id }, town) != if ad.towns.has(town) { 1 } else { 0 }
+      or (ad.towns.has(town) and lacks_paid_color(plan, id, ad, town)))
 }
 
 // Nor is any part of a story missing, repeated or in the wrong town, unless it's flagged there.
@@ -194,6 +215,17 @@ pub proof fn advertisers_get_what_they_bought(plan: Plan, id: Int, ad: Item, tow
 
   ads_run_as_sold(plan, id, ad, town)
   is_counted(plan, Piece { item: id }, town)
+}
+
+// Nor does one pay for color in an edition and go without it, or get black as well.
+pub proof fn advertisers_get_their_color(plan: Plan, id: Int, ad: Item, town: Town) {
+  require plan.items.get(id) == ad and ad.is_sold_in_color and ad.towns.has(town)
+  require not is_flagged(flags_of(plan), id, town)
+  claim any page in plan.pages { page.is_color and page.has(Piece { item: id }, town) }
+  claim every page in plan.pages { page.is_color or not page.has(Piece { item: id }, town) }
+
+  ads_run_as_sold(plan, id, ad, town)
+  advertisers_get_what_they_bought(plan, id, ad, town)
 }
 
 proof fn is_counted(plan: Plan, piece: Piece, town: Town) {

@@ -1,4 +1,4 @@
-import ./helpers { add, at, blank_plan, put }
+import ./helpers { add, at, blank_plan, put, sell_in_color }
 
 fn found(plan: Plan) -> List<(Int, Fault)> { flags_of(plan).map(flag => (flag.town, flag.fault)) }
 
@@ -51,4 +51,15 @@ test "a continued story that isn't placed at all is flagged once" {
   var plan = blank_plan(0)
   _ = add(edit plan, :story, [3], parts: 3)
   expect found(plan) == [(3, :missing)]
+}
+
+test "an ad sold in color is flagged where it's in black, but only in the editions it was sold for" {
+  var plan = blank_plan(2)
+  plan.set_up_page(1, "Color", :boxes, true)
+  ad = add(edit plan, :ad, [0, 1, 2, 3])
+  sell_in_color(edit plan, ad)
+  put(edit plan, at(0, 0), [1, 2, 4], ad)
+  put(edit plan, at(1, 0), [0, 2], ad)
+  expect found(plan)
+    == [(1, :in_black), (2, :repeated(0)), (2, :in_black), (3, :missing), (4, :unwanted)]
 }

@@ -17,6 +17,11 @@ pub fn add(edit plan: Plan, kind: Kind, towns: List<Town>, parts: PartCount = 1)
   plan.add_item(Item { kind, title: "Item {plan.items.size + 1}", towns, parts })
 }
 
+pub fn sell_in_color(edit plan: Plan, id: Int) {
+  ad = plan.items.get(id) else panic("the plan has that ad")
+  plan.replace_item(id, Item { ..ad, is_sold_in_color: true })
+}
+
 pub fn put(edit plan: Plan, spot: Spot, towns: List<Town>, item: Int, part: Part = 0) {
   plan.assign(spot, towns, Piece { item, part })
 }

@@ -82,3 +82,16 @@ test "only an ad can be sold in color, and a new one isn't until that's chosen" 
   tab.click("Save")
   expect tab.count(css(".color-mark")) == 0
 }
+
+test "marking an ad that's on a black page flags it, which is shown first" {
+  flag = "Sold in color, but runs in black in all towns, on page 2."
+  tab = open_tab("/")
+  tab.click("Edit Wend Water")
+  tab.click("Sold in color")
+  expect tab.texts(css(".effects p")) == ["Plates stay at 46.", "New flag on “Wend Water”: {flag}"]
+  tab.click("Save")
+  expect tab.texts(css(".problem:first-child :is(h3, p)")) == ["Wend Water", flag]
+  expect tab.texts(css(".summary dt + dd")) == ["46", "2 of 8", "4"]
+  tab.click("Undo")
+  expect tab.texts(css(".summary dt + dd")) == ["46", "2 of 8", "3"]
+}

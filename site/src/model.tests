@@ -1,7 +1,7 @@
 // A slow, plain reading of the brief, for the tests to compare the page with. It looks only at a
 // plan's fields, and shares no code with the rules.
 import random
-import ./helpers { add, at, blank_plan, put }
+import ./helpers { add, at, blank_plan, put, sell_in_color }
 import ./items { Item, Part, Piece }
 import ./plan { Plan }
 import ./towns { Town }
@@ -24,6 +24,7 @@ pub fn plan_of(placements: [Placement]) -> Plan {
   long = add(edit plan, :story, editions, parts: 3)
   short = add(edit plan, :story, [0, 2, 4], parts: 2)
   (wide_ad, local_ad) = (add(edit plan, :ad, editions), add(edit plan, :ad, [1, 4]))
+  sell_in_color(edit plan, local_ad)
   filler = add(edit plan, :filler, [])
   pieces: List<(Int, Part)> = [
     (long, 0),
@@ -84,6 +85,7 @@ pub fn is_wrong(plan: Plan, id: Int, item: Item, town: Town) -> Bool {
   if item.kind == :filler { return numbers.size > 1 }
   if not item.towns.has(town) { return numbers.size > 0 }
   if parts.any(found => found.size != 1) { return true }
+  if item.is_sold_in_color and not plan.pages[numbers[0] - 1].is_color { return true }
   numbers != numbers.sorted() or Set.of(numbers).size < numbers.size
 }
 

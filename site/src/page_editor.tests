@@ -28,6 +28,19 @@ test "a page goes to black only, but can't lose its name" {
   expect tab.texts(css("#page-6 :is(h3, .plate-count)")) == ["7 Leisure", "3 plates"]
 }
 
+test "setting a page to black first shows the flag on an ad that was sold in color" {
+  tab = open_tab("/")
+  tab.click("Edit Pike's Bakery")
+  tab.click("Sold in color")
+  tab.click("Save")
+  tab.click("Versions and setup of page 3")
+  tab.click("In color, which takes four plates for each version")
+  expect tab.texts(css(".effects p")) == [
+    "Plates go from 46 to 40.",
+    "New flag on “Pike's Bakery”: Sold in color, but runs in black in Ashby, on page 3.",
+  ]
+}
+
 test "a smaller layout warns of what it drops, which is then flagged" {
   tab = open_tab("/")
   tab.click("Versions and setup of page 4")

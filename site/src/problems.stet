@@ -77,6 +77,7 @@ pub fn Problem.in_words(self, plan: Plan) -> Text {
     :repeated(part) => "{subject(item, part)} is repeated in {towns}, on {@pages_with(plan, part)}."
     :lacks(part) => "It has no {part_name(item, part)} in {towns}."
     :too_early(part) => "{subject(item, part)} must be on a later page than its {part_name(item, part - 1)} in {towns}."
+    :in_black => "Sold in color, but runs in black in {towns}, on {@pages_with(plan, 0)}."
   }
 }
 
@@ -87,6 +88,7 @@ fn subject(item: Item, part: Part) -> Text {
 fn Problem.pages_with(self, plan: Plan, part: Part) -> Text {
   var numbers = List<Text>()
   for index, page in plan.pages {
+    if @fault == :in_black and page.is_color { continue }
     if @towns.any(town => page.count(Piece { item: @item, part }, town) > 0) {
       numbers.push("{index + 1}")
     }

@@ -1,4 +1,4 @@
-import ./helpers { add, at, blank_plan, put }
+import ./helpers { add, at, blank_plan, put, sell_in_color }
 
 fn sentences(plan: Plan) -> List<Text> {
   review_of(plan).problems.map(problem => problem.in_words(plan))
@@ -29,5 +29,21 @@ test "a continued story's faults name the part" {
     "It has no middle in B.",
     "Missing in C.",
     "Runs in E, where it isn't meant to.",
+  ]
+}
+
+test "lost color names just the black pages of the towns that paid for it" {
+  var plan = blank_plan(4)
+  plan.set_up_page(1, "Color", :boxes, true)
+  ad = add(edit plan, :ad, [0, 1])
+  sell_in_color(edit plan, ad)
+  put(edit plan, at(0, 0), [0], ad)
+  put(edit plan, at(1, 0), [0], ad)
+  put(edit plan, at(2, 0), [1], ad)
+  put(edit plan, at(3, 0), [4], ad)
+  expect sentences(plan) == [
+    "It is repeated in A, on pages 1 and 2.",
+    "Sold in color, but runs in black in A and B, on pages 1 and 3.",
+    "Runs in E, where it wasn't sold.",
   ]
 }
