@@ -1,4 +1,4 @@
-import ./helpers { add, at, blank_plan, put }
+import ./helpers { add, at, blank_plan, put, sell_in_color }
 import ./model { Placement, can_finish, pages_with, plan_of }
 import ./plan { Spot }
 import ./sample { sample_plan }
@@ -106,6 +106,45 @@ test "a story that could be finished still can, after any suggestion or Gather a
     for id, item in plan.items {
       for town in all_towns {
         if can_finish(plan, id, item, town) { expect can_finish(after, id, item, town) }
+      }
+    }
+  }
+}
+
+test "an ad sold in color is gathered onto a color page, though a black one would be cheaper" {
+  var plan = blank_plan(3)
+  for page in 0..2 { plan.set_up_page(page, "Color", :boxes, true) }
+
+  ad = add(edit plan, :ad, [0])
+  sell_in_color(edit plan, ad)
+  put(edit plan, at(0, 0), [0], ad)
+  add_local(edit plan, at(0, 0), 1)
+  for spot in [at(1, 0), at(2, 0)] {
+    add_local(edit plan, spot, 0)
+    plan.set_pinned(spot, true)
+  }
+
+  add_local(edit plan, at(2, 0), 1)
+  expect pages_with(gather_all(plan), ad, 0, 0) == [2]
+}
+
+fn color_runs(plan: Plan, ad: Int, town: Town) -> Int {
+  pages_with(plan, ad, 0, town).count(number => plan.pages[number - 1].is_color)
+}
+
+test "no suggestion, nor Gather all, takes paid color from any edition" (
+  placements: List<Placement>,
+  color_page: PageIndex,
+) {
+  var plan = plan_of(placements)
+  plan.set_up_page(color_page, "Color", :boxes, true)
+  ads = plan.items.filter((_, item) => item.kind == :ad).keys()
+  for ad in ads { sell_in_color(edit plan, ad) }
+
+  for after in suggestions_for(plan).map(found => found.after) + [gather_all(plan)] {
+    for ad in ads {
+      for town in all_towns {
+        expect color_runs(after, ad, town) >= color_runs(plan, ad, town)
       }
     }
   }

@@ -11,10 +11,11 @@ import ./versions { Cost, plates_per_version, print_in }
 type Differences = u32
 
 // What the search knows of a slot's contents. They can go on any page from `earliest` to `latest`
-// and leave room for the rest of their stories, in order.
-data Contents { differences: Differences, earliest: Int, latest: Int, has_ad: Bool }
+// and leave room for the rest of their stories, in order. They need color if they have it now, and
+// an ad among them was sold in color.
+data Contents { differences: Differences, earliest: Int, latest: Int, has_ad: Bool, needs_color: Bool }
 
-data SketchedSlot { spot: Spot, shape: Shape, is_free: Bool, contents: Contents }
+data SketchedSlot { spot: Spot, shape: Shape, is_color: Bool, is_free: Bool, contents: Contents }
 data SketchedPage { plates_per_version: Int, slots: List<SketchedSlot> }
 
 pub type Sketch { pages: List<SketchedPage> }
@@ -28,6 +29,7 @@ fn sketch_page(plan: Plan, index: Size) -> SketchedPage {
   slots = List.filled_by(page.slots.size, slot => SketchedSlot {
     spot: Spot { page: index, slot },
     shape: page.layout.frames()[slot].shape,
+    is_color: page.is_color,
     is_free: not page.slots[slot].is_pinned,
     contents: contents_of(plan, Spot { page: index, slot }),
   })
@@ -52,7 +54,9 @@ fn contents_of(plan: Plan, spot: Spot) -> Contents {
     (earliest, latest) = (max(earliest, first), min(latest, last))
   }
 
-  Contents { differences, earliest, latest, has_ad: plan.has_ad_at(spot) }
+  needs_color = plan.pages[spot.page].is_color
+    and plan.slot(spot).pieces.any(held => held is some(piece) and plan.is_sold_in_color(piece.item))
+  Contents { differences, earliest, latest, has_ad: plan.has_ad_at(spot), needs_color }
 }
 
 fn pair_bit(a: Int, b: Int) -> Differences { u32(1) << (a * town_count + b) }
@@ -135,8 +139,12 @@ fn can_trade(from: SketchedSlot, to: SketchedSlot) -> Bool {
   to.is_free
     and to.spot.page != from.spot.page
     and to.shape == from.shape
-    and from.contents.earliest <= to.spot.page <= from.contents.latest
-    and to.contents.earliest <= from.spot.page <= to.contents.latest
+    and from.contents.can_go_in(to)
+    and to.contents.can_go_in(from)
+}
+
+fn Contents.can_go_in(self, slot: SketchedSlot) -> Bool {
+  @earliest <= slot.spot.page <= @latest and (slot.is_color or not @needs_color)
 }
 
 // Of moves that save the same, it's best to bring back something that all towns share, then to

@@ -68,3 +68,26 @@ test "it warns of an ad that leaves color, even if that ad is repeated on an ear
   expect tab.texts(css(".suggestion:first-child .caution"))
     == ["This takes Item 1 from color to black only."]
 }
+
+test "ads sold in color keep it through any suggestion and Gather all, which still saves plates" {
+  tab = open_tab("/")
+  for title in ["Pike's Bakery", "Dray's Garage"] {
+    tab.click("Edit {title}")
+    tab.click("Sold in color")
+    tab.click("Save")
+  }
+
+  expect tab.texts(css(".summary dt + dd")) == ["46", "2 of 8", "3"]
+  flagged = tab.texts(css(".problem h3"))
+  buttons = List.filled_by(tab.count(css(".suggestion")), index => "Apply suggestion {index + 1}")
+  for button in buttons + ["Gather all"] {
+    tab.click(button)
+    expect tab.texts(css(".page:has(.inks.color) .band:has(.color-mark) .headline")).sorted()
+      == ["Dray's Garage", "Pike's Bakery"]
+    expect tab.texts(css(".problem h3")) == flagged
+    tab.click("Undo")
+  }
+
+  tab.click("Redo")
+  expect tab.texts(css("#plates-figure dd"))[0].to_int() is some(plates) and plates < 46
+}

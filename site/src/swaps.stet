@@ -1,4 +1,5 @@
 // The check that a suggestion has to pass before it's offered.
+import ./color { keeps_paid_color, takes_paid_color }
 import ./flags { flags_of }
 import ./plan { Plan, Spot }
 import ./room { keeps_room, takes_room }
@@ -18,6 +19,7 @@ pub spec fn does_no_harm(before: Plan, after: Plan) -> Bool {
     and keeps_pins(before, after)
     and keeps_sizes(before, after)
     and keeps_room(before, after)
+    and keeps_paid_color(before, after)
     and every flag in flags_of(after) { flags_of(before).has(flag) }
 }
 
@@ -76,7 +78,7 @@ spec fn is_listed(swaps: [Swap], spot: Spot) -> Bool {
 }
 
 // Returns none unless the swaps are allowed, save something, raise no new flag, and leave each
-// story its room.
+// story its room and each ad its paid color.
 pub fn check_swaps(plan: Plan, swaps: [Swap]) -> Suggestion? {
   claim if result is some(found) { does_no_harm(plan, found.after) }
   claim if result is some(found) {
@@ -96,7 +98,7 @@ pub fn check_swaps(plan: Plan, swaps: [Swap]) -> Suggestion? {
   if not is_saving(cost_of(plan), cost) { return none }
   old_flags = flags_of(plan)
   if not flags_of(after).all(flag => old_flags.has(flag)) { return none }
-  if takes_room(plan, after) { return none }
+  if takes_room(plan, after) or takes_paid_color(plan, after) { return none }
   Suggestion { swaps, after, cost }
 }
 

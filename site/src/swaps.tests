@@ -1,4 +1,4 @@
-import ./helpers { add, at, blank_plan, put }
+import ./helpers { add, at, blank_plan, put, sell_in_color }
 
 // Pages 1 and 3 each have a story that's only for the first town.
 fn two_local_pages() -> Plan {
@@ -53,4 +53,15 @@ test "swaps are refused if they name a slot twice, since their list would mislea
   expect check_swaps(two_local_pages(), [saving, Swap { from: at(1, 0), to: at(1, 0) }]) is none
   expect check_swaps(two_local_pages(), [saving, Swap { from: at(1, 0), to: at(1, 1) }])?.cost
     == Cost { plates: 4, local_pages: 1 }
+}
+
+test "a swap is refused if it takes away paid color, though the ad is flagged for black already" {
+  var plan = blank_plan(2)
+  plan.set_up_page(1, "Color", :boxes, true)
+  ad = add(edit plan, :ad, [3])
+  put(edit plan, at(0, 0), [3], ad)
+  put(edit plan, at(1, 0), [3], ad)
+  expect cost_after(plan, at(1, 0), at(0, 1)) == Cost { plates: 6, local_pages: 1 }
+  sell_in_color(edit plan, ad)
+  expect cost_after(plan, at(1, 0), at(0, 1)) is none
 }
