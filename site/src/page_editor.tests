@@ -1,4 +1,4 @@
-import test_tabs { css, open_tab }
+import test_tabs { BrowserTab, css, open_tab }
 
 with test_tabs
 
@@ -48,6 +48,69 @@ test "a smaller layout warns of what it drops, which is then flagged" {
   expect tab.is_visible("This layout has no room for what's in Banner.")
   tab.click("Save")
   expect tab.texts(css(".slip-name")).has("Valley Buses")
+}
+
+// Returns what the dialog named as coming off.
+fn change_layout(tab: BrowserTab, number: Int, layout: Layout) -> List<Text> {
+  tab.click("Versions and setup of page {number}")
+  tab.type("Layout", layout.name)
+  named = tab.texts(css(".coming-off li"))
+  tab.click("Save")
+  named
+}
+
+fn slots_on(tab: BrowserTab, number: Int) -> List<Text> {
+  List.filled_by(tab.count(css("#page-{number - 1} .slot")), index => {
+    slot = "#slot-{number - 1}-{index}"
+    pin = if tab.count(css("{slot} .slot-name svg")) > 0 { " (pinned)" } else { "" }
+    "{tab.texts(css("{slot} .slot-name"))[0]}{pin}: {tab.texts(css("{slot} .headline")).join(" / ")}"
+  })
+}
+
+test "a new layout keeps slots by name and then by size, and names what comes off" {
+  tab = open_tab("/")
+  before = slots_on(tab, 5)
+  named = change_layout(tab, 5, :lead_left)
+  expect slots_on(tab, 5) == [
+    "Lead: Empty",
+    "Side: Cider firm doubles its orchards",
+    "Foot left: Apprentice of the year",
+    "Foot right: Marsh & Co",
+  ]
+  expect named == ["Quarry jobs at risk", "Boatyard wins order", "Lamb prices hold"]
+  expect tab.texts(css(".summary dt + dd")) == ["45", "3 of 8", "6"]
+  tab.click("Undo")
+  expect slots_on(tab, 5) == before and tab.texts(css(".summary dt + dd")) == ["46", "2 of 8", "3"]
+}
+
+test "pins go with their slots' contents into a new layout" {
+  tab = open_tab("/")
+  named = change_layout(tab, 1, :columns)
+  expect slots_on(tab, 1) == [
+    "Left (pinned): Hospital keeps its night unit",
+    "Center: Empty",
+    "Right: Empty",
+    "Foot left (pinned): Snow due by Sunday",
+    "Foot right (pinned): Harlow Savings",
+  ]
+  expect named == ["Valley line to reopen after 58 years (start)"]
+  expect tab.texts(css(".summary dt + dd")) == ["46", "2 of 8", "4"]
+}
+
+test "a pinned slot has the first pick in a new layout" {
+  tab = open_tab("/")
+  tab.click(css("#slot-3-3"))
+  tab.click("Pin it, so that suggestions leave it alone")
+  tab.click("Close")
+  named = change_layout(tab, 4, :lead_left)
+  expect slots_on(tab, 4) == [
+    "Lead: Empty",
+    "Side: Empty",
+    "Foot left (pinned): Lowe Opticians",
+    "Foot right: Lido saved / New head at school / Mill flats approved / Market moves / Bells ring again",
+  ]
+  expect named == ["Parish notes", "Planning notices", "Valley Buses"]
+  expect tab.texts(css(".summary dt + dd")) == ["46", "2 of 8", "6"]
 }
 
 test "deleting a page renumbers the continuations, and a new page is empty" {
