@@ -25,8 +25,39 @@ pub spec fn Page.has(self, piece: Piece, town: Town) -> Bool {
 
 // The same page in another layout. Slots keep their contents in order, as far as there's room.
 pub fn Page.laid_out(self, layout: Layout) -> Page {
+  claim result.is_laid_out_from(self)
+
   slots = List.filled_by(layout.frames().size, i => @slots.get(i) else Slot {})
   Page { ..self, layout, slots }
+}
+
+// What the designer can count on, whichever two layouts they are.
+pub spec fn Page.is_laid_out_from(self, before: Page) -> Bool {
+  (frames, old_frames) = (@layout.frames(), before.layout.frames())
+
+  // Whatever is on the page has come whole, with its pin, from a slot of the same size.
+  keeps_sizes = every to, slot in @slots {
+    slot == Slot {} or any from, source in before.slots {
+      slot == source and frames[to].shape == old_frames[from].shape
+    }
+  }
+
+  keeps_names = every from, source in before.slots {
+    every to, slot in @slots {
+      is_namesake =
+        frames[to].name == old_frames[from].name and frames[to].shape == old_frames[from].shape
+      if is_namesake and source != Slot {} { slot == source }
+    }
+  }
+
+  // Nothing comes off while a slot of its size is free.
+  wastes_no_room = every from, source in before.slots {
+    @slots.has(source) or every to, slot in @slots {
+      slot != Slot {} or frames[to].shape != old_frames[from].shape
+    }
+  }
+
+  keeps_sizes and keeps_names and wastes_no_room
 }
 
 // Whether the two pages are the same in all but what their slots hold.
