@@ -30,9 +30,6 @@ issue. Press ? for the keys.
 
 The brief doesn't settle these, so they were decided here.
 
-- **Should a new layout keep slots by their names?** It keeps them in order, pinned or not, and
-  drops those that it has no room for. So going from a lead to three columns moves the ad in Foot
-  left to Right, which is another size.
 - **Is Take off for the edition that's shown?** No. It's for all the towns on its row, even while
   a single edition is shown.
 - **Are names the same if only their inner spaces differ?** No, so an ad that's entered again with
@@ -53,6 +50,10 @@ Mistakes are flagged and not refused, since a plan is unfinished for most of its
   in any edition, even if it's already flagged. Any other ad may be moved to black, with a warning.
   The mark is off for new ads, the sample's, and those in older plans and copies. An ad loses it on
   becoming a story or a filler.
+- **A new layout resizes nothing.** A slot's contents, for all towns, and its pin go to the slot of
+  the same name. The others each take the first free slot of their size: pinned ones first, then the
+  rest, each in the layout's order. A slot that's unpinned and empty takes no place. Whatever finds
+  no slot comes off, and the dialog names it first, even if a repeat of it stays.
 - **A badly named file is refused** with the reason, even one that was saved here. That's one with a
   blank or repeated name, or a story or an ad for no town. If the browser already holds such a plan,
   it's kept, with a warning until it's mended in the dialogs.

@@ -478,6 +478,7 @@ dialog.editor.roomy { width: min(62rem, 100vw - 1.5rem) }
 .choices label { display: flex; align-items: center; gap: 5px; margin: 0 }
 .effects { padding: 8px 10px; border-radius: var(--radius); background: var(--secondary) }
 .effects p { margin: 0; font-size: 13px }
+.coming-off :is(p, ul, li) { margin-block: 0; font-size: 13px; overflow-wrap: anywhere }
 .editor .apart { margin-right: auto }
 
 .proofs {

@@ -12,6 +12,11 @@ pub table Shape | label: Str  | columns: Int | rows: Int {
 // `column` and `row` are those of its top left corner, counted from 1.
 pub data Frame { name: Text, shape: Shape, column: Int, row: Int }
 
+// Where another layout has the slot of this name and size.
+pub fn Frame.namesake_in(self, frames: [Frame]) -> Size? {
+  frames.find_where(other => other.name == @name and other.shape == @shape)
+}
+
 pub table Layout | label: Str {
   lead_left      | "Lead on the left"
   lead_right     | "Lead on the right"
@@ -59,6 +64,12 @@ pub fn Layout.frames(self) -> [Frame] {
     :boxes => boxes
     :columns => columns
     :full => full
+  }
+}
+
+pub proof fn names_differ(layout: Layout) {
+  claim every a, first in layout.frames() {
+    every b, second in layout.frames() { a == b or first.name != second.name }
   }
 }
 

@@ -12,7 +12,7 @@ import ./session
 import ./slot_view { SlotProof }
 import ./towns { Town }
 import ./versions { plates_for, slot_groups, versions_of }
-import ./wording { listed, towns_in_words }
+import ./wording { listed, marked_name, towns_in_words }
 
 pub view PageEditor(index: Size) {
   page = desk.plan.pages.get(index) else return
@@ -49,8 +49,7 @@ view PageForm(index: Size, first: Page) {
 
   live after = set_up(desk.plan, index, unicode.trim(@section), @layout, @is_color)
   live can_save = @after != desk.plan and not unicode.trim(@section).is_empty()
-  live lost_slots =
-    first.layout.frames()[min(@layout.frames().size, first.slots.size)..].map(frame => frame.name)
+  live coming_off = first.pieces_lost_in(first.laid_out(@layout))
 
   fn save() {
     if not @can_save { return }
@@ -72,8 +71,15 @@ view PageForm(index: Size, first: Page) {
       <input type="checkbox" checked={edit @is_color}/>
       "In color, which takes four plates for each version"
     </label>
-    if not @lost_slots.is_empty() {
-      <p class="caution">"This layout has no room for what's in {listed(@lost_slots)}."</p>
+    if not @coming_off.is_empty() {
+      <div class="coming-off caution" role="alert">
+        <p>
+          "This layout has no free slot of the same size for these, so they'll come off the page:"
+        </p>
+        <ul>
+          for piece in @coming_off key piece { <li>{marked_name(desk.plan, piece)}</li> }
+        </ul>
+      </div>
     }
     if @can_save { <Effects after={@after}/> }
     <footer>

@@ -44,8 +44,9 @@ test "setting a page to black first shows the flag on an ad that was sold in col
 test "a smaller layout warns of what it drops, which is then flagged" {
   tab = open_tab("/")
   tab.click("Versions and setup of page 4")
+  expect tab.count(css(".coming-off")) == 0
   tab.type("Layout", "lead_left")
-  expect tab.is_visible("This layout has no room for what's in Banner.")
+  expect tab.texts(css(".coming-off li")) == ["Planning notices", "Lowe Opticians", "Valley Buses"]
   tab.click("Save")
   expect tab.texts(css(".slip-name")).has("Valley Buses")
 }
@@ -111,6 +112,15 @@ test "a pinned slot has the first pick in a new layout" {
   ]
   expect named == ["Parish notes", "Planning notices", "Valley Buses"]
   expect tab.texts(css(".summary dt + dd")) == ["46", "2 of 8", "6"]
+}
+
+test "a filler that comes off is named too, though it raises no flag" {
+  expect change_layout(open_tab("/"), 6, :full) == [
+    "Valley line to reopen after 58 years (ending)",
+    "Your letters",
+    "Fifty years ago",
+    "Regal Cinema",
+  ]
 }
 
 test "deleting a page renumbers the continuations, and a new page is empty" {

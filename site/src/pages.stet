@@ -1,8 +1,8 @@
 // One page of the paper, with what each of its slots holds in each edition.
 import json { Json }
 import ./items { Piece }
-import ./layouts { Layout }
-import ./towns { Town, town_count }
+import ./layouts { Frame, Layout, Shape, names_differ }
+import ./towns { Town, all_towns, town_count }
 
 // `pieces` has an entry for each town. Suggestions leave a pinned slot alone.
 pub data Slot { pieces: [Piece?; town_count] = [none; town_count], is_pinned: Bool = false }
@@ -23,41 +23,118 @@ pub spec fn Page.has(self, piece: Piece, town: Town) -> Bool {
   any slot in @slots { slot.pieces[town] == piece }
 }
 
-// The same page in another layout. Slots keep their contents in order, as far as there's room.
+// The same page in another layout. Each slot goes to its namesake, or else to the first free slot
+// of its size, pinned ones first. One that's empty and unpinned leaves its new slot free.
 pub fn Page.laid_out(self, layout: Layout) -> Page {
-  claim result.is_laid_out_from(self)
+  claim keeps_sizes(self, layout, result.slots) and keeps_namesakes(self, layout, result.slots)
+  claim every from in 0..@slots.size { stays_if_it_can(self, from, layout, result.slots) }
+  claim if layout == @layout { result.slots == @slots }
 
-  slots = List.filled_by(layout.frames().size, i => @slots.get(i) else Slot {})
+  (frames, old_frames) = (layout.frames(), @layout.frames())
+  proof names_differ(@layout)
+  var slots = frames.map(frame => if frame.namesake_in(old_frames) is some(from) {
+    @slots[from]
+  } else {
+    Slot {}
+  })
+
+  turns = List.filled_by(@slots.size, from => from).sorted_by(from => not @slots[from].is_pinned)
+  for turn, from in turns {
+    invariant keeps_sizes(self, layout, slots) and keeps_namesakes(self, layout, slots)
+    invariant every done in turns[..turn] { stays_if_it_can(self, done, layout, slots) }
+    invariant if layout == @layout { slots == @slots }
+
+    if old_frames[from].namesake_in(frames) is none
+        and first_free(slots, frames, old_frames[from].shape) is some(to) {
+      slots[to] = @slots[from]
+    }
+
+    prove stays_if_it_can(self, from, layout, slots)
+  }
+
   Page { ..self, layout, slots }
 }
 
-// What the designer can count on, whichever two layouts they are.
-pub spec fn Page.is_laid_out_from(self, before: Page) -> Bool {
-  (frames, old_frames) = (@layout.frames(), before.layout.frames())
-
-  // Whatever is on the page has come whole, with its pin, from a slot of the same size.
-  keeps_sizes = every to, slot in @slots {
+// Whether all that's in the new slots has come whole, with its pin, from a slot of the same size.
+spec fn keeps_sizes(before: Page, layout: Layout, slots: [Slot]) -> Bool {
+  slots.size == layout.frames().size and every to, slot in slots {
     slot == Slot {} or any from, source in before.slots {
-      slot == source and frames[to].shape == old_frames[from].shape
+      slot == source and layout.frames()[to].shape == before.layout.frames()[from].shape
+    }
+  }
+}
+
+spec fn keeps_namesakes(before: Page, layout: Layout, slots: [Slot]) -> Bool {
+  slots.size == layout.frames().size and every from, source in before.slots {
+    every to, frame in layout.frames() {
+      old_frame = before.layout.frames()[from]
+      if frame.name == old_frame.name and frame.shape == old_frame.shape and source != Slot {} {
+        slots[to] == source
+      }
+    }
+  }
+}
+
+// A slot's contents don't come off while one of their size is free.
+spec fn stays_if_it_can(before: Page, from: Int, layout: Layout, slots: [Slot]) -> Bool {
+  0 <= from < before.slots.size
+    and slots.size == layout.frames().size
+    and (slots.has(before.slots[from]) or every to, slot in slots {
+      slot != Slot {} or layout.frames()[to].shape != before.layout.frames()[from].shape
+    })
+}
+
+fn first_free(slots: [Slot], frames: [Frame], shape: Shape) -> Size? {
+  require slots.size == frames.size
+  claim if result is some(to) {
+    to < slots.size and slots[to] == Slot {} and frames[to].shape == shape
+  } else {
+    every to, slot in slots { slot != Slot {} or frames[to].shape != shape }
+  }
+
+  for index, slot in slots {
+    if slot == Slot {} and frames[index].shape == shape { return index }
+  }
+
+  none
+}
+
+// The pieces that some edition would print fewer times on this page than it does now.
+pub fn Page.pieces_lost_in(self, after: Page) -> List<Piece> {
+  claim every piece: Piece {
+    result.has(piece) == any town in all_towns { after.count(piece, town) < @count(piece, town) }
+  }
+
+  @pieces().filter(piece => all_towns.any(town => after.count(piece, town) < @count(piece, town)))
+}
+
+// Each is listed once, in the order of the slots.
+fn Page.pieces(self) -> List<Piece> {
+  claim every piece: Piece {
+    every town: Town {
+      if @count(piece, town) > 0 { result.has(piece) }
     }
   }
 
-  keeps_names = every from, source in before.slots {
-    every to, slot in @slots {
-      is_namesake =
-        frames[to].name == old_frames[from].name and frames[to].shape == old_frames[from].shape
-      if is_namesake and source != Slot {} { slot == source }
+  var pieces = List<Piece>()
+  for index, slot in @slots {
+    invariant every done in @slots[..index] { has_all(pieces, done.pieces) }
+
+    for town, held in slot.pieces {
+      invariant every done in @slots[..index] { has_all(pieces, done.pieces) }
+      invariant has_all(pieces, slot.pieces[..town])
+
+      if held is some(piece) and not pieces.has(piece) { pieces.push(piece) }
     }
   }
 
-  // Nothing comes off while a slot of its size is free.
-  wastes_no_room = every from, source in before.slots {
-    @slots.has(source) or every to, slot in @slots {
-      slot != Slot {} or frames[to].shape != old_frames[from].shape
-    }
-  }
+  pieces
+}
 
-  keeps_sizes and keeps_names and wastes_no_room
+spec fn has_all(pieces: [Piece], contents: [Piece?]) -> Bool {
+  every held in contents {
+    if held is some(piece) { pieces.has(piece) }
+  }
 }
 
 // Whether the two pages are the same in all but what their slots hold.

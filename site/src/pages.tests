@@ -1,5 +1,3 @@
-import ./towns { all_towns }
-
 // Each slot has an item of its own, in the towns that are drawn for it.
 fn page_of(layout: Layout, drawn: [(Town?, Town?, Bool)]) -> Page {
   var slots = List.filled(layout.frames().size, Slot {})
@@ -44,4 +42,12 @@ test "between any two layouts, slots go by name, and then by size with the pinne
     page = page_of(from, drawn)
     for to in Layout.all { expect page.laid_out(to).slots == expected_slots(page, to) }
   }
+}
+
+test "what comes off is named once, even if a repeat of it stays" {
+  var page = page_of(:columns, List.filled(5, (none, none, false)))
+  for index in 0..3 { page.slots[index].pieces[0] = Piece { item: 7 } }
+
+  expect page.pieces_lost_in(page.laid_out(:lead_left)) == [Piece { item: 7 }]
+  expect page.pieces_lost_in(page) == []
 }

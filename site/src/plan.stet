@@ -298,9 +298,7 @@ pub fn Plan.set_up_page(
   claim every other, page in old @pages { other == index or @pages[other] == page }
   claim @pages[index].section == old section
   claim @pages[index].layout == layout and @pages[index].is_color == is_color
-  claim every at, slot in @pages[index].slots {
-    slot == ((old @pages)[index].slots.get(at) else Slot {})
-  }
+  claim @pages[index].slots == (old @pages)[index].laid_out(layout).slots
 
   @pages[index] = Page { ..@pages[index].laid_out(layout), section, is_color }
 }
