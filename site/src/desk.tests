@@ -1,4 +1,5 @@
 import json
+import random
 import test_tabs { BrowserTab, TabStorageArea, css, open_tab }
 import ./helpers { blank_plan }
 
@@ -82,4 +83,84 @@ test "a tab that couldn't save leaves another's work alone, until one plan is ch
   expect one.count(css(".storage-trouble")) == 0
   one.reload()
   expect pages_and_plates(one) == chosen and one.browser_messages() == []
+}
+
+// What a tab should have. Each change gives the plan a new title, which stands for it here.
+data TabModel {
+  title: Text = "Test",
+  earlier: List<Text> = [],
+  is_unsaved: Bool = false,
+  is_asking: Bool = false,
+}
+
+data BrowserModel { tabs: List<TabModel>, stored: Text = "Test", is_full: Bool = false }
+
+fn BrowserModel.try_saving(edit self, saver: Size) {
+  // A plan that's already stored takes no room, and is no news to the other tabs.
+  lacks_room = @is_full and @tabs[saver].title != @stored
+  @tabs[saver].is_unsaved = lacks_room or @tabs[saver].is_asking
+  if @tabs[saver].is_unsaved or @tabs[saver].title == @stored { return }
+  @stored = @tabs[saver].title
+  for other in 0..@tabs.size {
+    if @tabs[other].is_unsaved {
+      @tabs[other].is_asking = true
+    } else if other != saver {
+      @tabs[other] = TabModel { title: @stored }
+    }
+  }
+}
+
+type Step = retitle | undo | toggle_storage | keep_own | take_other
+
+// Takes the step in the browser and in its model, if the page should be offering it.
+fn BrowserModel.step(edit self, step: Step, index: Size, tab: BrowserTab, title: Str) {
+  match step {
+    :retitle => {
+      tab.click("Issue")
+      tab.click("Title and towns")
+      tab.type("Title", title)
+      tab.click("Save")
+      before = replace(edit @tabs[index].title, title)
+      @tabs[index].earlier.push(before)
+      @try_saving(index)
+    }
+    :undo => {
+      @tabs[index].title = @tabs[index].earlier.pop() else return
+      tab.click("Undo")
+      @try_saving(index)
+    }
+    :toggle_storage => {
+      @is_full = not @is_full
+      tab.set_storage_full(@is_full)
+    }
+    :keep_own => if @tabs[index].is_asking {
+      tab.click("Keep this tab's plan")
+      @tabs[index].is_asking = false
+      @try_saving(index)
+    }
+    :take_other => if @tabs[index].is_asking {
+      tab.click("Take the other tab's plan")
+      @tabs[index] = TabModel { title: @stored }
+    }
+  }
+}
+
+test "however three tabs take turns as storage fills and empties, none replaces work unasked" {
+  set_time_limit(3m)
+  var rng = random.new(each(0..8))
+  tabs = List.filled_by(3, _ => open_tab("/"))
+  tabs[0].store(:unsent, "plan", json.encode(blank_plan(0)))
+  var model = BrowserModel { tabs: List.filled(3, TabModel {}) }
+  for number in 0..50 {
+    (step, index) = (Step.all[rng.below(Step.all.size)], rng.below(3))
+    model.step(step, index, tabs[index], "Title {number}")
+
+    expect json.decode<Plan>(tabs[0].stored(:unsent, "plan") else "").title == model.stored
+    for at, expected in model.tabs {
+      tab = tabs[at]
+      expect tab.texts(css("h1")) == [expected.title] and is_asking(tab) == expected.is_asking
+      expect (tab.count(css(".storage-trouble")) == 1) == expected.is_unsaved
+      expect tab.is_disabled("Undo") == expected.earlier.is_empty()
+    }
+  }
 }
