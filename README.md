@@ -54,6 +54,9 @@ Mistakes are flagged and not refused, since a plan is unfinished for most of its
   the same name. The others each take the first free slot of their size: pinned ones first, then the
   rest, each in the layout's order. A slot that's unpinned and empty takes no place. Whatever finds
   no slot comes off, and the dialog names it first, even if a repeat of it stays.
+- **A tab with unsaved changes never replaces another's saved work without asking.** Once another
+  tab has saved, it says so, and stores nothing until you keep its plan or take the other's. You can
+  go on working, or save a copy, before you choose. Undo doesn't bring back the plan that you drop.
 - **A badly named file is refused** with the reason, even one that was saved here. That's one with a
   blank or repeated name, or a story or an ad for no town. If the browser already holds such a plan,
   it's kept, with a warning until it's mended in the dialogs.
@@ -149,7 +152,7 @@ Screen readers haven't been tried.
   whose item, page or names it changed.
 - Undo goes back 200 steps. It's cleared by a reload or by a change in another tab.
 - If the browser can't store a change, the page says so, and asks before it's left. That tab keeps
-  its own plan meanwhile, and its next save replaces what another tab has done.
+  its own plan meanwhile, and tries again at its next change.
 - A plan from a release that used the browser's ordinary storage still opens. That release won't
   see later changes, so save a copy before going back to it.
 

@@ -9,6 +9,7 @@ import ./flag_list { FlagList }
 import ./flatplan { Flatplan }
 import ./hand { HandBar }
 import ./help { Help }
+import ./issues
 import ./item_editor { ItemEditor }
 import ./items { Item }
 import ./keys
@@ -58,7 +59,18 @@ view Page() {
 }
 
 view StorageTrouble() {
-  if desk.is_unsaved {
+  if desk.has_conflict {
+    <div id="conflict" class="alert danger storage-trouble" role="alert">
+      <p>
+        "This tab has unsaved changes, and another tab has saved since. Nothing here is stored until you choose a plan, and the other one will then be lost."
+      </p>
+      <div class="row">
+        <button class="small" on.click={desk.keep_own_plan()}>"Keep this tab's plan"</button>
+        <button class="small" on.click={desk.take_other_plan()}>"Take the other tab's plan"</button>
+        <button class="small" on.click={issues.download()}>"Save a copy of this tab's"</button>
+      </div>
+    </div>
+  } else if desk.is_unsaved {
     <p id="unsaved" class="alert danger storage-trouble" role="alert">
       "This browser couldn't keep your last change. Save a copy from the Issue menu."
     </p>

@@ -1,4 +1,5 @@
-// The plan that's open, its history, and what follows from it. Every change is saved at once.
+// The plan that's open, its history, and what follows from it. Every change is saved at once,
+// unless that would replace another tab's work.
 import browser
 import storage
 import extra/undo
@@ -10,28 +11,37 @@ import ./session
 import ./versions { cost_of }
 
 // Unlike the usual area, :unsent outlasts a crash of the browser.
-live saved = storage.slot(
-  "plan",
-  sample_plan(),
-  area: :unsent,
-  shows_notice: false,
-  on.outside_change: follow_other_tab(),
-)
+live saved = storage.slot("plan", sample_plan(), area: :unsent, on.outside_change: catch_up())
+
+// A slot whose save has failed stops following other tabs, so saves go through this second one.
+live writer = storage.slot("plan", sample_plan(), area: :unsent, shows_notice: false)
 
 // A plan that an older release kept stands in until the first change. It isn't copied over as the
 // page opens, since after a crash that could overwrite a newer one that's about to be put back.
-live older =
-  storage.slot("plan", sample_plan(), on.outside_change: if @uses_older { follow_other_tab() })
+live older = storage.slot("plan", sample_plan(), on.outside_change: catch_up())
 
 live uses_older = @saved.found is none and not @saved.is_unreadable
+
+live stored_plan = if @uses_older { @older.value } else { @saved.value }
+
+// What was stored when this tab last saved or looked.
+var seen_text = stored_text()
+
+// This tab's plan, while it has changes that aren't stored.
+var unsaved: Plan? = none
+
+// Whether another tab has saved since. If so, nothing is stored until the designer has chosen.
+pub var has_conflict = false
+
+tested claim if @has_conflict { @unsaved is not none }
 
 var history = undo.History<Plan>.new(max_steps: 200)
 
 live review = review_of(@plan)
 
-pub live plan = if @uses_older { @older.value } else { @saved.value }
+pub live plan = @unsaved else @stored_plan
 pub live is_unreadable = if @uses_older { @older.is_unreadable } else { @saved.is_unreadable }
-pub live is_unsaved = @saved.has_failed
+pub live is_unsaved = @unsaved is not none
 pub live cost = cost_of(@plan)
 pub live flags = @review.flags
 pub live problems = @review.problems
@@ -67,10 +77,45 @@ pub fn redo_change() {
   if @history.redo(edit later) { save(later) }
 }
 
+pub fn keep_own_plan() {
+  @has_conflict = false
+  store()
+}
+
+pub fn take_other_plan() {
+  (@unsaved, @has_conflict) = (none, false)
+  @saved.read_again()
+  @older.read_again()
+  follow_other_tab()
+}
+
 // What was marked or picked up may no longer be where it was.
 fn save(next: Plan) {
-  @saved.set(next)
+  @unsaved = next
+  store()
   session.let_go()
+}
+
+// Stores this tab's plan, if there's room and no conflict.
+fn store() {
+  catch_up()  // News of another tab's save may not have come yet.
+  if @has_conflict { return }
+  @writer.set(@plan)
+  if @writer.has_failed { return }
+  (@unsaved, @seen_text) = (none, stored_text())
+  @saved.read_again()
+}
+
+fn stored_text() -> Text? {
+  if Storage.get(:unsent, "plan") is some(text) { text } else { Storage.get(:local, "plan") }
+}
+
+// Storage that has been cleared, perhaps to make room, has nobody's work in it to protect.
+fn catch_up() {
+  text = stored_text()
+  if text == @seen_text { return }
+  @seen_text = text
+  if @is_unsaved { @has_conflict = text is not none } else { follow_other_tab() }
 }
 
 // Undo would now erase the other tab's work, and an open dialog may be about something that's gone.

@@ -85,6 +85,38 @@ test "a tab that couldn't save leaves another's work alone, until one plan is ch
   expect pages_and_plates(one) == chosen and one.browser_messages() == []
 }
 
+test "a copy of the unsaved plan can be saved before choosing, and leaving still asks" {
+  (one, two) = tabs_at_odds()
+  one.click("Save a copy of this tab's")
+  expect json.decode<Plan>(one.downloads()[0].text()).pages.size == 10 and is_asking(one)
+  one.reload()
+  expect one.browser_messages() == ["Leave site?"] and pages_and_plates(two) == (8, "29")
+}
+
+test "a save that this tab didn't hear of, or can't read, isn't replaced unasked either" {
+  theirs = each(json.encode(blank_plan(2)), "\{")
+  tab = open_tab("/")
+  tab.set_storage_full(true)
+  tab.click("Add a page")
+  tab.set_storage_full(false)
+  tab.store(:unsent, "plan", theirs, is_heard: false)
+  tab.click("Add a page")
+  expect is_asking(tab) and tab.stored(:unsent, "plan") == theirs
+}
+
+test "storage that has been cleared to make room isn't taken for another tab's work" {
+  tab = open_tab("/")
+  tab.click("Add a page")
+  tab.set_storage_full(true)
+  tab.click("Add a page")
+  tab.set_storage_full(false)
+  tab.store(:unsent, "plan", none)
+  tab.click("Add a page")
+  expect tab.count(css(".storage-trouble")) == 0
+  tab.reload()
+  expect tab.count(css(".page")) == 11
+}
+
 // What a tab should have. Each change gives the plan a new title, which stands for it here.
 data TabModel {
   title: Text = "Test",
