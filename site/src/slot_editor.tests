@@ -77,3 +77,15 @@ test "Take off empties the slot for every town that has the item" {
   tab.click("Take off Ferry fares frozen")
   expect tab.texts(css(".hole p")) == ["Page 2 has empty space in Colne, Dunmore and Elstow."]
 }
+
+test "while one edition is shown, Take off leaves the other towns their ad" {
+  tab = open_tab("/")
+  tab.click("Ashby")
+  tab.click(css("#slot-1-3"))
+  tab.click(css(".occupants button"))
+  expect tab.texts(css(".problem:first-child :is(h3, p)"))
+    == ["Wend Water", "Sold for Ashby, but not placed there."]
+  expect tab.texts(css(".summary dt + dd")) == ["47", "2 of 8", "4"]
+  expect tab.texts(css(".occupants strong")) == ["Wend Water"]
+  expect tab.count(css(".occupants button")) == 0
+}
