@@ -137,6 +137,31 @@ test "a piece is placed in the edition that's shown and no other" {
   }
 }
 
+test "Take off is for the edition that's shown and no other, or else for all the towns on its row" {
+  set_time_limit(2m)
+  var plan = random_plan(0)
+  plan.assign(at(0, 0), [0, 2, 3], Piece { item: 3 })
+  plan.assign(at(0, 0), [1], Piece { item: 4 })
+  tab = tab_with(plan)
+
+  // The first slot is divided, with a hole, and the other is the same in all five towns.
+  (slot, key) = (each(0, 3), each(0..=5))
+  held = plan.pages[0].slots[slot].pieces
+  shown: List<Town> = if key == 0 { editions } else { [key - 1] }
+  rows = shown.filter(town => held[town] is not none).group_by(town => held[town]).values()
+  label = if key == 0 { "Take off" } else { "Take off in {plan.town_names[key - 1]}" }
+  tab.press("{key}")
+  tab.click(css("#slot-0-{slot}"))
+  expect tab.texts(css(".occupants button")) == rows.map(_ => "{label}")
+  for towns in rows {
+    var pages = saved_in(tab).pages
+    for town in towns { pages[0].slots[slot].pieces[town] = none }
+
+    tab.click(css(".occupants li:has(.town-{towns[0]}) button"))
+    expect saved_in(tab).pages == pages
+  }
+}
+
 test "the checklist has each item's pages in each edition, and marks those that are wrong" {
   set_time_limit(2m)
   tab = open_tab("/")
