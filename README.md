@@ -17,8 +17,8 @@ It's written in Stet, whose pages are experimental. It has only been tried in Ch
 - **Place** one by dragging it to a slot, or by clicking it and then the slot. Or click any slot to
   choose its contents town by town. You see the plates and any new flags before you commit, unless
   you tap the slot with a finger.
-- **Swap** two slots by dragging one onto the other. While a single edition is shown, placing and
-  swapping change that edition alone.
+- **Swap** two slots by dragging one onto the other. While a single edition is shown, placing,
+  swapping and Take off change that edition alone.
 - **Compare** a page's versions with the button above it, which also sets its layout and color.
 - **Gather** local items by applying a suggestion. Pin the slots that mustn't move.
 - **Check** where everything runs under Checklist, and download the order under Plates.
@@ -30,8 +30,6 @@ issue. Press ? for the keys.
 
 The brief doesn't settle these, so they were decided here.
 
-- **Is Take off for the edition that's shown?** No. It's for all the towns on its row, even while
-  a single edition is shown.
 - **Are names the same if only their inner spaces differ?** No, so an ad that's entered again with
   a double space looks the same, and can run twice with no flag. Refusing that would also refuse
   some copies that open today.

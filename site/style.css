@@ -472,6 +472,7 @@ dialog.editor.roomy { width: min(62rem, 100vw - 1.5rem) }
 .occupants li:last-child { border-bottom: 1px solid var(--border) }
 .occupants .towns { flex: none }
 .occupants strong { flex: 1; font: 700 15px/1.2 var(--serif); overflow-wrap: anywhere }
+.occupants button { max-width: 45%; overflow-wrap: anywhere; white-space: normal }
 .option-name { flex: 1 }
 
 .choices { display: flex; flex-flow: row wrap; align-items: center; gap: 8px 14px }

@@ -37,21 +37,29 @@ pub view SlotEditor(spot: Spot) {
 }
 
 view Occupant(spot: Spot, towns: [Town], held: Piece?) {
+  live shown = towns.filter(town => session.shown_towns.has(town))
+
   <li>
     <TownBadges towns={towns}/>
     if held is some(piece) {
       <strong>{piece_name(desk.plan, piece)}<ColorMark item={piece.item}/></strong>
-      <button
-        class="small ghost"
-        aria-label="Take off {piece_name(desk.plan, piece)}"
-        on.click={if event.click_count <= 1 { desk.change(plan => plan.assign(spot, towns, none)) }}
-      >
-        "Take off"
-      </button>
+      if not @shown.is_empty() { <TakeOff spot={spot} towns={@shown} piece={piece}/> }
     } else {
       <span class="muted">"Empty"</span>
     }
   </li>
+}
+
+view TakeOff(spot: Spot, towns: [Town], piece: Piece) {
+  live in_town = if session.edition is some(town) { " in {desk.plan.town_names[town]}" } else { "" }
+
+  <button
+    class="small ghost"
+    aria-label="Take off {piece_name(desk.plan, piece)}{@in_town}"
+    on.click={if event.click_count <= 1 { desk.change(plan => plan.assign(spot, towns, none)) }}
+  >
+    "Take off{@in_town}"
+  </button>
 }
 
 view PlaceForm(spot: Spot) {
