@@ -111,6 +111,21 @@ test "a plan that the browser already has is kept, with a warning until its name
   expect tab.count(css("#misnamed")) == 0
 }
 
+test "towns that differ only in spacing are refused in a file, and kept with a warning if stored" {
+  var plan = blank_plan(1)
+  plan.town_names = ["Long Ash", "Long  Ash", "C", "D", "E"]
+  tab = open_tab("/")
+  open_text(tab, write_copy(plan))
+  expect tab.is_visible(
+    "That file wasn't opened, so nothing has changed. Two towns have the same name."
+  )
+
+  tab.store(:unsent, "plan", json.encode(plan))
+  tab.reload()
+  expect figures(tab) == ["1", "1 of 1", "0"]
+  expect tab.has_text(css("#misnamed"), "Two towns have the same name.")
+}
+
 test "a renamed town is renamed everywhere, but can't take another's name" {
   tab = open_tab("/")
   choose(tab, "Title and towns")

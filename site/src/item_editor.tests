@@ -26,6 +26,20 @@ test "a name that's taken is refused, even by Enter" {
   expect tab.is_visible("Another item already has that name.") and tab.is_disabled("Undo")
 }
 
+test "a name that's taken is refused however it's spaced, though one with no space is another" {
+  tab = open_tab("/")
+  tab.click("New item")
+  tab.click("Advertisement")
+  for title in ["Wend  Water", "Wend\u{a0}Water"] {
+    tab.type("Advertiser", title)
+    expect tab.is_visible("Another item already has that name.") and tab.is_disabled("Add")
+  }
+
+  tab.type("Advertiser", "WendWater")
+  tab.click("Add")
+  expect tab.texts(css(".slip-name")).has("WendWater")
+}
+
 test "shortening a story takes its ending off the page" {
   tab = open_tab("/")
   tab.click("Edit Valley line to reopen after 58 years")
