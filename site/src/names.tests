@@ -1,5 +1,6 @@
 import ./helpers { add, blank_plan, large_plan }
 import ./sample { sample_plan }
+import ./wording { town_marks }
 
 fn objection_with(item: Item) -> Objection? {
   var plan = blank_plan(1)
@@ -22,6 +23,31 @@ test "names are the same if they differ in case, in outer spaces or in how an ac
 
   expect objection_with(Item { kind: :story, title: "Cafe", towns: [1] }) is none
   expect objection_to_paper("Post", ["Café", "B", "C", "D", "Cafe"]) is none
+}
+
+// Every character that Unicode calls white space.
+const spaces: List<Char> =
+  List.filled_by(0x3001, code => Char(code)).filter(char => char.is_space())
+
+fn gap(first: u8, others: [u8]) -> Text {
+  ([first] + others).map(drawn => "{spaces[Int(drawn) % spaces.size]}").join("")
+}
+
+test "any run of white space counts as one space, wherever names are compared" (
+  a: (u8, List<u8>),
+  b: (u8, List<u8>),
+) {
+  (one, other) = ("A{gap(a.0, a.1)}B C", "A{gap(b.0, b.1)}B{gap(a.0, a.1)}C")
+  expect objection_to_paper("Post", [one, "B", "C", "D", other]) == Objection.same_towns
+  expect objection_to_paper("Post", [one, "B", "C", "AB C", "A BC"]) is none
+
+  plan = with_item(blank_plan(0), none, Item { kind: :ad, title: one, towns: [0] })
+  twin = Item { kind: :ad, title: other, towns: [0] }
+  expect objection_to_item(plan, none, twin) == Objection.same_items(other)
+  expect objection_to_plan(with_item(plan, none, twin)) == Objection.same_items(other)
+
+  // Nor can badges be told apart by the kind of space that they end in.
+  expect town_marks([one, "{other}D", "C", "D", "E"]) == ["1", "2", "C", "D", "E"]
 }
 
 test "a name can't be blank" {
