@@ -26,14 +26,6 @@ It's written in Stet, whose pages are experimental. It has only been tried in Ch
 The plan is kept in the browser. The Issue menu saves a copy, renames the towns and starts a new
 issue. Press ? for the keys.
 
-## Open questions
-
-The brief doesn't settle these, so they were decided here.
-
-- **Are names the same if only their inner spaces differ?** No, so an ad that's entered again with
-  a double space looks the same, and can run twice with no flag. Refusing that would also refuse
-  some copies that open today.
-
 ## The rules that it keeps
 
 Mistakes are flagged and not refused, since a plan is unfinished for most of its life.
@@ -141,7 +133,8 @@ Screen readers haven't been tried.
 **Other things that you'd notice:**
 
 - There are always five towns. No two towns, and no two items, can be given the same name, in a
-  dialog or by a file. Case and outer spaces don't make a name different, but accents do.
+  dialog or by a file. Case and outer spaces don't make a name different, but accents do. Any run of
+  white space counts as one space, including tabs and no-break spaces.
 - A story has up to three parts. Making it shorter takes its last part off the pages.
 - A filler may run in any edition or none, and is only flagged if it's repeated.
 - Items have no size, so anything can be put in any slot by hand.

@@ -43,9 +43,7 @@ spec fn is_paper_named(title: Str, towns: [Text]) -> Bool {
 
 spec fn are_different(names: [Text]) -> Bool {
   every later in 0..names.size {
-    every earlier in 0..later {
-      unicode.name_key(names[earlier]) != unicode.name_key(names[later])
-    }
+    every earlier in 0..later { name_key(names[earlier]) != name_key(names[later]) }
   }
 }
 
@@ -56,9 +54,7 @@ spec fn is_complete(item: Item) -> Bool {
 
 // Two items with one title would look like the same thing on a page, yet need different plates.
 spec fn is_title_free(plan: Plan, id: Int?, title: Str) -> Bool {
-  every other_id, other in plan.items {
-    id == other_id or unicode.name_key(other.title) != unicode.name_key(title)
-  }
+  every other_id, other in plan.items { id == other_id or name_key(other.title) != name_key(title) }
 }
 
 // The first thing that's wrong, if anything is.
@@ -71,28 +67,21 @@ pub fn objection_to_plan(plan: Plan) -> Objection? {
   var taken = Set<Text>()
   for _, item in plan.items {
     invariant every other_id, other in plan.items {
-      if not _rest.has(other_id) {
-        is_complete(other) and taken.has(unicode.name_key(other.title))
-      }
+      if not _rest.has(other_id) { is_complete(other) and taken.has(name_key(other.title)) }
     }
 
     invariant every key in taken {
-      any other_id, other in plan.items {
-        not _rest.has(other_id) and unicode.name_key(other.title) == key
-      }
+      any other_id, other in plan.items { not _rest.has(other_id) and name_key(other.title) == key }
     }
 
     invariant every a, first in plan.items {
       every b, second in plan.items {
-        a == b
-          or _rest.has(a)
-          or _rest.has(b)
-          or unicode.name_key(first.title) != unicode.name_key(second.title)
+        a == b or _rest.has(a) or _rest.has(b) or name_key(first.title) != name_key(second.title)
       }
     }
 
     if what_it_lacks(item) is some(objection) { return objection }
-    if not taken.add(unicode.name_key(item.title)) { return :same_items(item.title) }
+    if not taken.add(name_key(item.title)) { return :same_items(item.title) }
   }
 
   none
@@ -104,9 +93,7 @@ pub fn objection_to_paper(title: Str, towns: [Text]) -> Objection? {
   if is_blank(title) { return :untitled_paper }
   if towns.any(name => is_blank(name)) { return :unnamed_town }
   for index, name in towns {
-    if towns[..index].any(earlier => unicode.name_key(earlier) == unicode.name_key(name)) {
-      return :same_towns
-    }
+    if towns[..index].any(earlier => name_key(earlier) == name_key(name)) { return :same_towns }
   }
 
   none
@@ -116,8 +103,8 @@ pub fn objection_to_paper(title: Str, towns: [Text]) -> Objection? {
 pub fn objection_to_item(plan: Plan, id: Int?, item: Item) -> Objection? {
   claim (result is none) == (is_complete(item) and is_title_free(plan, id, item.title))
 
-  name = unicode.name_key(item.title)
-  if plan.items.any((other_id, other) => id != other_id and unicode.name_key(other.title) == name) {
+  name = name_key(item.title)
+  if plan.items.any((other_id, other) => id != other_id and name_key(other.title) == name) {
     return :same_items(item.title)
   }
 
@@ -147,3 +134,9 @@ fn what_it_lacks(item: Item) -> Objection? {
 }
 
 fn is_blank(name: Str) -> Bool { unicode.trim(name).is_empty() }
+
+// Names are the same if their keys are.
+fn name_key(name: Str) -> Text { unicode.name_key(single_spaced(name)) }
+
+// A name as it reads, where any run of white space is one space, and there's none at either end.
+pub fn single_spaced(name: Str) -> Text { unicode.words(name).join(" ") }
