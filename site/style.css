@@ -467,6 +467,7 @@ dialog.editor.roomy { width: min(62rem, 100vw - 1.5rem) }
   gap: 10px;
   min-height: 36px;
   margin: 0;
+  padding-block: 3px;
   border-top: 1px solid var(--border);
 }
 .occupants li:last-child { border-bottom: 1px solid var(--border) }
@@ -507,6 +508,7 @@ dialog.editor.roomy { width: min(62rem, 100vw - 1.5rem) }
 .town-names input { border-left: 5px solid var(--town) }
 .help { display: grid; gap: 8px; margin-bottom: 16px; padding-left: 1.2em }
 .storage-trouble { position: sticky; z-index: 3; top: 0; margin-bottom: 12px }
+#conflict { flex-direction: column; gap: 8px }
 .name-trouble { margin-bottom: 12px }
 
 /* Smaller windows, and paper */
