@@ -13,7 +13,8 @@ It's written in Stet, whose pages are experimental. It has only been tried in Ch
 
 ## Using it
 
-- **Add** stories and ads with New, and say which towns each is for. They wait under To place.
+- **Add** stories and ads with New, and say which towns each is for, and whether an ad was sold in
+  color. They wait under To place.
 - **Place** one by dragging it to a slot, or by clicking it and then the slot. Or click any slot to
   choose its contents town by town. You see the plates and any new flags before you commit, unless
   you tap the slot with a finger.
@@ -65,7 +66,8 @@ Mistakes are flagged and not refused, since a plan is unfinished for most of its
 - **Turn lines.** A "Turn to" or "From" line has the page on which that same edition first prints
   the part, and has none if the edition lacks it. That holds for every town that shares the plate.
 - **Ads.** An ad is flagged in an edition unless it's there exactly once and was sold for it, or is
-  absent and wasn't. An ad that's right is never flagged.
+  absent and wasn't. One that's sold in color is on a color page, and no black one, in each edition
+  that it was sold for, or is flagged there. An ad that's right is never flagged.
 - **Stories.** Unless a story is flagged in an edition, each part of it runs there once if it's
   meant to, and not at all if it isn't, and a continued part has its next part on a later page of
   that edition.
@@ -87,6 +89,10 @@ Mistakes are flagged and not refused, since a plan is unfinished for most of its
   in which one does is refused.
 - **Adding, moving, setting up or deleting a page** leaves the other pages' contents and order
   alone.
+- **A new layout** holds only what has come whole, with its pin, from a slot of the same size. A
+  slot whose name and size are in both layouts keeps its contents, and nothing leaves the page while
+  a slot of its size is empty and unpinned. The list of what comes off has just the pieces that some
+  edition would print fewer times on that page. Keeping the layout moves nothing.
 - **To place** goes by every part of every story and ad, and the towns that should have it and
   don't. While all editions are shown, a story or an ad is offered only to towns that it's for, and
   to just those that lack it, if any do. While one is shown, a slot's dialog offers it to that town
@@ -100,6 +106,8 @@ Mistakes are flagged and not refused, since a plan is unfinished for most of its
 - A suggestion raises no new flag, costs what it says, and takes fewer plates or fewer local pages
   with no more of the other. Each is checked before it's offered, and what's proved is that none
   gets past the check. Gather all takes only those, so it raises no flag and costs no more.
+- The same check leaves an ad that's sold in color with at least as many color slots as it had, in
+  every edition, after a suggestion or Gather all.
 - A story that could be finished in order still can after a suggestion or Gather all, since the same
   check leaves pages for its unplaced parts. It counts pages, and not their free slots, and goes by
   a repeated part's first page.
@@ -110,14 +118,19 @@ Mistakes are flagged and not refused, since a plan is unfinished for most of its
 None says what a view draws, or which rule a click calls and with which towns. A search that found
 nothing would meet every claim about suggestions, and it isn't proved that Gather all finishes. A
 suggestion can also move a repeat, or a story that's already out of order, anywhere that raises no
-new flag. Whether two names are the same, or one is blank, is left to Stet's Unicode library.
+new flag. The claims and the code share their test of whether two names are the same, or one is
+blank, so that's only tested.
 
 **Only tested:**
 
 - That the page shows what the rules work out. For random plans, the tests compare each edition's
   pages and turn lines, the versions, the figures, the list of flags, the checklist and the CSV with
   a plain model of the brief.
-- That Apply takes its own suggestion, and that placing and swapping go by the edition that's shown.
+- That Apply takes its own suggestion, and that placing, swapping and Take off go by the edition
+  that's shown.
+- Which slot has first pick in a new layout, and that none is copied, for every pair of layouts.
+- That a tab asks before replacing another's work, with three tabs taking random turns. A browser
+  has no lock on its storage, so one of two saves within a few milliseconds can still be lost.
 - That the dialogs and Open use the checks of names, and that a page's section can't be left blank.
 - The wording of flags, warnings and suggestions.
 - Finding suggestions.
@@ -146,16 +159,17 @@ Screen readers haven't been tried.
   its own plan meanwhile, and tries again at its next change.
 - A plan from a release that used the browser's ordinary storage still opens. That release won't
   see later changes, so save a copy before going back to it.
+- A release from before ads could be sold in color loses those marks if it saves the plan.
 
 ## The code
 
 It's all in site/src. The rules have no vars or views: plan.stet has the plan and its changes,
-versions.stet the sharing, flags.stet the flags, and plates.stet the plates. search.stet proposes
-swaps, swaps.stet checks them, and gathering.stet joins the two. room.stet has the pages that an
-unfinished story needs, and color.stet finds the ads that would lose their color. problems.stet
-makes the list of flags, names.stet checks names, and copies.stet reads and writes files. desk.stet
-keeps the plan and its history, and session.stet what's being looked at. model.tests has the plain
-model, and read_back.tests compares the page with it.
+pages.stet the change of layout, versions.stet the sharing, flags.stet the flags, and plates.stet
+the plates. search.stet proposes swaps, swaps.stet checks them, and gathering.stet joins the two.
+room.stet has the pages that an unfinished story needs, and color.stet finds the ads that would lose
+their color. problems.stet makes the list of flags, names.stet checks names, and copies.stet reads
+and writes files. desk.stet keeps the plan and its history, and session.stet what's being looked at.
+model.tests has the plain model, and read_back.tests compares the page with it.
 
 It uses Stet's look, icons, dialogs, toasts, tabs, menus, tooltips, shortcuts, combobox, file
 button, data table, sortable list, dragging and undo. These parts were left:
