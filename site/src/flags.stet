@@ -202,8 +202,6 @@ pub proof fn nothing_runs_twice(plan: Plan, piece: Piece, town: Town, a: Spot, b
 
   only_page(plan, piece, town, a.page)
   only_page(plan, piece, town, b.page)
-  prove plan.count(piece, town) == 1
-  prove a.page == b.page
 }
 
 // Nor does an advertiser pay for an edition and get no slot in it, or get a slot in one for
@@ -225,7 +223,6 @@ pub proof fn advertisers_get_their_color(plan: Plan, id: Int, ad: Item, town: To
   claim every page in plan.pages { page.is_color or not page.has(Piece { item: id }, town) }
 
   ads_run_as_sold(plan, id, ad, town)
-  advertisers_get_what_they_bought(plan, id, ad, town)
 }
 
 proof fn is_counted(plan: Plan, piece: Piece, town: Town) {

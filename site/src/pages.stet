@@ -120,10 +120,7 @@ fn Page.pieces(self) -> List<Piece> {
   for index, slot in @slots {
     invariant every done in @slots[..index] { has_all(pieces, done.pieces) }
 
-    for town, held in slot.pieces {
-      invariant every done in @slots[..index] { has_all(pieces, done.pieces) }
-      invariant has_all(pieces, slot.pieces[..town])
-
+    for held in slot.pieces {
       if held is some(piece) and not pieces.has(piece) { pieces.push(piece) }
     }
   }
