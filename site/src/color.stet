@@ -25,7 +25,9 @@ pub fn ads_losing_color(before: Plan, after: Plan) -> List<Int> {
 pub spec fn keeps_paid_color(before: Plan, after: Plan) -> Bool {
   every id, item in before.items {
     every town in all_towns {
-      if item.is_sold_in_color { runs_in_color(after, id, town) >= runs_in_color(before, id, town) }
+      if item.is_sold_in_color {
+        runs_in_color(after, id, town) >= runs_in_color(before, id, town)
+      }
     }
   }
 }

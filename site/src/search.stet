@@ -13,7 +13,13 @@ type Differences = u32
 // What the search knows of a slot's contents. They can go on any page from `earliest` to `latest`
 // and leave room for the rest of their stories, in order. They need color if they have it now, and
 // an ad among them was sold in color.
-data Contents { differences: Differences, earliest: Int, latest: Int, has_ad: Bool, needs_color: Bool }
+data Contents {
+  differences: Differences,
+  earliest: Int,
+  latest: Int,
+  has_ad: Bool,
+  needs_color: Bool,
+}
 
 data SketchedSlot { spot: Spot, shape: Shape, is_color: Bool, is_free: Bool, contents: Contents }
 data SketchedPage { plates_per_version: Int, slots: List<SketchedSlot> }
@@ -55,7 +61,8 @@ fn contents_of(plan: Plan, spot: Spot) -> Contents {
   }
 
   needs_color = plan.pages[spot.page].is_color
-    and plan.slot(spot).pieces.any(held => held is some(piece) and plan.is_sold_in_color(piece.item))
+    and plan.slot(spot).pieces
+      .any(held => held is some(piece) and plan.is_sold_in_color(piece.item))
   Contents { differences, earliest, latest, has_ad: plan.has_ad_at(spot), needs_color }
 }
 
