@@ -13,11 +13,14 @@ It's written in Stet, whose pages are experimental. It has only been tried in Ch
 
 ## Using it
 
-- **Add** stories and ads with New, and say which towns each is for, and whether an ad was sold in
-  color. They wait under To place.
-- **Place** one by dragging it to a slot, or by clicking it and then the slot. Or click any slot to
-  choose its contents town by town. You see the plates and any new flags before you commit, unless
-  you tap the slot with a finger.
+- **Add** stories and ads with New. Say which towns each is for, any section that it must run in,
+  and an ad's size and whether it was sold in color. They wait under To place.
+- **Import bookings** from the sales sheet, as a CSV file with the columns Advertiser and Towns, and
+  any of Size, Section and Color. You see what would change before you agree.
+- **Place all ads** finds each waiting ad a slot as it was sold, and shows you where first.
+- **Place** an item by dragging it to a slot, or by clicking it and then the slot. Or click any slot
+  to choose its contents town by town. You see the plates and any new flags before you commit,
+  unless you tap the slot with a finger.
 - **Swap** two slots by dragging one onto the other. While a single edition is shown, placing,
   swapping and Take off change that edition alone.
 - **Compare** a page's versions with the button above it, which also sets its layout and color.
@@ -41,6 +44,33 @@ Mistakes are flagged and not refused, since a plan is unfinished for most of its
   in any edition, even if it's already flagged. Any other ad may be moved to black, with a warning.
   The mark is off for new ads, the sample's, and those in older plans and copies. An ad loses it on
   becoming a story or a filler.
+- **An ad may have a size, and an ad or a story a section.** It's flagged in each edition that it's
+  for where it runs in a slot of another size, and separately where it runs in another section, even
+  if a repeat of it is right. Sections are compared as names are, and a story's binds only its
+  start. No suggestion, nor Gather all, takes an item out of its section in any edition, even if
+  it's already flagged. One that's outside its section may be moved anywhere. Fillers, the sample,
+  and older plans and copies have neither, and an item loses what its new kind can't have.
+- **An import takes the whole sheet or none of it,** moves nothing, and deletes only the ads that
+  you tick among those that it leaves out. Importing it again changes nothing. A row updates the ad
+  of that name, which keeps its spelling and its slots, or else adds one. A blank cell means no
+  size, no section or no color, and a missing column leaves that detail alone. A section that no
+  page has is accepted, and one that's only spelled differently is no change.
+- **A sheet is UTF-8, with commas between its cells.** Its first row that isn't blank names the
+  columns, in any order, and is row 1. Blank rows are skipped, but counted. Other columns are
+  ignored, as are cells with no heading, and a short row ends in blank cells. Towns is "All", or
+  names between semicolons. Size is large, column, box, strip or full page, and Color is yes or no.
+  Case and spacing count as they do in names, and a new name is stored with single spaces.
+- **A sheet is refused** if it's unreadable, lacks Advertiser or Towns, has one of its five columns
+  twice, or has bad rows, which are listed with every reason. A row is bad if its name is blank,
+  repeats an earlier row's, or is a story's or a filler's, if it has no town, or if a town, size or
+  color is unknown.
+- **Place all ads fills only empty, unpinned space, and never raises a flag.** It takes the waiting
+  ads one at a time: those with a section first, within each group those sold in color first, and
+  otherwise in the order that they were added. Each takes one slot for all the towns that lack it,
+  right in size, section and any color sold. It takes the one that leaves the fewest plates, and a
+  tie goes to the last page, and then to that page's first such slot. An ad with no size, or no such
+  slot, keeps waiting. No ad is moved to make room for a later one.
+- **An import, or Place all ads, is one Undo,** and covers all editions whichever is shown.
 - **A new layout resizes nothing.** A slot's contents, for all towns, and its pin go to the slot of
   the same name. The others each take the first free slot of their size: pinned ones first, then the
   rest, each in the layout's order. A slot that's unpinned and empty takes no place. Whatever finds
@@ -150,7 +180,7 @@ Screen readers haven't been tried.
   white space counts as one space, including tabs and no-break spaces.
 - A story has up to three parts. Making it shorter takes its last part off the pages.
 - A filler may run in any edition or none, and is only flagged if it's repeated.
-- Items have no size, so anything can be put in any slot by hand.
+- Anything can be put in any slot by hand. The wrong size or section is flagged, and not refused.
 - Up to five suggestions show at once. They're alternatives, worked out again after each change.
 - All tabs show the same plan. A change in another one closes a slot's dialog, and any other dialog
   whose item, page or names it changed.
