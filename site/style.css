@@ -68,6 +68,12 @@ body { background: var(--desk) }
   color: var(--foreground);
   font: 600 10px/1.4 var(--font-sans);
 }
+.place-mark {
+  display: block;
+  color: var(--muted-foreground);
+  font: 500 11px/1.4 var(--font-sans);
+  overflow-wrap: anywhere;
+}
 
 /* The frame */
 

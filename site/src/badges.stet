@@ -1,7 +1,7 @@
-// The marks that show all over the page: initials for towns, and a tag for an ad sold in color.
+// The marks that show all over the page: initials for towns, and tags for what an item must have.
 import ./desk
 import ./towns { Town, all_towns }
-import ./wording { town_marks, towns_in_words }
+import ./wording { size_and_section, town_marks, towns_in_words }
 
 live marks = town_marks(desk.plan.town_names)
 
@@ -22,4 +22,12 @@ pub view TownBadges(towns: [Town]) {
 // It draws nothing unless the item is an ad that was sold in color.
 pub view ColorMark(item: Int) {
   if desk.plan.is_sold_in_color(item) { <span class="color-mark">"Sold in color"</span> }
+}
+
+// An item's size, section and color, wherever it's listed or waiting.
+pub view ItemMarks(item: Int) {
+  if desk.plan.items.get(item) is some(found) and size_and_section(found) is some(words) {
+    <span class="place-mark">{words}</span>
+  }
+  <ColorMark item={item}/>
 }

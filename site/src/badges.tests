@@ -38,3 +38,30 @@ test "an ad sold in color is marked wherever it's listed or placed, and nothing 
   tab.click("Checklist")
   expect marks_only_the_garage(tab, ".checklist tr")
 }
+
+test "a size and a section show wherever an item is listed or waiting" {
+  tab = open_tab("/")
+  expect tab.count(css(".place-mark")) == 0
+  tab.click("Edit Dray's Garage")
+  tab.type("Size", "box")
+  tab.type("Section", " What's on ")
+  tab.click("Save")
+  tab.click("Edit Mill flats approved")
+  tab.type("Section", "Your town")
+  tab.click("Save")
+
+  expected: List<Text> = ["starts in Your town", "box · What's on"]
+  for rows in [".items li", ".slip", ".problem"] {
+    expect tab.texts(css("{rows} .place-mark")) == expected
+  }
+
+  tab.click(css("#slot-6-3"))
+  expect tab.texts(css(".occupants .place-mark")) == expected[1..]
+  tab.type("Put in this slot", "'s")
+  expect tab.texts(css("[role=option] .place-mark")) == expected[1..]
+  tab.click("Close")
+
+  tab.click("Checklist")
+  tab.type(css("main input"), "Dray")
+  expect tab.texts(css(".checklist .place-mark")) == expected[1..]
+}

@@ -1,7 +1,7 @@
 // Every item against every edition, with the pages that it runs on.
 import fields
 import extra/data_table { DataTable, column }
-import ./badges { ColorMark }
+import ./badges { ItemMarks }
 import ./desk
 import ./flags { is_flagged }
 import ./items { Item, Piece }
@@ -39,7 +39,7 @@ pub view Checklist() {
         <Whereabouts id={row.id} town={town}/>
       } else {
         "{@table.cell_text(row, field)}"
-        if field == "title" { <ColorMark item={row.id}/> }
+        if field == "title" { <ItemMarks item={row.id}/> }
       }
     }
   </DataTable>

@@ -44,3 +44,18 @@ test "a copy from before ads could be sold in color opens, with its ads unmarked
 test "a file isn't a plan if a story in it is sold in color" {
   expect opened_with(`"is_sold_in_color":false`, `"is_sold_in_color":true`) == :not_a_plan
 }
+
+test "a copy from before sizes and sections opens, and its items have neither" {
+  expect not small_copy().contains(`"size"`) and not small_copy().contains(`false,"section"`)
+  :plan(plan) = read_copy(small_copy()) else panic("it opens")
+  expect plan.items.size == 2
+  expect plan.items.all((_, item) => item.size is none and item.section is none)
+}
+
+test "a file is refused if a story has a size, a filler has a section, or a section is blank" {
+  expect opened_with(`"ad"`, `"ad","size":"box"`) is :plan(_)
+  expect opened_with(`"story"`, `"story","size":"box"`) == :not_a_plan
+  expect opened_with(`"story"`, `"story","section":"Sport"`) is :plan(_)
+  expect opened_with(`"story"`, `"filler","section":"Sport"`) == :not_a_plan
+  expect opened_with(`"story"`, `"story","section":" "`) == :refused(:blank_section("Item 1"))
+}

@@ -1,6 +1,6 @@
 // What has to be put right before the plates are made.
 import icons { Icon }
-import ./badges { ColorMark }
+import ./badges { ItemMarks }
 import ./desk
 import ./problems { Problem, towns_with_holes }
 import ./session
@@ -34,7 +34,7 @@ view ProblemNote(problem: Problem) {
 
   <li class="note problem">
     <h3>{item.title}</h3>
-    <ColorMark item={problem.item}/>
+    <ItemMarks item={problem.item}/>
     <p>{problem.in_words(desk.plan)}</p>
     <div class="row">
       if problem.wanted_piece() is some(piece) {

@@ -5,7 +5,8 @@ import ./controls { Editor, TownPicker }
 import ./desk
 import ./effects { Effects }
 import ./items { Item, Kind, PartCount }
-import ./names { Objection, objection_to_item, with_item }
+import ./layouts { Shape }
+import ./names { Objection, is_blank, objection_to_item, with_item }
 import ./session
 import ./towns { all_towns }
 
@@ -16,6 +17,8 @@ pub view ItemEditor(id: Int?, first: Item) {
   var towns = first.towns
   var parts: PartCount = first.parts
   var is_sold_in_color = first.is_sold_in_color
+  var size = first.size
+  var section = first.section else ""
 
   live item = Item {
     kind: @kind,
@@ -23,6 +26,8 @@ pub view ItemEditor(id: Int?, first: Item) {
     towns: if @kind == :filler { all_towns } else { @towns },
     parts: if @kind == :story { @parts } else { 1 },
     is_sold_in_color: @kind == :ad and @is_sold_in_color,
+    size: if @kind == :ad { @size } else { none },
+    section: if @kind == :filler or is_blank(@section) { none } else { unicode.trim(@section) },
   }
 
   live objection = objection_to_item(desk.plan, id, @item)
@@ -56,6 +61,18 @@ pub view ItemEditor(id: Int?, first: Item) {
           legend={if @kind == :ad { "Sold for" } else { "Meant for" }}
           towns={edit @towns}
         />
+        <div class="columns">
+          if @kind == :ad {
+            <label>
+              "Size"
+              <select value={edit @size}>
+                <option value="">"No size"</option>
+                for choice in Shape.all { <option value={choice.name}>{choice.label}</option> }
+              </select>
+            </label>
+          }
+          <label>"Section" <input placeholder="Any" value={edit @section}/></label>
+        </div>
       }
       if @kind == :ad {
         <label><input type="checkbox" checked={edit @is_sold_in_color}/>"Sold in color"</label>

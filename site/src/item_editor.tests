@@ -109,3 +109,41 @@ test "marking an ad that's on a black page flags it, which is shown first" {
   tab.click("Undo")
   expect tab.texts(css(".summary dt + dd")) == ["46", "2 of 8", "3"]
 }
+
+test "only an ad has a size, a filler has no section, and either can be taken away" {
+  marks = css(".items .place-mark")
+  tab = open_tab("/")
+  tab.click("New item")
+  expect not tab.is_visible("Size")
+  tab.click("Advertisement")
+  expect tab.is_visible("Size") and tab.value("Size") == "" and tab.value("Section") == ""
+  tab.type("Advertiser", "Quill Books")
+  tab.type("Size", "full page")
+  tab.type("Section", "Books")
+  tab.click("Add")
+  expect tab.texts(marks) == ["full page · Books"]
+
+  tab.click("Edit Quill Books")
+  expect tab.value("Size") == "full" and tab.value("Section") == "Books"
+  expected: List<Text> = match each("Story", "Filler", "Size", "Section") {
+    "Story" => {
+      tab.click("Story")
+      ["Books"]
+    }
+    "Filler" => {
+      tab.click("Filler")
+      []
+    }
+    "Size" => {
+      tab.type("Size", "No size")
+      ["Books"]
+    }
+    else => {
+      tab.type("Section", "  ")
+      ["full page"]
+    }
+  }
+
+  tab.click("Save")
+  expect tab.texts(marks) == expected
+}

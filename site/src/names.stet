@@ -15,6 +15,7 @@ pub type Objection =
   | unnamed_item
   | same_items(title: Text)
   | for_no_town(title: Text)
+  | blank_section(title: Text)
 
 pub fn Objection.in_words(self) -> Text {
   match self {
@@ -25,6 +26,7 @@ pub fn Objection.in_words(self) -> Text {
     :unnamed_item => "Every item needs a name."
     :same_items(title) => "Two items are called “{title}”."
     :for_no_town(title) => "“{title}” is for no town."
+    :blank_section(title) => "“{title}” is for a section with no name."
   }
 }
 
@@ -49,7 +51,9 @@ spec fn are_different(names: [Text]) -> Bool {
 
 // A filler may run anywhere, so its towns don't matter.
 spec fn is_complete(item: Item) -> Bool {
-  is_name(item.title) and (item.kind == :filler or item.towns.size > 0)
+  is_name(item.title)
+    and (item.kind == :filler or item.towns.size > 0)
+    and if item.section is some(section) { is_name(section) }
 }
 
 // Two items with one title would look like the same thing on a page, yet need different plates.
@@ -130,10 +134,11 @@ pub fn with_item(take plan: Plan, id: Int?, item: Item) -> Plan {
 
 fn what_it_lacks(item: Item) -> Objection? {
   if item.kind != :filler and item.towns.is_empty() { return :for_no_town(item.title) }
+  if item.section is some(section) and is_blank(section) { return :blank_section(item.title) }
   if is_blank(item.title) { :unnamed_item } else { none }
 }
 
-fn is_blank(name: Str) -> Bool { unicode.trim(name).is_empty() }
+pub fn is_blank(name: Str) -> Bool { unicode.trim(name).is_empty() }
 
 // Names are the same if their keys are.
 fn name_key(name: Str) -> Text { unicode.name_key(single_spaced(name)) }

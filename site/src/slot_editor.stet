@@ -1,7 +1,7 @@
 // The dialog for one slot: what each town has in it, and a form to put something else there.
 import text_search
 import widgets/combobox { Combobox }
-import ./badges { ColorMark, TownBadges }
+import ./badges { ItemMarks, TownBadges }
 import ./controls { Editor, TownPicker }
 import ./desk
 import ./effects { Effects }
@@ -42,7 +42,7 @@ view Occupant(spot: Spot, towns: [Town], held: Piece?) {
   <li>
     <TownBadges towns={towns}/>
     if held is some(piece) {
-      <strong>{piece_name(desk.plan, piece)}<ColorMark item={piece.item}/></strong>
+      <strong>{piece_name(desk.plan, piece)}<ItemMarks item={piece.item}/></strong>
       if not @shown.is_empty() { <TakeOff spot={spot} towns={@shown} piece={piece}/> }
     } else {
       <span class="muted">"Empty"</span>
@@ -113,7 +113,7 @@ view PlaceForm(spot: Spot) {
 view PieceOption(piece: Piece) {
   live lacking = towns_lacking(desk.plan, piece)
 
-  <span class="option-name">{piece_name(desk.plan, piece)}<ColorMark item={piece.item}/></span>
+  <span class="option-name">{piece_name(desk.plan, piece)}<ItemMarks item={piece.item}/></span>
   if not @lacking.is_empty() {
     <small class="caution">"To place in {towns_in_words(desk.plan, @lacking)}"</small>
   } else if desk.plan.items.get(piece.item) is some(item) {

@@ -1,7 +1,7 @@
 // All of the issue's stories, ads and fillers.
 import icons { Icon }
 import text_search
-import ./badges { ColorMark, TownBadges }
+import ./badges { ItemMarks, TownBadges }
 import ./desk
 import ./items { Item, Kind }
 import ./session
@@ -52,7 +52,7 @@ view ItemRow(id: Int, item: Item) {
       if @has_flag {
         <span role="img" aria-label="flagged"><Icon name={icons.flag}/></span>
       }
-      <ColorMark item={id}/>
+      <ItemMarks item={id}/>
     </button>
     if item.kind != :filler and item.towns != all_towns { <TownBadges towns={item.towns}/> }
     <button

@@ -1,6 +1,6 @@
 // The pieces that are still to be placed, ready to be picked up.
 import icons { Icon }
-import ./badges { ColorMark, TownBadges }
+import ./badges { ItemMarks, TownBadges }
 import ./desk
 import ./dragged
 import ./items { Piece }
@@ -37,7 +37,7 @@ view Slip(piece: Piece) {
     on.click={if @is_held { session.let_go() } else { session.pick_up(:piece(piece)) }}
   >
     <Icon name={icons.grip_vertical}/>
-    <span class="slip-name">{@name}<ColorMark item={piece.item}/></span>
+    <span class="slip-name">{@name}<ItemMarks item={piece.item}/></span>
     <TownBadges towns={towns_lacking(desk.plan, piece)}/>
   </button>
 }

@@ -73,6 +73,17 @@ pub fn marked_name(plan: Plan, piece: Piece) -> Text {
   if plan.is_sold_in_color(piece.item) { "{name} (sold in color)" } else { name }
 }
 
+// Such as "box · Sport". It's none if the item has neither.
+pub fn size_and_section(item: Item) -> Text? {
+  var words = List<Text>()
+  if item.size is some(size) { words.push(size.label) }
+  if item.section is some(section) {
+    words.push(if item.parts > 1 { "starts in {section}" } else { section })
+  }
+
+  if words.is_empty() { none } else { words.join(" · ") }
+}
+
 pub fn spot_name(plan: Plan, spot: Spot) -> Text { "Page {spot.page + 1}, {plan.frame(spot).name}" }
 
 // Everything that a slot holds in these editions.
