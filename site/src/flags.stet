@@ -1,6 +1,8 @@
-// What's wrong in each edition: things that are missing, repeated, unwanted, cut short, or in black
-// when they were sold in color.
+// What's wrong in each edition: things that are missing, repeated, unwanted, cut short, or not in
+// the color, size or section that they should have.
 import ./items { Item, Part, Piece }
+import ./names { is_same_name }
+import ./pages { Page }
 import ./plan { Plan, Spot }
 import ./towns { Town, all_towns, town_count }
 
@@ -11,12 +13,14 @@ pub type Fault =
   | lacks(Part)      // Another part of the story is there, but this one isn't.
   | too_early(Part)  // This part isn't on a later page than the one that it follows.
   | in_black         // It was sold in color for this edition, which has it on a black page.
+  | wrong_size       // This edition has it in a slot of another size than was sold.
+  | wrong_section    // This edition has it, or its start, outside its section.
 
 pub data Flag { item: Int, town: Town, fault: Fault }
 
 // The rule for one item in one edition. Either it's left out and may be, or it's allowed there and
-// is whole: each part runs exactly once, on a later page than the part before. An ad also has any
-// color that it was sold.
+// is whole: each part runs exactly once, on a later page than the part before. It also has any
+// color, size and section that it was given.
 spec fn is_right(plan: Plan, id: Int, item: Item, town: Town) -> Bool {
   is_absent = every part in 0..item.parts { plan.count(Piece { item: id, part }, town) == 0 }
   is_whole = every part in 0..item.parts {
@@ -24,7 +28,11 @@ spec fn is_right(plan: Plan, id: Int, item: Item, town: Town) -> Bool {
   }
 
   if is_absent { return not item.must_run_in(town) }
-  item.may_run_in(town) and is_whole and not lacks_paid_color(plan, id, item, town)
+  item.may_run_in(town)
+    and is_whole
+    and not lacks_paid_color(plan, id, item, town)
+    and not is_missized(plan, id, item, town)
+    and not is_astray(plan, id, item, town)
 }
 
 // What each fault says of an edition.
@@ -41,12 +49,44 @@ pub spec fn has_fault(plan: Plan, id: Int, item: Item, town: Town, fault: Fault)
       belongs and part < item.parts and plan.count(Piece { item: id, part }, town) == 0
     :too_early(part) => belongs and part < item.parts and is_out_of_order(plan, id, part, town)
     :in_black => belongs and lacks_paid_color(plan, id, item, town)
+    :wrong_size => belongs and is_missized(plan, id, item, town)
+    :wrong_section => belongs and is_astray(plan, id, item, town)
   }
 }
 
 spec fn lacks_paid_color(plan: Plan, id: Int, item: Item, town: Town) -> Bool {
   item.is_sold_in_color
     and any page in plan.pages { not page.is_color and page.has(Piece { item: id }, town) }
+}
+
+spec fn is_missized(plan: Plan, id: Int, item: Item, town: Town) -> Bool {
+  item.size is some(size) and any page in plan.pages {
+    any index, slot in page.slots {
+      slot.pieces[town] == Piece { item: id } and page.layout.frames()[index].shape != size
+    }
+  }
+}
+
+spec fn is_astray(plan: Plan, id: Int, item: Item, town: Town) -> Bool {
+  item.section is some(section) and any page in plan.pages {
+    page.has(Piece { item: id }, town) and not is_same_name(page.section, section)
+  }
+}
+
+// Whether an edition has an item on this page in a slot of the wrong size.
+pub fn is_wrong_size_on(page: Page, id: Int, item: Item, town: Town) -> Bool {
+  size = item.size else return false
+  for index, frame in page.layout.frames() {
+    if frame.shape != size and page.slots[index].pieces[town] == Piece { item: id } { return true }
+  }
+
+  false
+}
+
+// Whether an edition has an item's start on this page, and the page is in the wrong section.
+pub fn is_wrong_section_on(page: Page, id: Int, item: Item, town: Town) -> Bool {
+  section = item.section else return false
+  page.count(Piece { item: id }, town) > 0 and not is_same_name(page.section, section)
 }
 
 fn runs_in_black(plan: Plan, piece: Piece, town: Town) -> Bool {
@@ -93,6 +133,15 @@ pub fn faults_of(plan: Plan, id: Int, item: Item, town: Town) -> List<Fault> {
 
   if item.is_sold_in_color and runs_in_black(plan, Piece { item: id }, town) {
     faults.push(:in_black)
+  }
+
+  if item.size is not none and plan.pages.any(page => is_wrong_size_on(page, id, item, town)) {
+    faults.push(:wrong_size)
+  }
+
+  if item.section is not none
+      and plan.pages.any(page => is_wrong_section_on(page, id, item, town)) {
+    faults.push(:wrong_section)
   }
 
   faults
@@ -177,13 +226,16 @@ pub fn is_flagged(flags: [Flag], item: Int, town: Town) -> Bool {
   flags.any(flag => flag.item == item and flag.town == town)
 }
 
-// An ad goes unflagged in an edition just when it's there once and was sold for it, with any color
-// that was sold too, or isn't there and wasn't.
+// An ad goes unflagged in an edition just when it's there once and was sold for it, with any color,
+// size and section that were sold too, or isn't there and wasn't.
 pub proof fn ads_run_as_sold(plan: Plan, id: Int, ad: Item, town: Town) {
   require plan.items.get(id) == ad and ad.kind == :ad
   claim is_flagged(flags_of(plan), id, town)
     == (plan.count(Piece { item: id }, town) != if ad.towns.has(town) { 1 } else { 0 }
-      or (ad.towns.has(town) and lacks_paid_color(plan, id, ad, town)))
+      or (ad.towns.has(town)
+        and (lacks_paid_color(plan, id, ad, town)
+          or is_missized(plan, id, ad, town)
+          or is_astray(plan, id, ad, town))))
 }
 
 // Nor is any part of a story missing, repeated or in the wrong town, unless it's flagged there.
@@ -223,6 +275,15 @@ pub proof fn advertisers_get_their_color(plan: Plan, id: Int, ad: Item, town: To
   claim every page in plan.pages { page.is_color or not page.has(Piece { item: id }, town) }
 
   ads_run_as_sold(plan, id, ad, town)
+}
+
+// Nor does one get another size or section than they bought, or a story start outside its section,
+// in any slot of any edition.
+pub proof fn items_run_where_they_should(plan: Plan, id: Int, item: Item, town: Town, spot: Spot) {
+  require plan.items.get(id) == item and plan.prints(Piece { item: id }, town, spot)
+  require not is_flagged(flags_of(plan), id, town)
+  claim if item.size is some(size) { plan.frame(spot).shape == size }
+  claim if item.section is some(section) { is_same_name(plan.pages[spot.page].section, section) }
 }
 
 proof fn is_counted(plan: Plan, piece: Piece, town: Town) {

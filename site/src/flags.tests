@@ -1,4 +1,5 @@
-import ./helpers { add, at, blank_plan, put, sell_in_color }
+import ./helpers { add, at, blank_plan, confine, put, sell_in_color }
+import ./model { Placement, confined, is_wrong, plan_of }
 
 fn found(plan: Plan) -> List<(Int, Fault)> { flags_of(plan).map(flag => (flag.town, flag.fault)) }
 
@@ -62,4 +63,40 @@ test "an ad sold in color is flagged where it's in black, but only in the editio
   put(edit plan, at(1, 0), [0, 2], ad)
   expect found(plan)
     == [(1, :in_black), (2, :repeated(0)), (2, :in_black), (3, :missing), (4, :unwanted)]
+}
+
+test "size and section are flagged apart, in just the editions that an ad was sold for" {
+  var plan = blank_plan(2)
+  plan.set_up_page(1, "Your town", :boxes, false)
+  ad = add(edit plan, :ad, [0, 1, 2, 3])
+  confine(edit plan, ad, size: :strip, section: "your\u{a0} TOWN")
+  put(edit plan, at(1, 4), [0], ad)
+  put(edit plan, at(1, 0), [1], ad)
+  put(edit plan, at(0, 4), [2], ad)
+  put(edit plan, at(0, 0), [3, 4], ad)
+  expect found(plan) == [
+    (1, :wrong_size), (2, :wrong_section), (3, :wrong_size), (3, :wrong_section), (4, :unwanted),
+  ]
+}
+
+test "a story's section binds its start, and not its ending" {
+  var plan = blank_plan(3)
+  plan.set_up_page(1, "Sport", :boxes, false)
+  story = add(edit plan, :story, [0, 1], parts: 2)
+  confine(edit plan, story, section: "Sport")
+  put(edit plan, at(1, 0), [0], story)
+  put(edit plan, at(2, 0), [0], story, part: 1)
+  put(edit plan, at(0, 0), [1], story)
+  put(edit plan, at(1, 0), [1], story, part: 1)
+  expect found(plan) == [(1, :wrong_section)]
+}
+
+test "with sizes and sections, the flags agree with the model" (placements: List<Placement>) {
+  plan = confined(plan_of(placements))
+  flags = flags_of(plan)
+  for id, item in plan.items {
+    for town in all_towns {
+      expect is_flagged(flags, id, town) == is_wrong(plan, id, item, town)
+    }
+  }
 }

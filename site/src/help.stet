@@ -12,7 +12,7 @@ pub view Help() {
       </li>
       <li>
         <strong>"Each story and ad runs once in each of its towns, "</strong>
-        "and a continued story ends on a later page of the same edition. An ad sold in color runs on a color page. Anything else is flagged."
+        "and a continued story ends on a later page of the same edition. An ad has the size, section and color that it was sold, and a story starts in its section. Anything else is flagged."
       </li>
       <li>
         <strong>"Suggestions swap slots of the same size, "</strong>

@@ -1,5 +1,6 @@
 // Small plans for the tests of the rules.
 import ./items { Item, Kind, Piece, Part, PartCount }
+import ./layouts { Shape }
 import ./plan { Plan, Spot }
 import ./towns { Town, all_towns }
 
@@ -20,6 +21,11 @@ pub fn add(edit plan: Plan, kind: Kind, towns: List<Town>, parts: PartCount = 1)
 pub fn sell_in_color(edit plan: Plan, id: Int) {
   ad = plan.items.get(id) else panic("the plan has that ad")
   plan.replace_item(id, Item { ..ad, is_sold_in_color: true })
+}
+
+pub fn confine(edit plan: Plan, id: Int, size: Shape? = none, section: Text? = none) {
+  item = plan.items.get(id) else panic("the plan has that item")
+  plan.replace_item(id, Item { ..item, size, section })
 }
 
 pub fn put(edit plan: Plan, spot: Spot, towns: List<Town>, item: Int, part: Part = 0) {

@@ -200,3 +200,38 @@ test "the marks on ads sold in color outlast a reload, and saving and opening a 
   other.click("Open")
   expect other.texts(marked) == ["Pike's Bakery", "Dray's Garage"]
 }
+
+test "a wrong size and section are flagged until they're mended, and both outlast a copy" {
+  flags: List<Text> = [
+    "Sold as a strip ad, but runs in another size in all towns, on page 2.",
+    "Sold for Sport, but runs in another section in all towns, on page 2.",
+  ]
+  tab = open_tab("/")
+  tab.click("Edit Wend Water")
+  tab.type("Size", "strip")
+  tab.type("Section", "Sport")
+  expect tab.texts(css(".effects .caution"))
+    == flags.map(flag => "New flag on “Wend Water”: {flag}")
+  tab.click("Save")
+  tab.reload()
+  expect figures(tab) == ["46", "2 of 8", "5"] and tab.texts(css(".problem p"))[..2] == flags
+
+  tab.click("Edit Wend Water")
+  tab.type("Size", "box")
+  tab.type("Section", "news")
+  tab.click("Save")
+  expect figures(tab) == ["46", "2 of 8", "3"]
+  tab.click("Edit Valley line to reopen after 58 years")
+  tab.type("Section", "Front")
+  tab.click("Save")
+  tab.reload()
+  choose(tab, "Save a copy")
+
+  other = open_tab("/", browser: "other")
+  open_text(other, tab.downloads()[0].text())
+  other.click("Open")
+  for shown in [tab, other] {
+    expect figures(shown) == ["46", "2 of 8", "3"]
+    expect shown.texts(css(".items .place-mark")) == ["starts in Front", "box · news"]
+  }
+}

@@ -1,7 +1,7 @@
 // A slow, plain reading of the brief, for the tests to compare the page with. It looks only at a
 // plan's fields, and shares no code with the rules.
 import random
-import ./helpers { add, at, blank_plan, put, sell_in_color }
+import ./helpers { add, at, blank_plan, confine, put, sell_in_color }
 import ./items { Item, Part, Piece }
 import ./plan { Plan }
 import ./towns { Town }
@@ -65,6 +65,23 @@ pub fn random_plan(seed: Size) -> Plan {
   plan_of(placements)
 }
 
+// The same plan with sizes and sections to keep to. Its last page is in Sport, and has what was in
+// its first box in its strip.
+pub fn confined(take plan: Plan) -> Plan {
+  plan.set_up_page(3, "Sport", :boxes, false)
+  plan.exchange(at(3, 0), at(3, 4), editions)
+  confine(edit plan, 1, section: "NEWS")
+  confine(edit plan, 2, section: "color")
+  confine(edit plan, 3, size: :box, section: "News")
+  confine(edit plan, 4, size: :box)
+  plan
+}
+
+pub fn is_in_section(plan: Plan, page_number: Int, item: Item) -> Bool {
+  section = item.section else return true
+  plan.pages[page_number - 1].section.lower_ascii() == section.lower_ascii()
+}
+
 // The page numbers, from 1, of each slot in which an edition prints a part.
 pub fn pages_with(plan: Plan, item: Int, part: Int, town: Town) -> List<Int> {
   var numbers = List<Int>()
@@ -86,6 +103,10 @@ pub fn is_wrong(plan: Plan, id: Int, item: Item, town: Town) -> Bool {
   if not item.towns.has(town) { return numbers.size > 0 }
   if parts.any(found => found.size != 1) { return true }
   if item.is_sold_in_color and not plan.pages[numbers[0] - 1].is_color { return true }
+  if not is_in_section(plan, numbers[0], item) { return true }
+  page = plan.pages[numbers[0] - 1]
+  slot = page.slots.find_where(slot => slot.pieces[town]?.item == id) else panic("it's there")
+  if item.size is some(size) and page.layout.frames()[slot].shape != size { return true }
   numbers != numbers.sorted() or Set.of(numbers).size < numbers.size
 }
 

@@ -140,6 +140,8 @@ fn what_it_lacks(item: Item) -> Objection? {
 
 pub fn is_blank(name: Str) -> Bool { unicode.trim(name).is_empty() }
 
+pub fn is_same_name(a: Str, b: Str) -> Bool { name_key(a) == name_key(b) }
+
 // Names are the same if their keys are.
 fn name_key(name: Str) -> Text { unicode.name_key(single_spaced(name)) }
 

@@ -1,5 +1,5 @@
 // The flags as the designer reads them: each fault once, with all the towns that have it.
-import ./flags { Fault, Flag, flags_of, is_true }
+import ./flags { Fault, Flag, flags_of, is_true, is_wrong_section_on, is_wrong_size_on }
 import ./items { Item, Part, Piece }
 import ./pages { Page }
 import ./plan { Plan }
@@ -74,10 +74,17 @@ pub fn Problem.in_words(self, plan: Plan) -> Text {
     :missing => "Missing in {towns}."
     :unwanted if item.kind == :ad => "Runs in {towns}, where it wasn't sold."
     :unwanted => "Runs in {towns}, where it isn't meant to."
-    :repeated(part) => "{subject(item, part)} is repeated in {towns}, on {@pages_with(plan, part)}."
+    :repeated(part) =>
+      "{subject(item, part)} is repeated in {towns}, on {@pages_with(plan, item, part)}."
     :lacks(part) => "It has no {part_name(item, part)} in {towns}."
     :too_early(part) => "{subject(item, part)} must be on a later page than its {part_name(item, part - 1)} in {towns}."
-    :in_black => "Sold in color, but runs in black in {towns}, on {@pages_with(plan, 0)}."
+    :in_black => "Sold in color, but runs in black in {towns}, on {@pages_with(plan, item, 0)}."
+    :wrong_size => "Sold as a {item.size?.label else ""} ad, but runs in another size in {towns}, on {@pages_with(plan, item, 0)}."
+    :wrong_section => {
+      meant = if item.kind == :ad { "Sold" } else { "Meant" }
+      runs = if item.parts == 1 { "runs" } else { "starts" }
+      "{meant} for {item.section else ""}, but {runs} in another section in {towns}, on {@pages_with(plan, item, 0)}."
+    }
   }
 }
 
@@ -85,13 +92,18 @@ fn subject(item: Item, part: Part) -> Text {
   if item.parts == 1 { "It" } else { "Its {part_name(item, part)}" }
 }
 
-fn Problem.pages_with(self, plan: Plan, part: Part) -> Text {
+// The pages that are at fault.
+fn Problem.pages_with(self, plan: Plan, item: Item, part: Part) -> Text {
   var numbers = List<Text>()
   for index, page in plan.pages {
     if @fault == :in_black and page.is_color { continue }
-    if @towns.any(town => page.count(Piece { item: @item, part }, town) > 0) {
-      numbers.push("{index + 1}")
-    }
+    is_at_fault = @towns.any(town => match @fault {
+      :wrong_size => is_wrong_size_on(page, @item, item, town)
+      :wrong_section => is_wrong_section_on(page, @item, item, town)
+      else => page.count(Piece { item: @item, part }, town) > 0
+    })
+
+    if is_at_fault { numbers.push("{index + 1}") }
   }
 
   "{if numbers.size == 1 { "page" } else { "pages" }} {listed(numbers)}"

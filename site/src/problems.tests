@@ -1,4 +1,4 @@
-import ./helpers { add, at, blank_plan, put, sell_in_color }
+import ./helpers { add, at, blank_plan, confine, put, sell_in_color }
 
 fn sentences(plan: Plan) -> List<Text> {
   review_of(plan).problems.map(problem => problem.in_words(plan))
@@ -45,5 +45,29 @@ test "lost color names just the black pages of the towns that paid for it" {
     "It is repeated in A, on pages 1 and 2.",
     "Sold in color, but runs in black in A and B, on pages 1 and 3.",
     "Runs in E, where it wasn't sold.",
+  ]
+}
+
+test "a wrong size or section names what was wanted, and just the pages that lack it" {
+  var plan = blank_plan(4)
+  for page in 0..2 { plan.set_up_page(page, "Sport", :boxes, false) }
+
+  ad = add(edit plan, :ad, [0, 1])
+  confine(edit plan, ad, size: :strip, section: "Sport")
+  put(edit plan, at(0, 4), [0, 1], ad)
+  put(edit plan, at(1, 0), [0], ad)
+  put(edit plan, at(2, 4), [1], ad)
+  put(edit plan, at(3, 0), [4], ad)
+
+  story = add(edit plan, :story, [2], parts: 2)
+  confine(edit plan, story, section: "Arts")
+  put(edit plan, at(0, 1), [2], story)
+  put(edit plan, at(1, 1), [2], story, part: 1)
+  expect sentences(plan) == [
+    "It is repeated in A and B, on pages 1, 2 and 3.",
+    "Sold as a strip ad, but runs in another size in A, on page 2.",
+    "Sold for Sport, but runs in another section in B, on page 3.",
+    "Runs in E, where it wasn't sold.",
+    "Meant for Arts, but starts in another section in C, on page 1.",
   ]
 }

@@ -61,7 +61,9 @@ test "each edition shows its own items and turn lines, and shares the pages that
 }
 
 test "the list of flags names an item with a town just when it's wrong there" {
-  plan = random_plan(each(0..16))
+  set_time_limit(2m)
+  seed = each(0..16)
+  plan = if each(false, true) { model.confined(random_plan(seed)) } else { random_plan(seed) }
   tab = tab_with(plan)
   (titles, sentences) = (tab.texts(css(".problem h3")), tab.texts(css(".problem p")))
   expect tab.texts(css("#flags-figure dd"))[0] == "{titles.size}"
