@@ -1,5 +1,6 @@
-import ./helpers { add, at, blank_plan, put, sell_in_color }
-import ./model { Placement, can_finish, pages_with, plan_of }
+import ./helpers { add, at, blank_plan, confine, put, sell_in_color }
+import ./items { Item }
+import ./model { Placement, can_finish, confined, is_in_section, pages_with, plan_of }
 import ./plan { Spot }
 import ./sample { sample_plan }
 import ./swaps { Swap }
@@ -145,6 +146,49 @@ test "no suggestion, nor Gather all, takes paid color from any edition" (
     for ad in ads {
       for town in all_towns {
         expect color_runs(after, ad, town) >= color_runs(plan, ad, town)
+      }
+    }
+  }
+}
+
+test "an item is gathered within its section, though another would be cheaper" {
+  var plan = blank_plan(3)
+  plan.set_up_page(0, "Sport", :boxes, true)
+  plan.set_up_page(1, " SPORT", :boxes, true)
+  story = add(edit plan, :story, [0])
+  confine(edit plan, story, section: "sport")
+  put(edit plan, at(0, 0), [0], story)
+  for spot in [at(1, 0), at(2, 0)] {
+    add_local(edit plan, spot, 0)
+    plan.set_pinned(spot, true)
+  }
+
+  expect pages_with(gather_all(plan), story, 0, 0) == [2]
+}
+
+test "a story's ending may be gathered out of the section that its start is for" {
+  var plan = blank_plan(3)
+  for page in 0..2 { plan.set_up_page(page, "Sport", :boxes, true) }
+
+  story = add(edit plan, :story, [0], parts: 2)
+  confine(edit plan, story, section: "Sport")
+  for part in 0..2 { put(edit plan, at(part, 0), [0], story, part) }
+
+  expect pages_with(gather_all(plan), story, 1, 0) == [3]
+}
+
+fn section_runs(plan: Plan, id: Int, item: Item, town: Town) -> Int {
+  pages_with(plan, id, 0, town).count(number => is_in_section(plan, number, item))
+}
+
+test "no suggestion, nor Gather all, takes an item out of its section in any edition" (
+  placements: List<Placement>,
+) {
+  plan = confined(plan_of(placements))
+  for after in suggestions_for(plan).map(found => found.after) + [gather_all(plan)] {
+    for id, item in plan.items {
+      for town in all_towns {
+        expect section_runs(after, id, item, town) >= section_runs(plan, id, item, town)
       }
     }
   }

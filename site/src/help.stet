@@ -16,7 +16,7 @@ pub view Help() {
       </li>
       <li>
         <strong>"Suggestions swap slots of the same size, "</strong>
-        "to bring local items onto fewer pages. They never drop an item, raise a flag, take away color that was sold, or touch a pinned slot."
+        "to bring local items onto fewer pages. They never drop an item, raise a flag, take away color that was sold, move an item out of its section, or touch a pinned slot."
       </li>
       <li>
         <strong>"The plan is kept in this browser. "</strong>

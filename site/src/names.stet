@@ -143,7 +143,7 @@ pub fn is_blank(name: Str) -> Bool { unicode.trim(name).is_empty() }
 pub fn is_same_name(a: Str, b: Str) -> Bool { name_key(a) == name_key(b) }
 
 // Names are the same if their keys are.
-fn name_key(name: Str) -> Text { unicode.name_key(single_spaced(name)) }
+pub fn name_key(name: Str) -> Text { unicode.name_key(single_spaced(name)) }
 
 // A name as it reads, where any run of white space is one space, and there's none at either end.
 pub fn single_spaced(name: Str) -> Text { unicode.words(name).join(" ") }

@@ -1,6 +1,7 @@
 // Looks for swaps that would take the local items off a page. It works on a quick sketch of the
 // plan, and only proposes: swaps.stet decides.
 import ./layouts { Shape }
+import ./names { is_same_name, name_key }
 import ./plan { Plan, Spot }
 import ./room { pages_open_to }
 import ./swaps { Swap, is_saving }
@@ -10,40 +11,50 @@ import ./versions { Cost, plates_per_version, print_in }
 // A bit for each pair of towns, which is set if they differ. A page's are its slots' put together.
 type Differences = u32
 
+// A section is known by its first page.
+type Section = Int
+
 // What the search knows of a slot's contents. They can go on any page from `earliest` to `latest`
 // and leave room for the rest of their stories, in order. They need color if they have it now, and
-// an ad among them was sold in color.
+// an ad among them was sold in color. Likewise they need their section if one of them is for it.
 data Contents {
   differences: Differences,
   earliest: Int,
   latest: Int,
   has_ad: Bool,
   needs_color: Bool,
+  needed_section: Section?,
 }
 
-data SketchedSlot { spot: Spot, shape: Shape, is_color: Bool, is_free: Bool, contents: Contents }
+data SketchedSlot { spot: Spot, shape: Shape, is_color: Bool, section: Section, is_free: Bool, contents: Contents }
 data SketchedPage { plates_per_version: Int, slots: List<SketchedSlot> }
 
 pub type Sketch { pages: List<SketchedPage> }
 
 pub fn Sketch.new(plan: Plan) -> Sketch {
-  Sketch { pages: List.filled_by(plan.pages.size, index => sketch_page(plan, index)) }
+  var sections = Map<Text, Section>(), pages = List<SketchedPage>()
+  for index, page in plan.pages {
+    pages.push(sketch_page(plan, index, sections.get_or_insert(name_key(page.section), index)))
+  }
+
+  Sketch { pages }
 }
 
-fn sketch_page(plan: Plan, index: Size) -> SketchedPage {
+fn sketch_page(plan: Plan, index: Size, section: Section) -> SketchedPage {
   page = plan.pages[index]
   slots = List.filled_by(page.slots.size, slot => SketchedSlot {
     spot: Spot { page: index, slot },
     shape: page.layout.frames()[slot].shape,
     is_color: page.is_color,
+    section,
     is_free: not page.slots[slot].is_pinned,
-    contents: contents_of(plan, Spot { page: index, slot }),
+    contents: contents_of(plan, Spot { page: index, slot }, section),
   })
 
   SketchedPage { plates_per_version: plates_per_version(page), slots }
 }
 
-fn contents_of(plan: Plan, spot: Spot) -> Contents {
+fn contents_of(plan: Plan, spot: Spot, section: Section) -> Contents {
   prints = all_towns.map(town => print_in(plan, plan.slot(spot), town))
   var differences: Differences = 0
   for a in all_towns {
@@ -53,17 +64,23 @@ fn contents_of(plan: Plan, spot: Spot) -> Contents {
   }
 
   var earliest = 0, latest = plan.pages.size - 1
+  var needed_section: Section? = none
   for town in all_towns {
     piece = plan.slot(spot).pieces[town] else continue
     item = plan.items.get(piece.item) else panic("a slot holds a known item")
     (first, last) = pages_open_to(plan, piece.item, item, piece.part, town)
     (earliest, latest) = (max(earliest, first), min(latest, last))
+    if piece.part == 0
+        and item.section is some(wanted)
+        and is_same_name(plan.pages[spot.page].section, wanted) {
+      needed_section = section
+    }
   }
 
   needs_color = plan.pages[spot.page].is_color
     and plan.slot(spot).pieces
       .any(held => held is some(piece) and plan.is_sold_in_color(piece.item))
-  Contents { differences, earliest, latest, has_ad: plan.has_ad_at(spot), needs_color }
+  Contents { differences, earliest, latest, has_ad: plan.has_ad_at(spot), needs_color, needed_section }
 }
 
 fn pair_bit(a: Int, b: Int) -> Differences { u32(1) << (a * town_count + b) }
@@ -151,7 +168,9 @@ fn can_trade(from: SketchedSlot, to: SketchedSlot) -> Bool {
 }
 
 fn Contents.can_go_in(self, slot: SketchedSlot) -> Bool {
-  @earliest <= slot.spot.page <= @latest and (slot.is_color or not @needs_color)
+  @earliest <= slot.spot.page <= @latest
+    and (slot.is_color or not @needs_color)
+    and (@needed_section is none or @needed_section == slot.section)
 }
 
 // Of moves that save the same, it's best to bring back something that all towns share, then to

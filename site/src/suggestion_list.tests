@@ -1,5 +1,5 @@
 import json
-import test_tabs { css, open_tab }
+import test_tabs { BrowserTab, css, open_tab }
 import ./helpers { add, at, blank_plan, put }
 
 with test_tabs
@@ -90,4 +90,38 @@ test "ads sold in color keep it through any suggestion and Gather all, which sti
 
   tab.click("Redo")
   expect tab.texts(css("#plates-figure dd"))[0].to_int() is some(plates) and plates < 46
+}
+
+fn sections_with(tab: BrowserTab, title: Str) -> List<Text> {
+  List
+    .filled_by(8, page => page)
+    .filter(page => tab.texts(css("#page-{page} .headline")).has(title))
+    .map(page => tab.texts(css("#page-{page} h3"))[0])
+}
+
+test "suggestions leave items in their sections, and renaming a section shows the flag first" {
+  set_time_limit(2m)
+  tab = open_tab("/")
+  for (title, section) in [("Darts final", "Sport"), ("Planning notices", "Your town")] {
+    tab.click("Edit {title}")
+    tab.type("Section", section)
+    tab.click("Save")
+  }
+
+  flags = tab.texts(css(".problem h3"))
+  buttons = List.filled_by(tab.count(css(".suggestion")), index => "Apply suggestion {index + 1}")
+  for button in buttons + ["Gather all"] {
+    tab.click(button)
+    expect sections_with(tab, "Darts final") == ["8 Sport"]
+    expect sections_with(tab, "Planning notices") == ["4 Your town"]
+    expect tab.texts(css(".problem h3")) == flags
+    expect tab.texts(css("#plates-figure dd"))[0].to_int() is some(plates) and plates < 46
+    tab.click("Undo")
+  }
+
+  tab.click("Versions and setup of page 8")
+  tab.type("Section", "Back")
+  expect tab.texts(css(".effects .caution")) == [
+    "New flag on “Darts final”: Meant for Sport, but runs in another section in Ashby, Brackwell, Colne and Dunmore, on page 8.",
+  ]
 }

@@ -3,6 +3,7 @@ import ./color { keeps_paid_color, takes_paid_color }
 import ./flags { flags_of }
 import ./plan { Plan, Spot }
 import ./room { keeps_room, takes_room }
+import ./sections { keeps_sections, takes_from_section }
 import ./towns { all_towns }
 import ./versions { Cost, cost_of }
 
@@ -20,6 +21,7 @@ pub spec fn does_no_harm(before: Plan, after: Plan) -> Bool {
     and keeps_sizes(before, after)
     and keeps_room(before, after)
     and keeps_paid_color(before, after)
+    and keeps_sections(before, after)
     and every flag in flags_of(after) { flags_of(before).has(flag) }
 }
 
@@ -78,7 +80,7 @@ spec fn is_listed(swaps: [Swap], spot: Spot) -> Bool {
 }
 
 // Returns none unless the swaps are allowed, save something, raise no new flag, and leave each
-// story its room and each ad its paid color.
+// story its room, each ad its paid color and each item its section.
 pub fn check_swaps(plan: Plan, swaps: [Swap]) -> Suggestion? {
   claim if result is some(found) { does_no_harm(plan, found.after) }
   claim if result is some(found) {
@@ -99,6 +101,7 @@ pub fn check_swaps(plan: Plan, swaps: [Swap]) -> Suggestion? {
   old_flags = flags_of(plan)
   if not flags_of(after).all(flag => old_flags.has(flag)) { return none }
   if takes_room(plan, after) or takes_paid_color(plan, after) { return none }
+  if takes_from_section(plan, after) { return none }
   Suggestion { swaps, after, cost }
 }
 

@@ -1,4 +1,4 @@
-import ./helpers { add, at, blank_plan, put, sell_in_color }
+import ./helpers { add, at, blank_plan, confine, put, sell_in_color }
 
 // Pages 1 and 3 each have a story that's only for the first town.
 fn two_local_pages() -> Plan {
@@ -64,4 +64,16 @@ test "a swap is refused if it takes away paid color, though the ad is flagged fo
   expect cost_after(plan, at(1, 0), at(0, 1)) == Cost { plates: 6, local_pages: 1 }
   sell_in_color(edit plan, ad)
   expect cost_after(plan, at(1, 0), at(0, 1)) is none
+}
+
+test "a swap is refused if it takes an item out of its section, though it's flagged for that already" {
+  var plan = blank_plan(2)
+  plan.set_up_page(1, "Sport", :boxes, false)
+  story = add(edit plan, :story, [3])
+  put(edit plan, at(0, 0), [3], story)
+  put(edit plan, at(1, 0), [3], story)
+  expect cost_after(plan, at(1, 0), at(0, 1)) == Cost { plates: 3, local_pages: 1 }
+  confine(edit plan, story, section: "sport")
+  expect cost_after(plan, at(1, 0), at(0, 1)) is none
+  expect cost_after(plan, at(0, 0), at(1, 1)) == Cost { plates: 3, local_pages: 1 }
 }
