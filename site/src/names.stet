@@ -50,7 +50,7 @@ spec fn are_different(names: [Text]) -> Bool {
 }
 
 // A filler may run anywhere, so its towns don't matter.
-spec fn is_complete(item: Item) -> Bool {
+pub spec fn is_complete(item: Item) -> Bool {
   is_name(item.title)
     and (item.kind == :filler or item.towns.size > 0)
     and if item.section is some(section) { is_name(section) }

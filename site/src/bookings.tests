@@ -1,0 +1,64 @@
+import ./sample { sample_plan }
+import ./sheet { read_sheet }
+
+fn checked(rows: Str) -> Checked {
+  check_sheet(sample_plan(), read_sheet("Advertiser,Towns,Size,Section,Color\n{rows}"))
+}
+
+fn ads_in(rows: Str) -> List<Item> {
+  :accepted(bookings) = checked(rows) else panic("the sheet is accepted")
+  bookings.ads.values()
+}
+
+fn mistakes_in(rows: Str) -> List<(Int, List<Mistake>)> {
+  :refused(bad_rows) = checked(rows) else return []
+  bad_rows.map(row => (row.number, row.mistakes))
+}
+
+test "a row's details are read whatever their case and spacing, and blank ones mean none" {
+  expect ads_in("Oak Vets, ALL ,Full\u{a0} Page,Pets,YES\nKiln,elstow ; Ashby;ELSTOW;, , ,No") == [
+    Item {
+      kind: :ad,
+      title: "Oak Vets",
+      towns: [0, 1, 2, 3, 4],
+      is_sold_in_color: true,
+      size: :full,
+      section: "Pets",
+    },
+    Item { kind: :ad, title: "Kiln", towns: [0, 4] },
+  ]
+}
+
+test "each of the five sizes is known by its name" {
+  sizes = ads_in("A,All,large\nB,All,column\nC,All,box\nD,All,strip\nE,All,full page")
+  expect sizes.filter_map(ad => ad.size) == [:large, :column, :box, :strip, :full]
+}
+
+test "a bad row has every reason, and doesn't hide a later one" {
+  expect mistakes_in("bin  DAYS change,Ely;Ashby;All,full,,y\nOak Vets,All\n,;") == [
+    (
+      2,
+      [
+        :belongs_to(:story),
+        :unknown_town("Ely"),
+        :unknown_town("All"),
+        :unknown_size("full"),
+        :unknown_color("y"),
+      ],
+    ),
+    (4, [:no_name, :no_town]),
+  ]
+}
+
+test "a name repeats its first row, even a bad one, but a blank name repeats nothing" {
+  expect mistakes_in("Kiln,\nKILN,All\nkiln ,All\n,All\n,All")
+    == [(2, [:no_town]), (3, [:repeats(2)]), (4, [:repeats(2)]), (5, [:no_name]), (6, [:no_name])]
+}
+
+test "towns go by the names that they have now" {
+  var plan = sample_plan()
+  plan.town_names[2] = "Long Ash"
+  expect check_sheet(plan, read_sheet("Advertiser,Towns\nKiln,Colne")) is :refused(_)
+  expect check_sheet(plan, read_sheet("Advertiser,Towns\nKiln,long  ash")) is :accepted(bookings)
+    and bookings.ads.values()[0].towns == [2]
+}
