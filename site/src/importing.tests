@@ -1,0 +1,136 @@
+import ./bookings { check_sheet }
+import ./helpers { add, at, blank_plan, put }
+import ./layouts { Shape }
+import ./model { Placement, TownBits, confined, editions, plan_of }
+import ./names { objection_to_plan }
+import ./sheet { read_sheet }
+
+fn bookings_in(plan: Plan, text: Str) -> Bookings {
+  :accepted(bookings) = check_sheet(plan, read_sheet(text)) else panic("the sheet is accepted")
+  bookings
+}
+
+fn plan_with(ad: Item) -> Plan {
+  var plan = blank_plan(1)
+  put(edit plan, at(0, 0), [0], plan.add_item(ad))
+  plan
+}
+
+const kiln = Item {
+  kind: :ad,
+  title: "Kiln",
+  towns: [1, 0],
+  is_sold_in_color: true,
+  size: :box,
+  section: "Arts",
+}
+
+fn kiln_after(text: Str) -> Item? {
+  with_bookings(plan_with(kiln), bookings_in(plan_with(kiln), text), []).items.get(1)
+}
+
+test "a blank cell clears a detail, and a missing column leaves it alone" {
+  expect kiln_after("Advertiser,Towns\nKILN,C") == Item { ..kiln, towns: [2] }
+  expect kiln_after("Advertiser,Towns,Size\nKiln,A;B,") == Item { ..kiln, size: none }
+  expect kiln_after("Advertiser,Towns,Section\nKiln,A;B,") == Item { ..kiln, section: none }
+  expect kiln_after("Advertiser,Towns,Color\nKiln,A;B,") == Item { ..kiln, is_sold_in_color: false }
+}
+
+test "another spelling, or another order of towns, is no change" {
+  plan = plan_with(kiln)
+  bookings = bookings_in(plan, "Advertiser,Towns,Section\nkiln,a;b,ARTS")
+  expect ads_changed(plan, bookings) == [] and with_bookings(plan, bookings, []) == plan
+}
+
+test "a new ad comes last, and doesn't take the slots of one that's deleted" {
+  var plan = plan_with(kiln)
+  _ = add(edit plan, :ad, [0])
+  after = with_bookings(plan, bookings_in(plan, "Advertiser,Towns\nZed,A\nOak,A"), [1])
+  expect after.items.values().map(ad => ad.title) == ["Item 2", "Zed", "Oak"]
+  expect after.pages == blank_plan(1).pages
+}
+
+// In the model's plan, items 3 and 4 are ads, and there are no items 6 and 7.
+table Advertiser | number: Int {
+  wide           | 3
+  local          | 4
+  new            | 6
+  newer          | 7
+}
+
+table Section | cell: Str {
+  blank       | ""
+  sport       | "Sport"
+  unheard_of  | "Pets"
+}
+
+type Id = Int where 1 <= it <= 7
+data Booking { towns: TownBits, size: Shape?, section: Section, is_color: Bool }
+data Columns { has_size: Bool, has_section: Bool, has_color: Bool }
+
+fn towns_of(booking: Booking) -> List<Town> {
+  editions.filter(town => ((booking.towns >> town) & 1) == 1)
+}
+
+// A column that the sheet shouldn't have gets a heading that means nothing.
+fn sheet_of(plan: Plan, rows: Map<Advertiser, Booking>, columns: Columns) -> Text {
+  var text = "Advertiser,Towns"
+  text.add(if columns.has_size { ",Size" } else { ",X" })
+  text.add(if columns.has_section { ",Section" } else { ",X" })
+  text.add(if columns.has_color { ",Color" } else { ",X" })
+  for advertiser, row in rows {
+    towns = towns_of(row).map(town => plan.town_names[town]).join(";")
+    color = if row.is_color { "yes" } else { "no" }
+    text.add(
+      "\nITEM {advertiser.number},{towns},{row.size?.label else ""},{row.section.cell},{color}"
+    )
+  }
+
+  text
+}
+
+fn modeled(take ad: Item, row: Booking, columns: Columns) -> Item {
+  ad.towns = towns_of(row)
+  if columns.has_size { ad.size = row.size }
+  if columns.has_section {
+    ad.section = if row.section == :blank { none } else { row.section.cell }
+  }
+
+  if columns.has_color { ad.is_sold_in_color = row.is_color }
+  ad
+}
+
+test "an import agrees with a plain model, moves nothing, and changes nothing the second time" (
+  placements: List<Placement>,
+  rows: Map<Advertiser, Booking>,
+  columns: Columns,
+  ticked: List<Id>,
+) {
+  plan = confined(plan_of(placements))
+  text = sheet_of(plan, rows, columns)
+  after = with_bookings(plan, bookings_in(plan, text), ticked.map(id => Int(id)))
+
+  var items = copy plan.items, pages = copy plan.pages
+  for advertiser, row in rows {
+    blank = Item { kind: :ad, title: "ITEM {advertiser.number}", towns: [] }
+    items[advertiser.number] = modeled(items.get(advertiser.number) else blank, row, columns)
+  }
+
+  for advertiser in [Advertiser.wide, :local] {
+    if rows.has(advertiser) or not ticked.any(id => id == advertiser.number) { continue }
+    items.retain((id, _) => id != advertiser.number)
+    for edit page in pages {
+      for slot in 0..page.slots.size {
+        for town in editions {
+          if page.slots[slot].pieces[town]?.item == advertiser.number {
+            page.slots[slot].pieces[town] = none
+          }
+        }
+      }
+    }
+  }
+
+  expect after.items.values() == items.values() and after.pages == pages
+  expect objection_to_plan(after) is none
+  expect with_bookings(after, bookings_in(after, text), []) == after
+}
