@@ -327,6 +327,7 @@ button.slot:hover { outline: 1.5px solid var(--input) }
   border-right: 1px solid var(--rule);
 }
 .tray input { width: 100%; margin-top: 8px }
+.tray .import { width: 100%; margin-top: 8px }
 .tray h3 { margin: 14px 0 2px; font-size: 12px; font-weight: 700 }
 .tray h3 small { color: var(--muted-foreground); font-weight: 400 }
 .items { margin: 0 -6px; padding: 0; outline: none; list-style: none }
@@ -488,6 +489,18 @@ dialog.editor.roomy { width: min(62rem, 100vw - 1.5rem) }
 .effects p { margin: 0; font-size: 13px }
 .coming-off :is(p, ul, li) { margin-block: 0; font-size: 13px; overflow-wrap: anywhere }
 .editor .apart { margin-right: auto }
+
+.preview, .outcomes { overflow-wrap: anywhere }
+.preview h3 { margin: 0 0 4px; font-size: 14px; font-weight: 700 }
+.preview h3 small { color: var(--muted-foreground); font-weight: 400 }
+.ticks {
+  display: grid;
+  grid-template-columns: repeat(auto-fill, minmax(13rem, 1fr));
+  gap: 6px 16px;
+  margin-top: 8px;
+}
+.outcomes { margin: 8px 0 0; padding: 0; list-style: none }
+.outcomes li { margin: 0; padding-block: 6px; border-top: 1px solid var(--border) }
 
 .proofs {
   display: flex;

@@ -9,6 +9,7 @@ import ./flag_list { FlagList }
 import ./flatplan { Flatplan }
 import ./hand { HandBar }
 import ./help { Help }
+import ./import_preview { ImportPreview }
 import ./issues
 import ./item_editor { ItemEditor }
 import ./items { Item }
@@ -117,6 +118,7 @@ view OpenEditor(subject: Subject) {
     :page(index) => <PageEditor index={index}/>
     :paper => <PaperEditor/>
     :help => <Help/>
+    :sheet(sheet) => <ImportPreview sheet={sheet}/>
     :new_item => <ItemEditor
       id={none}
       first={Item { kind: :story, title: "", towns: session.shown_towns }}

@@ -19,6 +19,10 @@ pub view Help() {
         "to bring local items onto fewer pages. They never drop an item, raise a flag, take away color that was sold, move an item out of its section, or touch a pinned slot."
       </li>
       <li>
+        <strong>"Import bookings reads a CSV file, "</strong>
+        "with the columns Advertiser and Towns, and any of Size, Section and Color. Towns is “All”, or names between semicolons, and Color is yes or no."
+      </li>
+      <li>
         <strong>"The plan is kept in this browser. "</strong>
         "To take it elsewhere, save a copy from the Issue menu."
       </li>

@@ -28,9 +28,9 @@ pub fn ads_added(plan: Plan, bookings: Bookings) -> List<Item> {
   bookings.ads.values().filter(ad => not taken.has(name_key(ad.title)))
 }
 
-// Returns their ids.
-pub fn ads_changed(plan: Plan, bookings: Bookings) -> List<Int> {
-  plan.items.filter((_, item) => as_booked(item, bookings) != item).keys()
+// Returns each as it is and as it will be.
+pub fn ads_changed(plan: Plan, bookings: Bookings) -> List<(Item, Item)> {
+  plan.items.map((_, item) => (item, as_booked(item, bookings))).filter(((was, now)) => was != now)
 }
 
 // Returns their ids.
@@ -43,7 +43,7 @@ fn is_left_out(item: Item, bookings: Bookings) -> Bool {
 }
 
 // An ad with the details that the sheet has columns for. Any other item is as it was.
-pub fn as_booked(item: Item, bookings: Bookings) -> Item {
+fn as_booked(item: Item, bookings: Bookings) -> Item {
   if item.kind != :ad { return item }
   booked = bookings.ads.get(name_key(item.title)) else return item
   var ad = item

@@ -15,7 +15,7 @@ fn choose(tab: BrowserTab, item: Str) {
 
 fn open_text(tab: BrowserTab, text: Str) {
   tab.add_file("plan.json", "application/json", text.bytes)
-  tab.type(css("input[type=file]"), "plan.json")
+  tab.type(css(`input[accept=".json"]`), "plan.json")
 }
 
 test "an empty issue keeps the pages, and isn't started unless that's confirmed" {

@@ -3,6 +3,7 @@ import ./desk
 import ./items { Piece }
 import ./placing { likely_towns, towns_lacking }
 import ./plan { Plan, Spot }
+import ./sheet { Sheet }
 import ./towns { Town, all_towns }
 
 pub table Tab | label: Str {
@@ -30,7 +31,7 @@ pub fn towns_for(piece: Piece, spot: Spot) -> List<Town> {
 }
 
 // What the open dialog is about.
-pub type Subject = slot(Spot) | new_item | item(Int) | page(Size) | paper | help
+pub type Subject = slot(Spot) | new_item | item(Int) | page(Size) | paper | help | sheet(Sheet)
 
 pub var editing: Subject? = none
 var plan_at_opening: Plan? = none
@@ -51,6 +52,7 @@ pub fn is_dialog_stale() -> Bool {
     :item(id) => desk.plan.items.get(id) != before.items.get(id)
     :page(index) => desk.plan.pages.get(index) != before.pages.get(index)
     :paper => desk.plan.title != before.title or desk.plan.town_names != before.town_names
+    :sheet(_) => desk.plan.items != before.items or desk.plan.town_names != before.town_names
     :slot(_) => true  // The piece that's chosen in it may have gone too.
   }
 }

@@ -3,6 +3,7 @@ import icons { Icon }
 import text_search
 import ./badges { ItemMarks, TownBadges }
 import ./desk
+import ./import_preview { ImportButton }
 import ./items { Item, Kind }
 import ./session
 import ./towns { all_towns }
@@ -22,6 +23,7 @@ pub view Tray() {
         <Icon name={icons.plus}/>"New"
       </button>
     </header>
+    <ImportButton/>
     if desk.plan.items.is_empty() {
       <p class="hint">"There are none yet. Add a story or an ad, and say which towns it's for."</p>
     } else {

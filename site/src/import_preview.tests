@@ -1,0 +1,184 @@
+import json
+import test_tabs { BrowserTab, css, open_tab, wait }
+import ./helpers { add, at, blank_plan, put }
+import ./sample { sample_plan }
+import ./towns { all_towns }
+
+with test_tabs
+
+const weeks_sheet = """
+  Order,Advertiser,Towns,Size,Section,Color
+  101,wend  water,All,box,News,
+  102,Pike's Bakery,Ashby; colne,box,,yes
+  103,Dray's Garage,Colne,,,no
+  104,"Hart, Son & Co",Dunmore;Elstow,strip,,
+  105,Marsh & Co,All,,,
+  """
+
+pub fn choose_sheet(tab: BrowserTab, bytes: [u8]) {
+  tab.add_file("bookings.csv", "text/csv", bytes)
+  tab.type(css(`input[accept=".csv"]`), "bookings.csv")
+}
+
+pub fn figures(tab: BrowserTab) -> List<Text> { tab.texts(css(".summary dt + dd")) }
+
+pub fn saved_in(tab: BrowserTab) -> Plan { json.decode<Plan>(tab.stored(:unsent, "plan") else "") }
+
+test "a sheet is previewed and imported for all editions, as one step to undo" {
+  set_time_limit(2m)
+  tab = open_tab("/")
+  tab.click(each("All editions", "Brackwell"))
+  text = each("{weeks_sheet}", "\u{feff}{weeks_sheet.replace("\n", "\r\n")}\r\n")
+  choose_sheet(tab, text)
+  expect tab.texts(css("#added td"))
+    == ["Hart, Son & Co", "Dunmore and Elstow · strip · no section · no color"]
+  expect tab.texts(css("#changed td")) == [
+    "Wend Water",
+    "all towns · no size · no section · no color",
+    "all towns · box · News · no color",
+    "Pike's Bakery",
+    "Ashby · no size · no section · no color",
+    "Ashby and Colne · box · no section · in color",
+    "Dray's Garage",
+    "Colne and Dunmore · no size · no section · no color",
+    "Colne · no size · no section · no color",
+  ]
+  expect tab.texts(css("#left-out label")).map(label => label.replace("Delete ", "")) == [
+    "Harlow Savings", "Lowe Opticians", "Valley Buses", "Regal Cinema", "Winter Fair",
+    "Tate Sports",
+  ]
+  expect tab.texts(css(".effects p")) == [
+    "Plates stay at 46.",
+    "New flag on “Pike's Bakery”: Sold for Colne, but not placed there.",
+    "New flag on “Hart, Son & Co”: Sold for Dunmore and Elstow, but not placed there.",
+  ]
+  expect tab.stored(:unsent, "plan") is none
+
+  for title in ["Winter Fair", "Regal Cinema", "Winter Fair"] { tab.click("Delete {title}") }
+
+  tab.click("Import")
+  var expected = sample_plan()
+  expected.assign(at(5, 3), all_towns, none)
+  expect saved_in(tab).pages == expected.pages
+  expect saved_in(tab).items.size == expected.items.size
+  expect tab.texts(css(".hole p")) == ["Page 6 has empty space in all towns."]
+  expect figures(tab) == ["46", "2 of 8", "4"]
+  expect tab.texts(css(".problem h3"))
+    == ["Pike's Bakery", "Mill flats approved", "Fun run record", "Hart, Son & Co"]
+
+  choose_sheet(tab, text)
+  expect tab.is_visible("This sheet has nothing to add or change.") and tab.is_disabled("Import")
+  tab.click("Cancel")
+  tab.click("Undo")
+  expect saved_in(tab) == sample_plan() and tab.is_disabled("Undo")
+}
+
+test "a sheet with two columns changes just the towns, and moves nothing" {
+  tab = open_tab("/")
+  choose_sheet(tab, weeks_sheet)
+  tab.click("Delete Regal Cinema")
+  tab.click("Import")
+  pages = saved_in(tab).pages
+
+  choose_sheet(tab, "Towns,Advertiser\nColne,Pike's Bakery\n")
+  tab.click("Import")
+  expect saved_in(tab).pages == pages and figures(tab) == ["46", "2 of 8", "5"]
+  expect tab.texts(css(".problem:first-child :is(h3, .place-mark, .color-mark, p)"))
+    == ["Pike's Bakery", "box", "Sold in color", "Runs in Ashby, where it wasn't sold."]
+}
+
+test "the plates follow what's ticked, and Cancel forgets it" {
+  var plan = blank_plan(1)
+  put(edit plan, at(0, 0), [0], add(edit plan, :ad, [0]))
+  tab = open_tab("/")
+  tab.store(:unsent, "plan", json.encode(plan))
+  choose_sheet(tab, "Advertiser,Towns")
+  tab.click("Delete Item 1")
+  expect tab.texts(css(".effects p")) == ["Plates go from 2 to 1."]
+  tab.click("Cancel")
+  expect tab.is_disabled("Undo")
+
+  choose_sheet(tab, "Advertiser,Towns")
+  expect not tab.is_checked("Delete Item 1") and tab.is_disabled("Import")
+}
+
+test "a sheet with bad rows is refused whole, and each is listed" {
+  tab = open_tab("/")
+  choose_sheet(tab, """
+    Advertiser,Towns,Size
+    Oak Vets,Ashby,box
+    Bell Taxis,Ashbey,box
+
+    oak vets,Colne,box
+    Crossword,All,box
+    Kiln Cafe,Colne,half
+    Fox Shoes,,box
+    """)
+  expect tab.texts(css("#bad-rows li")) == [
+    "Row 3: No town is called “Ashbey”.",
+    "Row 5: It repeats the advertiser in row 2.",
+    "Row 6: That name belongs to a filler.",
+    "Row 7: “half” isn't a size. The sizes are large, column, box, strip and full page.",
+    "Row 8: It has no town.",
+  ]
+  expect tab.count(css("dialog form")) == 0
+  tab.click("Close")
+
+  choose_sheet(tab, "Advertiser,Towns,Color\n,All,red")
+  expect tab.texts(css("#bad-rows li"))
+    == ["Row 2: It has no advertiser. Color is yes or no, and not “red”."]
+  tab.click("Close")
+  expect tab.is_disabled("Undo") and tab.stored(:unsent, "plan") is none
+}
+
+test "a sheet that's unreadable, or hasn't its columns, is refused with the reason" {
+  tab = open_tab("/")
+  cases: List<(List<u8>, Text)> = [
+    ("Advertiser,Size\nOak Vets,box".bytes, "It has no Towns column."),
+    ([], "It has no Advertiser column and no Towns column."),
+    ("Advertiser,Towns,towns".bytes, "It has more than one Towns column."),
+    (
+      "Advertiser,Towns\n\"Oak Vets,All".bytes,
+      "It couldn't be read as CSV: a quote isn't closed, on line 2.",
+    ),
+    (
+      concat(["Advertiser,Towns\nCaf", [0xe9], ",All"]),
+      "It couldn't be read as UTF-8 text. Save it from the spreadsheet as CSV UTF-8.",
+    ),
+  ]
+  for (bytes, reason) in cases {
+    choose_sheet(tab, bytes)
+    expect tab.is_visible("That sheet wasn't imported, so nothing has changed. {reason}")
+    expect tab.count(css("dialog")) == 0 and tab.is_disabled("Undo")
+    wait(1m)
+  }
+}
+
+test "the preview closes if another tab changes an item, and otherwise both changes are kept" {
+  (one, two) = (open_tab("/"), open_tab("/"))
+  choose_sheet(one, weeks_sheet)
+  two.click("Add a page")
+  one.click("Import")
+  expect figures(two) == ["47", "3 of 9", "4"]
+
+  // A tick would otherwise pass to the next ad that's given the same id.
+  choose_sheet(one, weeks_sheet)
+  one.click("Delete Regal Cinema")
+  two.click("Edit Regal Cinema")
+  two.click("Delete")
+  expect one.is_visible("The plan was changed in another tab.") and one.count(css("dialog")) == 0
+}
+
+test "if a stored plan has two ads of one name, a row shows and changes both" {
+  var plan = blank_plan(1)
+  for town in 0..2 {
+    plan.add_item(Item { kind: :ad, title: "Kiln", towns: [town] })
+  }
+
+  tab = open_tab("/")
+  tab.store(:unsent, "plan", json.encode(plan))
+  choose_sheet(tab, "Advertiser,Towns\nKiln,E")
+  expect tab.texts(css("#changed td:nth-child(2)")).map(was => was[..1]) == ["A", "B"]
+  tab.click("Import")
+  expect saved_in(tab).items.values().map(ad => ad.towns) == [[4], [4]]
+}
