@@ -17,6 +17,7 @@ import ./keys
 import ./names { objection_to_plan }
 import ./page_editor { PageEditor }
 import ./paper_editor { PaperEditor }
+import ./placing_preview { PlacingPreview }
 import ./plate_table { PlateTable }
 import ./session { Subject, Tab }
 import ./slot_editor { SlotEditor }
@@ -118,6 +119,7 @@ view OpenEditor(subject: Subject) {
     :page(index) => <PageEditor index={index}/>
     :paper => <PaperEditor/>
     :help => <Help/>
+    :placing => <PlacingPreview/>
     :sheet(sheet) => <ImportPreview sheet={sheet}/>
     :new_item => <ItemEditor
       id={none}

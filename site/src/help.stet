@@ -23,6 +23,10 @@ pub view Help() {
         "with the columns Advertiser and Towns, and any of Size, Section and Color. Towns is “All”, or names between semicolons, and Color is yes or no."
       </li>
       <li>
+        <strong>"Place all ads fills only empty, unpinned slots. "</strong>
+        "Each ad that has a size takes the one that's right for it and leaves the fewest plates."
+      </li>
+      <li>
         <strong>"The plan is kept in this browser. "</strong>
         "To take it elsewhere, save a copy from the Issue menu."
       </li>

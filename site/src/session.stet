@@ -31,7 +31,7 @@ pub fn towns_for(piece: Piece, spot: Spot) -> List<Town> {
 }
 
 // What the open dialog is about.
-pub type Subject = slot(Spot) | new_item | item(Int) | page(Size) | paper | help | sheet(Sheet)
+pub type Subject = slot(Spot) | new_item | item(Int) | page(Size) | paper | help | sheet(Sheet) | placing
 
 pub var editing: Subject? = none
 var plan_at_opening: Plan? = none
@@ -53,6 +53,7 @@ pub fn is_dialog_stale() -> Bool {
     :page(index) => desk.plan.pages.get(index) != before.pages.get(index)
     :paper => desk.plan.title != before.title or desk.plan.town_names != before.town_names
     :sheet(_) => desk.plan.items != before.items or desk.plan.town_names != before.town_names
+    :placing => true  // The ads may now go to other slots than those that were read.
     :slot(_) => true  // The piece that's chosen in it may have gone too.
   }
 }

@@ -3,7 +3,7 @@ import icons { Icon }
 import ./badges { ItemMarks, TownBadges }
 import ./desk
 import ./dragged
-import ./items { Piece }
+import ./items { Kind, Piece }
 import ./placing { all_pieces, towns_lacking }
 import ./session { Held }
 import ./wording { piece_name }
@@ -13,7 +13,12 @@ pub view WaitingList() {
     all_pieces(desk.plan).filter(piece => not towns_lacking(desk.plan, piece).is_empty())
 
   <section id="waiting" aria-labelledby="waiting-title" tabindex="-1">
-    <h2 id="waiting-title">"To place"</h2>
+    <header class="row">
+      <h2 id="waiting-title">"To place"</h2>
+      if @waiting.any(piece => desk.plan.items.get(piece.item)?.kind == Kind.ad) {
+        <button class="small end" on.click={session.open(:placing)}>"Place all ads"</button>
+      }
+    </header>
     <p class="hint">
       if @waiting.is_empty() {
         "Nothing is waiting for a slot."
