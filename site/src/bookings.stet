@@ -9,9 +9,7 @@ import ./towns { Town, all_towns }
 // The ads are in the sheet's order, each under the key of its name. They're blank in any detail
 // that the sheet has no column for.
 pub type Bookings { pub readonly columns: List<Column>, pub readonly ads: Map<Text, Item> }
-  claim every key, ad in @ads {
-    key == name_key(ad.title) and ad.kind == :ad and is_complete(ad)
-  }
+  claim every key, ad in @ads { is_booking(key, ad) }
 
 pub type Mistake =
   | no_name
@@ -29,35 +27,46 @@ pub fn check_sheet(plan: Plan, sheet: Sheet) -> Checked {
   // One bad row refuses the whole sheet, and nothing else does.
   claim (result is :accepted(_))
     == every index in 0..sheet.rows.size { not is_bad(plan, sheet.rows, index) }
+  claim if result is :refused(bad_rows) {
+    lists_bad_rows(plan, sheet.rows, sheet.rows.size, bad_rows)
+  }
 
   // Otherwise every row is taken, and nothing else.
   claim if result is :accepted(bookings) {
-    bookings.columns == sheet.columns and are_ads_of(plan, sheet.rows, bookings.ads)
+    bookings.columns == sheet.columns
+      and bookings.ads.size == sheet.rows.size
+      and every row in sheet.rows {
+        bookings.ads.get(name_key(row.advertiser)) == ad_in(plan, row)
+      }
   }
 
-  other_kinds = kinds_of_others(plan)
-  var first_rows = Map<Text, Int>(), ads = Map<Text, Item>(), bad_rows = List<BadRow>()
-  for row in sheet.rows {
-    key = name_key(row.advertiser)
-    var mistakes = List<Mistake>()
-    if is_blank(row.advertiser) {
-      mistakes.push(:no_name)
-    } else {
-      if first_rows.get(key) is some(number) { mistakes.push(:repeats(number)) }
-      if other_kinds.get(key) is some(kind) { mistakes.push(:belongs_to(kind)) }
-      if not first_rows.has(key) { first_rows[key] = row.number }
-    }
-
-    mistakes.append(mistakes_in_details(plan, row))
-    if mistakes.is_empty() {
-      ads[key] = ad_in(plan, row)
-    } else {
-      bad_rows.push(BadRow { number: row.number, mistakes })
-    }
-  }
-
+  bad_rows = bad_rows_in(plan, sheet.rows)
   if not bad_rows.is_empty() { return :refused(bad_rows) }
+
+  var ads = Map<Text, Item>()
+  for index, row in sheet.rows {
+    invariant ads.size == index
+    invariant every done in 0..index {
+      ads.get(name_key(sheet.rows[done].advertiser)) == ad_in(plan, sheet.rows[done])
+    }
+
+    invariant every key, _ in ads {
+      any done in 0..index { key == name_key(sheet.rows[done].advertiser) }
+    }
+
+    invariant every key, ad in ads { is_booking(key, ad) }
+
+    prove not is_bad(plan, sheet.rows, index)
+    name = name_key(row.advertiser)
+    prove every done in 0..index { name_key(sheet.rows[done].advertiser) != name }
+    ads[name] = ad_in(plan, row)
+  }
+
   :accepted(Bookings { columns: sheet.columns, ads })
+}
+
+spec fn is_booking(key: Str, ad: Item) -> Bool {
+  key == name_key(ad.title) and ad.kind == :ad and is_complete(ad)
 }
 
 spec fn is_bad(plan: Plan, rows: [Row], index: Int) -> Bool {
@@ -65,29 +74,87 @@ spec fn is_bad(plan: Plan, rows: [Row], index: Int) -> Bool {
 
   name = rows[index].advertiser
   is_blank(name)
-    or (any earlier in rows[..index] {
-      not is_blank(earlier.advertiser) and is_same_name(earlier.advertiser, name)
-    })
-    or (any _, item in plan.items { item.kind != :ad and is_same_name(item.title, name) })
-    or not mistakes_in_details(plan, rows[index]).is_empty()
+    or (any earlier in 0..index { name_key(rows[earlier].advertiser) == name_key(name) })
+    or (any _, item in plan.items { item.kind != :ad and name_key(item.title) == name_key(name) })
+    or has_bad_details(plan, rows[index])
 }
 
-spec fn are_ads_of(plan: Plan, rows: [Row], ads: Map<Text, Item>) -> Bool {
-  ads.size == rows.size
-    and every row in rows { ads.get(name_key(row.advertiser)) == ad_in(plan, row) }
+spec fn has_bad_details(plan: Plan, row: Row) -> Bool {
+  towns_in(plan, row.towns).is_empty()
+    or not unknown_towns(plan, row.towns).is_empty()
+    or not (is_blank(row.size) or any size in Shape.all { is_same_name(size.label, row.size) })
+    or not (is_blank(row.color) or is_same_name(row.color, "yes") or is_same_name(row.color, "no"))
+}
+
+// Whether the list has each bad row among the first `count`, with a reason, and no good one.
+spec fn lists_bad_rows(plan: Plan, rows: [Row], count: Int, listed: [BadRow]) -> Bool {
+  0 <= count <= rows.size
+    and (every index in 0..count {
+      if is_bad(plan, rows, index) {
+        any bad in listed { bad.number == rows[index].number }
+      }
+    })
+    and every bad in listed {
+      not bad.mistakes.is_empty() and any index in 0..count {
+        bad.number == rows[index].number and is_bad(plan, rows, index)
+      }
+    }
+}
+
+fn bad_rows_in(plan: Plan, rows: [Row]) -> List<BadRow> {
+  claim lists_bad_rows(plan, rows, rows.size, result)
+
+  other_kinds = kinds_of_others(plan)
+  var first_rows = Map<Text, Int>(), bad_rows = List<BadRow>()
+  for index, row in rows {
+    invariant lists_bad_rows(plan, rows, index, bad_rows)
+    invariant every key: Text {
+      first_rows.has(key) == any earlier in 0..index { name_key(rows[earlier].advertiser) == key }
+    }
+
+    name = name_key(row.advertiser)
+    mistakes = mistakes_in_name(row, first_rows.get(name), other_kinds.get(name))
+      + mistakes_in_details(plan, row)
+    prove mistakes.is_empty() == not is_bad(plan, rows, index)
+    if not mistakes.is_empty() { bad_rows.push(BadRow { number: row.number, mistakes }) }
+    if not first_rows.has(name) { first_rows[name] = row.number }
+  }
+
+  bad_rows
 }
 
 // The names that belong to stories and fillers, by their keys.
 fn kinds_of_others(plan: Plan) -> Map<Text, Kind> {
+  claim every key: Text {
+    result.has(key)
+      == any _, item in plan.items { item.kind != :ad and name_key(item.title) == key }
+  }
+
   var kinds = Map<Text, Kind>()
   for _, item in plan.items {
+    invariant every key: Text {
+      kinds.has(key) == any id, done in plan.items {
+        not _rest.has(id) and done.kind != :ad and name_key(done.title) == key
+      }
+    }
+
     if item.kind != :ad { kinds[name_key(item.title)] = item.kind }
   }
 
   kinds
 }
 
+fn mistakes_in_name(row: Row, earlier_row: Int?, owner: Kind?) -> List<Mistake> {
+  if is_blank(row.advertiser) { return [:no_name] }
+  var mistakes = List<Mistake>()
+  if earlier_row is some(number) { mistakes.push(:repeats(number)) }
+  if owner is some(kind) { mistakes.push(:belongs_to(kind)) }
+  mistakes
+}
+
 fn mistakes_in_details(plan: Plan, row: Row) -> List<Mistake> {
+  claim result.is_empty() == not has_bad_details(plan, row)
+
   var mistakes = unknown_towns(plan, row.towns).map(name => Mistake.unknown_town(name))
   if mistakes.is_empty() and towns_in(plan, row.towns).is_empty() { mistakes.push(:no_town) }
   if not is_blank(row.size) and size_called(row.size) is none {

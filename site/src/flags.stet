@@ -284,6 +284,9 @@ pub proof fn items_run_where_they_should(plan: Plan, id: Int, item: Item, town: 
   require not is_flagged(flags_of(plan), id, town)
   claim if item.size is some(size) { plan.frame(spot).shape == size }
   claim if item.section is some(section) { is_same_name(plan.pages[spot.page].section, section) }
+
+  only_page(plan, Piece { item: id }, town, spot.page)
+  prove not is_missized(plan, id, item, town) and not is_astray(plan, id, item, town)
 }
 
 proof fn is_counted(plan: Plan, piece: Piece, town: Town) {

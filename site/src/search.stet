@@ -26,7 +26,15 @@ data Contents {
   needed_section: Section?,
 }
 
-data SketchedSlot { spot: Spot, shape: Shape, is_color: Bool, section: Section, is_free: Bool, contents: Contents }
+data SketchedSlot {
+  spot: Spot,
+  shape: Shape,
+  is_color: Bool,
+  section: Section,
+  is_free: Bool,
+  contents: Contents,
+}
+
 data SketchedPage { plates_per_version: Int, slots: List<SketchedSlot> }
 
 pub type Sketch { pages: List<SketchedPage> }
@@ -80,7 +88,14 @@ fn contents_of(plan: Plan, spot: Spot, section: Section) -> Contents {
   needs_color = plan.pages[spot.page].is_color
     and plan.slot(spot).pieces
       .any(held => held is some(piece) and plan.is_sold_in_color(piece.item))
-  Contents { differences, earliest, latest, has_ad: plan.has_ad_at(spot), needs_color, needed_section }
+  Contents {
+    differences,
+    earliest,
+    latest,
+    has_ad: plan.has_ad_at(spot),
+    needs_color,
+    needed_section,
+  }
 }
 
 fn pair_bit(a: Int, b: Int) -> Differences { u32(1) << (a * town_count + b) }

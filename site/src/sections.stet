@@ -19,9 +19,12 @@ pub spec fn keeps_sections(before: Plan, after: Plan) -> Bool {
 pub fn takes_from_section(before: Plan, after: Plan) -> Bool {
   claim result == not keeps_sections(before, after)
 
-  before.items.any((id, item) => item.section is some(section) and all_towns.any(
-    town => slots_in(after, section, id, town) < slots_in(before, section, id, town)
-  ))
+  before.items.any(
+    (id, item) => item.section is some(section)
+      and all_towns.any(
+        town => slots_in(after, section, id, town) < slots_in(before, section, id, town)
+      )
+  )
 }
 
 spec fn starts_in(plan: Plan, section: Str, item: Int, town: Town) -> Int {
@@ -43,13 +46,30 @@ fn slots_in(plan: Plan, section: Str, item: Int, town: Town) -> Int {
 }
 
 // A reader who would have found an item in its section still does, whatever else is flagged.
-pub proof fn items_stay_in_their_sections(before: Plan, after: Plan, id: Int, item: Item, town: Town) {
+pub proof fn items_stay_in_their_sections(
+  before: Plan,
+  after: Plan,
+  id: Int,
+  item: Item,
+  town: Town,
+) {
   require keeps_sections(before, after) and before.items.get(id) == item
   claim if item.section is some(section) and is_found_in(before, section, id, town) {
     is_found_in(after, section, id, town)
   }
+
+  if item.section is some(section) {
+    is_counted(before, section, id, town)
+    is_counted(after, section, id, town)
+  }
+}
+
+proof fn is_counted(plan: Plan, section: Str, item: Int, town: Town) {
+  claim (starts_in(plan, section, item, town) > 0) == is_found_in(plan, section, item, town)
 }
 
 spec fn is_found_in(plan: Plan, section: Str, item: Int, town: Town) -> Bool {
-  any page in plan.pages { is_same_name(page.section, section) and page.has(Piece { item }, town) }
+  any page in plan.pages {
+    is_same_name(page.section, section) and page.has(Piece { item }, town)
+  }
 }

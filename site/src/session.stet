@@ -31,7 +31,15 @@ pub fn towns_for(piece: Piece, spot: Spot) -> List<Town> {
 }
 
 // What the open dialog is about.
-pub type Subject = slot(Spot) | new_item | item(Int) | page(Size) | paper | help | sheet(Sheet) | placing
+pub type Subject =
+  | slot(Spot)
+  | new_item
+  | item(Int)
+  | page(Size)
+  | paper
+  | help
+  | sheet(Sheet)
+  | placing
 
 pub var editing: Subject? = none
 var plan_at_opening: Plan? = none
