@@ -1,31 +1,186 @@
 // What a sheet of bookings does to the plan.
 import ./bookings { Bookings }
 import ./items { Item }
-import ./names { is_same_name, name_key }
-import ./plan { Plan }
+import ./names { name_key }
+import ./plan { Plan, are_set_up_alike }
 import ./towns { Town, all_towns }
 
 // `ticked` has the ids of the ads to delete. Only those that the sheet leaves out can be.
 pub fn with_bookings(plan: Plan, bookings: Bookings, ticked: [Int]) -> Plan {
+  claim result.has_names_of(plan) and moves_nothing(plan, result)
+
+  // An item is deleted only if it's ticked, and is otherwise as the sheet has it.
+  claim every id, item in plan.items {
+    result.items.get(id)
+      == if ticked.has(id) and is_left_out(item, bookings) {
+        none
+      } else {
+        as_booked(item, bookings)
+      }
+  }
+
+  // All that's new is from the sheet, and every row is in the plan with its details.
+  claim every id, item in result.items { plan.items.has(id) or is_new(item, plan, bookings) }
+  claim every key, _ in bookings.ads { is_taken(result, key) }
+  claim every _, item in result.items { is_up_to_date(item, bookings) }
+
+  revised = with_revisions(plan, bookings)
+
+  // Deleting comes last, so that no new ad gets the id of one that has just gone.
+  enlarged = with_added(revised, ads_added(plan, bookings))
+  after = without(enlarged, ads_left_out(plan, bookings).filter(id => ticked.has(id)))
+  prove every id, item in plan.items {
+    if bookings.ads.has(name_key(item.title)) {
+      after.items.get(id) is some(kept) and kept.title == item.title
+    }
+  }
+
+  prove every key, _ in bookings.ads {
+    if is_taken(plan, key) { is_taken(after, key) }
+  }
+
+  prove every id, item in enlarged.items { plan.items.has(id) or after.items.get(id) == item }
+  prove every key, ad in bookings.ads {
+    is_taken(plan, key) or any _, item in after.items { item == ad }
+  }
+
+  after
+}
+
+// Importing the same sheet again finds nothing to add or change.
+pub proof fn importing_again_changes_nothing(
+  plan: Plan,
+  bookings: Bookings,
+  ticked: [Int],
+  after: Plan,
+) {
+  require identical(after, with_bookings(plan, bookings, ticked))
+  claim every _, item in after.items { as_booked(item, bookings) == item }
+  claim ads_added(after, bookings).is_empty()
+
+  added = ads_added(after, bookings)
+  if added.size > 0 { prove is_new(added[0], after, bookings) }
+}
+
+// Whether an ad has each detail that the sheet gives it.
+spec fn is_up_to_date(item: Item, bookings: Bookings) -> Bool {
+  if item.kind != :ad { return true }
+  row = bookings.ads.get(name_key(item.title)) else return true
+  (every town: Town { item.towns.has(town) == row.towns.has(town) })
+    and (not bookings.columns.has(:size) or item.size == row.size)
+    and (not bookings.columns.has(:color) or item.is_sold_in_color == row.is_sold_in_color)
+    and (not bookings.columns.has(:section)
+      or item.section == row.section
+      or (item.section is some(ours)
+        and row.section is some(theirs)
+        and name_key(ours) == name_key(theirs)))
+}
+
+// Whether each slot holds what it did in every town, unless that has been deleted.
+spec fn moves_nothing(before: Plan, after: Plan) -> Bool {
+  are_set_up_alike(after.pages, before.pages) and every index, page in before.pages {
+    every at, slot in page.slots {
+      every town: Town {
+        is_gone = slot.pieces[town] is some(piece) and not after.items.has(piece.item)
+        after.pages[index].slots[at].pieces[town] == if is_gone { none } else { slot.pieces[town] }
+      }
+    }
+  }
+}
+
+spec fn is_taken(plan: Plan, key: Str) -> Bool {
+  any _, item in plan.items { name_key(item.title) == key }
+}
+
+spec fn is_new(ad: Item, plan: Plan, bookings: Bookings) -> Bool {
+  bookings.ads.get(name_key(ad.title)) == ad and not is_taken(plan, name_key(ad.title))
+}
+
+fn with_revisions(plan: Plan, bookings: Bookings) -> Plan {
+  claim result.has_names_of(plan) and moves_nothing(plan, result)
+  claim every id: Int { result.items.has(id) == plan.items.has(id) }
+  claim every id, item in plan.items { result.items.get(id) == as_booked(item, bookings) }
+  claim every id, item in result.items {
+    plan.items.get(id)?.title == item.title and is_up_to_date(item, bookings)
+  }
+
   var after = plan
   for id, item in plan.items {
+    invariant after.has_names_of(plan) and moves_nothing(plan, after)
+    invariant every other: Int { after.items.has(other) == plan.items.has(other) }
+    invariant every other, was in plan.items {
+      after.items.get(other) == if _rest.has(other) { was } else { as_booked(was, bookings) }
+    }
+
+    invariant every other, now in after.items {
+      plan.items.get(other)?.title == now.title
+        and (_rest.has(other) or is_up_to_date(now, bookings))
+    }
+
     booked = as_booked(item, bookings)
     if booked != item { after.replace_item(id, booked) }
   }
 
-  // Deleting comes last, so that no new ad gets the id of one that has just gone.
-  for ad in ads_added(plan, bookings) { after.add_item(ad) }
+  after
+}
 
-  for id in ads_left_out(plan, bookings) {
-    if ticked.has(id) { after.remove_item(id) }
+fn with_added(plan: Plan, ads: [Item]) -> Plan {
+  claim result.has_names_of(plan) and result.pages == plan.pages
+  claim every id, item in plan.items { result.items.get(id) == item }
+  claim every id, item in result.items { plan.items.has(id) or ads.has(item) }
+  claim every ad in ads {
+    any id, item in result.items { item == ad and not plan.items.has(id) }
+  }
+
+  var after = plan
+  for index, ad in ads {
+    invariant after.has_names_of(plan) and after.pages == plan.pages
+    invariant every id, item in plan.items { after.items.get(id) == item }
+    invariant every id, item in after.items { plan.items.has(id) or ads.has(item) }
+    invariant every done in ads[..index] {
+      any id, item in after.items { item == done and not plan.items.has(id) }
+    }
+
+    after.add_item(ad)
+  }
+
+  after
+}
+
+fn without(plan: Plan, ids: [Int]) -> Plan {
+  claim result.has_names_of(plan) and moves_nothing(plan, result)
+  claim every id: Int {
+    result.items.get(id) == if ids.has(id) { none } else { plan.items.get(id) }
+  }
+
+  var after = plan
+  for index, id in ids {
+    invariant after.has_names_of(plan) and moves_nothing(plan, after)
+    invariant every other: Int {
+      after.items.get(other) == if ids[..index].has(other) { none } else { plan.items.get(other) }
+    }
+
+    after.remove_item(id)
   }
 
   after
 }
 
 pub fn ads_added(plan: Plan, bookings: Bookings) -> List<Item> {
-  taken = Set.of(plan.items.values().map(item => name_key(item.title)))
-  bookings.ads.values().filter(ad => not taken.has(name_key(ad.title)))
+  claim every ad in result { is_new(ad, plan, bookings) }
+  claim every key, ad in bookings.ads { is_taken(plan, key) or result.has(ad) }
+
+  var taken = Set<Text>()
+  for _, item in plan.items {
+    invariant every key: Text {
+      taken.has(key)
+        == any id, done in plan.items { not _rest.has(id) and name_key(done.title) == key }
+    }
+
+    taken.add(name_key(item.title))
+  }
+
+  bookings.ads.filter((key, _) => not taken.has(key)).values()
 }
 
 // Returns each as it is and as it will be.
@@ -35,6 +190,10 @@ pub fn ads_changed(plan: Plan, bookings: Bookings) -> List<(Item, Item)> {
 
 // Returns their ids.
 pub fn ads_left_out(plan: Plan, bookings: Bookings) -> List<Int> {
+  claim every id: Int {
+    result.has(id) == (plan.items.get(id) is some(item) and is_left_out(item, bookings))
+  }
+
   plan.items.filter((_, item) => is_left_out(item, bookings)).keys()
 }
 
@@ -44,6 +203,13 @@ fn is_left_out(item: Item, bookings: Bookings) -> Bool {
 
 // An ad with the details that the sheet has columns for. Any other item is as it was.
 fn as_booked(item: Item, bookings: Bookings) -> Item {
+  claim result.kind == item.kind and result.title == item.title and result.parts == item.parts
+  claim is_up_to_date(result, bookings)
+  claim if is_up_to_date(item, bookings) { result == item }
+  claim bookings.columns.has(:size) or result.size == item.size
+  claim bookings.columns.has(:section) or result.section == item.section
+  claim bookings.columns.has(:color) or result.is_sold_in_color == item.is_sold_in_color
+
   if item.kind != :ad { return item }
   booked = bookings.ads.get(name_key(item.title)) else return item
   var ad = item
@@ -63,5 +229,5 @@ fn are_same_towns(a: [Town], b: [Town]) -> Bool {
 }
 
 fn is_same_section(a: Text?, b: Text?) -> Bool {
-  if a is some(first) and b is some(second) { is_same_name(first, second) } else { a == b }
+  a == b or (a is some(first) and b is some(second) and name_key(first) == name_key(second))
 }

@@ -186,7 +186,7 @@ pub spec fn Plan.has_names_of(self, other: Plan) -> Bool {
   @title == other.title and @town_names == other.town_names
 }
 
-spec fn are_set_up_alike(pages: [Page], others: [Page]) -> Bool {
+pub spec fn are_set_up_alike(pages: [Page], others: [Page]) -> Bool {
   pages.size == others.size and every index, page in pages { page.is_set_up_as(others[index]) }
 }
 
