@@ -1,4 +1,5 @@
 // Place all ads: finds each waiting ad an empty slot that's right for it.
+import ./as_sold { is_as_sold, placing_raises_no_flag, raises_no_flag }
 import ./items { Item, Piece }
 import ./names { is_same_name }
 import ./pages { Page }
@@ -12,40 +13,116 @@ pub data Outcome { ad: Int, towns: List<Town>, spot: Spot? }
 pub data Placing { outcomes: List<Outcome>, after: Plan }
 
 pub fn place_all_ads(plan: Plan) -> Placing {
+  claim fills_as_listed(plan, result.after, result.outcomes)
+  claim raises_no_flag(plan, result.after)
+
+  // Every waiting ad has its turn, and none is left while there's a slot for it.
+  claim result.outcomes.map(outcome => outcome.ad) == ads_waiting(plan)
+  claim every outcome in result.outcomes { is_settled(result.after, outcome) }
+
   var after = plan, outcomes = List<Outcome>()
-  for id in ads_waiting(plan) {
-    towns = towns_lacking(after, Piece { item: id })
-    spot = best_spot(after, id, towns)
-    if spot is some(found) { after.assign(found, towns, Piece { item: id }) }
-    outcomes.push(Outcome { ad: id, towns, spot })
+  waiting = ads_waiting(plan)
+  for turn, id in waiting {
+    invariant fills_as_listed(plan, after, outcomes)
+    invariant raises_no_flag(plan, after)
+    invariant outcomes.map(outcome => outcome.ad) == waiting[..turn]
+    invariant every outcome in outcomes { is_settled(after, outcome) }
+
+    outcomes.push(place_ad(edit after, id))
   }
 
   Placing { outcomes, after }
 }
 
-// Their ids, in the order that they pick. Those with the fewest slots to choose from go first.
-pub fn ads_waiting(plan: Plan) -> List<Int> {
-  plan.items
-    .map((id, item) => (id, item))
-    .filter(
-      ((id, item)) => item.kind == :ad and not towns_lacking(plan, Piece { item: id }).is_empty()
-    )
-    .sorted_by(((_, ad)) => (ad.section is none, not ad.is_sold_in_color))
-    .map(((id, _)) => id)
+// Whether all that has changed is empty, unpinned space, which now has the ads listed for it.
+spec fn fills_as_listed(before: Plan, after: Plan, outcomes: [Outcome]) -> Bool {
+  after.is_set_up_as(before) and every spot: Spot {
+    every town: Town {
+      if before.has_spot(spot) and after.slot(spot).pieces[town] != before.slot(spot).pieces[town] {
+        before.slot(spot).pieces[town] is none
+          and not before.slot(spot).is_pinned
+          and any outcome in outcomes {
+            outcome.spot == spot
+              and outcome.towns.has(town)
+              and after.slot(spot).pieces[town] == Piece { item: outcome.ad }
+          }
+      }
+    }
+  }
 }
 
-// A tie goes to the last page, which keeps the front for news.
-fn best_spot(plan: Plan, id: Int, towns: [Town]) -> Spot? {
-  ad = try plan.items.get(id)
-  open_spots(plan, ad, towns)
+// Whether the ad is where its outcome says, or else has nowhere to go.
+spec fn is_settled(plan: Plan, outcome: Outcome) -> Bool {
+  ad = plan.items.get(outcome.ad) else return false
+  if outcome.spot is some(spot) {
+    every town in outcome.towns { plan.prints(Piece { item: outcome.ad }, town, spot) }
+  } else {
+    every spot: Spot { not is_open_to(plan, ad, outcome.towns, spot) }
+  }
+}
+
+spec fn is_open_to(plan: Plan, ad: Item, towns: [Town], spot: Spot) -> Bool {
+  plan.has_spot(spot)
+    and not plan.slot(spot).is_pinned
+    and (every town in towns { plan.slot(spot).pieces[town] is none })
+    and is_as_sold(plan, ad, spot)
+}
+
+// Their ids, in the order that they pick. Those with the fewest slots to choose from go first.
+pub fn ads_waiting(plan: Plan) -> List<Int> {
+  claim every id: Int {
+    result.has(id)
+      == (plan.items.get(id) is some(item)
+        and item.kind == :ad
+        and not towns_lacking(plan, Piece { item: id }).is_empty())
+  }
+
+  plan.items
+    .filter(
+      (id, item) => item.kind == :ad and not towns_lacking(plan, Piece { item: id }).is_empty()
+    )
+    .keys()
+    .sorted_by(id => (plan.items.get(id)?.section is none, not plan.is_sold_in_color(id)))
+}
+
+fn place_ad(edit plan: Plan, id: Int) -> Outcome {
+  proved require plan.items.get(id) is some(item) and item.kind == :ad
+  claim fills_as_listed(old plan, plan, [result])
+  claim raises_no_flag(old plan, plan)
+  claim result.ad == id and is_settled(plan, result)
+
+  ad = copy (plan.items.get(id) else panic("a waiting ad is in the plan"))
+  towns = towns_lacking(plan, Piece { item: id })
+
+  // A tie goes to the last page, which keeps the front for news.
+  best = open_spots(plan, ad, towns)
     .min_by(spot => (plates_added(plan, id, towns, spot), -spot.page, spot.slot))
+  if best is some(spot) {
+    spec before = plan
+    plan.assign(spot, towns, Piece { item: id })
+    proof placing_raises_no_flag(before, plan, id, ad, towns, spot)
+  }
+
+  Outcome { ad: id, towns, spot: best }
 }
 
 fn open_spots(plan: Plan, ad: Item, towns: [Town]) -> List<Spot> {
+  claim every spot: Spot { result.has(spot) == is_open_to(plan, ad, towns, spot) }
+
   var spots = List<Spot>()
   for index, page in plan.pages {
+    invariant every spot: Spot {
+      spots.has(spot) == (spot.page < index and is_open_to(plan, ad, towns, spot))
+    }
+
     if not suits(page, ad) { continue }
     for at, slot in page.slots {
+      invariant every spot: Spot {
+        spots.has(spot)
+          == ((spot.page < index or (spot.page == index and spot.slot < at))
+            and is_open_to(plan, ad, towns, spot))
+      }
+
       if ad.size == page.layout.frames()[at].shape
           and not slot.is_pinned
           and towns.all(town => slot.pieces[town] is none) {
