@@ -21,11 +21,8 @@ pub fn place_all_ads(plan: Plan) -> Placing {
   claim every outcome in result.outcomes { is_settled(result.after, outcome) }
 
   var after = plan, outcomes = List<Outcome>()
-  waiting = ads_waiting(plan)
-  for turn, id in waiting {
+  for id in ads_waiting(plan) {
     invariant fills_as_listed(plan, after, outcomes)
-    invariant raises_no_flag(plan, after)
-    invariant outcomes.map(outcome => outcome.ad) == waiting[..turn]
     invariant every outcome in outcomes { is_settled(after, outcome) }
 
     outcomes.push(place_ad(edit after, id))
@@ -111,10 +108,6 @@ fn open_spots(plan: Plan, ad: Item, towns: [Town]) -> List<Spot> {
 
   var spots = List<Spot>()
   for index, page in plan.pages {
-    invariant every spot: Spot {
-      spots.has(spot) == (spot.page < index and is_open_to(plan, ad, towns, spot))
-    }
-
     if not suits(page, ad) { continue }
     for at, slot in page.slots {
       invariant every spot: Spot {

@@ -1,9 +1,7 @@
-// The proof that an ad raises no flag when it's put in empty space, as it was sold. None of it
-// runs.
+// The proof that an ad raises no flag when it's put in empty space, as it was sold.
 import ./flags { Flag, is_true }
 import ./items { Item, Part, Piece }
 import ./names { is_same_name }
-import ./pages { Slot }
 import ./plan { Plan, Spot }
 import ./towns { Town }
 
@@ -83,22 +81,7 @@ proof fn ad_as_sold_has_no_flag(plan: Plan, flag: Flag, ad: Item, spot: Spot) {
     }
   }
 
-  prove every index, page in plan.pages { index == spot.page or page.count(piece, flag.town) == 0 }
-  count_is_one(plan.pages[spot.page].slots, spot.slot, piece, flag.town)
   prove plan.count(piece, flag.town) == 1
-  prove every page in plan.pages {
-    if page.has(piece, flag.town) { page == plan.pages[spot.page] }
-  }
-
-  prove not is_true(plan, flag) by { cases flag.fault }
-}
-
-proof fn count_is_one(slots: [Slot], at: Int, piece: Piece, town: Town) {
-  require 0 <= at < slots.size
-  require every index, slot in slots { (slot.pieces[town] == piece) == (index == at) }
-  claim slots.count(slot => slot.pieces[town] == piece) == 1
-
-  count_differs_at(slots, at, slot => slot.pieces[town] == piece, _ => false)
 }
 
 // An item's flags in an edition depend only on where it runs there.

@@ -73,6 +73,18 @@ spec fn is_astray(plan: Plan, id: Int, item: Item, town: Town) -> Bool {
   }
 }
 
+fn runs_in_wrong_size(plan: Plan, id: Int, item: Item, town: Town) -> Bool {
+  claim result == is_missized(plan, id, item, town)
+
+  item.size is not none and plan.pages.any(page => is_wrong_size_on(page, id, item, town))
+}
+
+fn runs_in_wrong_section(plan: Plan, id: Int, item: Item, town: Town) -> Bool {
+  claim result == is_astray(plan, id, item, town)
+
+  item.section is not none and plan.pages.any(page => is_wrong_section_on(page, id, item, town))
+}
+
 // Whether an edition has an item on this page in a slot of the wrong size.
 pub fn is_wrong_size_on(page: Page, id: Int, item: Item, town: Town) -> Bool {
   size = item.size else return false
@@ -135,15 +147,8 @@ pub fn faults_of(plan: Plan, id: Int, item: Item, town: Town) -> List<Fault> {
     faults.push(:in_black)
   }
 
-  if item.size is not none and plan.pages.any(page => is_wrong_size_on(page, id, item, town)) {
-    faults.push(:wrong_size)
-  }
-
-  if item.section is not none
-      and plan.pages.any(page => is_wrong_section_on(page, id, item, town)) {
-    faults.push(:wrong_section)
-  }
-
+  if runs_in_wrong_size(plan, id, item, town) { faults.push(:wrong_size) }
+  if runs_in_wrong_section(plan, id, item, town) { faults.push(:wrong_section) }
   faults
 }
 

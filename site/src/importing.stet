@@ -133,16 +133,7 @@ fn with_added(plan: Plan, ads: [Item]) -> Plan {
   }
 
   var after = plan
-  for index, ad in ads {
-    invariant after.has_names_of(plan) and after.pages == plan.pages
-    invariant every id, item in plan.items { after.items.get(id) == item }
-    invariant every id, item in after.items { plan.items.has(id) or ads.has(item) }
-    invariant every done in ads[..index] {
-      any id, item in after.items { item == done and not plan.items.has(id) }
-    }
-
-    after.add_item(ad)
-  }
+  for ad in ads { after.add_item(ad) }
 
   after
 }

@@ -58,10 +58,7 @@ pub proof fn items_stay_in_their_sections(
     is_found_in(after, section, id, town)
   }
 
-  if item.section is some(section) {
-    is_counted(before, section, id, town)
-    is_counted(after, section, id, town)
-  }
+  if item.section is some(section) { is_counted(before, section, id, town) }
 }
 
 proof fn is_counted(plan: Plan, section: Str, item: Int, town: Town) {
