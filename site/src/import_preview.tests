@@ -182,3 +182,15 @@ test "if a stored plan has two ads of one name, a row shows and changes both" {
   tab.click("Import")
   expect saved_in(tab).items.values().map(ad => ad.towns) == [[4], [4]]
 }
+
+test "a long sheet's last row is drawn once the preview is scrolled to it" {
+  set_time_limit(2m)
+  tab = open_tab("/")
+  tab.resize(1400, 900)
+  rows = List.filled_by(150, index => "Shop {index + 1},All")
+  choose_sheet(tab, "Advertiser,Towns\n{rows.join("\n")}")
+  expect tab.texts(css("#added h3")) == ["Added 150"] and tab.count(css(".effects .caution")) == 150
+  tab.click("Delete Tate Sports")
+  wait(1s)
+  expect tab.is_visible("Shop 150")
+}
