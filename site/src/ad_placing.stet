@@ -1,9 +1,9 @@
 // Place all ads: finds each waiting ad an empty slot that's right for it.
-import ./as_sold { is_as_sold, placing_raises_no_flag, raises_no_flag }
+import ./as_sold { is_as_sold, placing_raises_no_flag, raises_no_flag, runs_alike }
 import ./items { Item, Piece }
 import ./names { is_same_name }
 import ./pages { Page }
-import ./placing { towns_lacking }
+import ./placing { is_owed, towns_lacking }
 import ./plan { Plan, Spot }
 import ./towns { Town }
 import ./versions { plates_for }
@@ -16,15 +16,25 @@ pub fn place_all_ads(plan: Plan) -> Placing {
   claim fills_as_listed(plan, result.after, result.outcomes)
   claim raises_no_flag(plan, result.after)
 
-  // Every waiting ad has its turn, and none is left while there's a slot for it.
+  // Every waiting ad has its turn for the towns that lack it, and none is left while there's a slot
+  // for it.
   claim result.outcomes.map(outcome => outcome.ad) == ads_waiting(plan)
+  claim every outcome in result.outcomes { is_for_lacking_towns(plan, outcome) }
   claim every outcome in result.outcomes { is_settled(result.after, outcome) }
 
   var after = plan, outcomes = List<Outcome>()
-  for id in ads_waiting(plan) {
+  waiting = ads_waiting(plan)
+  for turn, id in waiting {
+    invariant outcomes.map(outcome => outcome.ad) == waiting[..turn]
+    invariant every outcome in outcomes { is_for_lacking_towns(plan, outcome) }
+    invariant every other: Int {
+      waiting[..turn].has(other) or is_owed_alike(plan, after, other)
+    }
+
     invariant fills_as_listed(plan, after, outcomes)
     invariant every outcome in outcomes { is_settled(after, outcome) }
 
+    prove not waiting[..turn].has(id)
     outcomes.push(place_ad(edit after, id))
   }
 
@@ -48,6 +58,18 @@ spec fn fills_as_listed(before: Plan, after: Plan, outcomes: [Outcome]) -> Bool 
   }
 }
 
+spec fn is_for_lacking_towns(plan: Plan, outcome: Outcome) -> Bool {
+  every town: Town {
+    outcome.towns.has(town) == is_owed(plan, Piece { item: outcome.ad }, town)
+  }
+}
+
+spec fn is_owed_alike(before: Plan, after: Plan, item: Int) -> Bool {
+  every town: Town {
+    is_owed(after, Piece { item }, town) == is_owed(before, Piece { item }, town)
+  }
+}
+
 // Whether the ad is where its outcome says, or else has nowhere to go.
 spec fn is_settled(plan: Plan, outcome: Outcome) -> Bool {
   ad = plan.items.get(outcome.ad) else return false
@@ -65,7 +87,7 @@ spec fn is_open_to(plan: Plan, ad: Item, towns: [Town], spot: Spot) -> Bool {
     and is_as_sold(plan, ad, spot)
 }
 
-// Their ids, in the order that they pick. Those with the fewest slots to choose from go first.
+// Their ids, in the order that they pick. The map has them in the order that they were added.
 pub fn ads_waiting(plan: Plan) -> List<Int> {
   claim every id: Int {
     result.has(id)
@@ -73,6 +95,8 @@ pub fn ads_waiting(plan: Plan) -> List<Int> {
         and item.kind == :ad
         and not towns_lacking(plan, Piece { item: id }).is_empty())
   }
+
+  claim every later, id in result { not result[..later].has(id) }
 
   plan.items
     .filter(
@@ -86,7 +110,8 @@ fn place_ad(edit plan: Plan, id: Int) -> Outcome {
   proved require plan.items.get(id) is some(item) and item.kind == :ad
   claim fills_as_listed(old plan, plan, [result])
   claim raises_no_flag(old plan, plan)
-  claim result.ad == id and is_settled(plan, result)
+  claim result.ad == id and is_for_lacking_towns(old plan, result) and is_settled(plan, result)
+  claim every other: Int { other == id or is_owed_alike(old plan, plan, other) }
 
   ad = copy (plan.items.get(id) else panic("a waiting ad is in the plan"))
   towns = towns_lacking(plan, Piece { item: id })
@@ -98,6 +123,13 @@ fn place_ad(edit plan: Plan, id: Int) -> Outcome {
     spec before = plan
     plan.assign(spot, towns, Piece { item: id })
     proof placing_raises_no_flag(before, plan, id, ad, towns, spot)
+    prove every item: Int {
+      every town: Town {
+        item == id or plan.count(Piece { item }, town) == before.count(Piece { item }, town)
+      }
+    } by {
+      if item != id { runs_alike(before, plan, Piece { item }, town) }
+    }
   }
 
   Outcome { ad: id, towns, spot: best }

@@ -101,7 +101,7 @@ proof fn flags_follow_slots(before: Plan, after: Plan, flag: Flag) {
   runs_alike(before, after, Piece { item: flag.item, part: 2 }, flag.town)
 }
 
-proof fn runs_alike(before: Plan, after: Plan, piece: Piece, town: Town) {
+pub proof fn runs_alike(before: Plan, after: Plan, piece: Piece, town: Town) {
   require after.is_set_up_as(before)
   require every spot: Spot {
     after.prints(piece, town, spot) == before.prints(piece, town, spot)

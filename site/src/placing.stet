@@ -37,7 +37,7 @@ pub fn towns_lacking(plan: Plan, piece: Piece) -> List<Town> {
   all_towns.filter(town => item.must_run_in(town) and plan.count(piece, town) == 0)
 }
 
-spec fn is_owed(plan: Plan, piece: Piece, town: Town) -> Bool {
+pub spec fn is_owed(plan: Plan, piece: Piece, town: Town) -> Bool {
   item = plan.items.get(piece.item) else return false
   item.kind != :filler and item.towns.has(town) and plan.count(piece, town) == 0
 }
