@@ -79,8 +79,8 @@ Mistakes are flagged and not refused, since a plan is unfinished for most of its
   tab has saved, it says so, and stores nothing until you keep its plan or take the other's. You can
   go on working, or save a copy, before you choose. Undo doesn't bring back the plan that you drop.
 - **A badly named file is refused** with the reason, even one that was saved here. That's one with a
-  blank or repeated name, or a story or an ad for no town. If the browser already holds such a plan,
-  it's kept, with a warning until it's mended in the dialogs.
+  blank or repeated name, a blank section, or a story or an ad for no town. If the browser already
+  holds such a plan, it's kept, with a warning until it's mended in the dialogs.
 - **An unreadable stored plan gets no download.** The sample opens, with a warning. The text stays
   in the browser's storage after the next change.
 - **The search may miss a saving.** It's greedy, so it may miss the cheapest plan. Where stories are
@@ -98,6 +98,19 @@ Mistakes are flagged and not refused, since a plan is unfinished for most of its
 - **Ads.** An ad is flagged in an edition unless it's there exactly once and was sold for it, or is
   absent and wasn't. One that's sold in color is on a color page, and no black one, in each edition
   that it was sold for, or is flagged there. An ad that's right is never flagged.
+- **Sizes and sections.** Unless it's flagged in an edition, every slot that an ad has there is of
+  any size that it was sold, and an ad or a story's start is only on pages of any section that it
+  was given.
+- **A sheet's rows** are all accepted if none is bad, and otherwise none is. The list has the number
+  of each bad row, and of no good one. Reading the file into rows, and a cell into towns, a size or
+  a color, is only tested.
+- **An import** leaves each slot as it was, but for the ads that it deletes, which are just the
+  ticked ones that the sheet leaves out. Each ad on the sheet then has the details that it gives,
+  and keeps its spelling and any detail that has no column. Nothing else is added or changed, and
+  the same bookings then have nothing to add or change.
+- **Place all ads** changes only empty, unpinned space, as it lists, and raises no flag. Each
+  waiting ad gets one slot for just the towns that lack it, or is left because no right slot
+  remains. Their order, and which of the right slots is taken, are only tested.
 - **Stories.** Unless a story is flagged in an edition, each part of it runs there once if it's
   meant to, and not at all if it isn't, and a continued part has its next part on a later page of
   that edition.
@@ -138,6 +151,7 @@ Mistakes are flagged and not refused, since a plan is unfinished for most of its
   gets past the check. Gather all takes only those, so it raises no flag and costs no more.
 - The same check leaves an ad that's sold in color with at least as many color slots as it had, in
   every edition, after a suggestion or Gather all.
+- It also leaves an item's start in its section at least as often as it was, in every edition.
 - A story that could be finished in order still can after a suggestion or Gather all, since the same
   check leaves pages for its unplaced parts. It counts pages, and not their free slots, and goes by
   a repeated part's first page.
@@ -149,7 +163,7 @@ None says what a view draws, or which rule a click calls and with which towns. A
 nothing would meet every claim about suggestions, and it isn't proved that Gather all finishes. A
 suggestion can also move a repeat, or a story that's already out of order, anywhere that raises no
 new flag. The claims and the code share their test of whether two names are the same, or one is
-blank, so that's only tested.
+blank, so that's only tested. Sections go by that test too.
 
 **Only tested:**
 
@@ -158,6 +172,10 @@ blank, so that's only tested.
   a plain model of the brief.
 - That Apply takes its own suggestion, and that placing, swapping and Take off go by the edition
   that's shown.
+- Reading CSV, the numbers of its rows, and the reasons given for a bad one. That an import leaves
+  the plan's names in order, and what its preview shows.
+- The order of Place all ads, and that it leaves the fewest plates and breaks ties as it should. For
+  random plans, it's compared with a model that tries every slot.
 - Which slot has first pick in a new layout, and that none is copied, for every pair of layouts.
 - That a tab asks before replacing another's work, with three tabs taking random turns. A browser
   has no lock on its storage, so one of two saves within a few milliseconds can still be lost.
@@ -169,6 +187,8 @@ blank, so that's only tested.
 - That a change outlasts a killed browser, which test/killed_browser.py tries.
 - All else that's drawn, and the dialogs, dragging by mouse, keys, Undo, saving and a second tab.
   The tests go up to 48 pages, where Gather all took about 0.6 seconds. At 96 it took 3.
+  Importing 400 ads into 96 pages, and placing them, took under half a second a step, and a sheet of
+  2,000 rows under 2.
 
 Printing and dragging by touch have each been tried once, in headless Chromium, and have no test.
 Screen readers haven't been tried.
@@ -183,28 +203,35 @@ Screen readers haven't been tried.
 - Anything can be put in any slot by hand. The wrong size or section is flagged, and not refused.
 - Up to five suggestions show at once. They're alternatives, worked out again after each change.
 - All tabs show the same plan. A change in another one closes a slot's dialog, and any other dialog
-  whose item, page or names it changed.
+  whose item, page or names it changed. It always closes the preview of Place all ads, and that of
+  an import if it changed any item or a town's name.
 - Undo goes back 200 steps. It's cleared by a reload or by a change in another tab.
 - If the browser can't store a change, the page says so, and asks before it's left. That tab keeps
   its own plan meanwhile, and tries again at its next change.
 - A plan from a release that used the browser's ordinary storage still opens. That release won't
   see later changes, so save a copy before going back to it.
-- A release from before ads could be sold in color loses those marks if it saves the plan.
+- A release from before ads could be sold in color loses those marks if it saves the plan, and one
+  from before sizes and sections loses those.
 
 ## The code
 
 It's all in site/src. The rules have no vars or views: plan.stet has the plan and its changes,
 pages.stet the change of layout, versions.stet the sharing, flags.stet the flags, and plates.stet
 the plates. search.stet proposes swaps, swaps.stet checks them, and gathering.stet joins the two.
-room.stet has the pages that an unfinished story needs, and color.stet finds the ads that would lose
-their color. problems.stet makes the list of flags, names.stet checks names, and copies.stet reads
-and writes files. desk.stet keeps the plan and its history, and session.stet what's being looked at.
-model.tests has the plain model, and read_back.tests compares the page with it.
+room.stet has the pages that an unfinished story needs, color.stet finds the ads that would lose
+their color, and sections.stet whether an item would leave its section. problems.stet makes the list
+of flags, names.stet checks names, and copies.stet reads and writes files. sheet.stet reads the
+sales sheet, bookings.stet checks its rows, and importing.stet applies them. ad_placing.stet is
+Place all ads, and as_sold.stet proves that it raises no flag. desk.stet keeps the plan and its
+history, and session.stet what's being looked at. model.tests has the plain model, and
+read_back.tests compares the page with it.
 
 It uses Stet's look, icons, dialogs, toasts, tabs, menus, tooltips, shortcuts, combobox, file
 button, data table, sortable list, dragging and undo. These parts were left:
 
 - **MultiSelect,** since five checkboxes show all the towns at once, and take one click each.
 - **Sortable's board** for slots, since a drop there swaps or replaces, and doesn't insert.
+- **Diff view** for an import's changes, since it compares lines of text, and an ad's old and new
+  details fit a row of the data table.
 - **Panes,** since the three columns have to restack on a tablet and a phone.
 - **Zoomable,** since the sharing map is a strip that only needs to scroll sideways.
