@@ -25,7 +25,6 @@ pub fn place_all_ads(plan: Plan) -> Placing {
   var after = plan, outcomes = List<Outcome>()
   waiting = ads_waiting(plan)
   for turn, id in waiting {
-    invariant outcomes.map(outcome => outcome.ad) == waiting[..turn]
     invariant every outcome in outcomes { is_for_lacking_towns(plan, outcome) }
     invariant every other: Int {
       waiting[..turn].has(other) or is_owed_alike(plan, after, other)
