@@ -11,12 +11,21 @@ It's written in Stet, whose pages are experimental. It has only been tried in Ch
     sh .ci/run          # proves the claims and runs the tests
     stet release        # writes the site to site/dist
 
+## A question for the owner
+
+**What should happen when an advertiser's later row gives another size, section or color than its
+first?** The ad takes those from its first row, so the later row's would be lost: a booking in color
+could run in black with no flag. An import has to take the whole sheet or none of it, so for now that
+row is bad, as it was when any repeated name was. That includes a detail that's filled in only on a
+later row. The other choice is to let the first row win, and to warn in the preview.
+
 ## Using it
 
 - **Add** stories and ads with New. Say which towns each is for, any section that it must run in,
   and an ad's size and whether it was sold in color. They wait under To place.
 - **Import bookings** from the sales sheet, as a CSV file with the columns Advertiser and Towns, and
-  any of Size, Section and Color. You see what would change before you agree.
+  any of Size, Section and Color. An advertiser may have several rows. You see what would change
+  before you agree.
 - **Place all ads** finds each waiting ad a slot as it was sold, and shows you where first.
 - **Place** an item by dragging it to a slot, or by clicking it and then the slot. Or click any slot
   to choose its contents town by town. You see the plates and any new flags before you commit,
@@ -51,19 +60,27 @@ Mistakes are flagged and not refused, since a plan is unfinished for most of its
   it's already flagged. One that's outside its section may be moved anywhere. Fillers, the sample,
   and older plans and copies have neither, and an item loses what its new kind can't have.
 - **An import takes the whole sheet or none of it,** moves nothing, and deletes only the ads that
-  you tick among those that it leaves out. Importing it again changes nothing. A row updates the ad
-  of that name, which keeps its spelling and its slots, or else adds one. A blank cell means no
-  size, no section or no color, and a missing column leaves that detail alone. A section that no
-  page has is accepted, and one that's only spelled differently is no change.
+  you tick among those that it leaves out. Importing it again changes nothing. An advertiser's
+  rows update the ad of that name, which keeps its spelling and its slots, or else add one. A blank
+  cell in the first of them means no size, no section or no color, and a missing column leaves that
+  detail alone. A section that no page has is accepted, and one that's only spelled differently is
+  no change.
+- **Rows with the same advertiser make one ad,** wherever they are on the sheet. It's sold for all
+  the towns on those rows, in place of any that it had. Its size, section and color are its first
+  row's, and later rows may repeat them or leave them blank. A new ad also takes its spelling, and
+  its place in the order that ads were added, from its first row.
 - **A sheet is UTF-8, with commas between its cells.** Its first row that isn't blank names the
   columns, in any order, and is row 1. Blank rows are skipped, but counted. Other columns are
   ignored, as are cells with no heading, and a short row ends in blank cells. Towns is "All", or
   names between semicolons. Size is large, column, box, strip or full page, and Color is yes or no.
   Case and spacing count as they do in names, and a new name is stored with single spaces.
 - **A sheet is refused** if it's unreadable, lacks Advertiser or Towns, has one of its five columns
-  twice, or has bad rows, which are listed with every reason. A row is bad if its name is blank,
-  repeats an earlier row's, or is a story's or a filler's, if it has no town, or if a town, size or
-  color is unknown.
+  twice, or has bad rows, which are listed with every reason. A row is bad if its name is blank or
+  is a story's or a filler's, if it has no town, or if a town, size or color is unknown.
+- **An advertiser's later row is also bad** if it has a town that an earlier one had, even a bad
+  one, since that may be a second ad. "All" counts as all five, and the reason names each town and
+  the first row that had it. It's bad too if it fills in a size, section or color that isn't the
+  first row's. A size or color that's unknown, in either row, isn't compared.
 - **Place all ads fills only empty, unpinned space, and never raises a flag.** It takes the waiting
   ads one at a time: those with a section first, within each group those sold in color first, and
   otherwise in the order that they were added. Each takes one slot for all the towns that lack it,
