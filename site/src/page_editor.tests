@@ -101,7 +101,7 @@ test "pins go with their slots' contents into a new layout" {
 test "a pinned slot has the first pick in a new layout" {
   tab = open_tab("/")
   tab.click(css("#slot-3-3"))
-  tab.click("Pin it, so that suggestions leave it alone")
+  tab.click("Pin it, so that suggestions and Place all ads leave it alone")
   tab.click("Close")
   named = change_layout(tab, 4, :lead_left)
   expect slots_on(tab, 4) == [

@@ -81,7 +81,7 @@ test "ads go where the preview says, whichever edition is shown, as one step to 
 test "a pinned slot stays empty, though an ad has nowhere else to go" {
   tab = with_nine_ads_waiting()
   tab.click(css("#slot-6-4"))
-  tab.click("Pin it, so that suggestions leave it alone")
+  tab.click("Pin it, so that suggestions and Place all ads leave it alone")
   tab.click("Close")
   tab.click("Place all ads")
   expect rows_in(tab) == seven_rows.filter(row => not row.starts_with("Winter Fair"))

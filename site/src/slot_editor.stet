@@ -30,7 +30,7 @@ pub view SlotEditor(spot: Spot) {
         checked={slot.is_pinned}
         on.change={desk.change(plan => plan.set_pinned(spot, checked))}
       />
-      "Pin it, so that suggestions leave it alone"
+      "Pin it, so that suggestions and Place all ads leave it alone"
     </label>
     <PlaceForm spot={spot}/>
   </Editor>

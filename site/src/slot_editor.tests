@@ -60,7 +60,7 @@ test "a pinned slot drops out of the suggestions" {
   tab = open_tab("/")
   expect tab.has_text(css("#suggestions"), "Pike's Bakery")
   tab.click(css("#slot-2-3"))
-  tab.click("Pin it, so that suggestions leave it alone")
+  tab.click("Pin it, so that suggestions and Place all ads leave it alone")
   expect not tab.has_text(css("#suggestions"), "Pike's Bakery")
 }
 
