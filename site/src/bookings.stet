@@ -6,14 +6,14 @@ import ./plan { Plan }
 import ./sheet { Column, Row, Sheet }
 import ./towns { Town, all_towns }
 
-// The ads are in the sheet's order, each under the key of its name. They're blank in any detail
-// that the sheet has no column for.
+// The ads are in the order of their first rows, each under the key of its name. They're blank in
+// any detail that the sheet has no column for.
 pub type Bookings { pub readonly columns: List<Column>, pub readonly ads: Map<Text, Item> }
   claim every key, ad in @ads { is_booking(key, ad) }
 
 pub type Mistake =
   | no_name
-  | repeats(row: Int)
+  | repeats(town: Town, row: Int)
   | belongs_to(Kind)
   | no_town
   | unknown_town(Text)
@@ -31,38 +31,69 @@ pub fn check_sheet(plan: Plan, sheet: Sheet) -> Checked {
     lists_bad_rows(plan, sheet.rows, sheet.rows.size, bad_rows)
   }
 
-  // Otherwise every row is taken, and nothing else.
+  // Otherwise each advertiser has one ad, which is its first row's but for the towns.
   claim if result is :accepted(bookings) {
     bookings.columns == sheet.columns
-      and bookings.ads.size == sheet.rows.size
-      and every row in sheet.rows {
-        bookings.ads.get(name_key(row.advertiser)) == ad_in(plan, row)
-      }
+      and has_first_rows(plan, sheet.rows, sheet.rows.size, bookings.ads)
+      and has_booked_towns(plan, sheet.rows, sheet.rows.size, bookings.ads)
+  }
+
+  // With one row for each advertiser, every row is an ad as it stands, and nothing else is.
+  claim if result is :accepted(bookings) and are_first_rows(sheet.rows, sheet.rows.size) {
+    bookings.ads.size == sheet.rows.size and every row in sheet.rows {
+      bookings.ads.get(name_key(row.advertiser)) == ad_in(plan, row)
+    }
   }
 
   bad_rows = bad_rows_in(plan, sheet.rows)
   if not bad_rows.is_empty() { return :refused(bad_rows) }
 
   var ads = Map<Text, Item>()
-  for index, row in sheet.rows {
-    invariant ads.size == index
-    invariant every done in 0..index {
-      ads.get(name_key(sheet.rows[done].advertiser)) == ad_in(plan, sheet.rows[done])
-    }
-
-    invariant every key, _ in ads {
-      any done in 0..index { key == name_key(sheet.rows[done].advertiser) }
-    }
-
-    invariant every key, ad in ads { is_booking(key, ad) }
-
-    prove not is_bad(plan, sheet.rows, index)
-    name = name_key(row.advertiser)
-    prove every done in 0..index { name_key(sheet.rows[done].advertiser) != name }
-    ads[name] = ad_in(plan, row)
+  for row in sheet.rows {
+    booked = ad_in(plan, row)
+    edit ad = ads.get_or_insert(name_key(row.advertiser), booked)
+    ad.towns = all_towns.filter(town => ad.towns.has(town) or booked.towns.has(town))
   }
 
   :accepted(Bookings { columns: sheet.columns, ads })
+}
+
+spec fn is_first_row(rows: [Row], index: Int) -> Bool {
+  0 <= index < rows.size and every earlier in 0..index {
+    name_key(rows[earlier].advertiser) != name_key(rows[index].advertiser)
+  }
+}
+
+spec fn are_first_rows(rows: [Row], count: Int) -> Bool {
+  every index in 0..count { is_first_row(rows, index) }
+}
+
+// Whether one of the first `count` rows gives this advertiser this town.
+spec fn is_booked(plan: Plan, rows: [Row], count: Int, key: Str, town: Town) -> Bool {
+  0 <= count <= rows.size and any index in 0..count {
+    name_key(rows[index].advertiser) == key and towns_in(plan, rows[index].towns).has(town)
+  }
+}
+
+spec fn has_first_rows(plan: Plan, rows: [Row], count: Int, ads: Map<Text, Item>) -> Bool {
+  0 <= count <= rows.size
+    and (every index in 0..count { ads.has(name_key(rows[index].advertiser)) })
+    and every key, ad in ads {
+      any first in 0..count {
+        is_first_row(rows, first)
+          and key == name_key(rows[first].advertiser)
+          and ad == Item { ..ad_in(plan, rows[first]), towns: ad.towns }
+      }
+    }
+}
+
+// Whether each ad is sold for every town on its rows, and for no other.
+spec fn has_booked_towns(plan: Plan, rows: [Row], count: Int, ads: Map<Text, Item>) -> Bool {
+  every key, ad in ads {
+    every town: Town {
+      ad.towns.has(town) == is_booked(plan, rows, count, key, town)
+    }
+  }
 }
 
 spec fn is_booking(key: Str, ad: Item) -> Bool {
@@ -74,7 +105,9 @@ spec fn is_bad(plan: Plan, rows: [Row], index: Int) -> Bool {
 
   name = rows[index].advertiser
   is_blank(name)
-    or (any earlier in 0..index { name_key(rows[earlier].advertiser) == name_key(name) })
+    or (any town in towns_in(plan, rows[index].towns) {
+      is_booked(plan, rows, index, name_key(name), town)
+    })
     or (any _, item in plan.items { item.kind != :ad and name_key(item.title) == name_key(name) })
     or has_bad_details(plan, rows[index])
 }
@@ -105,19 +138,22 @@ fn bad_rows_in(plan: Plan, rows: [Row]) -> List<BadRow> {
   claim lists_bad_rows(plan, rows, rows.size, result)
 
   other_kinds = kinds_of_others(plan)
-  var first_rows = Map<Text, Int>(), bad_rows = List<BadRow>()
+  var town_rows = Map<(Text, Town), Int>(), bad_rows = List<BadRow>()
   for index, row in rows {
     invariant lists_bad_rows(plan, rows, index, bad_rows)
-    invariant every key: Text {
-      first_rows.has(key) == any earlier in 0..index { name_key(rows[earlier].advertiser) == key }
-    }
 
     name = name_key(row.advertiser)
-    mistakes = mistakes_in_name(row, first_rows.get(name), other_kinds.get(name))
-      + mistakes_in_details(plan, row)
+    towns = towns_in(plan, row.towns)
+    repeats = towns.filter_map(
+      town => town_rows.get((name, town)).map(first => Mistake.repeats(town, first))
+    )
+    mistakes =
+      mistakes_in_name(row, repeats, other_kinds.get(name)) + mistakes_in_details(plan, row)
     prove mistakes.is_empty() == not is_bad(plan, rows, index)
     if not mistakes.is_empty() { bad_rows.push(BadRow { number: row.number, mistakes }) }
-    if not first_rows.has(name) { first_rows[name] = row.number }
+    for town in towns {
+      if not town_rows.has((name, town)) { town_rows[(name, town)] = row.number }
+    }
   }
 
   bad_rows
@@ -144,10 +180,10 @@ fn kinds_of_others(plan: Plan) -> Map<Text, Kind> {
   kinds
 }
 
-fn mistakes_in_name(row: Row, earlier_row: Int?, owner: Kind?) -> List<Mistake> {
+// `clashes` are with the advertiser's earlier rows, which a row with no name doesn't have.
+fn mistakes_in_name(row: Row, clashes: [Mistake], owner: Kind?) -> List<Mistake> {
   if is_blank(row.advertiser) { return [:no_name] }
-  var mistakes = List<Mistake>()
-  if earlier_row is some(number) { mistakes.push(:repeats(number)) }
+  var mistakes: List<Mistake> = clashes
   if owner is some(kind) { mistakes.push(:belongs_to(kind)) }
   mistakes
 }

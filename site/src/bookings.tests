@@ -50,9 +50,37 @@ test "a bad row has every reason, and doesn't hide a later one" {
   ]
 }
 
-test "a name repeats its first row, even a bad one, but a blank name repeats nothing" {
-  expect mistakes_in("Kiln,\nKILN,All\nkiln ,All\n,All\n,All")
-    == [(2, [:no_town]), (3, [:repeats(2)]), (4, [:repeats(2)]), (5, [:no_name]), (6, [:no_name])]
+test "an advertiser's rows make one ad, with its first row's place, spelling and details" {
+  expect ads_in("Oak,Elstow,box,News,yes\nKiln,Ashby\nKILN,Colne\n oak ,Colne;Ashby;Colne") == [
+    Item {
+      kind: :ad,
+      title: "Oak",
+      towns: [0, 2, 4],
+      is_sold_in_color: true,
+      size: :box,
+      section: "News",
+    },
+    Item { kind: :ad, title: "Kiln", towns: [0, 2] },
+  ]
+}
+
+test "a town repeats the first row that had it, even a bad one, but a blank name repeats nothing" {
+  expect mistakes_in("Kiln,Colne;Ely\nKILN,Ashby;Colne\nkiln ,All\nKiln,Elstow\n,All\n,All") == [
+    (2, [:unknown_town("Ely")]),
+    (3, [:repeats(2, 2)]),
+    (4, [:repeats(0, 3), :repeats(2, 2)]),
+    (5, [:repeats(4, 4)]),
+    (6, [:no_name]),
+    (7, [:no_name]),
+  ]
+}
+
+test "a later row is checked for every other mistake" {
+  expect mistakes_in("Kiln,Ashby\nKiln,Ely,half,,red\nCrossword,Ashby\nCrossword,Ashby") == [
+    (3, [:unknown_town("Ely"), :unknown_size("half"), :unknown_color("red")]),
+    (4, [:belongs_to(:filler)]),
+    (5, [:repeats(0, 4), :belongs_to(:filler)]),
+  ]
 }
 
 test "towns go by the names that they have now" {

@@ -73,15 +73,16 @@ view BadRows(rows: [BadRow]) {
   </p>
   <ul id="bad-rows" class="outcomes">
     for row in rows key row.number {
-      <li><strong>"Row {row.number}: "</strong>{row.mistakes.map(mistake_in_words).join(" ")}</li>
+      reasons = row.mistakes.map(mistake => mistake_in_words(desk.plan, mistake))
+      <li><strong>"Row {row.number}: "</strong>{reasons.join(" ")}</li>
     }
   </ul>
 }
 
-fn mistake_in_words(mistake: Mistake) -> Text {
+fn mistake_in_words(plan: Plan, mistake: Mistake) -> Text {
   match mistake {
     :no_name => "It has no advertiser."
-    :repeats(row) => "It repeats the advertiser in row {row}."
+    :repeats(town, row) => "This advertiser already has {plan.town_names[town]} in row {row}."
     :belongs_to(kind) => "That name belongs to a {kind.name}."
     :no_town => "It has no town."
     :unknown_town(name) => "No town is called “{name}”."

@@ -87,6 +87,81 @@ test "a sheet with two columns changes just the towns, and moves nothing" {
     == ["Pike's Bakery", "box", "Sold in color", "Runs in Ashby, where it wasn't sold."]
 }
 
+test "an advertiser's rows are previewed and imported as one ad" {
+  tab = open_tab("/")
+  text = """
+    Advertiser,Towns,Size,Section,Color
+    Oak Vets,Ashby,box,News,yes
+    Bell Taxis,Brackwell,strip,,
+    oak  vets,Colne,,,
+    Oak Vets,Dunmore;Elstow,Box,news,YES
+    """
+  choose_sheet(tab, text)
+  expect tab.texts(css("#added td")) == [
+    "Oak Vets",
+    "Ashby, Colne, Dunmore and Elstow · box · News · in color",
+    "Bell Taxis",
+    "Brackwell · strip · no section · no color",
+  ]
+  tab.click("Import")
+  expect figures(tab) == ["46", "2 of 8", "5"]
+
+  choose_sheet(tab, text)
+  expect tab.is_visible("This sheet has nothing to add or change.") and tab.is_disabled("Import")
+  tab.click("Cancel")
+  tab.click("Undo")
+  expect saved_in(tab) == sample_plan() and tab.is_disabled("Undo")
+}
+
+test "rows that add up to the towns that an ad has are no change" {
+  tab = open_tab("/")
+  choose_sheet(tab, """
+    Advertiser,Towns
+    Dray's Garage,Dunmore
+    Wend Water,Ashby
+    Wend Water,Brackwell
+    Wend Water,Colne
+    Wend Water,Dunmore
+    Wend Water,Elstow
+    Dray's Garage,Colne
+    """)
+  expect tab.is_visible("This sheet has nothing to add or change.") and tab.is_disabled("Import")
+  expect tab.texts(css("#left-out h3")) == ["Left out 8"]
+}
+
+test "the towns on an ad's rows replace those that it had" {
+  tab = open_tab("/")
+  choose_sheet(tab, "Advertiser,Towns\nDray's Garage,Colne\nDray's Garage,Elstow")
+  expect tab.texts(css("#changed td")) == [
+    "Dray's Garage",
+    "Colne and Dunmore · no size · no section · no color",
+    "Colne and Elstow · no size · no section · no color",
+  ]
+  tab.click("Import")
+  expect saved_in(tab).pages == sample_plan().pages and figures(tab) == ["46", "2 of 8", "3"]
+  expect tab.texts(css(".problem p")).filter(text => text.starts_with("Sold for"))
+    == ["Sold for Elstow, but not placed there."]
+}
+
+test "a row that repeats an advertiser's town is refused, with the town and its first row" {
+  tab = open_tab("/")
+  choose_sheet(tab, """
+    Advertiser,Towns,Size
+    Oak Vets,Ashby;Colne,box
+    Bell Taxis,All,strip
+    Oak Vets,Dunmore,
+    Oak Vets,Colne;Elstow,
+    Bell Taxis,Ashby,
+    Oak Vets,,
+    """)
+  expect tab.texts(css("#bad-rows li")) == [
+    "Row 5: This advertiser already has Colne in row 2.",
+    "Row 6: This advertiser already has Ashby in row 3.",
+    "Row 7: It has no town.",
+  ]
+  expect tab.count(css("dialog form")) == 0
+}
+
 test "the plates follow what's ticked, and Cancel forgets it" {
   var plan = blank_plan(1)
   put(edit plan, at(0, 0), [0], add(edit plan, :ad, [0]))
@@ -116,7 +191,6 @@ test "a sheet with bad rows is refused whole, and each is listed" {
     """)
   expect tab.texts(css("#bad-rows li")) == [
     "Row 3: No town is called “Ashbey”.",
-    "Row 5: It repeats the advertiser in row 2.",
     "Row 6: That name belongs to a filler.",
     "Row 7: “half” isn't a size. The sizes are large, column, box, strip and full page.",
     "Row 8: It has no town.",

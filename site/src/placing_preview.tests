@@ -4,12 +4,17 @@ import ./import_preview { choose_sheet, figures, saved_in }
 
 with test_tabs
 
-fn with_nine_ads_waiting() -> BrowserTab {
+fn with_empty_issue() -> BrowserTab {
   tab = open_tab("/")
   tab.click("Issue")
   tab.click("Start an empty issue")
   tab.click("Start")
   expect tab.count(css("#waiting button")) == 0
+  tab
+}
+
+fn with_nine_ads_waiting() -> BrowserTab {
+  tab = with_empty_issue()
   choose_sheet(tab, """
     Advertiser,Towns,Size,Section,Color
     Oak Vets,Ashby,box,,
@@ -76,6 +81,26 @@ test "ads go where the preview says, whichever edition is shown, as one step to 
   tab.click("Cancel")
   tab.click("Undo")
   expect saved_in(tab) == before
+}
+
+test "ads with several rows are placed in the order of their first rows" {
+  tab = with_empty_issue()
+  choose_sheet(tab, """
+    Advertiser,Towns,Size
+    Oak Vets,Ashby,box
+    Kiln Cafe,Ashby,box
+    Kiln Cafe,Brackwell,
+    Oak Vets,Colne,
+    """)
+  tab.click("Import")
+  expect figures(tab) == ["20", "8 of 8", "2"]
+  tab.click("Place all ads")
+  expect rows_in(tab) == [
+    "Oak Vets | Page 6, Foot left | Ashby and Colne",
+    "Kiln Cafe | Page 5, Foot left | Ashby and Brackwell",
+  ]
+  tab.click("Place")
+  expect figures(tab) == ["22", "6 of 8", "0"]
 }
 
 test "a pinned slot stays empty, though an ad has nowhere else to go" {
