@@ -14,6 +14,7 @@ pub type Bookings { pub readonly columns: List<Column>, pub readonly ads: Map<Te
 pub type Mistake =
   | no_name
   | repeats(town: Town, row: Int)
+  | differs(column: Column, row: Int)
   | belongs_to(Kind)
   | no_town
   | unknown_town(Text)
@@ -36,6 +37,13 @@ pub fn check_sheet(plan: Plan, sheet: Sheet) -> Checked {
     bookings.columns == sheet.columns
       and has_first_rows(plan, sheet.rows, sheet.rows.size, bookings.ads)
       and has_booked_towns(plan, sheet.rows, sheet.rows.size, bookings.ads)
+  }
+
+  // Nothing that sales filled in is lost, whichever row it's on.
+  claim if result is :accepted(bookings) {
+    every row in sheet.rows {
+      bookings.ads.get(name_key(row.advertiser)) is some(ad) and has_details_of(ad, row)
+    }
   }
 
   // With one row for each advertiser, every row is an ad as it stands, and nothing else is.
@@ -96,6 +104,13 @@ spec fn has_booked_towns(plan: Plan, rows: [Row], count: Int, ads: Map<Text, Ite
   }
 }
 
+spec fn has_details_of(ad: Item, row: Row) -> Bool {
+  (is_blank(row.size) or (ad.size is some(size) and is_same_name(size.label, row.size)))
+    and (is_blank(row.section)
+      or (ad.section is some(section) and is_same_name(section, row.section)))
+    and (is_blank(row.color) or ad.is_sold_in_color == is_same_name(row.color, "yes"))
+}
+
 spec fn is_booking(key: Str, ad: Item) -> Bool {
   key == name_key(ad.title) and ad.kind == :ad and is_complete(ad)
 }
@@ -107,6 +122,11 @@ spec fn is_bad(plan: Plan, rows: [Row], index: Int) -> Bool {
   is_blank(name)
     or (any town in towns_in(plan, rows[index].towns) {
       is_booked(plan, rows, index, name_key(name), town)
+    })
+    or (any first in 0..index {
+      is_first_row(rows, first)
+        and name_key(rows[first].advertiser) == name_key(name)
+        and not differing_columns(rows[first], rows[index]).is_empty()
     })
     or (any _, item in plan.items { item.kind != :ad and name_key(item.title) == name_key(name) })
     or has_bad_details(plan, rows[index])
@@ -138,19 +158,27 @@ fn bad_rows_in(plan: Plan, rows: [Row]) -> List<BadRow> {
   claim lists_bad_rows(plan, rows, rows.size, result)
 
   other_kinds = kinds_of_others(plan)
-  var town_rows = Map<(Text, Town), Int>(), bad_rows = List<BadRow>()
+  var first_rows = Map<Text, Row>(), town_rows = Map<(Text, Town), Int>()
+  var bad_rows = List<BadRow>()
   for index, row in rows {
     invariant lists_bad_rows(plan, rows, index, bad_rows)
 
     name = name_key(row.advertiser)
     towns = towns_in(plan, row.towns)
-    repeats = towns.filter_map(
-      town => town_rows.get((name, town)).map(first => Mistake.repeats(town, first))
-    )
+    var clashes = List<Mistake>()
+    for town in towns {
+      if town_rows.get((name, town)) is some(number) { clashes.push(:repeats(town, number)) }
+    }
+
+    if first_rows.get(name) is some(first) {
+      for column in differing_columns(first, row) { clashes.push(:differs(column, first.number)) }
+    }
+
     mistakes =
-      mistakes_in_name(row, repeats, other_kinds.get(name)) + mistakes_in_details(plan, row)
+      mistakes_in_name(row, clashes, other_kinds.get(name)) + mistakes_in_details(plan, row)
     prove mistakes.is_empty() == not is_bad(plan, rows, index)
     if not mistakes.is_empty() { bad_rows.push(BadRow { number: row.number, mistakes }) }
+    if not first_rows.has(name) { first_rows[name] = row }
     for town in towns {
       if not town_rows.has((name, town)) { town_rows[(name, town)] = row.number }
     }
@@ -193,15 +221,36 @@ fn mistakes_in_details(plan: Plan, row: Row) -> List<Mistake> {
 
   var mistakes = unknown_towns(plan, row.towns).map(name => Mistake.unknown_town(name))
   if mistakes.is_empty() and towns_in(plan, row.towns).is_empty() { mistakes.push(:no_town) }
-  if not is_blank(row.size) and size_called(row.size) is none {
-    mistakes.push(:unknown_size(row.size))
-  }
-
-  if not (is_blank(row.color) or is_same_name(row.color, "yes") or is_same_name(row.color, "no")) {
-    mistakes.push(:unknown_color(row.color))
-  }
-
+  if not is_size(row.size) { mistakes.push(:unknown_size(row.size)) }
+  if not is_color(row.color) { mistakes.push(:unknown_color(row.color)) }
   mistakes
+}
+
+// What a later row fills in that its ad wouldn't have, since that goes by the first row. An unknown
+// size or color is a mistake of its own, and there's no telling what it meant.
+fn differing_columns(first: Row, later: Row) -> List<Column> {
+  var columns = List<Column>()
+  if not is_blank(later.size) and is_size(first.size) and is_size(later.size) {
+    if size_called(first.size) != size_called(later.size) { columns.push(:size) }
+  }
+
+  if not is_blank(later.section) {
+    if is_blank(first.section) or not is_same_name(first.section, later.section) {
+      columns.push(:section)
+    }
+  }
+
+  if not is_blank(later.color) and is_color(first.color) and is_color(later.color) {
+    if is_same_name(first.color, "yes") != is_same_name(later.color, "yes") { columns.push(:color) }
+  }
+
+  columns
+}
+
+fn is_size(cell: Str) -> Bool { is_blank(cell) or size_called(cell) is not none }
+
+fn is_color(cell: Str) -> Bool {
+  is_blank(cell) or is_same_name(cell, "yes") or is_same_name(cell, "no")
 }
 
 fn ad_in(plan: Plan, row: Row) -> Item {

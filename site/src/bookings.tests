@@ -83,6 +83,23 @@ test "a later row is checked for every other mistake" {
   ]
 }
 
+test "a later row can't fill in a detail that its ad would lose" {
+  expect mistakes_in("Oak,Ashby,box,News,yes\nOak,Colne,strip,Sport,no\nOak,Elstow,box,News,yes")
+    == [(3, [:differs(:size, 2), :differs(:section, 2), :differs(:color, 2)])]
+  expect mistakes_in("Oak,Ashby\nOak,Colne,box\nOak,Dunmore,,News\nOak,Elstow,,,yes")
+    == [(3, [:differs(:size, 2)]), (4, [:differs(:section, 2)]), (5, [:differs(:color, 2)])]
+}
+
+test "another spelling doesn't differ, nor does no from a blank color" {
+  expect ads_in("Oak,Ashby,full page,Your town,\nOak,Colne,FULL  page,your TOWN,No")
+    == [Item { kind: :ad, title: "Oak", towns: [0, 2], size: :full, section: "Your town" }]
+}
+
+test "a first row's unknown size or color doesn't make a later row bad" {
+  expect mistakes_in("Oak,Ashby,bx,,y\nOak,Colne,box,,yes")
+    == [(2, [:unknown_size("bx"), :unknown_color("y")])]
+}
+
 test "towns go by the names that they have now" {
   var plan = sample_plan()
   plan.town_names[2] = "Long Ash"

@@ -20,7 +20,7 @@ pub view Help() {
       </li>
       <li>
         <strong>"Import bookings reads a CSV file, "</strong>
-        "with the columns Advertiser and Towns, and any of Size, Section and Color. Towns is “All”, or names between semicolons, and Color is yes or no. Rows with the same advertiser make one ad, with the first row's size, section and color."
+        "with the columns Advertiser and Towns, and any of Size, Section and Color. Towns is “All”, or names between semicolons, and Color is yes or no. Rows with the same advertiser make one ad, with the first row's size, section and color, which later rows repeat or leave blank."
       </li>
       <li>
         <strong>"Place all ads fills only empty, unpinned slots. "</strong>

@@ -83,6 +83,8 @@ fn mistake_in_words(plan: Plan, mistake: Mistake) -> Text {
   match mistake {
     :no_name => "It has no advertiser."
     :repeats(town, row) => "This advertiser already has {plan.town_names[town]} in row {row}."
+    :differs(detail, row) =>
+      "Its {detail.name} differs from this advertiser's first row, row {row}."
     :belongs_to(kind) => "That name belongs to a {kind.name}."
     :no_town => "It has no town."
     :unknown_town(name) => "No town is called “{name}”."

@@ -162,6 +162,16 @@ test "a row that repeats an advertiser's town is refused, with the town and its 
   expect tab.count(css("dialog form")) == 0
 }
 
+test "a later row in another size or color is refused, and not imported as the first" {
+  tab = open_tab("/")
+  choose_sheet(tab, "Advertiser,Towns,Size,Color\nOak,Ashby,box,\nOak,Colne,strip\nOak,Elstow,,yes")
+  expect tab.texts(css("#bad-rows li")) == [
+    "Row 3: Its size differs from this advertiser's first row, row 2.",
+    "Row 4: Its color differs from this advertiser's first row, row 2.",
+  ]
+  expect tab.count(css("dialog form")) == 0
+}
+
 test "the plates follow what's ticked, and Cancel forgets it" {
   var plan = blank_plan(1)
   put(edit plan, at(0, 0), [0], add(edit plan, :ad, [0]))
