@@ -107,3 +107,65 @@ test "towns go by the names that they have now" {
   expect check_sheet(plan, read_sheet("Advertiser,Towns\nKiln,long  ash")) is :accepted(bookings)
     and bookings.ads.values()[0].towns == [2]
 }
+
+table Name  | cell: Str   | advertiser: Int {
+  oak       | "Oak Vets"  | 1
+  respelled | "oak  VETS" | 1
+  kiln      | "Kiln"      | 2
+}
+
+table Towns | cell: Str {
+  ashby     | "Ashby"
+  colne     | "Colne"
+  elstow    | "Elstow"
+  pair      | "Brackwell;Colne"
+  every_one | "All"
+}
+
+table Details | size: Str | section: Str | color: Str {
+  blank       | ""        | ""           | ""
+  box         | "box"     | "News"       | ""
+  color_box   | "box"     | ""           | "yes"
+  strip       | "strip"   | "Sport"      | "no"
+}
+
+data Sold { name: Name, towns: Towns, details: Details }
+
+fn Sold.has(self, town: Town) -> Bool {
+  @towns == :every_one
+    or @towns.cell.contains(["Ashby", "Brackwell", "Colne", "Dunmore", "Elstow"][town])
+}
+
+fn modeled_mistakes(rows: [Sold], index: Int) -> List<Mistake> {
+  row = rows[index]
+  var mistakes = List<Mistake>()
+  for town in all_towns.filter(town => row.has(town)) {
+    earlier = rows[..index].find_where(
+      other => other.name.advertiser == row.name.advertiser and other.has(town)
+    )
+    if earlier is some(at) { mistakes.push(:repeats(town, at + 2)) }
+  }
+
+  first = rows[..index].find_where(other => other.name.advertiser == row.name.advertiser)
+    else return mistakes
+  (ours, theirs) = (row.details, rows[first].details)
+  if ours.size != "" and ours.size != theirs.size { mistakes.push(:differs(:size, first + 2)) }
+  if ours.section != "" and ours.section != theirs.section {
+    mistakes.push(:differs(:section, first + 2))
+  }
+
+  if ours.color != "" and (ours.color == "yes") != (theirs.color == "yes") {
+    mistakes.push(:differs(:color, first + 2))
+  }
+
+  mistakes
+}
+
+test "the clashes between an advertiser's rows agree with a plain model" (rows: List<Sold>) {
+  lines = rows.map(
+    row => "{row.name.cell},{row.towns.cell},{row.details.size},{row.details.section},{row.details.color}"
+  )
+  expected = List.filled_by(rows.size, index => (index + 2, modeled_mistakes(rows, index)))
+  expect mistakes_in(lines.join("\n"))
+    == expected.filter(((_, mistakes)) => not mistakes.is_empty())
+}

@@ -78,15 +78,14 @@ fn sheet_of(plan: Plan, rows: Map<Advertiser, Booking>, columns: Columns) -> Tex
   text.add(if columns.has_size { ",Size" } else { ",X" })
   text.add(if columns.has_section { ",Section" } else { ",X" })
   text.add(if columns.has_color { ",Color" } else { ",X" })
-  for advertiser, row in rows {
-    towns = towns_of(row).map(town => plan.town_names[town]).join(";")
-    color = if row.is_color { "yes" } else { "no" }
-    text.add(
-      "\nITEM {advertiser.number},{towns},{row.size?.label else ""},{row.section.cell},{color}"
-    )
-  }
+  for advertiser, row in rows { text.add("\nITEM {advertiser.number},{cells_of(plan, row)}") }
 
   text
+}
+
+fn cells_of(plan: Plan, row: Booking) -> Text {
+  towns = towns_of(row).map(town => plan.town_names[town]).join(";")
+  "{towns},{row.size?.label else ""},{row.section.cell},{if row.is_color { "yes" } else { "no" }}"
 }
 
 fn modeled(take ad: Item, row: Booking, columns: Columns) -> Item {
@@ -132,5 +131,41 @@ test "an import agrees with a plain model, moves nothing, and changes nothing th
 
   expect after.items.values() == items.values() and after.pages == pages
   expect objection_to_plan(after) is none
+  expect with_bookings(after, bookings_in(after, text), []) == after
+}
+
+// An advertiser's first row has the booking, and each later one adds just the town.
+data SplitRow { advertiser: Advertiser, booking: Booking, town: Town, repeats_details: Bool }
+
+test "a sheet with several rows for an advertiser imports as it would if merged by hand" (
+  placements: List<Placement>,
+  rows: List<SplitRow>,
+  columns: Columns,
+) {
+  plan = confined(plan_of(placements))
+  var merged = Map<Advertiser, Booking>()
+  var text = sheet_of(plan, merged, columns)
+  for row in rows {
+    SplitRow { advertiser, booking, town, repeats_details } = row
+    first = merged.get(advertiser) else {
+      text.add("\nITEM {advertiser.number},{cells_of(plan, booking)}")
+      merged[advertiser] = booking
+      continue
+    }
+
+    if towns_of(first).has(town) { continue }
+    cells = if repeats_details {
+      cells_of(plan, Booking { ..first, towns: 1 << town })
+    } else {
+      plan.town_names[town]
+    }
+
+    text.add("\nitem  {advertiser.number},{cells}")
+    merged[advertiser].towns = first.towns | (1 << town)
+  }
+
+  after = with_bookings(plan, bookings_in(plan, text), [])
+  by_hand = with_bookings(plan, bookings_in(plan, sheet_of(plan, merged, columns)), [])
+  expect after == by_hand and after.items.values() == by_hand.items.values()
   expect with_bookings(after, bookings_in(after, text), []) == after
 }
