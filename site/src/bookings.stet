@@ -35,35 +35,108 @@ pub fn check_sheet(plan: Plan, sheet: Sheet) -> Checked {
   // Otherwise each advertiser has one ad, which is its first row's but for the towns.
   claim if result is :accepted(bookings) {
     bookings.columns == sheet.columns
-      and has_first_rows(plan, sheet.rows, sheet.rows.size, bookings.ads)
+      and has_first_rows(sheet.rows, sheet.rows.size, bookings.ads)
       and has_booked_towns(plan, sheet.rows, sheet.rows.size, bookings.ads)
   }
 
   // Nothing that sales filled in is lost, whichever row it's on.
   claim if result is :accepted(bookings) {
-    every row in sheet.rows {
-      bookings.ads.get(name_key(row.advertiser)) is some(ad) and has_details_of(ad, row)
+    has_all_details(sheet.rows, sheet.rows.size, bookings.ads)
+  }
+
+  // No ad has the name of a story or a filler.
+  claim if result is :accepted(bookings) {
+    every _, item in plan.items {
+      item.kind == :ad or not bookings.ads.has(name_key(item.title))
     }
   }
 
   // With one row for each advertiser, every row is an ad as it stands, and nothing else is.
   claim if result is :accepted(bookings) and are_first_rows(sheet.rows, sheet.rows.size) {
-    bookings.ads.size == sheet.rows.size and every row in sheet.rows {
-      bookings.ads.get(name_key(row.advertiser)) == ad_in(plan, row)
-    }
+    has_each_row(plan, sheet.rows, sheet.rows.size, bookings.ads)
   }
 
   bad_rows = bad_rows_in(plan, sheet.rows)
   if not bad_rows.is_empty() { return :refused(bad_rows) }
 
+  :accepted(Bookings { columns: sheet.columns, ads: merged_ads(plan, sheet.rows) })
+}
+
+fn merged_ads(plan: Plan, rows: [Row]) -> Map<Text, Item> {
+  proved require every index in 0..rows.size { not is_bad(plan, rows, index) }
+  claim every key, ad in result { is_booking(key, ad) }
+  claim has_all_details(rows, rows.size, result)
+  claim has_first_rows(rows, rows.size, result)
+  claim has_booked_towns(plan, rows, rows.size, result)
+  claim if are_first_rows(rows, rows.size) { has_each_row(plan, rows, rows.size, result) }
+
   var ads = Map<Text, Item>()
-  for row in sheet.rows {
+  for index, row in rows {
+    invariant every key, ad in ads { is_booking(key, ad) }
+    invariant has_all_details(rows, index, ads)
+    invariant has_first_rows(rows, index, ads)
+    invariant has_booked_towns(plan, rows, index, ads)
+    invariant if are_first_rows(rows, index) { has_each_row(plan, rows, index, ads) }
+
+    name = name_key(row.advertiser)
     booked = ad_in(plan, row)
-    edit ad = ads.get_or_insert(name_key(row.advertiser), booked)
-    ad.towns = all_towns.filter(town => ad.towns.has(town) or booked.towns.has(town))
+    prove ads.has(name) == not is_first_row(rows, index)
+    prove not is_bad(plan, rows, index)
+    if ads.get(name) is some(ad) {
+      prove every first in 0..index {
+        if is_from(rows, first, name, ad) { has_details_of(ad, row) }
+      } by {
+        if is_from(rows, first, name, ad) {
+          prove not is_bad(plan, rows, first)
+          prove is_size(rows[first].size) and is_color(rows[first].color)
+          prove is_size(row.size) and is_color(row.color)
+          prove not disagrees(rows[first], row)
+        }
+      }
+
+      prove has_details_of(ad, row)
+      prove is_booking(name, ad)
+      ads[name] = with_towns(ad, booked.towns)
+    } else {
+      prove has_details_of(booked, row)
+      prove is_booking(name, booked)
+      ads[name] = booked
+    }
   }
 
-  :accepted(Bookings { columns: sheet.columns, ads })
+  ads
+}
+
+fn with_towns(ad: Item, towns: [Town]) -> Item {
+  claim ad.towns.is_empty() or not result.towns.is_empty()
+  claim every town: Town {
+    result.towns.has(town) == (ad.towns.has(town) or towns.has(town))
+  }
+
+  Item { ..ad, towns: all_towns.filter(town => ad.towns.has(town) or towns.has(town)) }
+}
+
+// Whether this is the advertiser's first row, and the ad has its spelling and its details.
+spec fn is_from(rows: [Row], first: Int, key: Str, ad: Item) -> Bool {
+  if not is_first_row(rows, first) { return false }
+  row = rows[first]
+  key == name_key(row.advertiser)
+    and ad.title == row.advertiser
+    and ad.size == size_called(row.size)
+    and ad.is_sold_in_color == is_same_name(row.color, "yes")
+    and if is_blank(row.section) { ad.section is none } else { ad.section == row.section }
+}
+
+spec fn has_all_details(rows: [Row], count: Int, ads: Map<Text, Item>) -> Bool {
+  0 <= count <= rows.size and every index in 0..count {
+    ads.get(name_key(rows[index].advertiser)) is some(ad) and has_details_of(ad, rows[index])
+  }
+}
+
+spec fn has_each_row(plan: Plan, rows: [Row], count: Int, ads: Map<Text, Item>) -> Bool {
+  0 <= count <= rows.size and ads.size == count and every index in 0..count {
+    ads.get(name_key(rows[index].advertiser)) == ad_in(plan, rows[index])
+  }
 }
 
 spec fn is_first_row(rows: [Row], index: Int) -> Bool {
@@ -77,21 +150,17 @@ spec fn are_first_rows(rows: [Row], count: Int) -> Bool {
 }
 
 // Whether one of the first `count` rows gives this advertiser this town.
-spec fn is_booked(plan: Plan, rows: [Row], count: Int, key: Str, town: Town) -> Bool {
+pub spec fn is_booked(plan: Plan, rows: [Row], count: Int, key: Str, town: Town) -> Bool {
   0 <= count <= rows.size and any index in 0..count {
     name_key(rows[index].advertiser) == key and towns_in(plan, rows[index].towns).has(town)
   }
 }
 
-spec fn has_first_rows(plan: Plan, rows: [Row], count: Int, ads: Map<Text, Item>) -> Bool {
+spec fn has_first_rows(rows: [Row], count: Int, ads: Map<Text, Item>) -> Bool {
   0 <= count <= rows.size
     and (every index in 0..count { ads.has(name_key(rows[index].advertiser)) })
     and every key, ad in ads {
-      any first in 0..count {
-        is_first_row(rows, first)
-          and key == name_key(rows[first].advertiser)
-          and ad == Item { ..ad_in(plan, rows[first]), towns: ad.towns }
-      }
+      any first in 0..count { is_from(rows, first, key, ad) }
     }
 }
 
@@ -105,9 +174,9 @@ spec fn has_booked_towns(plan: Plan, rows: [Row], count: Int, ads: Map<Text, Ite
 }
 
 spec fn has_details_of(ad: Item, row: Row) -> Bool {
-  (is_blank(row.size) or (ad.size is some(size) and is_same_name(size.label, row.size)))
+  (is_blank(row.size) or (ad.size is not none and ad.size == size_called(row.size)))
     and (is_blank(row.section)
-      or (ad.section is some(section) and is_same_name(section, row.section)))
+      or (ad.section is some(section) and name_key(section) == name_key(row.section)))
     and (is_blank(row.color) or ad.is_sold_in_color == is_same_name(row.color, "yes"))
 }
 
@@ -120,16 +189,37 @@ spec fn is_bad(plan: Plan, rows: [Row], index: Int) -> Bool {
 
   name = rows[index].advertiser
   is_blank(name)
-    or (any town in towns_in(plan, rows[index].towns) {
-      is_booked(plan, rows, index, name_key(name), town)
-    })
-    or (any first in 0..index {
-      is_first_row(rows, first)
-        and name_key(rows[first].advertiser) == name_key(name)
-        and not differing_columns(rows[first], rows[index]).is_empty()
-    })
+    or repeats_a_town(plan, rows, index)
+    or disagrees_with_first_row(rows, index)
     or (any _, item in plan.items { item.kind != :ad and name_key(item.title) == name_key(name) })
     or has_bad_details(plan, rows[index])
+}
+
+spec fn repeats_a_town(plan: Plan, rows: [Row], index: Int) -> Bool {
+  0 <= index < rows.size and any town in towns_in(plan, rows[index].towns) {
+    is_booked(plan, rows, index, name_key(rows[index].advertiser), town)
+  }
+}
+
+spec fn disagrees_with_first_row(rows: [Row], index: Int) -> Bool {
+  0 <= index < rows.size and any first in 0..index {
+    is_first_row(rows, first)
+      and name_key(rows[first].advertiser) == name_key(rows[index].advertiser)
+      and disagrees(rows[first], rows[index])
+  }
+}
+
+spec fn disagrees(first: Row, later: Row) -> Bool {
+  has_other_size = is_size(first.size)
+    and is_size(later.size)
+    and size_called(first.size) != size_called(later.size)
+  has_other_section = is_blank(first.section) or name_key(first.section) != name_key(later.section)
+  has_other_color = is_color(first.color)
+    and is_color(later.color)
+    and is_same_name(first.color, "yes") != is_same_name(later.color, "yes")
+  (has_other_size and not is_blank(later.size))
+    or (has_other_section and not is_blank(later.section))
+    or (has_other_color and not is_blank(later.color))
 }
 
 spec fn has_bad_details(plan: Plan, row: Row) -> Bool {
@@ -158,28 +248,52 @@ fn bad_rows_in(plan: Plan, rows: [Row]) -> List<BadRow> {
   claim lists_bad_rows(plan, rows, rows.size, result)
 
   other_kinds = kinds_of_others(plan)
-  var first_rows = Map<Text, Row>(), town_rows = Map<(Text, Town), Int>()
+  var first_rows = Map<Text, Size>(), town_rows = Map<(Text, Town), Int>()
   var bad_rows = List<BadRow>()
   for index, row in rows {
     invariant lists_bad_rows(plan, rows, index, bad_rows)
+    invariant every key: Text {
+      every town: Town {
+        town_rows.has((key, town)) == is_booked(plan, rows, index, key, town)
+      }
+    }
+
+    invariant every earlier in 0..index { first_rows.has(name_key(rows[earlier].advertiser)) }
+    invariant every key, first in first_rows {
+      first < index and is_first_row(rows, first) and name_key(rows[first].advertiser) == key
+    }
 
     name = name_key(row.advertiser)
     towns = towns_in(plan, row.towns)
-    var clashes = List<Mistake>()
-    for town in towns {
-      if town_rows.get((name, town)) is some(number) { clashes.push(:repeats(town, number)) }
+    var repeats = List<Mistake>()
+    for at, town in towns {
+      invariant repeats.is_empty() == every done in towns[..at] { not town_rows.has((name, done)) }
+
+      if town_rows.get((name, town)) is some(number) { repeats.push(:repeats(town, number)) }
     }
 
-    if first_rows.get(name) is some(first) {
-      for column in differing_columns(first, row) { clashes.push(:differs(column, first.number)) }
+    prove repeats.is_empty() == not repeats_a_town(plan, rows, index)
+    differences = if first_rows.get(name) is some(first) {
+      differences_from(rows[first], row)
+    } else {
+      []
     }
 
-    mistakes =
-      mistakes_in_name(row, clashes, other_kinds.get(name)) + mistakes_in_details(plan, row)
+    prove differences.is_empty() == not disagrees_with_first_row(rows, index)
+    mistakes = mistakes_in_name(row, repeats + differences, other_kinds.get(name))
+      + mistakes_in_details(plan, row)
     prove mistakes.is_empty() == not is_bad(plan, rows, index)
     if not mistakes.is_empty() { bad_rows.push(BadRow { number: row.number, mistakes }) }
-    if not first_rows.has(name) { first_rows[name] = row }
-    for town in towns {
+    if not first_rows.has(name) { first_rows[name] = index }
+    for at, town in towns {
+      invariant every key: Text {
+        every other: Town {
+          town_rows.has((key, other))
+            == (is_booked(plan, rows, index, key, other)
+              or (key == name and towns[..at].has(other)))
+        }
+      }
+
       if not town_rows.has((name, town)) { town_rows[(name, town)] = row.number }
     }
   }
@@ -228,7 +342,9 @@ fn mistakes_in_details(plan: Plan, row: Row) -> List<Mistake> {
 
 // What a later row fills in that its ad wouldn't have, since that goes by the first row. An unknown
 // size or color is a mistake of its own, and there's no telling what it meant.
-fn differing_columns(first: Row, later: Row) -> List<Column> {
+fn differences_from(first: Row, later: Row) -> List<Mistake> {
+  claim result.is_empty() == not disagrees(first, later)
+
   var columns = List<Column>()
   if not is_blank(later.size) and is_size(first.size) and is_size(later.size) {
     if size_called(first.size) != size_called(later.size) { columns.push(:size) }
@@ -244,7 +360,7 @@ fn differing_columns(first: Row, later: Row) -> List<Column> {
     if is_same_name(first.color, "yes") != is_same_name(later.color, "yes") { columns.push(:color) }
   }
 
-  columns
+  columns.map(column => Mistake.differs(column, first.number))
 }
 
 fn is_size(cell: Str) -> Bool { is_blank(cell) or size_called(cell) is not none }

@@ -1,8 +1,9 @@
 // What a sheet of bookings does to the plan.
-import ./bookings { Bookings }
+import ./bookings { Bookings, check_sheet, is_booked }
 import ./items { Item }
 import ./names { name_key }
 import ./plan { Plan, are_set_up_alike }
+import ./sheet { Sheet }
 import ./towns { Town, all_towns }
 
 // `ticked` has the ids of the ads to delete. Only those that the sheet leaves out can be.
@@ -60,6 +61,21 @@ pub proof fn importing_again_changes_nothing(
 
   added = ads_added(after, bookings)
   if added.size > 0 { prove is_new(added[0], after, bookings) }
+}
+
+// From the sheet to the plan: an imported ad is sold for every town on its rows, and for no other.
+pub proof fn imported_ads_have_their_rows_towns(plan: Plan, sheet: Sheet, ticked: [Int]) {
+  claim if check_sheet(plan, sheet) returns :accepted(bookings)
+      and with_bookings(plan, bookings, ticked) returns imported {
+    every _, ad in imported.items {
+      if ad.kind == :ad and bookings.ads.has(name_key(ad.title)) {
+        every town: Town {
+          ad.towns.has(town)
+            == is_booked(plan, sheet.rows, sheet.rows.size, name_key(ad.title), town)
+        }
+      }
+    }
+  }
 }
 
 // Whether an ad has each detail that the sheet gives it.
