@@ -83,6 +83,7 @@ fn merged_ads(plan: Plan, rows: [Row]) -> Map<Text, Item> {
     prove ads.has(name) == not is_first_row(rows, index)
     prove not is_bad(plan, rows, index)
     if ads.get(name) is some(ad) {
+      // The ad has its first row's details, and a good row doesn't disagree with those.
       prove every first in 0..index {
         if is_from(rows, first, name, ad) { has_details_of(ad, row) }
       } by {
@@ -116,6 +117,14 @@ fn with_towns(ad: Item, towns: [Town]) -> Item {
   Item { ..ad, towns: all_towns.filter(town => ad.towns.has(town) or towns.has(town)) }
 }
 
+spec fn has_first_rows(rows: [Row], count: Int, ads: Map<Text, Item>) -> Bool {
+  0 <= count <= rows.size
+    and (every index in 0..count { ads.has(name_key(rows[index].advertiser)) })
+    and every key, ad in ads {
+      any first in 0..count { is_from(rows, first, key, ad) }
+    }
+}
+
 // Whether this is the advertiser's first row, and the ad has its spelling and its details.
 spec fn is_from(rows: [Row], first: Int, key: Str, ad: Item) -> Bool {
   if not is_first_row(rows, first) { return false }
@@ -125,18 +134,6 @@ spec fn is_from(rows: [Row], first: Int, key: Str, ad: Item) -> Bool {
     and ad.size == size_called(row.size)
     and ad.is_sold_in_color == is_same_name(row.color, "yes")
     and if is_blank(row.section) { ad.section is none } else { ad.section == row.section }
-}
-
-spec fn has_all_details(rows: [Row], count: Int, ads: Map<Text, Item>) -> Bool {
-  0 <= count <= rows.size and every index in 0..count {
-    ads.get(name_key(rows[index].advertiser)) is some(ad) and has_details_of(ad, rows[index])
-  }
-}
-
-spec fn has_each_row(plan: Plan, rows: [Row], count: Int, ads: Map<Text, Item>) -> Bool {
-  0 <= count <= rows.size and ads.size == count and every index in 0..count {
-    ads.get(name_key(rows[index].advertiser)) == ad_in(plan, rows[index])
-  }
 }
 
 spec fn is_first_row(rows: [Row], index: Int) -> Bool {
@@ -149,19 +146,10 @@ spec fn are_first_rows(rows: [Row], count: Int) -> Bool {
   every index in 0..count { is_first_row(rows, index) }
 }
 
-// Whether one of the first `count` rows gives this advertiser this town.
-pub spec fn is_booked(plan: Plan, rows: [Row], count: Int, key: Str, town: Town) -> Bool {
-  0 <= count <= rows.size and any index in 0..count {
-    name_key(rows[index].advertiser) == key and towns_in(plan, rows[index].towns).has(town)
+spec fn has_each_row(plan: Plan, rows: [Row], count: Int, ads: Map<Text, Item>) -> Bool {
+  0 <= count <= rows.size and ads.size == count and every index in 0..count {
+    ads.get(name_key(rows[index].advertiser)) == ad_in(plan, rows[index])
   }
-}
-
-spec fn has_first_rows(rows: [Row], count: Int, ads: Map<Text, Item>) -> Bool {
-  0 <= count <= rows.size
-    and (every index in 0..count { ads.has(name_key(rows[index].advertiser)) })
-    and every key, ad in ads {
-      any first in 0..count { is_from(rows, first, key, ad) }
-    }
 }
 
 // Whether each ad is sold for every town on its rows, and for no other.
@@ -170,6 +158,19 @@ spec fn has_booked_towns(plan: Plan, rows: [Row], count: Int, ads: Map<Text, Ite
     every town: Town {
       ad.towns.has(town) == is_booked(plan, rows, count, key, town)
     }
+  }
+}
+
+// Whether one of the first `count` rows gives this advertiser this town.
+pub spec fn is_booked(plan: Plan, rows: [Row], count: Int, key: Str, town: Town) -> Bool {
+  0 <= count <= rows.size and any index in 0..count {
+    name_key(rows[index].advertiser) == key and towns_in(plan, rows[index].towns).has(town)
+  }
+}
+
+spec fn has_all_details(rows: [Row], count: Int, ads: Map<Text, Item>) -> Bool {
+  0 <= count <= rows.size and every index in 0..count {
+    ads.get(name_key(rows[index].advertiser)) is some(ad) and has_details_of(ad, rows[index])
   }
 }
 
