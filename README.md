@@ -121,6 +121,10 @@ Mistakes are flagged and not refused, since a plan is unfinished for most of its
 - **A sheet's rows** are all accepted if none is bad, and otherwise none is. The list has the number
   of each bad row, and of no good one. Reading the file into rows, and a cell into towns, a size or
   a color, is only tested.
+- **An advertiser's rows** make one ad, with its first row's spelling, size, section and color. No
+  detail that's filled in on any of its rows is lost. After the import it's sold for every town on
+  its rows, and for no other. If each advertiser has one row, each row is an ad as it stands. The
+  order of new ads is only tested.
 - **An import** leaves each slot as it was, but for the ads that it deletes, which are just the
   ticked ones that the sheet leaves out. Each ad on the sheet then has the details that it gives,
   and keeps its spelling and any detail that has no column. Nothing else is added or changed, and
@@ -189,8 +193,9 @@ blank, so that's only tested. Sections go by that test too.
   a plain model of the brief.
 - That Apply takes its own suggestion, and that placing, swapping and Take off go by the edition
   that's shown.
-- Reading CSV, the numbers of its rows, and the reasons given for a bad one. That an import leaves
-  the plan's names in order, and what its preview shows.
+- Reading CSV, the numbers of its rows, and the reasons given for a bad one, with the town and the
+  earlier row that they name. That an import leaves the plan's names in order, and what its preview
+  shows. Random sheets with several rows for an advertiser are compared with ones merged by hand.
 - The order of Place all ads, and that it leaves the fewest plates and breaks ties as it should. For
   random plans, it's compared with a model that tries every slot.
 - Which slot has first pick in a new layout, and that none is copied, for every pair of layouts.
