@@ -107,37 +107,36 @@ Mistakes are flagged and not refused, since a plan is unfinished for most of its
 
 **Proved, for every plan:**
 
-- **Sharing.** Two editions share a page when every slot on it matches, and only then. No town is
-  given a version that has another's story or ad. "Pages in common" counts those that all five
-  share.
+- **Sharing.** Two editions share a page when every slot on it matches, and only then. "Pages in
+  common" counts the pages that all five share.
 - **Turn lines.** A "Turn to" or "From" line has the page on which that same edition first prints
   the part, and has none if the edition lacks it. That holds for every town that shares the plate.
 - **Ads.** An ad is flagged in an edition unless it's there exactly once and was sold for it, or is
   absent and wasn't. One that's sold in color is on a color page, and no black one, in each edition
   that it was sold for, or is flagged there. An ad that's right is never flagged.
-- **Sizes and sections.** Unless it's flagged in an edition, every slot that an ad has there is of
-  any size that it was sold, and an ad or a story's start is only on pages of any section that it
-  was given.
-- **A sheet's rows** are all accepted if none is bad, and otherwise none is. The list has the number
-  of each bad row, and of no good one. Reading the file into rows, and a cell into towns, a size or
-  a color, is only tested.
-- **An advertiser's rows** make one ad, with its first row's spelling, size, section and color. No
-  detail that's filled in on any of its rows is lost. After the import it's sold for every town on
-  its rows, and for no other. If each advertiser has one row, each row is an ad as it stands. The
-  order of new ads is only tested.
-- **An import** leaves each slot as it was, but for the ads that it deletes, which are just the
-  ticked ones that the sheet leaves out. Each ad on the sheet then has the details that it gives,
-  and keeps its spelling and any detail that has no column. Nothing else is added or changed, and
-  the same bookings then have nothing to add or change.
-- **Place all ads** changes only empty, unpinned space, as it lists, and raises no flag. Each
-  waiting ad gets one slot for just the towns that lack it, or is left because no right slot
-  remains. Their order, and which of the right slots is taken, are only tested.
+- **Sizes and sections.** In each edition, an ad runs only in the size that it was sold, and an ad
+  or a story's start only in the section that it was given, or else it's flagged there.
+- **A sheet** is accepted if none of its rows is bad, and is otherwise refused whole. Every bad row
+  is listed, and no good one.
+- **An advertiser's rows** make one booking, with the first row's size, section and color. If a
+  later row fills in any of those three, the booking has that too. After the import, the ad is sold
+  for every town on its rows, and for no other.
+- **An import** gives each ad on the sheet its booked details. A new ad is spelled as on its first
+  row. One that's already in the plan keeps its spelling, and any detail that has no column. Only
+  the ticked ads that the sheet leaves out are deleted, no other item changes, and nothing moves.
+  Nothing is added that isn't on the sheet, and importing it again changes nothing. Adding each new
+  ad just once, and in the sheet's order, is only tested.
+- **Place all ads** fills only the empty, unpinned space that it lists, and raises no flag. Each
+  waiting ad gets one slot for just the towns that lack it, unless it has no size, or no right slot
+  is free in all of those towns. Which ad goes first, and which right slot it takes, are only
+  tested.
 - **Stories.** Unless a story is flagged in an edition, each part of it runs there once if it's
   meant to, and not at all if it isn't, and a continued part has its next part on a later page of
   that edition.
 - **The list of flags** has each fault of each edition, of the right kind, and none that isn't
-  there. A change's preview has just the faults that it would add. The notes on empty space have
-  just the towns with an empty slot on that page.
+  there. A change's preview has just the faults that are new to an edition, so it doesn't show one
+  that gets worse, such as a third run of a repeated story. The notes on empty space have just the
+  towns with an empty slot on that page.
 - **Plates.** The plate list has exactly one set for each page of each edition. Each set is for the
   towns of one version, and has four plates in color or one in black. They add up to the plan's
   total.
@@ -157,13 +156,13 @@ Mistakes are flagged and not refused, since a plan is unfinished for most of its
   slot whose name and size are in both layouts keeps its contents, and nothing leaves the page while
   a slot of its size is empty and unpinned. The list of what comes off has just the pieces that some
   edition would print fewer times on that page. Keeping the layout moves nothing.
-- **To place** goes by every part of every story and ad, and the towns that should have it and
-  don't. While all editions are shown, a story or an ad is offered only to towns that it's for, and
-  to just those that lack it, if any do. While one is shown, a slot's dialog offers it to that town
-  whether or not it's for it.
+- **To place.** A part of a story, or an ad, is waiting for just the towns that should have it and
+  don't. While all editions are shown, it's offered to just those towns, or if there are none, only
+  to towns that it's for. That doesn't hold while one edition is shown, when a slot's dialog offers
+  that town anything.
 - **Names.** A file opens only if no name in it is blank, no two towns or items have the same name,
-  and each story and ad has a town. A saved copy that meets that opens as it was saved. The checks
-  in the dialogs for items and for towns refuse just what breaks it.
+  and each story and ad has a town. A saved copy that keeps those rules opens as it was saved. The
+  checks in the dialogs for items and for towns refuse just what breaks them.
 
 **Checked as it runs:**
 
@@ -179,12 +178,18 @@ Mistakes are flagged and not refused, since a plan is unfinished for most of its
 - No two towns have the same badge. If their initials would clash, they all get numbers.
 - The open plan's names are checked after every change, and a warning shows while they're wrong.
 
-**Where the proofs stop.** They're about the values that the rules work out, in calls that finish.
-None says what a view draws, or which rule a click calls and with which towns. A search that found
-nothing would meet every claim about suggestions, and it isn't proved that Gather all finishes. A
-suggestion can also move a repeat, or a story that's already out of order, anywhere that raises no
-new flag. The claims and the code share their test of whether two names are the same, or one is
-blank, so that's only tested. Sections go by that test too.
+**Where the proofs stop:**
+
+- They cover what the rules work out, and not what the page draws or stores, or which rule a click
+  calls and with which towns.
+- Those about sheets and imports start from the cells as they were read. Reading the file, and a
+  cell as towns, a size or a color, is only tested. A cell with no heading, or an unknown one such
+  as "Colour", is ignored with no warning.
+- Whether two names or sections are the same, or one is blank, is only tested. Names that only look
+  alike, as with a straight and a curly apostrophe, are two items, and aren't flagged as a repeat.
+- It isn't proved that the search finds any suggestion, or that Gather all finishes.
+- A suggestion can move a repeat, or a story that's already out of order, anywhere that raises no
+  new flag. It can also use up the only empty slot that suits a waiting ad or story.
 
 **Only tested:**
 
@@ -201,6 +206,8 @@ blank, so that's only tested. Sections go by that test too.
 - Which slot has first pick in a new layout, and that none is copied, for every pair of layouts.
 - That a tab asks before replacing another's work, with three tabs taking random turns. A browser
   has no lock on its storage, so one of two saves within a few milliseconds can still be lost.
+  **There's also a known bug:** a change that's saved in one tab while Gather all is running in
+  another is lost, with no question. REVIEWS.md has the steps.
 - That the dialogs and Open use the checks of names, and that a page's section can't be left blank.
 - The wording of flags, warnings and suggestions.
 - Finding suggestions.
