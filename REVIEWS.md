@@ -68,3 +68,85 @@ Touch, screen readers and going back to an older release weren't tried.
 
 In a scratch copy, two planted slips left all 199 claims proved: an import that adds each new ad
 twice, and one that skips towns with short names. README.md now says that both jobs are only tested.
+
+## 2027-01-09, second review, at 0187842
+
+This one looked where the first didn't, above all at touch, the mouse's path and small windows. It
+found three bugs, on the released page in headless Chromium, with mouse and touch input sent through
+DevTools. No real phone was used. The code hasn't changed since the first review, so its bug stands.
+
+### Bug 1: going to click Cancel places the item
+
+**Input.** Open the sample in a window with 1366 by 768 pixels for the page.
+
+1. Under To place, click Dray's Garage. A bar appears at the bottom, with a Cancel button.
+2. Move the mouse in a straight line to the middle of that button, and click.
+
+**The right answer.** The ad is put back and the plan doesn't change, as with Escape. At the least, a
+click on the bar shouldn't fill a slot that the bar hides.
+
+**What it did.** As the mouse came near, Cancel jumped up by 17 pixels. The click landed on the bar
+just below it, and put the ad in Page 3, Foot right, which is behind the bar. That replaced Subscribe
+and save in Dunmore, and plates went from 46 to 50. The bar closed just as it does on Cancel, and the
+flags fell from 3 to 2. Undo brings it back, if the designer notices.
+
+- Following the button up makes it jump down again, and a click there placed the ad too.
+- After Swap with another slot on Page 2, Side, the same click swapped it with Page 3, Foot right.
+- It happened in 9 of 18 tries, over six window sizes and three scroll positions: all six at 1366 by
+  768 and 1280 by 720, three of six at 1440 by 900 and 1536 by 730, and none at 1920 wide.
+- On a phone or a tablet, a tap on the bar's words also fills the slot behind them.
+
+### Bug 2: on a phone, a slow tap on a waiting item puts it in a slot that wasn't chosen
+
+**Input.** Open the sample on a touch screen of 390 by 800.
+
+1. Tap the link Stories and ads.
+2. Under To place, touch Dray's Garage for a third of a second, and lift the finger without moving it.
+
+**The right answer.** The ad is picked up, or nothing happens. README.md says that an item is placed
+"by dragging it to a slot, or by clicking it and then the slot", and no slot was on the screen when
+the finger came down. The same touch on a tablet just picks it up.
+
+**What it did.** The pages jumped under the finger, and lifting it put the ad in Page 1, Lead, which
+is pinned. Dunmore lost the start of its lead story. Plates went from 46 to 51, and pages in common
+from 2 to 0. No message followed, and there were still 3 flags. Undo brings it back.
+
+It happened with the item at 11 of 13 heights on the screen, in whichever slot came under the finger.
+Touches of 0.3 to 0.7 seconds did it, and those of 0.2 or less didn't.
+
+### Bug 3: Checklist cuts off the page on which a three-part story ends
+
+**Input.** On the sample, at 1920 by 1080, edit "Valley line to reopen after 58 years", and set its
+Length to Continued twice. Put its ending in Page 8, Side, and open Checklist.
+
+**The right answer.** Each town has "1 → 6 → 8". Checklist says that it has "the pages on which each
+item runs in each edition", and SPEC.md has the page follow continuations.
+
+**What it did.** Each town has "1 → 6 …", though more than half of the row is blank. A story on pages
+12, 24 and 36 has "12 → 2…". Hovering shows no more. Stories in two parts were shown whole.
+
+### For the owner to decide
+
+1. **Start an empty issue drops every pin,** though it keeps the pages, and its question doesn't say
+   so. With five large ads waiting, Place all ads then offers one the front page's Lead, which was
+   pinned in the sample. Should pins carry over?
+2. **Older releases lose work with no warning,** as README.md partly says. After going back to
+   0746901, one change there removed an imported ad's size and section for good. And a tab that's
+   still open on 7504dbd goes on saving as if all were well, but once the new release has saved, it
+   never shows that tab's later changes. Does this matter for how the site is published?
+
+### What else was tried, with nothing found
+
+- About 7,000 random clicks, double clicks, drags, touches and keys, in one tab and in two. Nothing
+  panicked, and at every fifth step the plates and pages in common matched a model of the stored plan.
+  Two of the three runs had deleted every page by the end.
+- Swapping slots by touch. Moving pages by mouse, clicks and keys, and Undo while one is lifted.
+- A tab that was frozen, or left and reached again by Back, while another saved. A change in another
+  tab while Start an empty issue is asking. Killing the browser with two tabs open.
+- Blocked storage, a site on plain HTTP, and opening plans that two older releases had stored.
+- The order of Place all ads after deleting ads, importing more and reloading.
+- Row numbers after cells with line breaks, an empty file, and a plan and a sheet given for each other.
+- Printing Plates in dark mode, and the print layout with long names for towns and sections.
+- Gather all with many continued stories, which took 1.4 seconds at 48 pages and 7.5 at 96.
+- That the buttons and fields of the three views, and a slot's dialog, have accessible names. No
+  screen reader was used.
