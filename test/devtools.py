@@ -81,6 +81,10 @@ class Tab:
     def run(self, code):
         return self.call("Runtime.evaluate", expression=code).get("result", {}).get("value")
 
+    def start(self, code):
+        """Doesn't wait for the code to end."""
+        self.browser.send("Runtime.evaluate", {"expression": code}, self.session)
+
     def expect(self, code, expected):
         deadline = time.monotonic() + 20
         while (found := self.run(code)) != expected:
