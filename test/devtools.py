@@ -6,22 +6,22 @@ CHROMIUM = os.environ.get("CHROME_PATH") or shutil.which("chromium")
 PLATES = "document.querySelector('#plates-figure dd')?.textContent"
 
 
-def serve_site():
+class Handler(http.server.SimpleHTTPRequestHandler):
+    def log_message(self, *_):
+        pass
+
+
+def serve_site(handler_class=Handler):
     """Returns the built site's address, or skips the script if there's no browser to open it."""
     if not CHROMIUM:
         with open(os.environ["SKIP_FILE"], "w") as reason:
             reason.write("There's no Chromium.")
         sys.exit(0)
 
-    handler = functools.partial(QuietHandler, directory=os.environ["SITE"])
+    handler = functools.partial(handler_class, directory=os.environ["SITE"])
     server = http.server.ThreadingHTTPServer(("127.0.0.1", 0), handler)
     threading.Thread(target=server.serve_forever, daemon=True).start()
     return f"http://127.0.0.1:{server.server_port}/"
-
-
-class QuietHandler(http.server.SimpleHTTPRequestHandler):
-    def log_message(self, *_):
-        pass
 
 
 def new_profile():
