@@ -92,9 +92,11 @@ Mistakes are flagged and not refused, since a plan is unfinished for most of its
   the same name. The others each take the first free slot of their size: pinned ones first, then the
   rest, each in the layout's order. A slot that's unpinned and empty takes no place. Whatever finds
   no slot comes off, and the dialog names it first, even if a repeat of it stays.
-- **A tab with unsaved changes never replaces another's saved work without asking.** Once another
-  tab has saved, it says so, and stores nothing until you keep its plan or take the other's. You can
-  go on working, or save a copy, before you choose. Undo doesn't bring back the plan that you drop.
+- **A tab never replaces another's saved work without asking,** unless the two saves are within a
+  few milliseconds. A change is unsaved until it has been worked out and drawn, however long that
+  takes, or for as long as the browser has no room for it. If another tab saves meanwhile, this one
+  says so, and stores nothing until you keep its plan or take the other's. You can go on working, or
+  save a copy, before you choose. Undo doesn't bring back the plan that you drop.
 - **A badly named file is refused** with the reason, even one that was saved here. That's one with a
   blank or repeated name, a blank section, or a story or an ad for no town. If the browser already
   holds such a plan, it's kept, with a warning until it's mended in the dialogs.
@@ -204,10 +206,10 @@ Mistakes are flagged and not refused, since a plan is unfinished for most of its
 - The order of Place all ads, and that it leaves the fewest plates and breaks ties as it should. For
   random plans, it's compared with a model that tries every slot.
 - Which slot has first pick in a new layout, and that none is copied, for every pair of layouts.
-- That a tab asks before replacing another's work, with three tabs taking random turns. A browser
-  has no lock on its storage, so one of two saves within a few milliseconds can still be lost.
-  **There's also a known bug:** a change that's saved in one tab while Gather all is running in
-  another is lost, with no question. REVIEWS.md has the steps.
+- That a tab asks before replacing another's work, with three tabs taking random turns, and in
+  test/busy_tab.py with one tab saving while another is busy. It's proved only that nothing is
+  stored without a wait for news of other tabs, and not that the wait is long enough. A browser has
+  no lock on its storage, so one of two saves within a few milliseconds can still be lost.
 - That the dialogs and Open use the checks of names, and that a page's section can't be left blank.
 - The wording of flags, warnings and suggestions.
 - Finding suggestions.
@@ -236,7 +238,8 @@ Screen readers haven't been tried.
   an import if it changed any item or a town's name.
 - Undo goes back 200 steps. It's cleared by a reload or by a change in another tab.
 - If the browser can't store a change, the page says so, and asks before it's left. That tab keeps
-  its own plan meanwhile, and tries again at its next change.
+  its own plan meanwhile, and tries again at its next change. It also asks if it's left in the
+  moment between a change and its save.
 - A plan from a release that used the browser's ordinary storage still opens. That release won't
   see later changes, so save a copy before going back to it.
 - A release from before ads could be sold in color loses those marks if it saves the plan, and one

@@ -27,6 +27,9 @@ import ./toolbar { Toolbar }
 import ./tray { Tray }
 import ./waiting_list { WaitingList }
 
+// Whatever is stored, and by whichever handler, the tab has first waited to hear from the others.
+claim before Storage.set { desk.wait_for_fresh_storage returned _ }
+
 view Page() {
   <div
     class="app"
@@ -72,7 +75,7 @@ view StorageTrouble() {
         <button class="small" on.click={issues.download()}>"Save a copy of this tab's"</button>
       </div>
     </div>
-  } else if desk.is_unsaved {
+  } else if desk.has_failed {
     <p id="unsaved" class="alert danger storage-trouble" role="alert">
       "This browser couldn't keep your last change. Save a copy from the Issue menu."
     </p>

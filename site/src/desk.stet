@@ -1,5 +1,5 @@
-// The plan that's open, its history, and what follows from it. Every change is saved at once,
-// unless that would replace another tab's work.
+// The plan that's open, its history, and what follows from it. Every change is saved as soon as
+// it's drawn, unless that would replace another tab's work.
 import browser
 import storage
 import extra/undo
@@ -30,18 +30,21 @@ var seen_text = stored_text()
 // This tab's plan, while it has changes that aren't stored.
 var unsaved: Plan? = none
 
+// Whether the last try left them unstored.
+pub var has_failed = false
+
 // Whether another tab has saved since. If so, nothing is stored until the designer has chosen.
 pub var has_conflict = false
 
-tested claim if @has_conflict { @unsaved is not none }
+tested claim if @has_conflict or @has_failed { @unsaved is not none }
 
 var history = undo.History<Plan>.new(max_steps: 200)
 
+live is_unsaved = @unsaved is not none
 live review = review_of(@plan)
 
 pub live plan = @unsaved else @stored_plan
 pub live is_unreadable = if @uses_older { @older.is_unreadable } else { @saved.is_unreadable }
-pub live is_unsaved = @unsaved is not none
 pub live cost = cost_of(@plan)
 pub live flags = @review.flags
 pub live problems = @review.problems
@@ -83,7 +86,8 @@ pub fn keep_own_plan() {
 }
 
 pub fn take_other_plan() {
-  (@unsaved, @has_conflict) = (none, false)
+  store.stop()
+  (@unsaved, @has_failed, @has_conflict) = (none, false, false)
   @saved.read_again()
   @older.read_again()
   follow_other_tab()
@@ -97,13 +101,29 @@ fn save(next: Plan) {
 }
 
 // Stores this tab's plan, if there's room and no conflict.
-fn store() {
+action store() {
+  restart if running
+
+  await wait_for_fresh_storage()
   catch_up()  // News of another tab's save may not have come yet.
-  if @has_conflict { return }
-  @writer.set(@plan)
-  if @writer.has_failed { return }
+  if not @has_conflict { @writer.set(@plan) }
+  @has_failed = @has_conflict or @writer.has_failed
+  if @has_failed { return }
   (@unsaved, @seen_text) = (none, stored_text())
   @saved.read_again()
+}
+
+// A tab reads its own copy of storage, which stands still for as long as the tab is working or
+// drawing. The browser then takes two turns to bring it up to date, and a slow turn puts it behind
+// again. The turns are limited, since a hidden tab's may all be slow, though it's idle.
+fn wait_for_fresh_storage() {
+  var quick_turns = 0
+  for _ in 0..8 {
+    started = Clock.monotonic()
+    await sleep(0ms)
+    quick_turns = if Clock.monotonic() - started < 5ms { quick_turns + 1 } else { 0 }
+    if quick_turns == 2 { return }
+  }
 }
 
 fn stored_text() -> Text? {

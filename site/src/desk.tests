@@ -52,6 +52,12 @@ test "the browser asks before it leaves changes that it couldn't keep, and only 
   expect tab.texts(css("#plates-figure dd"))[0] == "34"
 }
 
+test "a change that's only waiting to be stored brings no warning" {
+  tab = open_tab("/")
+  always(() => tab.count(css(".storage-trouble")) == 0, () => tab.click("Add a page"))
+  expect json.decode<Plan>(tab.stored(:unsent, "plan") else "").pages.size == 9
+}
+
 fn pages_and_plates(tab: BrowserTab) -> (Int, Text) {
   (tab.count(css(".page")), tab.texts(css("#plates-figure dd"))[0])
 }
