@@ -1,4 +1,4 @@
-import test_tabs { css, open_tab, wait }
+import test_tabs { BoundingBox, BrowserTab, css, open_tab, wait }
 
 with test_tabs
 
@@ -95,4 +95,71 @@ test "the preview is for the focused slot, even as other slots scroll under a re
     wait(200ms)
     expect tab.count(css(".slot:focus:not(.aimed)")) == 0
   }
+}
+
+pub fn is_untouched(tab: BrowserTab) -> Bool {
+  tab.is_disabled("Undo") and tab.stored(:unsent, "plan") is none
+}
+
+// A point as `point_at` takes it for `css("html")`, whatever is there.
+pub fn on_page(tab: BrowserTab, x: F64, y: F64) -> (F64, F64) {
+  page = tab.bounding_box(css("html"))
+  (x - page.x, y - page.y)
+}
+
+fn move_to(tab: BrowserTab, point: (F64, F64)) {
+  (x, y) = on_page(tab, point.0, point.1)
+  tab.point_at(css("html"), x, y)
+}
+
+fn middle_of(box: BoundingBox) -> (F64, F64) { (box.x + box.width / 2.0, box.y + box.height / 2.0) }
+
+fn glide(tab: BrowserTab, from: (F64, F64), to: (F64, F64)) {
+  for step in 1..=12 {
+    share = F64(step) / 12.0
+    move_to(tab, (from.0 + (to.0 - from.0) * share, from.1 + (to.1 - from.1) * share))
+  }
+}
+
+fn click_here(tab: BrowserTab) {
+  tab.pointer_down()
+  tab.pointer_up()
+}
+
+test "going to Cancel in a straight line, and clicking, puts back what's held" {
+  set_time_limit(3m)
+  tab = open_tab("/")
+  (width, height) = each((1366, 768), (1280, 720))
+  tab.resize(width, height)
+  for scroll in [0.0, 300.0, 200.0] {
+    tab.scroll_by(css("main"), 0.0, scroll)
+    for is_swap in [false, true] {
+      if is_swap { tab.click(css("#slot-1-1")) }
+      opener = if is_swap { "Swap with another slot" } else { "Place Dray's Garage" }
+      start = middle_of(tab.bounding_box(opener))
+      tab.click(opener)
+      glide(tab, start, middle_of(tab.bounding_box("Cancel")))
+      click_here(tab)
+      expect tab.count(css(".hand-bar")) == 0 and is_untouched(tab)
+    }
+  }
+}
+
+test "a click or a tap on the bar's words leaves the item held" {
+  tab = open_tab("/")
+  is_phone = each(false, true)
+  if is_phone { tab.resize(390, 800) } else { tab.resize(1366, 768) }
+  tab.click("Place Dray's Garage")
+  words = middle_of(tab.bounding_box(css(".instruction")))
+  if is_phone {
+    (x, y) = on_page(tab, words.0, words.1)
+    tab.finger_down(css("html"), x, y)
+    tab.finger_up()
+  } else {
+    move_to(tab, words)
+    click_here(tab)
+  }
+
+  expect tab.texts(css(".hand-bar p")) == ["Choose a slot for “Dray's Garage”."]
+  expect is_untouched(tab)
 }
