@@ -1,4 +1,5 @@
 import test_tabs { BrowserTab, css, open_tab }
+import ./hand { is_untouched }
 
 with test_tabs
 
@@ -45,6 +46,19 @@ test "a drag that's canceled, dropped outside or brought back changes nothing" {
   }
 
   expect tab.is_disabled("Undo")
+}
+
+test "a drop anywhere on the bar changes nothing, though there are slots behind it" {
+  set_time_limit(2m)
+  tab = open_tab("/")
+  tab.resize(1366, 768)
+  from = each(".slip:last-child", "#slot-1-1")
+  for x in [30.0, 200.0, 400.0, 620.0] {
+    lift_and_carry(tab, from, "#slot-0-0")
+    tab.point_at(css(".hand-bar"), x, 10.0)
+    tab.pointer_up()
+    expect is_untouched(tab) and tab.count(css(".hand-bar")) == 0
+  }
 }
 
 test "a drag is called off if another tab changes the plan meanwhile" {

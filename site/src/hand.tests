@@ -1,4 +1,6 @@
+import random
 import test_tabs { BoundingBox, BrowserTab, css, open_tab, wait }
+import ./sample { sample_plan }
 
 with test_tabs
 
@@ -126,6 +128,12 @@ fn click_here(tab: BrowserTab) {
   tab.pointer_up()
 }
 
+fn tap_at(tab: BrowserTab, point: (F64, F64)) {
+  (x, y) = on_page(tab, point.0, point.1)
+  tab.finger_down(css("html"), x, y)
+  tab.finger_up()
+}
+
 test "going to Cancel in a straight line, and clicking, puts back what's held" {
   set_time_limit(3m)
   tab = open_tab("/")
@@ -152,14 +160,114 @@ test "a click or a tap on the bar's words leaves the item held" {
   tab.click("Place Dray's Garage")
   words = middle_of(tab.bounding_box(css(".instruction")))
   if is_phone {
-    (x, y) = on_page(tab, words.0, words.1)
-    tab.finger_down(css("html"), x, y)
-    tab.finger_up()
+    tap_at(tab, words)
   } else {
     move_to(tab, words)
     click_here(tab)
   }
 
   expect tab.texts(css(".hand-bar p")) == ["Choose a slot for “Dray's Garage”."]
+  expect is_untouched(tab)
+}
+
+fn hold_something(tab: BrowserTab, is_swap: Bool) {
+  if is_swap { tab.click(css("#slot-3-0")) }
+  tab.click(if is_swap { "Swap with another slot" } else { "Place Mill flats approved (ending)" })
+}
+
+// It keeps clear of the box's edges and its round corners.
+fn somewhere_in(box: BoundingBox, edit rng: random.Rng) -> (F64, F64) {
+  (box.x + 4.0 + rng.float() * (box.width - 8.0), box.y + 4.0 + rng.float() * (box.height - 8.0))
+}
+
+test "wherever the mouse has been, Cancel stays put, and a press on the bar changes nothing" {
+  set_time_limit(3m)
+  (width, height, is_swap) = each((1366, 768, false), (900, 600, true), (390, 800, true))
+  var rng = random.new(width)
+  tab = open_tab("/")
+  tab.resize(width, height)
+  hold_something(tab, is_swap)
+  cancel = tab.bounding_box("Cancel")
+  whole = BoundingBox { x: 0.0, y: 0.0, width: F64(width), height: F64(height) }
+  for _ in 0..12 {
+    tab.scroll_by(css(".editions"), 0.0, rng.float() * 200.0 - 60.0)
+    move_to(tab, somewhere_in(whole, edit rng))
+    expect tab.bounding_box("Cancel") == cancel
+
+    // The designer picks a point on the bar as it is, and passes over something else on the way.
+    point = somewhere_in(tab.bounding_box(css(".hand-bar")), edit rng)
+    if cancel.overlaps(BoundingBox {
+      x: point.0 - 2.0,
+      y: point.1 - 2.0,
+      width: 4.0,
+      height: 4.0,
+    }) {
+      continue
+    }
+
+    move_to(tab, somewhere_in(whole, edit rng))
+    if rng.below(2) == 0 {
+      tap_at(tab, point)
+    } else {
+      move_to(tab, point)
+      click_here(tab)
+    }
+
+    expect is_untouched(tab) and tab.bounding_box("Cancel") == cancel
+  }
+}
+
+test "a slot is previewed and clicked, or tapped, even at the bar's edge" {
+  set_time_limit(2m)
+  tab = open_tab("/")
+  is_phone = each(false, true)
+  width = if is_phone { 390 } else { 1366 }
+  tab.resize(width, 800)
+  hold_something(tab, false)
+
+  // The window is sized so that the bar hides all but the top of the slot.
+  gap = tab.bounding_box(css(".hand-bar")).y - tab.bounding_box(css("#slot-1-2")).y
+  tab.resize(width, 810 - gap.to_int_clamped(-400, 400))
+  slot = tab.bounding_box(css("#slot-1-2"))
+  point = (middle_of(slot).0, slot.y + 6.0)
+  if is_phone {
+    tap_at(tab, point)
+  } else {
+    move_to(tab, point)
+    expect tab.count(css(".hand-bar .caution")) == 2
+    click_here(tab)
+  }
+
+  expect tab.texts(css("#slot-1-2 .headline")) == ["Bin days change", "Mill flats approved"]
+}
+
+test "every slot can be brought clear of the bar, where it's previewed in full" {
+  set_time_limit(3m)
+  tab = open_tab("/")
+  (width, height) = each((1280, 720), (390, 800))
+  tab.resize(width, height)
+  hold_something(tab, true)
+  for index, page in sample_plan().pages {
+    for slot in 0..page.slots.size {
+      tab.hover(css("#slot-{index}-{slot}"))
+      expect tab.has_text(css(".instruction"), "with Page {index + 1},")
+      bar = tab.bounding_box(css(".hand-bar"))
+      for line in tab.bounding_boxes(css(".hand-bar p")) {
+        expect bar.y < line.y and line.y + line.height < bar.y + bar.height
+      }
+    }
+  }
+
+  tab.scroll_by(css(".editions"), 0.0, 9000.0)
+  last = tab.bounding_box(css("#page-7"))
+  expect last.y + last.height < tab.bounding_box(css(".hand-bar")).y
+}
+
+test "the second click of a double one doesn't choose the slot that has come under it" {
+  tab = open_tab("/")
+  tab.resize(390, 800)
+  opener = each("Place Dray's Garage", "Find a slot for Dray's Garage", "Swap with another slot")
+  if opener == "Swap with another slot" { tab.click(css("#slot-1-2")) }
+  tab.double_click(opener)
   expect is_untouched(tab)
 }
