@@ -97,6 +97,10 @@ Mistakes are flagged and not refused, since a plan is unfinished for most of its
   takes, or for as long as the browser has no room for it. If another tab saves meanwhile, this one
   says so, and stores nothing until you keep its plan or take the other's. You can go on working, or
   save a copy, before you choose. Undo doesn't bring back the plan that you drop.
+- **Placing or swapping by hand changes only slots that you chose.** While something is held, a bar
+  shows the preview, and no click, tap or drop on it changes the plan. It never shrinks, and Cancel
+  stays at its foot. It lies over a side column, except on a phone. There a longer preview can make
+  it grow over the slot that you're pointing at, which you then scroll clear.
 - **A badly named file is refused** with the reason, even one that was saved here. That's one with a
   blank or repeated name, a blank section, or a story or an ad for no town. If the browser already
   holds such a plan, it's kept, with a warning until it's mended in the dialogs.
@@ -215,6 +219,7 @@ Mistakes are flagged and not refused, since a plan is unfinished for most of its
 - Finding suggestions.
 - That what's picked up is still in the plan, and that the focused slot is in view and is the one
   that's previewed.
+- That the bar takes every press and drop on it, keeps Cancel still, and lets each slot be reached.
 - That a change outlasts a killed browser, which test/killed_browser.py tries.
 - All else that's drawn, and the dialogs, dragging by mouse, keys, Undo, saving and a second tab.
   The tests go up to 48 pages, where Gather all took about 0.6 seconds. At 96 it took 3.

@@ -379,8 +379,6 @@ button.slot:hover { outline: 1.5px solid var(--input) }
 .holding .slot { outline: 1px dashed var(--ring); outline-offset: -1px; cursor: copy }
 .holding .slot.aimed { outline: 2.5px solid var(--ring); outline-offset: 0 }
 .holding .slot.lifted { opacity: 0.4 }
-.holding > main { padding-bottom: 140px }
-html:has(.holding), .holding > main { scroll-padding-bottom: 35dvh }
 
 .ghost-slip {
   position: fixed;
@@ -395,26 +393,28 @@ html:has(.holding), .holding > main { scroll-padding-bottom: 35dvh }
   pointer-events: none;
 }
 
-/* The bar lets the pointer through, so that it never hides a slot from a drag. */
+/* The bar lies over a side column, so that it hides no slot. It grows upward, away from Cancel. */
 .hand-bar {
+  --most: calc(100dvh - 72px);
   position: fixed;
   z-index: 5;
-  inset: auto 0 12px;
+  inset: auto auto 12px 8px;
   display: flex;
-  align-items: start;
+  flex-direction: column;
   justify-content: space-between;
-  gap: 12px;
-  width: min(42rem, 100vw - 1rem);
-  margin-inline: auto;
+  gap: 8px 12px;
+  width: 232px;
+  min-height: min(var(--tallest), var(--most));
+  max-height: var(--most);
   padding: 10px 14px;
   border: 2px solid var(--ring);
   border-radius: 8px;
   background: var(--paper);
   box-shadow: 0 6px 24px #0004;
   overflow-wrap: anywhere;
-  pointer-events: none;
 }
-.hand-bar button { flex: none; pointer-events: auto }
+.hand-bar > div { overflow-y: auto }
+.hand-bar button { flex: none; align-self: end }
 .hand-bar .instruction { margin: 2px 0; font-weight: 600 }
 .hand-bar .effects { padding: 0; background: none }
 
@@ -539,6 +539,7 @@ dialog.editor.roomy { width: min(62rem, 100vw - 1.5rem) }
     grid-template: "top top" auto "main review" minmax(0, 3fr) "main tray" minmax(0, 2fr) / minmax(0, 1fr) 280px;
   }
   .tray { border-top: 1px solid var(--rule); border-right: 0; border-left: 1px solid var(--rule) }
+  .hand-bar { inset-inline: auto 8px; width: 264px }
 }
 
 @media screen and (max-width: 760px) {
@@ -560,6 +561,9 @@ dialog.editor.roomy { width: min(62rem, 100vw - 1.5rem) }
   .headline { font-size: 11.5px }
   .large .headline { font-size: 17px }
   .checklist { max-height: 75dvh }
+  /* There's no side column, so the pages scroll clear of the bar. */
+  .hand-bar { --most: 50dvh; inset-inline: 8px; flex-direction: row; width: auto }
+  html:has(.holding) { scroll-padding-bottom: 35dvh }
 }
 
 @media print {

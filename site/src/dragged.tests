@@ -48,14 +48,14 @@ test "a drag that's canceled, dropped outside or brought back changes nothing" {
   expect tab.is_disabled("Undo")
 }
 
-test "a drop anywhere on the bar changes nothing, though there are slots behind it" {
+test "a drop anywhere on the bar changes nothing, even with slots behind it" {
   set_time_limit(2m)
   tab = open_tab("/")
-  tab.resize(1366, 768)
+  tab.resize(each(1366, 390), 768)
   from = each(".slip:last-child", "#slot-1-1")
-  for x in [30.0, 200.0, 400.0, 620.0] {
+  for share in [0.05, 0.3, 0.6, 0.9] {
     lift_and_carry(tab, from, "#slot-0-0")
-    tab.point_at(css(".hand-bar"), x, 10.0)
+    tab.point_at(css(".hand-bar"), share * tab.bounding_box(css(".hand-bar")).width, 10.0)
     tab.pointer_up()
     expect is_untouched(tab) and tab.count(css(".hand-bar")) == 0
   }

@@ -1,4 +1,5 @@
 // Putting what has been picked up into a slot, and the bar that says what that would do.
+import page
 import ./desk
 import ./effects { Effects }
 import ./plan { Plan, Spot }
@@ -33,7 +34,14 @@ pub fn held_name(held: Held) -> Text {
 }
 
 pub view HandBar(held: Held) {
-  <div class="hand-bar">
+  var tallest = 0.0
+
+  // The bar never shrinks, or a click that was meant for it could land on a slot.
+  task keep_height {
+    await page.watch_rect(".hand-bar", box => @tallest = max(@tallest, box?.height else 0.0))
+  }
+
+  <div class="hand-bar" style.--tallest="{@tallest}px">
     <div>
       <p class="instruction" role="status">{instruction(held, session.aim)}</p>
       if session.aim is some(spot) { <Effects after={outcome(desk.plan, held, spot)}/> }

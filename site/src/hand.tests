@@ -217,28 +217,24 @@ test "wherever the mouse has been, Cancel stays put, and a press on the bar chan
   }
 }
 
-test "a slot is previewed and clicked, or tapped, even at the bar's edge" {
-  set_time_limit(2m)
+test "a tap just above the bar places the item, though its preview would reach that far" {
   tab = open_tab("/")
-  is_phone = each(false, true)
-  width = if is_phone { 390 } else { 1366 }
-  tab.resize(width, 800)
+  tab.resize(390, 800)
   hold_something(tab, false)
+  edge = tab.bounding_box(css(".hand-bar")).y
+  tab.scroll_by(css(".editions"), 0.0, tab.bounding_box(css("#slot-2-2")).y + 20.0 - edge)
+  tap_at(tab, (40.0, edge - 10.0))
+  expect tab.texts(css("#slot-2-2 .headline"))
+    == ["Lost ring found in a leek", "Mill flats approved"]
+}
 
-  // The window is sized so that the bar hides all but the top of the slot.
-  gap = tab.bounding_box(css(".hand-bar")).y - tab.bounding_box(css("#slot-1-2")).y
-  tab.resize(width, 810 - gap.to_int_clamped(-400, 400))
-  slot = tab.bounding_box(css("#slot-1-2"))
-  point = (middle_of(slot).0, slot.y + 6.0)
-  if is_phone {
-    tap_at(tab, point)
-  } else {
-    move_to(tab, point)
-    expect tab.count(css(".hand-bar .caution")) == 2
-    click_here(tab)
+test "on any screen but a phone's, the bar hides no slot" {
+  tab = open_tab("/")
+  hold_something(tab, true)
+  for width in [761, 1120, 1121, 1920] {
+    tab.resize(width, 720)
+    expect not tab.bounding_box(css(".hand-bar")).overlaps(tab.bounding_box(css("main")))
   }
-
-  expect tab.texts(css("#slot-1-2 .headline")) == ["Bin days change", "Mill flats approved"]
 }
 
 test "every slot can be brought clear of the bar, where it's previewed in full" {
@@ -259,8 +255,7 @@ test "every slot can be brought clear of the bar, where it's previewed in full" 
   }
 
   tab.scroll_by(css(".editions"), 0.0, 9000.0)
-  last = tab.bounding_box(css("#page-7"))
-  expect last.y + last.height < tab.bounding_box(css(".hand-bar")).y
+  expect not tab.bounding_box(css("#page-7")).overlaps(tab.bounding_box(css(".hand-bar")))
 }
 
 test "the second click of a double one doesn't choose the slot that has come under it" {

@@ -18,6 +18,15 @@ pub view SlotView(spot: Spot, slot: Slot, frame: Frame) {
   live groups = slot_groups(desk.plan, slot)
   live shown = @groups.filter(towns => towns.any(town => session.shown_towns.has(town)))
 
+  fn press(event: PointerEvent) {
+    if session.held is none {
+      dragged.begin(:slot(spot), event)
+    } else if event.touch {
+      // Otherwise a tap aims first, and the bar may grow over the slot and take the click.
+      event.prevent_default()
+    }
+  }
+
   <button
     id="slot-{spot.page}-{spot.slot}"
     data-page={spot.page}
@@ -31,7 +40,7 @@ pub view SlotView(spot: Spot, slot: Slot, frame: Frame) {
     style.grid-column="{frame.column} / span {frame.shape.columns}"
     style.grid-row="{frame.row} / span {frame.shape.rows}"
     on.click={hand.click_slot(spot)}
-    on.pointerdown={if session.held is none { dragged.begin(:slot(spot), event) }}
+    on.pointerdown={press(event)}
     // Tab scrolls slots under a resting mouse, which mustn't take the aim from the focused one.
     // This isn't pointermove, since the slot would then capture the pointer during a drag.
     on.mousemove={session.aim_at(spot)}
