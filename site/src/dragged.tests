@@ -1,4 +1,4 @@
-import test_tabs { BrowserTab, css, open_tab }
+import test_tabs { BrowserTab, css, open_blank_tab, open_tab, role, wait }
 import ./hand { is_untouched }
 
 with test_tabs
@@ -94,4 +94,27 @@ test "nor is a story that's undone between the press and the drag" {
   tab.point_at(css("#slot-4-1"), 20.0, 20.0)
   tab.pointer_up()
   expect tab.count(css("dialog, .hand-bar, .ghost-slip")) == 0 and tab.is_disabled("Undo")
+}
+
+fn touch_tab(width: Int, height: Int) -> BrowserTab {
+  tab = open_blank_tab()
+  tab.add_touch_screen()
+  tab.resize(width, height)
+  tab.visit("/")
+  tab
+}
+
+test "a slow tap on a phone picks up a waiting item, and the next tap places it" {
+  tab = touch_tab(390, 800)
+  tab.tap(role(:link, "Stories and ads"))
+  slip = tab.bounding_box("Place Dray's Garage")
+  tab.finger_down("Place Dray's Garage", 120.0 - slip.x, slip.height / 2.0)
+  wait(400ms)
+  tab.finger_up()
+  expect tab.texts(css(".hand-bar p")) == ["Choose a slot for “Dray's Garage”."]
+  expect is_untouched(tab)
+
+  tab.tap(css("#slot-6-3"))
+  expect tab.count(css(`#slot-6-3 .band.ad [aria-label="Colne and Dunmore"]`)) == 1
+  expect tab.texts(css(".summary dt + dd")) == ["46", "2 of 8", "2"]
 }
