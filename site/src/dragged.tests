@@ -1,5 +1,6 @@
+import random
 import test_tabs { BrowserTab, css, open_blank_tab, open_tab, role, wait }
-import ./hand { is_untouched }
+import ./hand { is_untouched, on_page }
 
 with test_tabs
 
@@ -117,4 +118,73 @@ test "a slow tap on a phone picks up a waiting item, and the next tap places it"
   tab.tap(css("#slot-6-3"))
   expect tab.count(css(`#slot-6-3 .band.ad [aria-label="Colne and Dunmore"]`)) == 1
   expect tab.texts(css(".summary dt + dd")) == ["46", "2 of 8", "2"]
+}
+
+// The finger keeps to the screen's coordinates, whatever scrolls under it.
+fn rest_finger(tab: BrowserTab, x: F64, y: F64, edit rng: random.Rng) {
+  (page_x, page_y) = on_page(tab, x, y)
+  tab.finger_down(css("html"), page_x, page_y)
+  wait(Duration.from_ms([100, 300, 400, 700, 1500][rng.below(5)]))
+  for _ in 0..rng.below(3) {
+    (near_x, near_y) = on_page(tab, x + rng.float() * 10.0 - 5.0, y + rng.float() * 10.0 - 5.0)
+    tab.finger_move(css("html"), near_x, near_y)
+  }
+
+  tab.finger_up()
+  wait(1s)
+}
+
+test "a finger that only rests or wobbles on a waiting item picks it up, on any screen" {
+  set_time_limit(3m)
+  (width, height) = each((390, 800), (700, 400), (900, 600), (1400, 800))
+  (tab, target) = (touch_tab(width, height), "Place Dray's Garage")
+  var rng = random.new(width)
+  for _ in 0..6 {
+    tab.focus(target)
+    slip = tab.bounding_box(target)
+    rest_finger(tab, slip.x + 10.0 + rng.float() * (slip.width - 20.0), slip.y + 15.0, edit rng)
+    expect tab.texts(css(".hand-bar p")) == ["Choose a slot for “Dray's Garage”."]
+    expect is_untouched(tab)
+    tab.tap("Cancel")
+  }
+}
+
+test "nor does one that rests at a slot's edge swap it with its neighbor" {
+  set_time_limit(3m)
+  tab = touch_tab(each(390, 1400), 800)
+  var rng = random.new(1)
+  for _ in 0..8 {
+    target = css("#slot-{rng.below(8)}-{rng.below(4)}")
+    tab.focus(target)
+    slot = tab.bounding_box(target)
+    rest_finger(tab, slot.x + slot.width - 1.0, slot.y + slot.height - 1.0, edit rng)
+    expect is_untouched(tab)
+    tab.press("escape")
+  }
+}
+
+test "a mouse that slips as it clicks a waiting item only picks it up" {
+  tab = open_tab("/")
+  tab.resize(390, 800)
+  tab.click(role(:link, "Stories and ads"))
+  slip = tab.bounding_box("Place Dray's Garage")
+  tab.point_at("Place Dray's Garage", 100.0, 15.0)
+  tab.pointer_down()
+  (x, y) = on_page(tab, slip.x + 108.0, slip.y + 15.0)
+  tab.point_at(css("html"), x, y)
+  tab.pointer_up()
+  expect tab.count(css(".hand-bar")) == 1 and is_untouched(tab)
+}
+
+test "a finger drags a waiting item to a slot, and one slot to another" {
+  set_time_limit(2m)
+  tab = touch_tab(each(390, 1400), 800)
+  for (from, to) in [(".slip:last-child", "#slot-1-0"), ("#slot-1-0", "#slot-0-1")] {
+    tab.finger_down(css(from), 20.0, 20.0)
+    wait(400ms)
+    tab.finger_move(css(to), 30.0, 60.0)
+    expect tab.count(css("{to}.aimed")) == 1
+    tab.finger_up()
+    expect tab.has_text(css(to), "Dray's Garage") and tab.count(css("dialog, .hand-bar")) == 0
+  }
 }
