@@ -101,6 +101,8 @@ Mistakes are flagged and not refused, since a plan is unfinished for most of its
   shows the preview, and no click, tap or drop on it changes the plan. It never shrinks, and Cancel
   stays at its foot. It lies over a side column, except on a phone. There a longer preview can make
   it grow over the slot that you're pointing at, which you then scroll clear.
+- **A press isn't a drag until it has moved more than 16 pixels,** however long it lasts. Short of
+  that, it leaves a waiting item picked up, and swaps no slot.
 - **A badly named file is refused** with the reason, even one that was saved here. That's one with a
   blank or repeated name, a blank section, or a story or an ad for no town. If the browser already
   holds such a plan, it's kept, with a warning until it's mended in the dialogs.
@@ -220,14 +222,15 @@ Mistakes are flagged and not refused, since a plan is unfinished for most of its
 - That what's picked up is still in the plan, and that the focused slot is in view and is the one
   that's previewed.
 - That the bar takes every press and drop on it, keeps Cancel still, and lets each slot be reached.
+  That a press which only rests or wobbles places nothing.
 - That a change outlasts a killed browser, which test/killed_browser.py tries.
-- All else that's drawn, and the dialogs, dragging by mouse, keys, Undo, saving and a second tab.
+- All else that's drawn, and the dialogs, dragging, keys, Undo, saving and a second tab.
   The tests go up to 48 pages, where Gather all took about 0.6 seconds. At 96 it took 3.
   Importing 400 ads into 96 pages, and placing them, took under half a second a step, and a sheet of
   2,000 rows under 2.
 
-Printing and dragging by touch have each been tried once, in headless Chromium, and have no test.
-Screen readers haven't been tried.
+Printing has been tried in headless Chromium, and has no test. Touch is only emulated there, and no
+real phone or screen reader has been tried.
 
 **Other things that you'd notice:**
 

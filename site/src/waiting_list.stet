@@ -39,6 +39,8 @@ view Slip(piece: Piece) {
     aria-label="Place {@name}"
     aria-pressed={@is_held}
     on.pointerdown={dragged.begin(:piece(piece), event)}
+    // A slow tap would otherwise end in a click on whatever has come under the finger.
+    on.touchend={if dragged.has_lifted { event.prevent_default() }}
     on.click={if @is_held { session.let_go() } else { session.pick_up(:piece(piece)) }}
   >
     <Icon name={icons.grip_vertical}/>
