@@ -278,3 +278,47 @@ test "a long sheet's last row is drawn once the preview is scrolled to it" {
   wait(1s)
   expect tab.is_visible("Shop 150")
 }
+
+test "a curly apostrophe or a zero-width space doesn't make a second ad" {
+  set_time_limit(2m)
+  tab = open_tab("/")
+  choose_sheet(tab, "Advertiser,Towns,Size\nPike’s Bakery,Ashby,box")
+  expect tab.count(css("#added")) == 0 and tab.count(css("#left-out label")) == 9
+  expect tab.texts(css("#changed td")) == [
+    "Pike's Bakery",
+    "Ashby · no size · no section · no color",
+    "Ashby · box · no section · no color",
+  ]
+  tab.click("Import")
+  expect saved_in(tab).pages == sample_plan().pages and figures(tab) == ["46", "2 of 8", "3"]
+  expect tab.texts(css("#slot-2-3 .ad .headline")) == ["Pike's Bakery"]
+
+  choose_sheet(tab, "Advertiser,Towns,Size\nPike's Bakery\u{200b},Ashby,box")
+  expect tab.is_visible("This sheet has nothing to add or change.")
+  tab.click("Cancel")
+
+  tab.click("New item")
+  for name in ["Pike’s Bakery", "Pike's Bakery\u{200b}", "\u{200b}"] {
+    tab.type("Headline", name)
+    expect tab.is_disabled("Add")
+    expect tab.is_visible("Another item already has that name.") == (name != "\u{200b}")
+  }
+}
+
+test "nor does it part an advertiser's rows, or make another section" {
+  tab = open_tab("/")
+  start = "Advertiser,Towns,Section\nDray’s Garage,Colne,What’s on\nDray's Garage"
+  choose_sheet(tab, "{start},Colne,What's on")
+  expect tab.texts(css("#bad-rows li")) == ["Row 3: This advertiser already has Colne in row 2."]
+  tab.click("Close")
+
+  choose_sheet(tab, "{start},Dunmore,What's on")
+  expect tab.count(css("#added")) == 0
+  expect tab.texts(css("#changed td")) == [
+    "Dray's Garage",
+    "Colne and Dunmore · no size · no section · no color",
+    "Colne and Dunmore · no size · What’s on · no color",
+  ]
+  tab.click("Import")
+  expect figures(tab) == ["46", "2 of 8", "3"]
+}
