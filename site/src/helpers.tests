@@ -1,4 +1,5 @@
 // Small plans for the tests of the rules.
+import random
 import ./items { Item, Kind, Piece, Part, PartCount }
 import ./layouts { Shape }
 import ./plan { Plan, Spot }
@@ -54,4 +55,30 @@ pub fn large_plan(page_count: Size) -> Plan {
   }
 
   plan
+}
+
+pub const invisibles: List<Text> = ["\u{200b}", "\u{2060}", "\u{feff}", "\u{ad}"]
+
+// The same name, with any kind of quote for each of its own, and invisible characters anywhere.
+pub fn respelled(name: Str, edit rng: random.Rng) -> Text {
+  var spelling = any_invisibles(edit rng)
+  for char in name.chars {
+    choices: List<Text> = match char {
+      '\'' => ["'", "‘", "’"]
+      '"' => [`"`, "“", "”"]
+      ' ' => [" ", " {any_invisibles(edit rng)} "]
+      else => ["{char}"]
+    }
+
+    spelling.add(choices[rng.below(choices.size)] + any_invisibles(edit rng))
+  }
+
+  spelling
+}
+
+fn any_invisibles(edit rng: random.Rng) -> Text {
+  var run = ""
+  while rng.below(3) == 0 { run.add(invisibles[rng.below(invisibles.size)]) }
+
+  run
 }

@@ -1,5 +1,7 @@
+import csv
+import random
 import ./bookings { check_sheet }
-import ./helpers { add, at, blank_plan, put }
+import ./helpers { add, at, blank_plan, put, respelled }
 import ./layouts { Shape }
 import ./model { Placement, TownBits, confined, editions, plan_of }
 import ./names { objection_to_plan }
@@ -40,6 +42,36 @@ test "another spelling, or another order of towns, is no change" {
   plan = plan_with(kiln)
   bookings = bookings_in(plan, "Advertiser,Towns,Section\nkiln,a;b,ARTS")
   expect ads_changed(plan, bookings) == [] and with_bookings(plan, bookings, []) == plan
+}
+
+test "however a sheet's cells are respelled, an advertiser has one ad" (seed: u32) {
+  var rng = random.new(seed)
+  old_ad = Item { ..kiln, title: respelled(`Pike's "Best"`, edit rng), section: "What's on" }
+  var plan = plan_with(old_ad)
+  plan.town_names[1] = respelled("St John's", edit rng)
+  var writer = csv.Writer.for_programs(',')
+  rows: List<List<Text>> = [
+    ["Advertiser", "Towns", "Size", "Section", "Color"],
+    [`Pike's "Best"`, "A", "box", "What's on", "yes"],
+    ["Dray's Garage", "All", "", " ", ""],
+    ["", " ", "", "", ""],
+    [`Pike's "Best"`, "St John's; ", "", "What's on", ""],
+    ["O'Dell", "C", "full page", "", "no"],
+    ["O'Dell", "St John's", "full page", "", ""],
+  ]
+  for row in rows { writer.write_row(row.map(cell => respelled(cell, edit rng))) }
+
+  after = with_bookings(plan, bookings_in(plan, writer.take_text()), [])
+  expect after.items.get(1) == old_ad and objection_to_plan(after) is none
+  expect after.items.values()[1..].map(ad => (ad.towns, ad.size, ad.section))
+    == [(editions, none, none), ([1, 2], Shape.full, none)]
+  expect ads_added(after, bookings_in(after, "Advertiser,Towns\nDray's Garage,A\nO'Dell,A")) == []
+}
+
+test "a new ad keeps its quotes and its invisible characters" {
+  name = "Pi\u{feff}ke’s “Bak\u{ad}ery”"
+  plan = blank_plan(0)
+  expect ads_added(plan, bookings_in(plan, "Advertiser,Towns\n{name},A"))[0].title == name
 }
 
 test "a new ad comes last, and doesn't take the slots of one that's deleted" {

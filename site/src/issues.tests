@@ -111,9 +111,10 @@ test "a plan that the browser already has is kept, with a warning until its name
   expect tab.count(css("#misnamed")) == 0
 }
 
-test "towns that differ only in spacing are refused in a file, and kept with a warning if stored" {
+test "towns with one name are refused in a file, and kept with a warning if stored" {
   var plan = blank_plan(1)
-  plan.town_names = ["Long Ash", "Long  Ash", "C", "D", "E"]
+  twin = each("St  John's", "St John’s", "St Jo\u{200b}hn's")
+  plan.town_names = ["St John's", twin, "C", "D", "E"]
   tab = open_tab("/")
   open_text(tab, write_copy(plan))
   expect tab.is_visible(

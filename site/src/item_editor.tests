@@ -147,3 +147,15 @@ test "only an ad has a size, a filler has no section, and either can be taken aw
   tab.click("Save")
   expect tab.texts(marks) == expected
 }
+
+test "an item is found however its quotes are typed, and whatever is invisible in either name" {
+  tab = open_tab("/")
+  tab.click("New item")
+  tab.type("Headline", "May\u{2060}or's ball")
+  tab.click("Add")
+  tab.type("Find an item", "mayor’s\u{200b}")
+  expect tab.count(css(".item-title")) == 1
+  tab.click(css("#slot-1-2"))
+  tab.type("Put in this slot", "mayor’s\u{200b}")
+  expect tab.count(css(".option-name")) == 1
+}

@@ -1,7 +1,7 @@
 // A slow, plain reading of the brief, for the tests to compare the page with. It looks only at a
 // plan's fields, and shares no code with the rules.
 import random
-import ./helpers { add, at, blank_plan, confine, put, sell_in_color }
+import ./helpers { add, at, blank_plan, confine, invisibles, put, sell_in_color }
 import ./items { Item, Part, Piece }
 import ./plan { Plan }
 import ./towns { Town }
@@ -72,14 +72,21 @@ pub fn confined(take plan: Plan) -> Plan {
   plan.exchange(at(3, 0), at(3, 4), editions)
   confine(edit plan, 1, section: "NEWS")
   confine(edit plan, 2, section: "color")
-  confine(edit plan, 3, size: :box, section: "News")
+  confine(edit plan, 3, size: :box, section: "Ne\u{ad}ws")
   confine(edit plan, 4, size: :box)
   plan
 }
 
 pub fn is_in_section(plan: Plan, page_number: Int, item: Item) -> Bool {
   section = item.section else return true
-  plan.pages[page_number - 1].section.lower_ascii() == section.lower_ascii()
+  as_read(plan.pages[page_number - 1].section) == as_read(section)
+}
+
+fn as_read(name: Str) -> Text {
+  var text = name.replace("‘", "'").replace("’", "'").replace("“", `"`).replace("”", `"`)
+  for invisible in invisibles { text = text.replace(invisible, "") }
+
+  text.lower_ascii()
 }
 
 // The page numbers, from 1, of each slot in which an edition prints a part.

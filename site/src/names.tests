@@ -1,4 +1,5 @@
-import ./helpers { add, blank_plan, large_plan }
+import random
+import ./helpers { add, blank_plan, invisibles, large_plan, respelled }
 import ./sample { sample_plan }
 import ./wording { town_marks }
 
@@ -50,8 +51,33 @@ test "any run of white space counts as one space, wherever names are compared" (
   expect town_marks([one, "{other}D", "C", "D", "E"]) == ["1", "2", "C", "D", "E"]
 }
 
+test "quotes of either kind, and invisible characters, never make a name different" (seed: u32) {
+  var rng = random.new(seed)
+  name = "O'Dell's \"Cafe\u{301}\""
+  (one, other) = (respelled(name, edit rng), respelled(name, edit rng))
+  expect is_same_name(one, `o'dell's "café"`)
+  expect objection_to_paper("Post", [one, "B", "C", "D", other]) == Objection.same_towns
+
+  plan = with_item(blank_plan(0), none, Item { kind: :ad, title: one, towns: [0] })
+  twin = Item { kind: :ad, title: other, towns: [0] }
+  expect objection_to_item(plan, none, twin) == Objection.same_items(other)
+  expect objection_to_plan(with_item(plan, none, twin)) == Objection.same_items(other)
+
+  // Nor do they tell badges apart, or leave one blank.
+  expect town_marks([one, "{other}s", respelled("Cam", edit rng), "D", "E"])
+    == ["1", "2", "C", "D", "E"]
+}
+
+test "other look-alikes are different names, and an invisible character isn't a space" {
+  for other in ["Pikeʼs", "Pike`s", "Pike′s", "Pike‚s", `Pike"s`, "Pikes", "Pi\u{200d}ke's"] {
+    expect not is_same_name("Pike's", other)
+  }
+
+  for invisible in invisibles { expect not is_same_name("Oak{invisible}Vets", "Oak Vets") }
+}
+
 test "a name can't be blank" {
-  for blank in ["", " ", "\u{a0}\u{feff}"] {
+  for blank in invisibles + ["", " ", "\u{a0}\u{feff}", invisibles.join(" ")] {
     expect objection_to_paper(blank, ["A", "B", "C", "D", "E"]) == Objection.untitled_paper
     expect objection_to_paper("Post", ["A", "B", blank, "D", "E"]) == Objection.unnamed_town
     expect objection_with(Item { kind: :filler, title: blank, towns: [1] })

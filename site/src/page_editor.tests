@@ -1,4 +1,5 @@
 import test_tabs { BrowserTab, css, open_tab }
+import ./helpers { invisibles }
 
 with test_tabs
 
@@ -21,8 +22,11 @@ test "a page goes to black only, but can't lose its name" {
   expect tab.is_disabled("Save")
   tab.click("In color, which takes four plates for each version")
   expect tab.texts(css(".effects p")) == ["Plates go from 46 to 37."]
-  tab.type("Section", " ")
-  expect tab.is_disabled("Save")
+  for blank in invisibles + [" "] {
+    tab.type("Section", blank)
+    expect tab.is_disabled("Save")
+  }
+
   tab.type("Section", "Leisure")
   tab.click("Save")
   expect tab.texts(css("#page-6 :is(h3, .plate-count)")) == ["7 Leisure", "3 plates"]
