@@ -11,14 +11,6 @@ It's written in Stet, whose pages are experimental. It has only been tried in Ch
     sh .ci/run          # proves the claims and runs the tests
     stet release        # writes the site to site/dist
 
-## A question for the owner
-
-**What should happen when an advertiser's later row gives another size, section or color than its
-first?** The ad takes those from its first row, so the later row's would be lost: a booking in color
-could run in black with no flag. An import has to take the whole sheet or none of it, so for now that
-row is bad, as it was when any repeated name was. That includes a detail that's filled in only on a
-later row. The other choice is to let the first row win, and to warn in the preview.
-
 ## Using it
 
 - **Add** stories and ads with New. Say which towns each is for, any section that it must run in,
@@ -48,6 +40,10 @@ Mistakes are flagged and not refused, since a plan is unfinished for most of its
 - **A masthead makes no page local.** Only slots count. To have it count, give each town an item of
   its own on that page.
 - **A plate is one ink of one version of one page:** four in color, and one in black.
+- **Names, towns and sections are compared by one rule.** Case and outer spaces don't count, but
+  accents do. The quotes ‘ and ’ count as ', and “ and ” as ". U+200B, U+2060, U+FEFF and U+00AD are
+  ignored, and then any run of white space is one space, including tabs and no-break spaces. A name
+  with nothing else in it is blank. Names keep their spelling.
 - **An ad that's sold in color** is flagged in each edition that it was sold for where it runs on a
   black page, even if it's also on a color one. No suggestion, nor Gather all, takes it out of color
   in any edition, even if it's already flagged. Any other ad may be moved to black, with a warning.
@@ -73,14 +69,15 @@ Mistakes are flagged and not refused, since a plan is unfinished for most of its
   columns, in any order, and is row 1. Blank rows are skipped, but counted. Other columns are
   ignored, as are cells with no heading, and a short row ends in blank cells. Towns is "All", or
   names between semicolons. Size is large, column, box, strip or full page, and Color is yes or no.
-  Case and spacing count as they do in names, and a new name is stored with single spaces.
+  Cells are compared as names are, and a new name is stored with single spaces.
 - **A sheet is refused** if it's unreadable, lacks Advertiser or Towns, has one of its five columns
   twice, or has bad rows, which are listed with every reason. A row is bad if its name is blank or
   is a story's or a filler's, if it has no town, or if a town, size or color is unknown.
 - **An advertiser's later row is also bad** if it has a town that an earlier one had, even a bad
   one, since that may be a second ad. "All" counts as all five, and the reason names each town and
   the first row that had it. It's bad too if it fills in a size, section or color that isn't the
-  first row's. A size or color that's unknown, in either row, isn't compared.
+  first row's, even where that row's cell is blank. A size or color that's unknown, in either row,
+  isn't compared.
 - **Place all ads fills only empty, unpinned space, and never raises a flag.** It takes the waiting
   ads one at a time: those with a section first, within each group those sold in color first, and
   otherwise in the order that they were added. Each takes one slot for all the towns that lack it,
@@ -105,7 +102,8 @@ Mistakes are flagged and not refused, since a plan is unfinished for most of its
   that, it leaves a waiting item picked up, and swaps no slot.
 - **A badly named file is refused** with the reason, even one that was saved here. That's one with a
   blank or repeated name, a blank section, or a story or an ad for no town. If the browser already
-  holds such a plan, it's kept, with a warning until it's mended in the dialogs.
+  holds such a plan, it's kept, with a warning until it's mended in the dialogs. That includes an
+  older plan whose names differ only in their quotes or invisible characters.
 - **An unreadable stored plan gets no download.** The sample opens, with a warning. The text stays
   in the browser's storage after the next change.
 - **The search may miss a saving.** It's greedy, so it may miss the cheapest plan. Where stories are
@@ -193,8 +191,7 @@ Mistakes are flagged and not refused, since a plan is unfinished for most of its
 - Those about sheets and imports start from the cells as they were read. Reading the file, and a
   cell as towns, a size or a color, is only tested. A cell with no heading, or an unknown one such
   as "Colour", is ignored with no warning.
-- Whether two names or sections are the same, or one is blank, is only tested. Names that only look
-  alike, as with a straight and a curly apostrophe, are two items, and aren't flagged as a repeat.
+- Whether two names or sections are the same, or one is blank, is only tested.
 - It isn't proved that the search finds any suggestion, or that Gather all finishes.
 - A suggestion can move a repeat, or a story that's already out of order, anywhere that raises no
   new flag. It can also use up the only empty slot that suits a waiting ad or story.
@@ -235,8 +232,7 @@ real phone or screen reader has been tried.
 **Other things that you'd notice:**
 
 - There are always five towns. No two towns, and no two items, can be given the same name, in a
-  dialog or by a file. Case and outer spaces don't make a name different, but accents do. Any run of
-  white space counts as one space, including tabs and no-break spaces.
+  dialog or by a file.
 - A story has up to three parts. Making it shorter takes its last part off the pages.
 - A filler may run in any edition or none, and is only flagged if it's repeated.
 - Anything can be put in any slot by hand. The wrong size or section is flagged, and not refused.

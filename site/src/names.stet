@@ -37,7 +37,11 @@ pub spec fn is_well_named(plan: Plan) -> Bool {
     and every id, item in plan.items { is_title_free(plan, id, item.title) }
 }
 
-spec fn is_name(name: Str) -> Bool { not unicode.trim(name).is_empty() }
+spec fn is_name(name: Str) -> Bool {
+  name.chars.any(
+    char => not char.is_space() and char is not '\u{200b}' | '\u{2060}' | '\u{feff}' | '\u{ad}'
+  )
+}
 
 spec fn is_paper_named(title: Str, towns: [Text]) -> Bool {
   is_name(title) and (every name in towns { is_name(name) }) and are_different(towns)
@@ -138,12 +142,39 @@ fn what_it_lacks(item: Item) -> Objection? {
   if is_blank(item.title) { :unnamed_item } else { none }
 }
 
-pub fn is_blank(name: Str) -> Bool { unicode.trim(name).is_empty() }
+pub fn is_blank(name: Str) -> Bool {
+  name.chars.all(char => char.is_space() or is_invisible(char))
+}
+
+fn is_invisible(char: Char) -> Bool { char is '\u{200b}' | '\u{2060}' | '\u{feff}' | '\u{ad}' }
 
 pub fn is_same_name(a: Str, b: Str) -> Bool { name_key(a) == name_key(b) }
 
 // Names are the same if their keys are.
-pub fn name_key(name: Str) -> Text { unicode.name_key(single_spaced(name)) }
+pub fn name_key(name: Str) -> Text { unicode.name_key(as_read(name)) }
 
-// A name as it reads, where any run of white space is one space, and there's none at either end.
-pub fn single_spaced(name: Str) -> Text { unicode.words(name).join(" ") }
+// A name with straight quotes, nothing invisible, and one space between its words.
+pub fn as_read(name: Str) -> Text {
+  if name.bytes.is_ascii() { return unicode.words(name).join(" ") }
+  var plain = ""
+  for char in name.chars {
+    match char {
+      '‘' | '’' => plain.push('\'')
+      '“' | '”' => plain.push('"')
+      else => if not is_invisible(char) { plain.push_char(char) }
+    }
+  }
+
+  unicode.words(plain).join(" ")
+}
+
+// A name as it's spelled, but with one space between its words. This can't use unicode.words, which
+// would also part a word at U+FEFF, and so make it another name.
+pub fn single_spaced(name: Str) -> Text {
+  var spaced = ""
+  for char in name.chars {
+    spaced.push_char(if char.is_space() { ' ' } else { char })
+  }
+
+  spaced.split(' ').list().filter(word => not is_blank(word)).map(unicode.trim).join(" ")
+}

@@ -6,6 +6,7 @@ import ./controls { Editor }
 import ./desk
 import ./effects { Effects }
 import ./layouts { Layout }
+import ./names { is_blank }
 import ./pages { Page }
 import ./plan { Plan }
 import ./session
@@ -48,7 +49,7 @@ view PageForm(index: Size, first: Page) {
   var is_color = first.is_color
 
   live after = set_up(desk.plan, index, unicode.trim(@section), @layout, @is_color)
-  live can_save = @after != desk.plan and not unicode.trim(@section).is_empty()
+  live can_save = @after != desk.plan and not is_blank(@section)
   live coming_off = first.pieces_lost_in(first.laid_out(@layout))
 
   fn save() {
