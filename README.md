@@ -130,8 +130,8 @@ Mistakes are flagged and not refused, since a plan is unfinished for most of its
 - **An import** gives each ad on the sheet its booked details. A new ad is spelled as on its first
   row. One that's already in the plan keeps its spelling, and any detail that has no column. Only
   the ticked ads that the sheet leaves out are deleted, no other item changes, and nothing moves.
-  Nothing is added that isn't on the sheet, and importing it again changes nothing. Adding each new
-  ad just once, and in the sheet's order, is only tested.
+  Nothing is added that isn't on the sheet, no new ad has another item's name, and importing it
+  again changes nothing. Adding new ads in the sheet's order is only tested.
 - **Place all ads** fills only the empty, unpinned space that it lists, and raises no flag. Each
   waiting ad gets one slot for just the towns that lack it, unless it has no size, or no right slot
   is free in all of those towns. Which ad goes first, and which right slot it takes, are only

@@ -25,6 +25,9 @@ pub fn with_bookings(plan: Plan, bookings: Bookings, ticked: [Int]) -> Plan {
   claim every key, _ in bookings.ads { is_taken(result, key) }
   claim every _, item in result.items { is_up_to_date(item, bookings) }
 
+  // No advertiser gets a second ad.
+  claim adds_no_twin(plan, result)
+
   revised = with_revisions(plan, bookings)
 
   // Deleting comes last, so that no new ad gets the id of one that has just gone.
@@ -40,6 +43,8 @@ pub fn with_bookings(plan: Plan, bookings: Bookings, ticked: [Int]) -> Plan {
     if is_taken(plan, key) { is_taken(after, key) }
   }
 
+  prove adds_no_twin(plan, enlarged)
+  prove every id, item in after.items { enlarged.items.get(id) == item }
   prove every id, item in enlarged.items { plan.items.has(id) or after.items.get(id) == item }
   prove every key, ad in bookings.ads {
     is_taken(plan, key) or any _, item in after.items { item == ad }
@@ -108,6 +113,21 @@ spec fn is_taken(plan: Plan, key: Str) -> Bool {
   any _, item in plan.items { name_key(item.title) == key }
 }
 
+// Whether each new item has a name that no other item has.
+spec fn adds_no_twin(before: Plan, after: Plan) -> Bool {
+  every id, item in after.items {
+    before.items.has(id) or every other_id, other in after.items {
+      other_id == id or name_key(other.title) != name_key(item.title)
+    }
+  }
+}
+
+spec fn are_named_apart(ads: [Item]) -> Bool {
+  every later in 0..ads.size {
+    every earlier in 0..later { name_key(ads[earlier].title) != name_key(ads[later].title) }
+  }
+}
+
 spec fn is_new(ad: Item, plan: Plan, bookings: Bookings) -> Bool {
   bookings.ads.get(name_key(ad.title)) == ad and not is_taken(plan, name_key(ad.title))
 }
@@ -141,6 +161,7 @@ fn with_revisions(plan: Plan, bookings: Bookings) -> Plan {
 }
 
 fn with_added(plan: Plan, ads: [Item]) -> Plan {
+  proved require are_named_apart(ads) and every ad in ads { not is_taken(plan, name_key(ad.title)) }
   claim result.has_names_of(plan) and result.pages == plan.pages
   claim every id, item in plan.items { result.items.get(id) == item }
   claim every id, item in result.items { plan.items.has(id) or ads.has(item) }
@@ -148,8 +169,16 @@ fn with_added(plan: Plan, ads: [Item]) -> Plan {
     any id, item in result.items { item == ad and not plan.items.has(id) }
   }
 
+  claim adds_no_twin(plan, result)
+
   var after = plan
-  for ad in ads { after.add_item(ad) }
+  for index, ad in ads {
+    invariant adds_no_twin(plan, after)
+    invariant every later in index..ads.size { not is_taken(after, name_key(ads[later].title)) }
+
+    prove not is_taken(after, name_key(ad.title))
+    after.add_item(ad)
+  }
 
   after
 }
@@ -176,6 +205,7 @@ fn without(plan: Plan, ids: [Int]) -> Plan {
 pub fn ads_added(plan: Plan, bookings: Bookings) -> List<Item> {
   claim every ad in result { is_new(ad, plan, bookings) }
   claim every key, ad in bookings.ads { is_taken(plan, key) or result.has(ad) }
+  claim are_named_apart(result)
 
   var taken = Set<Text>()
   for _, item in plan.items {
