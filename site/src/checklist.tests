@@ -15,3 +15,34 @@ test "the checklist follows each item through each edition" {
   expect routes(tab, "Mill flats") == "– | – | 4 → ? (flagged) | – | –"
   expect routes(tab, "Fun run") == "– | – | – | – | 7, 8 (flagged)"
 }
+
+// Whether each route lies within its cell, with nothing cut from it or from the cell.
+fn are_routes_whole(tab: BrowserTab) -> Bool {
+  cells = tab.bounding_boxes(css("td:has(.route)"))
+  for index, route in tab.bounding_boxes(css(".route")) {
+    cell = cells[index]
+    if route.x < cell.x or route.x + route.width > cell.x + cell.width { return false }
+    if route.y < cell.y or route.y + route.height > cell.y + cell.height { return false }
+  }
+
+  not tab.overflows_horizontally(css("td:has(.route), .route"))
+}
+
+test "a three-part story shows the page that it ends on, on any screen and in print" {
+  set_time_limit(2m)
+  (tab, title) = (open_tab("/"), "Valley line to reopen after 58 years")
+  tab.click("Edit {title}")
+  tab.type("Length", "Continued twice")
+  tab.click("Save")
+  tab.click("Place {title} (ending)")
+  tab.click(css("#slot-7-1"))
+  tab.click("Checklist")
+  expect routes(tab, title) == List.filled(5, "1 → 6 → 8").join(" | ")
+  tab.resize(1920, 1080)
+  expect are_routes_whole(tab)
+  tab.resize(390, 800)
+  expect are_routes_whole(tab)
+  tab.resize(718, 1000)
+  tab.set_printing(true)
+  expect are_routes_whole(tab)
+}
