@@ -1,4 +1,7 @@
+import json
+import random
 import test_tabs { BrowserTab, css, open_tab }
+import ./helpers { add, at, blank_plan, put }
 
 with test_tabs
 
@@ -45,4 +48,43 @@ test "a three-part story shows the page that it ends on, on any screen and in pr
   tab.resize(718, 1000)
   tab.set_printing(true)
   expect are_routes_whole(tab)
+}
+
+// The first story is right, and the others' parts are missing, repeated or out of order.
+fn plan_with_long_routes() -> Plan {
+  var plan = blank_plan(36), rng = random.new(1)
+  plan.town_names[0] = "Ashby-under-the-Water-Meadows and Little Wend"
+  right = add(edit plan, :story, all_towns, parts: 3)
+  for part in 0..3 {
+    put(edit plan, at(12 * part + 11, 4), all_towns, right, part: part)
+  }
+
+  for repeats in 0..4 {
+    story = add(edit plan, :story, all_towns, parts: 3)
+    for _ in 0..1 + repeats * 10 {
+      put(edit plan, at(rng.below(36), repeats), [rng.below(5)], story, part: rng.below(3))
+    }
+  }
+
+  plan
+}
+
+test "every page number is shown, flagged or not, at any width and in print" {
+  set_time_limit(2m)
+  tab = open_tab("/")
+  tab.store(:unsent, "plan", json.encode(plan_with_long_routes()))
+  tab.click("Checklist")
+  expect tab.count(css(".route", text: "12 → 24 → 36")) == 5
+  for is_printing in [false, true] {
+    tab.set_printing(is_printing)
+    for width in [320, 390, 600, 718, 761, 1121, 1920] {
+      tab.resize(width, 2000)
+      expect tab.count(css(".route")) == 25 and are_routes_whole(tab)
+
+      // Paper can't be scrolled sideways.
+      if is_printing {
+        expect not tab.overflows_horizontally(css("html, .checklist"))
+      }
+    }
+  }
 }
