@@ -220,14 +220,15 @@ Mistakes are flagged and not refused, since a plan is unfinished for most of its
   that's previewed.
 - That the bar takes every press and drop on it, keeps Cancel still, and lets each slot be reached.
   That a press which only rests or wobbles places nothing.
+- That Checklist cuts off no page number, on a screen or with the styles for print.
 - That a change outlasts a killed browser, which test/killed_browser.py tries.
 - All else that's drawn, and the dialogs, dragging, keys, Undo, saving and a second tab.
   The tests go up to 48 pages, where Gather all took about 0.6 seconds. At 96 it took 3.
   Importing 400 ads into 96 pages, and placing them, took under half a second a step, and a sheet of
   2,000 rows under 2.
 
-Printing has been tried in headless Chromium, and has no test. Touch is only emulated there, and no
-real phone or screen reader has been tried.
+Printing and touch have only been tried in headless Chromium, with no real printer or phone. Screen
+readers haven't been tried.
 
 **Other things that you'd notice:**
 

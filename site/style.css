@@ -455,6 +455,9 @@ button.slot:hover { outline: 1.5px solid var(--input) }
 .listing :is(th, td):last-child { padding-right: 12px }
 .table-intro { margin-block: 12px }
 .checklist { max-height: calc(100dvh - 340px); min-height: 16rem }
+/* A route wraps between its page numbers, and never within one. */
+.route { overflow-wrap: normal }
+.route.badge { height: auto; margin-inline: -4px 0; padding-inline: 4px; white-space: normal }
 .table-intro p { margin: 0 }
 .table-intro + .alert { margin-bottom: 12px }
 .plates-cell { display: inline-flex; align-items: center; gap: 8px }
@@ -571,6 +574,7 @@ dialog.editor.roomy { width: min(62rem, 100vw - 1.5rem) }
   .app { display: block; height: auto; print-color-adjust: exact }
   .app > main { overflow: visible }
   .checklist { max-height: none }
+  .checklist td:has(.route) { min-width: 0 }
   .app > aside, .tools, [role="tablist"], .hint, .pages-intro, .table-intro button, .pages > li > button, .page > header button {
     display: none;
   }

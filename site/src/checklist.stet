@@ -20,7 +20,13 @@ pub view Checklist() {
     column("kind", "Kind", filter: true, width: 116),
   ]
     + all_towns.map(
-      town => column("{town}", desk.plan.town_names[town], width: 84, has_data: false)
+      town => column(
+        "{town}",
+        desk.plan.town_names[town],
+        width: 84,
+        cell_class: "wrap",
+        has_data: false,
+      )
     )
   live table =
     data_table.table(@rows, row => "{row.id}", @columns, default_sort: "kind", is_paged: false)
