@@ -109,6 +109,21 @@ Mistakes are flagged and not refused, since a plan is unfinished for most of its
 - **The search may miss a saving.** It's greedy, so it may miss the cheapest plan. Where stories are
   continued it can also miss a single swap that saves plates, most often while they're flagged.
 
+## Its limits
+
+- **Other look-alikes are different names,** such as ʼ or ′ for an apostrophe, a dash for a hyphen,
+  or a Cyrillic letter for a Latin one. They make two items, and aren't flagged as a repeat.
+  Checklist's search box is the data table's own, and doesn't skip every invisible character.
+- **An import ignores some cells with no warning:** those with no heading, or an unknown one such as
+  "Colour".
+- **A suggestion can use up the only empty slot** that suits a waiting ad or story, with no warning.
+- **A preview doesn't show a fault that gets worse,** such as a third run of a repeated story.
+- **Older releases lose work with no warning.** One from before ads could be sold in color loses
+  those marks if it saves the plan, and one from before sizes and sections loses those. A plan from
+  a release that used the browser's ordinary storage still opens. But once this release has saved,
+  neither sees the other's changes, so close its tabs, and save a copy before going back to it.
+- **An empty issue has no pins,** though it keeps the pages.
+
 ## What's proved and what's tested
 
 **Proved, for every plan:**
@@ -140,9 +155,8 @@ Mistakes are flagged and not refused, since a plan is unfinished for most of its
   meant to, and not at all if it isn't, and a continued part has its next part on a later page of
   that edition.
 - **The list of flags** has each fault of each edition, of the right kind, and none that isn't
-  there. A change's preview has just the faults that are new to an edition, so it doesn't show one
-  that gets worse, such as a third run of a repeated story. The notes on empty space have just the
-  towns with an empty slot on that page.
+  there. A change's preview has just the faults that are new to an edition. The notes on empty space
+  have just the towns with an empty slot on that page.
 - **Plates.** The plate list has exactly one set for each page of each edition. Each set is for the
   towns of one version, and has four plates in color or one in black. They add up to the plan's
   total.
@@ -189,12 +203,12 @@ Mistakes are flagged and not refused, since a plan is unfinished for most of its
 - They cover what the rules work out, and not what the page draws or stores, or which rule a click
   calls and with which towns.
 - Those about sheets and imports start from the cells as they were read. Reading the file, and a
-  cell as towns, a size or a color, is only tested. A cell with no heading, or an unknown one such
-  as "Colour", is ignored with no warning.
-- Whether two names or sections are the same, or one is blank, is only tested.
+  cell as towns, a size or a color, is only tested.
+- Whether two names or sections are the same is only tested, with their quotes and invisible
+  characters drawn at random.
 - It isn't proved that the search finds any suggestion, or that Gather all finishes.
 - A suggestion can move a repeat, or a story that's already out of order, anywhere that raises no
-  new flag. It can also use up the only empty slot that suits a waiting ad or story.
+  new flag.
 
 **Only tested:**
 
@@ -222,10 +236,10 @@ Mistakes are flagged and not refused, since a plan is unfinished for most of its
   That a press which only rests or wobbles places nothing.
 - That Checklist cuts off no page number, on a screen or with the styles for print.
 - That a change outlasts a killed browser, which test/killed_browser.py tries.
-- All else that's drawn, and the dialogs, dragging, keys, Undo, saving and a second tab.
-  The tests go up to 48 pages, where Gather all took about 0.6 seconds. At 96 it took 3.
-  Importing 400 ads into 96 pages, and placing them, took under half a second a step, and a sheet of
-  2,000 rows under 2.
+- All else that's drawn, and the dialogs, dragging, keys, Undo, saving and a second tab. The tests
+  go up to 96 pages. Gather all took about 0.6 seconds at 48, and 3 to 6 at 96. Importing 400 ads
+  into 96 pages, and placing them, took under half a second a step, and a sheet of 2,000 rows
+  under 2.
 
 Printing and touch have only been tried in headless Chromium, with no real printer or phone. Screen
 readers haven't been tried.
@@ -245,10 +259,6 @@ readers haven't been tried.
 - If the browser can't store a change, the page says so, and asks before it's left. That tab keeps
   its own plan meanwhile, and tries again at its next change. It also asks if it's left in the
   moment between a change and its save.
-- A plan from a release that used the browser's ordinary storage still opens. That release won't
-  see later changes, so save a copy before going back to it.
-- A release from before ads could be sold in color loses those marks if it saves the plan, and one
-  from before sizes and sections loses those.
 
 ## The code
 
