@@ -281,6 +281,8 @@ fn bad_rows_in(plan: Plan, rows: [Row]) -> List<BadRow> {
     }
 
     prove differences.is_empty() == not disagrees_with_first_row(rows, index)
+    prove other_kinds.has(name)
+      == any _, item in plan.items { item.kind != :ad and name_key(item.title) == name }
     mistakes = mistakes_in_name(row, repeats + differences, other_kinds.get(name))
       + mistakes_in_details(plan, row)
     prove mistakes.is_empty() == not is_bad(plan, rows, index)
@@ -325,6 +327,8 @@ fn kinds_of_others(plan: Plan) -> Map<Text, Kind> {
 
 // `clashes` are with the advertiser's earlier rows, which a row with no name doesn't have.
 fn mistakes_in_name(row: Row, clashes: [Mistake], owner: Kind?) -> List<Mistake> {
+  claim result.is_empty() == (not is_blank(row.advertiser) and clashes.is_empty() and owner is none)
+
   if is_blank(row.advertiser) { return [:no_name] }
   var mistakes: List<Mistake> = clashes
   if owner is some(kind) { mistakes.push(:belongs_to(kind)) }

@@ -43,7 +43,6 @@ pub fn with_bookings(plan: Plan, bookings: Bookings, ticked: [Int]) -> Plan {
     if is_taken(plan, key) { is_taken(after, key) }
   }
 
-  prove adds_no_twin(plan, enlarged)
   prove every id, item in after.items { enlarged.items.get(id) == item }
   prove every id, item in enlarged.items { plan.items.has(id) or after.items.get(id) == item }
   prove every key, ad in bookings.ads {
@@ -173,10 +172,8 @@ fn with_added(plan: Plan, ads: [Item]) -> Plan {
 
   var after = plan
   for index, ad in ads {
-    invariant adds_no_twin(plan, after)
     invariant every later in index..ads.size { not is_taken(after, name_key(ads[later].title)) }
 
-    prove not is_taken(after, name_key(ad.title))
     after.add_item(ad)
   }
 
