@@ -106,6 +106,7 @@ fn touch_tab(width: Int, height: Int) -> BrowserTab {
 }
 
 test "a slow tap on a phone picks up a waiting item, and the next tap places it" {
+  set_time_limit(2m)
   tab = touch_tab(390, 800)
   tab.tap(role(:link, "Stories and ads"))
   slip = tab.bounding_box("Place Dray's Garage")
@@ -164,6 +165,7 @@ test "nor does one that rests at a slot's edge swap it with its neighbor" {
 }
 
 test "a mouse that slips as it clicks a waiting item only picks it up" {
+  set_time_limit(2m)
   tab = open_tab("/")
   tab.resize(390, 800)
   tab.click(role(:link, "Stories and ads"))

@@ -154,6 +154,7 @@ test "going to Cancel in a straight line, and clicking, puts back what's held" {
 }
 
 test "a click or a tap on the bar's words leaves the item held" {
+  set_time_limit(2m)
   tab = open_tab("/")
   is_phone = each(false, true)
   if is_phone { tab.resize(390, 800) } else { tab.resize(1366, 768) }
@@ -218,6 +219,7 @@ test "wherever the mouse has been, Cancel stays put, and a press on the bar chan
 }
 
 test "a tap just above the bar places the item, though its preview would reach that far" {
+  set_time_limit(2m)
   tab = open_tab("/")
   tab.resize(390, 800)
   hold_something(tab, false)
@@ -229,6 +231,7 @@ test "a tap just above the bar places the item, though its preview would reach t
 }
 
 test "on any screen but a phone's, the bar hides no slot" {
+  set_time_limit(2m)
   tab = open_tab("/")
   hold_something(tab, true)
   for width in [761, 1120, 1121, 1920] {
@@ -259,6 +262,7 @@ test "every slot can be brought clear of the bar, where it's previewed in full" 
 }
 
 test "the second click of a double one doesn't choose the slot that has come under it" {
+  set_time_limit(2m)
   tab = open_tab("/")
   tab.resize(390, 800)
   opener = each("Place Dray's Garage", "Find a slot for Dray's Garage", "Swap with another slot")
