@@ -1,7 +1,9 @@
 import ./flags { flags_of }
 import ./helpers { add, at, blank_plan, confine, put, sell_in_color }
 import ./layouts { Shape }
-import ./model { PageIndex, Placement, TownBits, confined, editions, pages_with, plan_of }
+import ./model {
+  PageIndex, Placement, TownBits, confined, editions, pages_with, plan_of, towns_from,
+}
 
 fn add_box(edit plan: Plan, towns: List<Town>) -> Int {
   plan.add_item(Item { kind: :ad, title: "Item {plan.items.size + 1}", towns, size: :box })
@@ -51,7 +53,8 @@ test "nothing is placed in a paper with no pages, or with no ads" {
   expect spots_in(plan) == [none]
 }
 
-// The ticket's words, followed slowly: it tries every slot, and counts the whole paper's plates.
+// README.md's rule for Place all ads, followed slowly: it tries every slot, and counts the whole
+// paper's plates.
 fn modeled(take plan: Plan) -> Plan {
   items = copy plan.items
   for group in [(true, true), (true, false), (false, true), (false, false)] {
@@ -111,7 +114,7 @@ test "Place all ads agrees with a plain model, raises no flag, and leaves nothin
     plan.add_item(Item {
       kind: :ad,
       title: "Item {plan.items.size + 1}",
-      towns: editions.filter(town => ((sale.towns >> town) & 1) == 1),
+      towns: towns_from(sale.towns),
       is_sold_in_color: sale.is_color,
       size: sale.size.shape,
       section: if sale.wanted == :anywhere { none } else { sale.wanted.section },

@@ -1,11 +1,12 @@
 import test_tabs { css, open_tab }
+import ./tab_helpers { figures }
 
 with test_tabs
 
 test "the sample's figures, and each page's versions and plates" {
   tab = open_tab("/")
   expect tab.texts(css("#plates-figure dd")) == ["46", "20 if all were shared, 100 if none"]
-  expect tab.texts(css("#common-figure dd"))[0] == "2 of 8"
+  expect figures(tab)[1] == "2 of 8"
   expect tab.texts(css(".plate-count")) == [
     "4 plates", "2 plates", "8 plates", "5 plates", "2 plates", "1 plate", "12 plates", "12 plates",
   ]

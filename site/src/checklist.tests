@@ -1,7 +1,7 @@
-import json
 import random
 import test_tabs { BrowserTab, css, open_tab }
 import ./helpers { add, at, blank_plan, put }
+import ./tab_helpers { tab_with }
 
 with test_tabs
 
@@ -71,8 +71,7 @@ fn plan_with_long_routes() -> Plan {
 
 test "every page number is shown, flagged or not, at any width and in print" {
   set_time_limit(2m)
-  tab = open_tab("/")
-  tab.store(:unsent, "plan", json.encode(plan_with_long_routes()))
+  tab = tab_with(plan_with_long_routes())
   tab.click("Checklist")
   expect tab.count(css(".route", text: "12 → 24 → 36")) == 5
   for is_printing in [false, true] {

@@ -1,8 +1,8 @@
-import json
 import test_tabs { BrowserTab, css, open_tab }
 import ./helpers { add, blank_plan }
 import ./items { Item }
 import ./plan { Plan }
+import ./tab_helpers { choose_in_menu, saved_in, store_in, tab_with }
 import ./towns { all_towns }
 
 with test_tabs
@@ -58,10 +58,7 @@ fn open_form(tab: BrowserTab, form: Form) {
     :new_item => tab.click("New item")
     :item => tab.click("Edit Item 1")
     :page => tab.click("Versions and setup of page 1")
-    :paper => {
-      tab.click("Issue")
-      tab.click("Title and towns")
-    }
+    :paper => choose_in_menu(tab, "Title and towns")
   }
 }
 
@@ -70,13 +67,12 @@ test "a dialog closes if another tab changes its subject, and otherwise both cha
   (form, change) = (each(Form.all), each(Elsewhere.all))
   var plan = blank_plan(2)
   _ = add(edit plan, :story, [0])
-  tab = open_tab("/")
-  tab.store(:unsent, "plan", json.encode(plan))
+  tab = tab_with(plan)
   open_form(tab, form)
   tab.type(form.field, "Typed")
 
   var expected = changed(plan, change)
-  tab.store(:unsent, "plan", json.encode(expected))
+  store_in(tab, expected)
   if change.spoils == form {
     expect tab.is_visible("The plan was changed in another tab.")
   } else {
@@ -86,5 +82,5 @@ test "a dialog closes if another tab changes its subject, and otherwise both cha
   }
 
   expect tab.count(css("dialog")) == 0
-  expect json.decode<Plan>(tab.stored(:unsent, "plan") else "") == expected
+  expect saved_in(tab) == expected
 }

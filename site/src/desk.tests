@@ -2,6 +2,7 @@ import json
 import random
 import test_tabs { BrowserTab, TabStorageArea, css, open_tab }
 import ./helpers { blank_plan }
+import ./tab_helpers { choose_in_menu, figures, saved_in, store_in }
 
 with test_tabs
 
@@ -49,18 +50,16 @@ test "the browser asks before it leaves changes that it couldn't keep, and only 
   tab.click("Apply suggestion 1")
   tab.reload()
   expect tab.browser_messages() == ["Leave site?"]
-  expect tab.texts(css("#plates-figure dd"))[0] == "34"
+  expect figures(tab)[0] == "34"
 }
 
 test "a change that's only waiting to be stored brings no warning" {
   tab = open_tab("/")
   always(() => tab.count(css(".storage-trouble")) == 0, () => tab.click("Add a page"))
-  expect json.decode<Plan>(tab.stored(:unsent, "plan") else "").pages.size == 9
+  expect saved_in(tab).pages.size == 9
 }
 
-fn pages_and_plates(tab: BrowserTab) -> (Int, Text) {
-  (tab.count(css(".page")), tab.texts(css("#plates-figure dd"))[0])
-}
+fn pages_and_plates(tab: BrowserTab) -> (Int, Text) { (tab.count(css(".page")), figures(tab)[0]) }
 
 fn is_asking(tab: BrowserTab) -> Bool { tab.count(css("#conflict")) == 1 }
 
@@ -154,8 +153,7 @@ type Step = retitle | undo | toggle_storage | keep_own | take_other
 fn BrowserModel.step(edit self, step: Step, index: Size, tab: BrowserTab, title: Str) {
   match step {
     :retitle => {
-      tab.click("Issue")
-      tab.click("Title and towns")
+      choose_in_menu(tab, "Title and towns")
       tab.type("Title", title)
       tab.click("Save")
       before = replace(edit @tabs[index].title, title)
@@ -187,13 +185,13 @@ test "however three tabs take turns as storage fills and empties, none replaces 
   set_time_limit(3m)
   var rng = random.new(each(0..8))
   tabs = List.filled_by(3, _ => open_tab("/"))
-  tabs[0].store(:unsent, "plan", json.encode(blank_plan(0)))
+  store_in(tabs[0], blank_plan(0))
   var model = BrowserModel { tabs: List.filled(3, TabModel {}) }
   for number in 0..50 {
     (step, index) = (Step.all[rng.below(Step.all.size)], rng.below(3))
     model.step(step, index, tabs[index], "Title {number}")
 
-    expect json.decode<Plan>(tabs[0].stored(:unsent, "plan") else "").title == model.stored
+    expect saved_in(tabs[0]).title == model.stored
     for at, expected in model.tabs {
       tab = tabs[at]
       expect tab.texts(css("h1")) == [expected.title] and is_asking(tab) == expected.is_asking

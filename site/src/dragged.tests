@@ -1,6 +1,6 @@
 import random
 import test_tabs { BrowserTab, css, open_blank_tab, open_tab, role, wait }
-import ./hand { is_untouched, on_page }
+import ./tab_helpers { figures, is_untouched, on_page }
 
 with test_tabs
 
@@ -28,7 +28,7 @@ test "a slip is dragged to a slot, and one slot to another" {
   lift_and_carry(tab, "#slot-2-3", "#slot-3-3")
   tab.pointer_up()
   expect tab.texts(css("#slot-3-3 .headline")) == ["Pike's Bakery", "Subscribe and save"]
-  expect tab.texts(css(".summary dt + dd")) == ["42", "3 of 8", "2"]
+  expect figures(tab) == ["42", "3 of 8", "2"]
   expect tab.count(css("dialog, .hand-bar")) == 0
 }
 
@@ -68,7 +68,7 @@ test "a drag is called off if another tab changes the plan meanwhile" {
   two.click("Apply suggestion 1")
   one.pointer_up()
   expect one.texts(css("#slot-1-2 .headline")) == ["Bin days change"]
-  expect one.texts(css(".summary dt + dd"))[0] == "38"
+  expect figures(one)[0] == "38"
 }
 
 test "a slot that's undone between the press and the drag isn't picked up" {
@@ -118,7 +118,7 @@ test "a slow tap on a phone picks up a waiting item, and the next tap places it"
 
   tab.tap(css("#slot-6-3"))
   expect tab.count(css(`#slot-6-3 .band.ad [aria-label="Colne and Dunmore"]`)) == 1
-  expect tab.texts(css(".summary dt + dd")) == ["46", "2 of 8", "2"]
+  expect figures(tab) == ["46", "2 of 8", "2"]
 }
 
 // The finger keeps to the screen's coordinates, whatever scrolls under it.

@@ -1,6 +1,7 @@
 import random
 import test_tabs { BoundingBox, BrowserTab, css, open_tab, wait }
 import ./sample { sample_plan }
+import ./tab_helpers { figures, is_untouched, on_page }
 
 with test_tabs
 
@@ -18,7 +19,7 @@ test "an ending is picked up and put on a later page, and the story leads to it"
   tab.click(css("#slot-5-2"))
   expect tab.texts(css(".turn"))
     == ["Turn to page 6", "Turn to page 6", "From page 1", "From page 4"]
-  expect tab.texts(css(".summary dt + dd")) == ["47", "1 of 8", "2"]
+  expect figures(tab) == ["47", "1 of 8", "2"]
   expect tab.count(css(".hand-bar, dialog")) == 0
 }
 
@@ -39,7 +40,7 @@ test "a swap made in one edition leaves the others alone" {
   expect tab.texts(css("#slot-1-2 .headline")) == ["Wend Water"]
   tab.press("0")
   expect tab.texts(css("#slot-1-2 .headline")) == ["Bin days change", "Wend Water"]
-  expect tab.texts(css(".summary dt + dd")) == ["47", "2 of 8", "3"]
+  expect figures(tab) == ["47", "2 of 8", "3"]
 }
 
 test "Escape, a second click and Undo each drop what's held" {
@@ -97,16 +98,6 @@ test "the preview is for the focused slot, even as other slots scroll under a re
     wait(200ms)
     expect tab.count(css(".slot:focus:not(.aimed)")) == 0
   }
-}
-
-pub fn is_untouched(tab: BrowserTab) -> Bool {
-  tab.is_disabled("Undo") and tab.stored(:unsent, "plan") is none
-}
-
-// A point as `point_at` takes it for `css("html")`, whatever is there.
-pub fn on_page(tab: BrowserTab, x: F64, y: F64) -> (F64, F64) {
-  page = tab.bounding_box(css("html"))
-  (x - page.x, y - page.y)
 }
 
 fn move_to(tab: BrowserTab, point: (F64, F64)) {

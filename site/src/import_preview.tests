@@ -1,7 +1,7 @@
-import json
 import test_tabs { BrowserTab, css, open_tab, wait }
 import ./helpers { add, at, blank_plan, put }
 import ./sample { sample_plan }
+import ./tab_helpers { choose_sheet, figures, is_untouched, saved_in, tab_with }
 import ./towns { all_towns }
 
 with test_tabs
@@ -14,15 +14,6 @@ const weeks_sheet = """
   104,"Hart, Son & Co",Dunmore;Elstow,strip,,
   105,Marsh & Co,All,,,
   """
-
-pub fn choose_sheet(tab: BrowserTab, bytes: [u8]) {
-  tab.add_file("bookings.csv", "text/csv", bytes)
-  tab.type(css(`input[accept=".csv"]`), "bookings.csv")
-}
-
-pub fn figures(tab: BrowserTab) -> List<Text> { tab.texts(css(".summary dt + dd")) }
-
-pub fn saved_in(tab: BrowserTab) -> Plan { json.decode<Plan>(tab.stored(:unsent, "plan") else "") }
 
 test "a sheet is previewed and imported for all editions, as one step to undo" {
   set_time_limit(2m)
@@ -175,8 +166,7 @@ test "a later row in another size or color is refused, and not imported as the f
 test "the plates follow what's ticked, and Cancel forgets it" {
   var plan = blank_plan(1)
   put(edit plan, at(0, 0), [0], add(edit plan, :ad, [0]))
-  tab = open_tab("/")
-  tab.store(:unsent, "plan", json.encode(plan))
+  tab = tab_with(plan)
   choose_sheet(tab, "Advertiser,Towns")
   tab.click("Delete Item 1")
   expect tab.texts(css(".effects p")) == ["Plates go from 2 to 1."]
@@ -212,7 +202,7 @@ test "a sheet with bad rows is refused whole, and each is listed" {
   expect tab.texts(css("#bad-rows li"))
     == ["Row 2: It has no advertiser. Color is yes or no, and not “red”."]
   tab.click("Close")
-  expect tab.is_disabled("Undo") and tab.stored(:unsent, "plan") is none
+  expect is_untouched(tab)
 }
 
 test "a sheet that's unreadable, or hasn't its columns, is refused with the reason" {
@@ -259,8 +249,7 @@ test "if a stored plan has two ads of one name, a row shows and changes both" {
     plan.add_item(Item { kind: :ad, title: "Kiln", towns: [town] })
   }
 
-  tab = open_tab("/")
-  tab.store(:unsent, "plan", json.encode(plan))
+  tab = tab_with(plan)
   choose_sheet(tab, "Advertiser,Towns\nKiln,E")
   expect tab.texts(css("#changed td:nth-child(2)")).map(was => was[..1]) == ["A", "B"]
   tab.click("Import")

@@ -3,7 +3,7 @@ import random
 import ./bookings { check_sheet }
 import ./helpers { add, at, blank_plan, put, respelled }
 import ./layouts { Shape }
-import ./model { Placement, TownBits, confined, editions, plan_of }
+import ./model { Placement, TownBits, confined, editions, plan_of, towns_from }
 import ./names { objection_to_plan }
 import ./sheet { read_sheet }
 
@@ -100,10 +100,6 @@ type Id = Int where 1 <= it <= 7
 data Booking { towns: TownBits, size: Shape?, section: Section, is_color: Bool }
 data Columns { has_size: Bool, has_section: Bool, has_color: Bool }
 
-fn towns_of(booking: Booking) -> List<Town> {
-  editions.filter(town => ((booking.towns >> town) & 1) == 1)
-}
-
 // A column that the sheet shouldn't have gets a heading that means nothing.
 fn sheet_of(plan: Plan, rows: Map<Advertiser, Booking>, columns: Columns) -> Text {
   var text = "Advertiser,Towns"
@@ -116,12 +112,12 @@ fn sheet_of(plan: Plan, rows: Map<Advertiser, Booking>, columns: Columns) -> Tex
 }
 
 fn cells_of(plan: Plan, row: Booking) -> Text {
-  towns = towns_of(row).map(town => plan.town_names[town]).join(";")
+  towns = towns_from(row.towns).map(town => plan.town_names[town]).join(";")
   "{towns},{row.size?.label else ""},{row.section.cell},{if row.is_color { "yes" } else { "no" }}"
 }
 
 fn modeled(take ad: Item, row: Booking, columns: Columns) -> Item {
-  ad.towns = towns_of(row)
+  ad.towns = towns_from(row.towns)
   if columns.has_size { ad.size = row.size }
   if columns.has_section {
     ad.section = if row.section == :blank { none } else { row.section.cell }
@@ -185,7 +181,7 @@ test "a sheet with several rows for an advertiser imports as it would if merged 
       continue
     }
 
-    if towns_of(first).has(town) { continue }
+    if towns_from(first.towns).has(town) { continue }
     cells = if repeats_details {
       cells_of(plan, Booking { ..first, towns: 1 << town })
     } else {

@@ -1,17 +1,10 @@
-import json
 import test_tabs { BrowserTab, css, open_tab, wait }
 import ./helpers { blank_plan, large_plan }
 import ./items { Item }
+import ./tab_helpers { choose_in_menu, figures, store_in, tab_with }
 import ./towns { all_towns }
 
 with test_tabs
-
-fn figures(tab: BrowserTab) -> List<Text> { tab.texts(css(".summary dt + dd")) }
-
-fn choose(tab: BrowserTab, item: Str) {
-  tab.click("Issue")
-  tab.click(item)
-}
 
 fn open_text(tab: BrowserTab, text: Str) {
   tab.add_file("plan.json", "application/json", text.bytes)
@@ -20,21 +13,21 @@ fn open_text(tab: BrowserTab, text: Str) {
 
 test "an empty issue keeps the pages, and isn't started unless that's confirmed" {
   tab = open_tab("/")
-  choose(tab, "Start an empty issue")
+  choose_in_menu(tab, "Start an empty issue")
   tab.click("Cancel")
   expect figures(tab) == ["46", "2 of 8", "3"]
-  choose(tab, "Start an empty issue")
+  choose_in_menu(tab, "Start an empty issue")
   tab.click("Start")
   expect figures(tab) == ["20", "8 of 8", "0"] and tab.count(css(".hole")) == 8
   expect tab.is_visible("There are none yet. Add a story or an ad, and say which towns it's for.")
-  choose(tab, "Load the sample")
+  choose_in_menu(tab, "Load the sample")
   tab.click("Load")
   expect figures(tab) == ["46", "2 of 8", "3"]
 }
 
 test "the question before a plan is replaced says how another tab can lose it for good" {
   (one, two) = (open_tab("/"), open_tab("/"))
-  choose(two, "Start an empty issue")
+  choose_in_menu(two, "Start an empty issue")
   question = two.texts(css("dialog"))[0]
   two.click("Start")
   expect figures(one) == ["20", "8 of 8", "0"]
@@ -48,7 +41,7 @@ test "the question before a plan is replaced says how another tab can lose it fo
 test "a saved copy opens in another browser, and a damaged one is refused" {
   tab = open_tab("/")
   tab.click("Gather all")
-  choose(tab, "Save a copy")
+  choose_in_menu(tab, "Save a copy")
   saved = tab.downloads()[0].text()
 
   other = open_tab("/", browser: "other")
@@ -95,12 +88,12 @@ test "a plan that the browser already has is kept, with a warning until its name
 
   tab = open_tab("/")
   expect tab.count(css("#misnamed")) == 0
-  tab.store(:unsent, "plan", json.encode(plan))
+  store_in(tab, plan)
   tab.reload()
   expect figures(tab) == ["1", "1 of 1", "2"]
   expect tab.has_text(css("#misnamed"), "Two towns have the same name.")
 
-  choose(tab, "Title and towns")
+  choose_in_menu(tab, "Title and towns")
   tab.type("Town 5", "E")
   tab.click("Save")
   expect tab.has_text(css("#misnamed"), "Two items are called “Fair”.")
@@ -121,7 +114,7 @@ test "towns with one name are refused in a file, and kept with a warning if stor
     "That file wasn't opened, so nothing has changed. Two towns have the same name."
   )
 
-  tab.store(:unsent, "plan", json.encode(plan))
+  store_in(tab, plan)
   tab.reload()
   expect figures(tab) == ["1", "1 of 1", "0"]
   expect tab.has_text(css("#misnamed"), "Two towns have the same name.")
@@ -129,7 +122,7 @@ test "towns with one name are refused in a file, and kept with a warning if stor
 
 test "a renamed town is renamed everywhere, but can't take another's name" {
   tab = open_tab("/")
-  choose(tab, "Title and towns")
+  choose_in_menu(tab, "Title and towns")
   tab.type("Town 3", " ashby")
   tab.press("enter")
   expect tab.is_visible("Two towns have the same name.") and tab.is_disabled("Save")
@@ -148,8 +141,7 @@ test "the designer is told if the saved plan can't be read" {
 }
 
 test "every view copes with a paper that has no pages" {
-  tab = open_tab("/")
-  tab.store(:unsent, "plan", json.encode(blank_plan(1)))
+  tab = tab_with(blank_plan(1))
   tab.click("Versions and setup of page 1")
   tab.click("Delete page")
   expect figures(tab) == ["0", "0 of 0", "0"]
@@ -165,8 +157,7 @@ test "the help lists the keys" {
 
 test "a paper of 48 pages can be gathered" {
   set_time_limit(3m)
-  tab = open_tab("/")
-  tab.store(:unsent, "plan", json.encode(large_plan(48)))
+  tab = tab_with(large_plan(48))
   expect figures(tab) == ["162", "15 of 48", "2"]
   tab.click("Apply suggestion 1")
   tab.click("Gather all")
@@ -194,7 +185,7 @@ test "the marks on ads sold in color outlast a reload, and saving and opening a 
 
   tab.reload()
   expect tab.texts(marked) == ["Pike's Bakery", "Dray's Garage"]
-  choose(tab, "Save a copy")
+  choose_in_menu(tab, "Save a copy")
 
   other = open_tab("/", browser: "other")
   open_text(other, tab.downloads()[0].text())
@@ -226,7 +217,7 @@ test "a wrong size and section are flagged until they're mended, and both outlas
   tab.type("Section", "Front")
   tab.click("Save")
   tab.reload()
-  choose(tab, "Save a copy")
+  choose_in_menu(tab, "Save a copy")
 
   other = open_tab("/", browser: "other")
   open_text(other, tab.downloads()[0].text())

@@ -1,4 +1,5 @@
 import test_tabs { css, open_tab }
+import ./tab_helpers { figures }
 
 with test_tabs
 
@@ -76,7 +77,7 @@ test "a new item that's half entered outlasts a change in another tab" {
   two.click("Gather all")
   one.click("Add")
   expect two.texts(css(".slip-name")).has("Bridge to close for a year")
-  expect two.texts(css("#plates-figure dd"))[0] == "29"
+  expect figures(two)[0] == "29"
 }
 
 test "only an ad can be sold in color, and a new one isn't until that's chosen" {
@@ -105,9 +106,9 @@ test "marking an ad that's on a black page flags it, which is shown first" {
   expect tab.texts(css(".effects p")) == ["Plates stay at 46.", "New flag on “Wend Water”: {flag}"]
   tab.click("Save")
   expect tab.texts(css(".problem:first-child :is(h3, p)")) == ["Wend Water", flag]
-  expect tab.texts(css(".summary dt + dd")) == ["46", "2 of 8", "4"]
+  expect figures(tab) == ["46", "2 of 8", "4"]
   tab.click("Undo")
-  expect tab.texts(css(".summary dt + dd")) == ["46", "2 of 8", "3"]
+  expect figures(tab) == ["46", "2 of 8", "3"]
 }
 
 test "only an ad has a size, a filler has no section, and either can be taken away" {

@@ -17,6 +17,10 @@ pub type PieceIndex = Size where it < 8
 pub type TownBits = u8 where 1 <= it < 32
 pub data Placement { page: PageIndex, slot: SlotIndex, piece: PieceIndex, towns: TownBits }
 
+pub fn towns_from(bits: TownBits) -> List<Town> {
+  editions.filter(town => ((bits >> town) & 1) == 1)
+}
+
 pub fn plan_of(placements: [Placement]) -> Plan {
   var plan = blank_plan(4)
   plan.town_names = ["Ash", "Bay", "Cam", "Dee", "Ely"]
@@ -42,8 +46,7 @@ pub fn plan_of(placements: [Placement]) -> Plan {
 
   for placement in placements {
     (item, part) = pieces[placement.piece]
-    chosen = editions.filter(town => ((placement.towns >> town) & 1) == 1)
-    put(edit plan, at(placement.page, placement.slot), chosen, item, part)
+    put(edit plan, at(placement.page, placement.slot), towns_from(placement.towns), item, part)
   }
 
   plan

@@ -1,5 +1,6 @@
 import test_tabs { BrowserTab, css, open_tab }
 import ./helpers { invisibles }
+import ./tab_helpers { figures }
 
 with test_tabs
 
@@ -83,9 +84,9 @@ test "a new layout keeps slots by name and then by size, and names what comes of
     "Foot right: Marsh & Co",
   ]
   expect named == ["Quarry jobs at risk", "Boatyard wins order", "Lamb prices hold"]
-  expect tab.texts(css(".summary dt + dd")) == ["45", "3 of 8", "6"]
+  expect figures(tab) == ["45", "3 of 8", "6"]
   tab.click("Undo")
-  expect slots_on(tab, 5) == before and tab.texts(css(".summary dt + dd")) == ["46", "2 of 8", "3"]
+  expect slots_on(tab, 5) == before and figures(tab) == ["46", "2 of 8", "3"]
 }
 
 test "pins go with their slots' contents into a new layout" {
@@ -99,7 +100,7 @@ test "pins go with their slots' contents into a new layout" {
     "Foot right (pinned): Harlow Savings",
   ]
   expect named == ["Valley line to reopen after 58 years (start)"]
-  expect tab.texts(css(".summary dt + dd")) == ["46", "2 of 8", "4"]
+  expect figures(tab) == ["46", "2 of 8", "4"]
 }
 
 test "a pinned slot has the first pick in a new layout" {
@@ -115,7 +116,7 @@ test "a pinned slot has the first pick in a new layout" {
     "Foot right: Lido saved / New head at school / Mill flats approved / Market moves / Bells ring again",
   ]
   expect named == ["Parish notes", "Planning notices", "Valley Buses"]
-  expect tab.texts(css(".summary dt + dd")) == ["46", "2 of 8", "6"]
+  expect figures(tab) == ["46", "2 of 8", "6"]
 }
 
 test "a filler that comes off is named too, though it raises no flag" {
@@ -134,7 +135,7 @@ test "deleting a page renumbers the continuations, and a new page is empty" {
   expect tab.texts(css(".turn"))[0] == "Turn to page 5"
   tab.click("Add a page")
   expect tab.texts(css(".hole p")) == ["Page 8 has empty space in all towns."]
-  expect tab.texts(css(".summary dt + dd"))[0] == "45"
+  expect figures(tab)[0] == "45"
 }
 
 test "moving a story's start past its ending is flagged" {

@@ -1,13 +1,12 @@
 import test_tabs { BrowserTab, css, open_tab }
 import ./helpers { at, put }
-import ./import_preview { choose_sheet, figures, saved_in }
+import ./tab_helpers { choose_in_menu, choose_sheet, figures, saved_in }
 
 with test_tabs
 
 fn with_empty_issue() -> BrowserTab {
   tab = open_tab("/")
-  tab.click("Issue")
-  tab.click("Start an empty issue")
+  choose_in_menu(tab, "Start an empty issue")
   tab.click("Start")
   expect tab.count(css("#waiting button")) == 0
   tab

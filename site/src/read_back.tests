@@ -6,17 +6,10 @@ import ./items { Piece }
 import ./model { editions, random_plan }
 import ./pages { Page }
 import ./plan { Plan, Spot }
+import ./tab_helpers { figures, saved_in, store_in, tab_with }
 import ./towns { Town }
 
 with test_tabs
-
-fn tab_with(plan: Plan) -> BrowserTab {
-  tab = open_tab("/")
-  tab.store(:unsent, "plan", json.encode(plan))
-  tab
-}
-
-fn saved_in(tab: BrowserTab) -> Plan { json.decode<Plan>(tab.stored(:unsent, "plan") else "") }
 
 // The plan's pages, with two slots swapped in some towns.
 fn swapped(take pages: List<Page>, a: Spot, b: Spot, towns: [Town]) -> List<Page> {
@@ -51,7 +44,7 @@ test "each edition shows its own items and turn lines, and shares the pages that
   plates = List.filled_by(4, page => model.plates(plan, page))
   common = List.filled_by(4, page => model.versions(plan, page).size).count(size => size == 1)
   expect tab.texts(css(".plate-count")) == plates.map(count => count.with_noun("plate", "plates"))
-  expect tab.texts(css(".summary dt + dd"))[..2] == ["{plates.sum()}", "{common} of 4"]
+  expect figures(tab)[..2] == ["{plates.sum()}", "{common} of 4"]
 
   for town in editions {
     tab.click(plan.town_names[town])
@@ -66,7 +59,7 @@ test "the list of flags names an item with a town just when it's wrong there" {
   plan = if each(false, true) { model.confined(random_plan(seed)) } else { random_plan(seed) }
   tab = tab_with(plan)
   (titles, sentences) = (tab.texts(css(".problem h3")), tab.texts(css(".problem p")))
-  expect tab.texts(css("#flags-figure dd"))[0] == "{titles.size}"
+  expect figures(tab)[2] == "{titles.size}"
   for id, item in plan.items {
     var said = ""
     for index, title in titles {
@@ -171,7 +164,7 @@ test "the checklist has each item's pages in each edition, and marks those that 
   tab.click("Checklist")
   for seed in 10..16 {
     plan = random_plan(seed)
-    tab.store(:unsent, "plan", json.encode(plan))
+    store_in(tab, plan)
     for id, item in plan.items {
       tab.type(css("main input"), item.title)
       cells = tab.texts(css(".route"))

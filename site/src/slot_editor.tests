@@ -1,4 +1,5 @@
 import test_tabs { css, open_tab }
+import ./tab_helpers { figures }
 
 with test_tabs
 
@@ -85,7 +86,7 @@ test "while one edition is shown, Take off leaves the other towns their ad" {
   tab.click(css(".occupants button"))
   expect tab.texts(css(".problem:first-child :is(h3, p)"))
     == ["Wend Water", "Sold for Ashby, but not placed there."]
-  expect tab.texts(css(".summary dt + dd")) == ["47", "2 of 8", "4"]
+  expect figures(tab) == ["47", "2 of 8", "4"]
   expect tab.texts(css(".occupants strong")) == ["Wend Water"]
   expect tab.count(css(".occupants button")) == 0
 }

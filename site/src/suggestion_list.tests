@@ -1,6 +1,6 @@
-import json
 import test_tabs { BrowserTab, css, open_tab }
 import ./helpers { add, at, blank_plan, put }
+import ./tab_helpers { figures, tab_with }
 
 with test_tabs
 
@@ -20,7 +20,7 @@ test "a suggestion says what moves, and saves what it said" {
   expect tab.count(css("#slot-6-3.pointed-out, #slot-3-3.pointed-out")) == 2
 
   tab.click("Apply suggestion 1")
-  expect tab.texts(css(".summary dt + dd")) == ["38", "3 of 8", "3"]
+  expect figures(tab) == ["38", "3 of 8", "3"]
   expect tab.texts(css("#slot-6-3 .headline")) == ["Lowe Opticians"]
   expect tab.texts(css("#slot-3-3 .headline")) == ["Crossword", "Dray's Garage", "Fun run record"]
   expect tab.count(css(".pointed-out")) == 0
@@ -29,7 +29,7 @@ test "a suggestion says what moves, and saves what it said" {
 test "a double click applies one suggestion" {
   tab = open_tab("/")
   tab.double_click("Apply suggestion 1")
-  expect tab.texts(css(".summary dt + dd"))[0] == "38"
+  expect figures(tab)[0] == "38"
 }
 
 test "Gather all is one step to undo and redo, and outlasts a reload" {
@@ -40,18 +40,18 @@ test "Gather all is one step to undo and redo, and outlasts a reload" {
   expect tab.is_visible("This takes Pike's Bakery and Dray's Garage from color to black only.")
   expect tab.count(css(".suggestion")) == 0
   tab.click("Undo")
-  expect tab.texts(css(".summary dt + dd")) == ["46", "2 of 8", "3"]
+  expect figures(tab) == ["46", "2 of 8", "3"]
   tab.press("control+shift+z")
   tab.reload()
-  expect tab.texts(css(".summary dt + dd")) == ["29", "5 of 8", "3"]
+  expect figures(tab) == ["29", "5 of 8", "3"]
 }
 
 test "two tabs show the same plan, and neither can undo the other's work" {
   (one, two) = (open_tab("/"), open_tab("/"))
   one.click("Apply suggestion 1")
-  expect two.texts(css(".summary dt + dd"))[0] == "38"
+  expect figures(two)[0] == "38"
   two.click("Gather all")
-  expect one.texts(css(".summary dt + dd"))[0] == "29" and one.is_disabled("Undo")
+  expect figures(one)[0] == "29" and one.is_disabled("Undo")
 }
 
 test "it warns of an ad that leaves color, even if that ad is repeated on an earlier black page" {
@@ -61,8 +61,7 @@ test "it warns of an ad that leaves color, even if that ad is repeated on an ear
   put(edit plan, at(0, 0), [3], ad)
   put(edit plan, at(1, 0), [3], ad)
 
-  tab = open_tab("/")
-  tab.store(:unsent, "plan", json.encode(plan))
+  tab = tab_with(plan)
   expect tab.texts(css(".suggestion:first-child small"))
     == ["Page 2, Top left", "Page 1, Top right"]
   expect tab.texts(css(".suggestion:first-child .caution"))
@@ -77,7 +76,7 @@ test "ads sold in color keep it through any suggestion and Gather all, which sti
     tab.click("Save")
   }
 
-  expect tab.texts(css(".summary dt + dd")) == ["46", "2 of 8", "3"]
+  expect figures(tab) == ["46", "2 of 8", "3"]
   flagged = tab.texts(css(".problem h3"))
   buttons = List.filled_by(tab.count(css(".suggestion")), index => "Apply suggestion {index + 1}")
   for button in buttons + ["Gather all"] {
@@ -89,7 +88,7 @@ test "ads sold in color keep it through any suggestion and Gather all, which sti
   }
 
   tab.click("Redo")
-  expect tab.texts(css("#plates-figure dd"))[0].to_int() is some(plates) and plates < 46
+  expect figures(tab)[0].to_int() is some(plates) and plates < 46
 }
 
 fn sections_with(tab: BrowserTab, title: Str) -> List<Text> {
@@ -115,7 +114,7 @@ test "suggestions leave items in their sections, and renaming a section shows th
     expect sections_with(tab, "Darts final") == ["8 Sport"]
     expect sections_with(tab, "Planning notices") == ["4 Your town"]
     expect tab.texts(css(".problem h3")) == flags
-    expect tab.texts(css("#plates-figure dd"))[0].to_int() is some(plates) and plates < 46
+    expect figures(tab)[0].to_int() is some(plates) and plates < 46
     tab.click("Undo")
   }
 
