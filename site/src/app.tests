@@ -1,5 +1,6 @@
 import test_tabs { css, open_tab }
-import ./tab_helpers { figures }
+import ./helpers { blank_plan }
+import ./tab_helpers { choose_in_menu, figures, store_in, tab_with }
 
 with test_tabs
 
@@ -61,4 +62,38 @@ test "each view and dialog fits a phone" {
 test "random clicking and typing never breaks the page" {
   set_time_limit(3m)
   open_tab("/").run_random_steps(60)
+}
+
+test "every view copes with a paper that has no pages" {
+  tab = tab_with(blank_plan(1))
+  tab.click("Versions and setup of page 1")
+  tab.click("Delete page")
+  expect figures(tab) == ["0", "0 of 0", "0"]
+  tab.click("Plates")
+  expect tab.is_visible("There are no pages yet.")
+}
+
+test "a plan that the browser already has is kept, with a warning until its names are mended" {
+  var plan = blank_plan(1)
+  plan.town_names[4] = "a"
+  for town in 0..2 {
+    plan.add_item(Item { kind: :story, title: "Fair", towns: [town] })
+  }
+
+  tab = open_tab("/")
+  expect tab.count(css("#misnamed")) == 0
+  store_in(tab, plan)
+  tab.reload()
+  expect figures(tab) == ["1", "1 of 1", "2"]
+  expect tab.has_text(css("#misnamed"), "Two towns have the same name.")
+
+  choose_in_menu(tab, "Title and towns")
+  tab.type("Town 5", "E")
+  tab.click("Save")
+  expect tab.has_text(css("#misnamed"), "Two items are called “Fair”.")
+
+  tab.click(css(".items li:last-child button.icon"))
+  tab.type("Headline", "Fete")
+  tab.click("Save")
+  expect tab.count(css("#misnamed")) == 0
 }

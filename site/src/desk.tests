@@ -200,3 +200,21 @@ test "however three tabs take turns as storage fills and empties, none replaces 
     }
   }
 }
+
+test "the designer is told if the saved plan can't be read" {
+  tab = open_tab("/")
+  expect tab.count(css("#unreadable")) == 0
+  tab.store(:unsent, "plan", "\{")
+  tab.reload()
+  expect tab.count(css("#unreadable")) == 1 and figures(tab)[0] == "46"
+}
+
+test "the designer is told when a change can't be saved" {
+  tab = open_tab("/")
+  tab.set_storage_full(true)
+  tab.click("Apply suggestion 1")
+  expect tab.count(css("#unsaved")) == 1 and figures(tab)[0] == "38"
+  tab.set_storage_full(false)
+  tab.click("Undo")
+  expect tab.count(css("#unsaved")) == 0
+}

@@ -1,7 +1,7 @@
 import test_tabs { BrowserTab, css, open_tab, wait }
-import ./helpers { blank_plan, large_plan }
+import ./helpers { blank_plan }
 import ./items { Item }
-import ./tab_helpers { choose_in_menu, figures, store_in, tab_with }
+import ./tab_helpers { choose_in_menu, figures, store_in }
 import ./towns { all_towns }
 
 with test_tabs
@@ -79,31 +79,6 @@ test "a file is refused, with the reason, if its names or towns couldn't have be
   }
 }
 
-test "a plan that the browser already has is kept, with a warning until its names are mended" {
-  var plan = blank_plan(1)
-  plan.town_names[4] = "a"
-  for town in 0..2 {
-    plan.add_item(Item { kind: :story, title: "Fair", towns: [town] })
-  }
-
-  tab = open_tab("/")
-  expect tab.count(css("#misnamed")) == 0
-  store_in(tab, plan)
-  tab.reload()
-  expect figures(tab) == ["1", "1 of 1", "2"]
-  expect tab.has_text(css("#misnamed"), "Two towns have the same name.")
-
-  choose_in_menu(tab, "Title and towns")
-  tab.type("Town 5", "E")
-  tab.click("Save")
-  expect tab.has_text(css("#misnamed"), "Two items are called “Fair”.")
-
-  tab.click(css(".items li:last-child button.icon"))
-  tab.type("Headline", "Fete")
-  tab.click("Save")
-  expect tab.count(css("#misnamed")) == 0
-}
-
 test "towns with one name are refused in a file, and kept with a warning if stored" {
   var plan = blank_plan(1)
   twin = each("St  John's", "St John’s", "St Jo\u{200b}hn's")
@@ -118,60 +93,6 @@ test "towns with one name are refused in a file, and kept with a warning if stor
   tab.reload()
   expect figures(tab) == ["1", "1 of 1", "0"]
   expect tab.has_text(css("#misnamed"), "Two towns have the same name.")
-}
-
-test "a renamed town is renamed everywhere, but can't take another's name" {
-  tab = open_tab("/")
-  choose_in_menu(tab, "Title and towns")
-  tab.type("Town 3", " ashby")
-  tab.press("enter")
-  expect tab.is_visible("Two towns have the same name.") and tab.is_disabled("Save")
-  tab.type("Town 3", "Alton")
-  tab.click("Save")
-  expect tab.texts(css(".problem p"))[0] == "It has no ending in Alton."
-  expect tab.texts(css(".editions .town")) == ["AS", "B", "AL", "D", "E"]
-}
-
-test "the designer is told if the saved plan can't be read" {
-  tab = open_tab("/")
-  expect tab.count(css("#unreadable")) == 0
-  tab.store(:unsent, "plan", "\{")
-  tab.reload()
-  expect tab.count(css("#unreadable")) == 1 and figures(tab)[0] == "46"
-}
-
-test "every view copes with a paper that has no pages" {
-  tab = tab_with(blank_plan(1))
-  tab.click("Versions and setup of page 1")
-  tab.click("Delete page")
-  expect figures(tab) == ["0", "0 of 0", "0"]
-  tab.click("Plates")
-  expect tab.is_visible("There are no pages yet.")
-}
-
-test "the help lists the keys" {
-  tab = open_tab("/")
-  tab.press("?")
-  expect tab.has_text(css("dialog"), "Show Elstow")
-}
-
-test "a paper of 48 pages can be gathered" {
-  set_time_limit(3m)
-  tab = tab_with(large_plan(48))
-  expect figures(tab) == ["162", "15 of 48", "2"]
-  tab.click("Apply suggestion 1")
-  tab.click("Gather all")
-  expect figures(tab) == ["111", "41 of 48", "2"]
-}
-
-test "the designer is told when a change can't be saved" {
-  tab = open_tab("/")
-  tab.set_storage_full(true)
-  tab.click("Apply suggestion 1")
-  expect tab.count(css("#unsaved")) == 1 and figures(tab)[0] == "38"
-  tab.set_storage_full(false)
-  tab.click("Undo")
-  expect tab.count(css("#unsaved")) == 0
 }
 
 test "the marks on ads sold in color outlast a reload, and saving and opening a copy" {

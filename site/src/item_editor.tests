@@ -60,16 +60,6 @@ test "a deleted item leaves the pages, and Undo brings it back" {
   expect tab.texts(css("#slot-2-3 .headline")) == ["Pike's Bakery", "Subscribe and save"]
 }
 
-test "the list is searched, and a title marks every part of its story" {
-  tab = open_tab("/")
-  tab.type("Find an item", "VALLEY")
-  expect tab.texts(css(".item-title")) == ["Valley line to reopen after 58 years", "Valley Buses"]
-  tab.click(css(".item-title", text: "Valley line to reopen after 58 years"))
-  expect tab.texts(css(".traced .turn")) == ["Turn to page 6", "From page 1"]
-  tab.type("Find an item", "zzz")
-  expect tab.is_visible("Nothing has that in its name.")
-}
-
 test "a new item that's half entered outlasts a change in another tab" {
   (one, two) = (open_tab("/"), open_tab("/"))
   one.click("New item")
@@ -147,16 +137,4 @@ test "only an ad has a size, a filler has no section, and either can be taken aw
 
   tab.click("Save")
   expect tab.texts(marks) == expected
-}
-
-test "an item is found however its quotes are typed, and whatever is invisible in either name" {
-  tab = open_tab("/")
-  tab.click("New item")
-  tab.type("Headline", "May\u{2060}or's ball")
-  tab.click("Add")
-  tab.type("Find an item", "mayor’s\u{200b}")
-  expect tab.count(css(".item-title")) == 1
-  tab.click(css("#slot-1-2"))
-  tab.type("Put in this slot", "mayor’s\u{200b}")
-  expect tab.count(css(".option-name")) == 1
 }

@@ -1,5 +1,5 @@
 import test_tabs { BrowserTab, css, open_tab }
-import ./helpers { add, at, blank_plan, put }
+import ./helpers { add, at, blank_plan, large_plan, put }
 import ./tab_helpers { figures, tab_with }
 
 with test_tabs
@@ -123,4 +123,13 @@ test "suggestions leave items in their sections, and renaming a section shows th
   expect tab.texts(css(".effects .caution")) == [
     "New flag on “Darts final”: Meant for Sport, but runs in another section in Ashby, Brackwell, Colne and Dunmore, on page 8.",
   ]
+}
+
+test "a paper of 48 pages can be gathered" {
+  set_time_limit(3m)
+  tab = tab_with(large_plan(48))
+  expect figures(tab) == ["162", "15 of 48", "2"]
+  tab.click("Apply suggestion 1")
+  tab.click("Gather all")
+  expect figures(tab) == ["111", "41 of 48", "2"]
 }
