@@ -190,3 +190,16 @@ test "a finger drags a waiting item to a slot, and one slot to another" {
     expect tab.has_text(css(to), "Dray's Garage") and tab.count(css("dialog, .hand-bar")) == 0
   }
 }
+
+test "a press that moves 16 pixels picks up a waiting item, and one that moves 17 is a drag" {
+  set_time_limit(2m)
+  tab = open_tab("/")
+  tab.resize(1400, 900)
+  (distance, is_held) = each((16.0, true), (17.0, false))
+  tab.point_at("Place Dray's Garage", 40.0, 15.0)
+  tab.pointer_down()
+  tab.point_at("Place Dray's Garage", 40.0 + distance, 15.0)
+  tab.pointer_up()
+  expected: List<Text> = if is_held { ["Choose a slot for “Dray's Garage”."] } else { [] }
+  expect tab.texts(css(".hand-bar p")) == expected and is_untouched(tab)
+}

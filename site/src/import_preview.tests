@@ -311,3 +311,20 @@ test "nor does it part an advertiser's rows, or make another section" {
   tab.click("Import")
   expect figures(tab) == ["46", "2 of 8", "3"]
 }
+
+test "a typed name keeps its inner spaces, and an imported one is stored with single ones" {
+  tab = open_tab("/")
+  tab.click("New item")
+  tab.click("Advertisement")
+  tab.type("Advertiser", " Oak  Vets ")
+  tab.click("Add")
+  expect saved_in(tab).items.values().last()?.towns == all_towns
+
+  choose_sheet(tab, "Advertiser,Towns\noak vets,Ashby\nBell  Taxis,Colne")
+  tab.click("Import")
+  expect saved_in(tab).items.values()[sample_plan().items.size..] == [
+    Item { kind: :ad, title: "Oak  Vets", towns: [0] },
+    Item { kind: :ad, title: "Bell Taxis", towns: [2] },
+  ]
+  expect figures(tab) == ["46", "2 of 8", "5"]
+}

@@ -138,3 +138,14 @@ test "only an ad has a size, a filler has no section, and either can be taken aw
   tab.click("Save")
   expect tab.texts(marks) == expected
 }
+
+test "a continued story that becomes an ad keeps its slot, and loses its ending" {
+  title = "Valley line to reopen after 58 years"
+  tab = open_tab("/")
+  tab.click("Edit {title}")
+  tab.click("Advertisement")
+  tab.click("Save")
+  expect tab.texts(css("#slot-0-0 .ad :is(.headline, .turn)")) == [title]
+  expect tab.texts(css(".hole p")) == ["Page 6 has empty space in all towns."]
+  expect figures(tab) == ["46", "2 of 8", "3"]
+}

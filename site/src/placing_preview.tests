@@ -162,3 +162,12 @@ test "both previews fit a phone" {
   choose_sheet(tab, "Advertiser,Towns\nOak Vets,All\n{"Long".repeat(30)},All")
   expect not tab.overflows_horizontally(css("dialog"))
 }
+
+test "an empty issue has no pins, so an ad is offered the front page's lead" {
+  tab = with_empty_issue()
+  choose_sheet(tab, "Advertiser,Towns,Size,Section,Color\nBig Sofa Sale,Ashby,large,Front,yes")
+  tab.click("Import")
+  tab.click("Place all ads")
+  expect rows_in(tab) == ["Big Sofa Sale (sold in color) | Page 1, Lead | Ashby"]
+  expect tab.texts(css(".effects p")) == ["Plates go from 20 to 24."]
+}

@@ -1,5 +1,6 @@
 import csv
-import test_tabs { css, open_tab }
+import test_tabs { BrowserTab, css, open_tab }
+import ./tab_helpers { figures }
 
 with test_tabs
 
@@ -54,8 +55,8 @@ test "showing or placing something goes back to the pages" {
   }
 }
 
-test "with no flags left, it warns of empty slots until they're filled" {
-  set_time_limit(2m)
+// Taking off the repeat leaves a hole in Elstow.
+fn with_flags_mended() -> BrowserTab {
   tab = open_tab("/")
   tab.click("Place Dray's Garage")
   tab.click(css("#slot-6-3"))
@@ -63,6 +64,18 @@ test "with no flags left, it warns of empty slots until they're filled" {
   tab.click(css("#slot-5-2"))
   tab.click(css("#slot-6-3"))
   tab.click("Take off Fun run record")
+  tab
+}
+
+fn put_in_crossword(tab: BrowserTab) {
+  tab.type("Put in this slot", "cross")
+  tab.press("enter")
+  tab.click("Place")
+}
+
+test "with no flags left, it warns of empty slots until they're filled" {
+  set_time_limit(2m)
+  tab = with_flags_mended()
   tab.click("Close")
   tab.click("Plates")
   expect tab.texts(css("#flags-figure dd")) == ["0", "No mistakes found"]
@@ -70,10 +83,24 @@ test "with no flags left, it warns of empty slots until they're filled" {
 
   tab.click("Pages")
   tab.click(css("#slot-6-3"))
-  tab.type("Put in this slot", "cross")
-  tab.press("enter")
-  tab.click("Place")
+  put_in_crossword(tab)
   tab.click("Plates")
   expect tab.count(css("main .alert")) == 0
   expect tab.texts(css("#plate-total strong")) == ["43 plates"]
+}
+
+test "the sample is mended and gathered, and its order has 30 plates" {
+  set_time_limit(2m)
+  tab = with_flags_mended()
+  put_in_crossword(tab)
+  expect figures(tab) == ["43", "1 of 8", "0"]
+  tab.click("Gather all")
+  expect figures(tab) == ["30", "5 of 8", "0"]
+
+  tab.click("Plates")
+  expect tab.texts(css("#plate-total"))
+    == ["30 plates in 15 sets, one for each version of each page."]
+  expect tab.count(css("main .alert")) == 0
+  tab.click("Download CSV")
+  expect csv.decode<Line>(tab.downloads()[0].text(), ',').size == 30
 }

@@ -1,5 +1,6 @@
 import test_tabs { css, open_tab }
-import ./tab_helpers { figures }
+import ./sample { sample_plan }
+import ./tab_helpers { figures, saved_in }
 
 with test_tabs
 
@@ -89,4 +90,16 @@ test "while one edition is shown, Take off leaves the other towns their ad" {
   expect figures(tab) == ["47", "2 of 8", "4"]
   expect tab.texts(css(".occupants strong")) == ["Wend Water"]
   expect tab.count(css(".occupants button")) == 0
+}
+
+test "a double click on Take off takes off one item" {
+  set_time_limit(2m)
+  tab = open_tab("/")
+  tab.resize(1400, 900)
+  tab.click(css("#slot-6-3"))
+  tab.double_click("Take off Crossword")
+  expect tab.texts(css(".occupants strong")) == ["Dray's Garage", "Fun run record"]
+  tab.click("Close")
+  tab.click("Undo")
+  expect saved_in(tab) == sample_plan() and tab.is_disabled("Undo")
 }
