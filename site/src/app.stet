@@ -14,7 +14,7 @@ import ./issues
 import ./item_editor { ItemEditor }
 import ./items { Item }
 import ./keys
-import ./names { objection_to_plan }
+import ./objections { objection_to_plan }
 import ./page_editor { PageEditor }
 import ./paper_editor { PaperEditor }
 import ./placing_preview { PlacingPreview }

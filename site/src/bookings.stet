@@ -1,7 +1,8 @@
 // Turns a sheet's rows into ads, or else says what's wrong with each bad row.
 import ./items { Item, Kind }
 import ./layouts { Shape }
-import ./names { is_blank, is_complete, is_same_name, name_key, single_spaced }
+import ./names { is_blank, is_same_name, name_key, stored_from_sheet }
+import ./objections { is_complete }
 import ./plan { Plan }
 import ./sheet { Column, Row, Sheet }
 import ./towns { Town, all_towns }
@@ -401,5 +402,5 @@ fn unknown_towns(plan: Plan, cell: Str) -> List<Text> {
 }
 
 fn names_in(cell: Str) -> List<Text> {
-  cell.split(';').list().map(name => single_spaced(name)).filter(name => not name.is_empty())
+  cell.split(';').list().map(name => stored_from_sheet(name)).filter(name => not name.is_empty())
 }

@@ -1,7 +1,7 @@
 // A plan as a file. What's opened may have been written by hand, so it has to pass the dialogs'
 // rules.
 import json
-import ./names { Objection, is_well_named, objection_to_plan }
+import ./objections { Objection, is_well_named, objection_to_plan }
 import ./plan { Plan }
 
 pub type Opened = plan(Plan) | not_a_plan | refused(Objection)

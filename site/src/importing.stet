@@ -1,7 +1,7 @@
 // What a sheet of bookings does to the plan.
 import ./bookings { Bookings, check_sheet, is_booked }
 import ./items { Item }
-import ./names { name_key }
+import ./names { is_same_name, name_key }
 import ./plan { Plan, are_set_up_alike }
 import ./sheet { Sheet }
 import ./towns { Town, all_towns }
@@ -263,5 +263,5 @@ fn are_same_towns(a: [Town], b: [Town]) -> Bool {
 }
 
 fn is_same_section(a: Text?, b: Text?) -> Bool {
-  a == b or (a is some(first) and b is some(second) and name_key(first) == name_key(second))
+  a == b or (a is some(first) and b is some(second) and is_same_name(first, second))
 }

@@ -4,7 +4,7 @@ import ./bookings { check_sheet }
 import ./helpers { add, at, blank_plan, put, respelled }
 import ./layouts { Shape }
 import ./model { Placement, TownBits, confined, editions, plan_of, towns_from }
-import ./names { objection_to_plan }
+import ./objections { objection_to_plan }
 import ./sheet { read_sheet }
 
 fn bookings_in(plan: Plan, text: Str) -> Bookings {

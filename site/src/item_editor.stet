@@ -1,12 +1,12 @@
 // The dialog that adds a story, an ad or a filler, or changes one.
-import unicode
 import widgets/toasts
 import ./controls { Editor, TownPicker }
 import ./desk
 import ./effects { Effects }
 import ./items { Item, Kind, PartCount }
 import ./layouts { Shape }
-import ./names { Objection, is_blank, objection_to_item, with_item }
+import ./names { is_blank, stored_from_dialog }
+import ./objections { Objection, objection_to_item }
 import ./session
 import ./towns { all_towns }
 
@@ -20,19 +20,20 @@ pub view ItemEditor(id: Int?, first: Item) {
   var size = first.size
   var section = first.section else ""
 
+  live has_section = @kind != :filler and not is_blank(@section)
   live item = Item {
     kind: @kind,
-    title: unicode.trim(@title),
+    title: stored_from_dialog(@title),
     towns: if @kind == :filler { all_towns } else { @towns },
     parts: if @kind == :story { @parts } else { 1 },
     is_sold_in_color: @kind == :ad and @is_sold_in_color,
     size: if @kind == :ad { @size } else { none },
-    section: if @kind == :filler or is_blank(@section) { none } else { unicode.trim(@section) },
+    section: if @has_section { stored_from_dialog(@section) } else { none },
   }
 
   live objection = objection_to_item(desk.plan, id, @item)
   live is_ready = @objection is none
-  live after = with_item(desk.plan, id, @item)
+  live after = desk.plan.with_item(id, @item)
 
   fn save() {
     if not @is_ready { return }

@@ -1,12 +1,11 @@
 // The dialog for one page: its versions side by side, and how it's set up.
-import unicode
 import widgets/toasts
 import ./badges { TownBadges }
 import ./controls { Editor }
 import ./desk
 import ./effects { Effects }
 import ./layouts { Layout }
-import ./names { is_blank }
+import ./names { is_blank, stored_from_dialog }
 import ./pages { Page }
 import ./plan { Plan }
 import ./session
@@ -48,7 +47,7 @@ view PageForm(index: Size, first: Page) {
   var layout = first.layout
   var is_color = first.is_color
 
-  live after = set_up(desk.plan, index, unicode.trim(@section), @layout, @is_color)
+  live after = set_up(desk.plan, index, stored_from_dialog(@section), @layout, @is_color)
   live can_save = @after != desk.plan and not is_blank(@section)
   live coming_off = first.pieces_lost_in(first.laid_out(@layout))
 

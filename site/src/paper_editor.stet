@@ -1,8 +1,8 @@
 // The dialog that names the paper and its towns.
-import unicode
 import ./controls { Editor }
 import ./desk
-import ./names { objection_to_paper }
+import ./names { stored_from_dialog }
+import ./objections { objection_to_paper }
 import ./plan { Plan }
 import ./session
 import ./towns { all_towns }
@@ -35,8 +35,8 @@ pub view PaperEditor() {
 }
 
 fn renamed(take plan: Plan, title: Str, names: [Text]) -> Plan {
-  plan.title = unicode.trim(title)
-  for town in all_towns { plan.town_names[town] = unicode.trim(names[town]) }
+  plan.title = stored_from_dialog(title)
+  for town in all_towns { plan.town_names[town] = stored_from_dialog(names[town]) }
 
   plan
 }

@@ -233,6 +233,20 @@ pub fn Plan.replace_item(edit self, id: Int, take item: Item) {
   @pages = without_unknown(@pages, @items)
 }
 
+// The plan with an item added or changed. `id` is none for a new one.
+pub fn Plan.with_item(self, id: Int?, item: Item) -> Plan {
+  // What was entered is saved, under its own id or a new one, and no other item changes.
+  claim any saved, found in result.items {
+    found == item
+      and result.has_other_items_of(self, saved)
+      and if id is some(known) { saved == known } else { not @items.has(saved) }
+  }
+
+  var after = self
+  if id is some(known) { after.replace_item(known, item) } else { after.add_item(item) }
+  after
+}
+
 pub fn Plan.remove_item(edit self, id: Int) {
   claim not @items.has(id) and @has_other_items_of(old self, id)
   claim @has_names_of(old self) and only_loses(@pages, old @pages, id, from_part: 0)

@@ -1,6 +1,6 @@
 // The sales sheet as a table of text: its columns, and its rows with their numbers.
 import csv
-import ./names { is_blank, is_same_name, single_spaced }
+import ./names { is_blank, is_same_name, stored_from_sheet }
 
 pub table Column | label: Str   | is_required: Bool {
   advertiser     | "Advertiser" | true
@@ -72,5 +72,9 @@ fn Line.find(self, column: Column) -> Size? {
 
 // A line may leave off the blank cells at its end.
 fn Line.cell(self, place: Size?) -> Text {
-  if place is some(index) and @cells.get(index) is some(cell) { single_spaced(cell) } else { "" }
+  if place is some(index) and @cells.get(index) is some(cell) {
+    stored_from_sheet(cell)
+  } else {
+    ""
+  }
 }

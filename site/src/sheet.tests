@@ -42,9 +42,9 @@ test "whatever is in its cells, each row that's written is read" (rows: List<(Te
     writer.write_row([section, "All", name])
     expected.push(Row {
       number: index + 2,
-      advertiser: single_spaced(name),
+      advertiser: stored_from_sheet(name),
       towns: "All",
-      section: single_spaced(section),
+      section: stored_from_sheet(section),
     })
   }
 

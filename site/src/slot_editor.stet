@@ -6,7 +6,7 @@ import ./controls { Editor, TownPicker }
 import ./desk
 import ./effects { Effects }
 import ./items { Piece }
-import ./names { as_read }
+import ./names { compared_form }
 import ./placing { all_pieces, towns_lacking }
 import ./plan { Plan, Spot }
 import ./session
@@ -126,9 +126,9 @@ view PieceOption(piece: Piece) {
 
 // Pieces that are still to be placed come first, and then fillers.
 fn matching_pieces(plan: Plan, query: Str) -> List<Piece> {
-  wanted = text_search.fold(as_read(query))
+  wanted = text_search.fold(compared_form(query))
   all_pieces(plan)
-    .filter(piece => text_search.contains(as_read(piece_name(plan, piece)), wanted))
+    .filter(piece => text_search.contains(compared_form(piece_name(plan, piece)), wanted))
     .sorted_by(
       piece => (
         towns_lacking(plan, piece).is_empty(),

@@ -5,17 +5,17 @@ import ./badges { ItemMarks, TownBadges }
 import ./desk
 import ./import_preview { ImportButton }
 import ./items { Item, Kind }
-import ./names { as_read }
+import ./names { compared_form }
 import ./session
 import ./towns { all_towns }
 
 pub view Tray() {
   var query = ""
 
-  live wanted = text_search.fold(as_read(@query))
+  live wanted = text_search.fold(compared_form(@query))
   live matching = desk.plan.items
     .map((id, item) => (id, item))
-    .filter(((_, item)) => text_search.contains(as_read(item.title), @wanted))
+    .filter(((_, item)) => text_search.contains(compared_form(item.title), @wanted))
 
   <section aria-labelledby="items-title">
     <header class="row">

@@ -1,7 +1,7 @@
 // How the page names towns, pieces and slots.
 import unicode
 import ./items { Item, Part, Piece }
-import ./names { as_read }
+import ./names { compared_form }
 import ./plan { Plan, Spot }
 import ./towns { Town, all_towns, town_count }
 
@@ -37,7 +37,7 @@ pub fn town_marks(names: [Text; town_count]) -> List<Text> {
 // As few letters as tell this town from the others, or else its number.
 fn short_mark(names: [Text], town: Town) -> Text {
   for length in 1..=2 {
-    marks = names.map(name => unicode.upper(first_letters(as_read(name), length)))
+    marks = names.map(name => unicode.upper(first_letters(compared_form(name), length)))
     if marks.count(mark => mark == marks[town]) == 1 { return marks[town] }
   }
 
