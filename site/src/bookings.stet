@@ -1,7 +1,9 @@
 // Turns a sheet's rows into ads, or else says what's wrong with each bad row.
+import ./entries {
+  Cell, Entry, is_color, is_size, is_yes, read_entry, size_in, towns_in, unknown_towns_in,
+}
 import ./items { Item, Kind }
-import ./layouts { Shape }
-import ./names { is_blank, is_same_name, name_key, stored_from_sheet }
+import ./names { is_blank, is_same_section, name_key }
 import ./objections { is_complete }
 import ./plan { Plan }
 import ./sheet { Column, Row, Sheet }
@@ -80,7 +82,7 @@ fn merged_ads(plan: Plan, rows: [Row]) -> Map<Text, Item> {
     invariant if are_first_rows(rows, index) { has_each_row(plan, rows, index, ads) }
 
     name = name_key(row.advertiser)
-    booked = ad_in(plan, row)
+    booked = read_entry(plan, row).as_ad()
     prove ads.has(name) == not is_first_row(rows, index)
     prove not is_bad(plan, rows, index)
     if ads.get(name) is some(ad) {
@@ -132,8 +134,8 @@ spec fn is_from(rows: [Row], first: Int, key: Str, ad: Item) -> Bool {
   row = rows[first]
   key == name_key(row.advertiser)
     and ad.title == row.advertiser
-    and ad.size == size_called(row.size)
-    and ad.is_sold_in_color == is_same_name(row.color, "yes")
+    and ad.size == size_in(row.size)
+    and ad.is_sold_in_color == is_yes(row.color)
     and if is_blank(row.section) { ad.section is none } else { ad.section == row.section }
 }
 
@@ -149,7 +151,7 @@ spec fn are_first_rows(rows: [Row], count: Int) -> Bool {
 
 spec fn has_each_row(plan: Plan, rows: [Row], count: Int, ads: Map<Text, Item>) -> Bool {
   0 <= count <= rows.size and ads.size == count and every index in 0..count {
-    ads.get(name_key(rows[index].advertiser)) == ad_in(plan, rows[index])
+    ads.get(name_key(rows[index].advertiser)) == read_entry(plan, rows[index]).as_ad()
   }
 }
 
@@ -176,10 +178,10 @@ spec fn has_all_details(rows: [Row], count: Int, ads: Map<Text, Item>) -> Bool {
 }
 
 spec fn has_details_of(ad: Item, row: Row) -> Bool {
-  (is_blank(row.size) or (ad.size is not none and ad.size == size_called(row.size)))
+  (is_blank(row.size) or (ad.size is not none and ad.size == size_in(row.size)))
     and (is_blank(row.section)
       or (ad.section is some(section) and name_key(section) == name_key(row.section)))
-    and (is_blank(row.color) or ad.is_sold_in_color == is_same_name(row.color, "yes"))
+    and (is_blank(row.color) or ad.is_sold_in_color == is_yes(row.color))
 }
 
 spec fn is_booking(key: Str, ad: Item) -> Bool {
@@ -212,13 +214,11 @@ spec fn disagrees_with_first_row(rows: [Row], index: Int) -> Bool {
 }
 
 spec fn disagrees(first: Row, later: Row) -> Bool {
-  has_other_size = is_size(first.size)
-    and is_size(later.size)
-    and size_called(first.size) != size_called(later.size)
+  has_other_size =
+    is_size(first.size) and is_size(later.size) and size_in(first.size) != size_in(later.size)
   has_other_section = is_blank(first.section) or name_key(first.section) != name_key(later.section)
-  has_other_color = is_color(first.color)
-    and is_color(later.color)
-    and is_same_name(first.color, "yes") != is_same_name(later.color, "yes")
+  has_other_color =
+    is_color(first.color) and is_color(later.color) and is_yes(first.color) != is_yes(later.color)
   (has_other_size and not is_blank(later.size))
     or (has_other_section and not is_blank(later.section))
     or (has_other_color and not is_blank(later.color))
@@ -226,9 +226,9 @@ spec fn disagrees(first: Row, later: Row) -> Bool {
 
 spec fn has_bad_details(plan: Plan, row: Row) -> Bool {
   towns_in(plan, row.towns).is_empty()
-    or not unknown_towns(plan, row.towns).is_empty()
-    or not (is_blank(row.size) or any size in Shape.all { is_same_name(size.label, row.size) })
-    or not (is_blank(row.color) or is_same_name(row.color, "yes") or is_same_name(row.color, "no"))
+    or not unknown_towns_in(plan, row.towns).is_empty()
+    or not is_size(row.size)
+    or not is_color(row.color)
 }
 
 // Whether the list has each bad row among the first `count`, with a reason, and no good one.
@@ -266,7 +266,8 @@ fn bad_rows_in(plan: Plan, rows: [Row]) -> List<BadRow> {
     }
 
     name = name_key(row.advertiser)
-    towns = towns_in(plan, row.towns)
+    entry = read_entry(plan, row)
+    towns = entry.towns
     var repeats = List<Mistake>()
     for at, town in towns {
       invariant repeats.is_empty() == every done in towns[..at] { not town_rows.has((name, done)) }
@@ -276,7 +277,7 @@ fn bad_rows_in(plan: Plan, rows: [Row]) -> List<BadRow> {
 
     prove repeats.is_empty() == not repeats_a_town(plan, rows, index)
     differences = if first_rows.get(name) is some(first) {
-      differences_from(rows[first], row)
+      differences_from(read_entry(plan, rows[first]), entry)
     } else {
       []
     }
@@ -285,7 +286,7 @@ fn bad_rows_in(plan: Plan, rows: [Row]) -> List<BadRow> {
     prove other_kinds.has(name)
       == any _, item in plan.items { item.kind != :ad and name_key(item.title) == name }
     mistakes = mistakes_in_name(row, repeats + differences, other_kinds.get(name))
-      + mistakes_in_details(plan, row)
+      + mistakes_in_details(entry)
     prove mistakes.is_empty() == not is_bad(plan, rows, index)
     if not mistakes.is_empty() { bad_rows.push(BadRow { number: row.number, mistakes }) }
     if not first_rows.has(name) { first_rows[name] = index }
@@ -336,71 +337,31 @@ fn mistakes_in_name(row: Row, clashes: [Mistake], owner: Kind?) -> List<Mistake>
   mistakes
 }
 
-fn mistakes_in_details(plan: Plan, row: Row) -> List<Mistake> {
-  claim result.is_empty() == not has_bad_details(plan, row)
-
-  var mistakes = unknown_towns(plan, row.towns).map(name => Mistake.unknown_town(name))
-  if mistakes.is_empty() and towns_in(plan, row.towns).is_empty() { mistakes.push(:no_town) }
-  if not is_size(row.size) { mistakes.push(:unknown_size(row.size)) }
-  if not is_color(row.color) { mistakes.push(:unknown_color(row.color)) }
+fn mistakes_in_details(entry: Entry) -> List<Mistake> {
+  var mistakes = entry.unknown_towns.map(name => Mistake.unknown_town(name))
+  if mistakes.is_empty() and entry.towns.is_empty() { mistakes.push(:no_town) }
+  if entry.size is :unknown(cell) { mistakes.push(:unknown_size(cell)) }
+  if entry.color is :unknown(cell) { mistakes.push(:unknown_color(cell)) }
   mistakes
 }
 
-// What a later row fills in that its ad wouldn't have, since that goes by the first row. An unknown
-// size or color is a mistake of its own, and there's no telling what it meant.
-fn differences_from(first: Row, later: Row) -> List<Mistake> {
-  claim result.is_empty() == not disagrees(first, later)
-
+// What a later row fills in that its ad wouldn't have, since that goes by the first row.
+fn differences_from(first: Entry, later: Entry) -> List<Mistake> {
   var columns = List<Column>()
-  if not is_blank(later.size) and is_size(first.size) and is_size(later.size) {
-    if size_called(first.size) != size_called(later.size) { columns.push(:size) }
+  if can_compare(first.size, later.size) and first.size != later.size { columns.push(:size) }
+  if later.section is not none and not is_same_section(first.section, later.section) {
+    columns.push(:section)
   }
 
-  if not is_blank(later.section) {
-    if is_blank(first.section) or not is_same_name(first.section, later.section) {
-      columns.push(:section)
-    }
-  }
-
-  if not is_blank(later.color) and is_color(first.color) and is_color(later.color) {
-    if is_same_name(first.color, "yes") != is_same_name(later.color, "yes") { columns.push(:color) }
+  if can_compare(first.color, later.color)
+      and first.is_sold_in_color() != later.is_sold_in_color() {
+    columns.push(:color)
   }
 
   columns.map(column => Mistake.differs(column, first.number))
 }
 
-fn is_size(cell: Str) -> Bool { is_blank(cell) or size_called(cell) is not none }
-
-fn is_color(cell: Str) -> Bool {
-  is_blank(cell) or is_same_name(cell, "yes") or is_same_name(cell, "no")
-}
-
-fn ad_in(plan: Plan, row: Row) -> Item {
-  Item {
-    kind: :ad,
-    title: row.advertiser,
-    towns: towns_in(plan, row.towns),
-    is_sold_in_color: is_same_name(row.color, "yes"),
-    size: size_called(row.size),
-    section: if is_blank(row.section) { none } else { row.section },
-  }
-}
-
-fn size_called(name: Str) -> Shape? {
-  Shape.all.first_where(size => is_same_name(size.label, name))
-}
-
-fn towns_in(plan: Plan, cell: Str) -> List<Town> {
-  if is_same_name(cell, "All") { return all_towns }
-  names = names_in(cell)
-  all_towns.filter(town => names.any(name => is_same_name(name, plan.town_names[town])))
-}
-
-fn unknown_towns(plan: Plan, cell: Str) -> List<Text> {
-  if is_same_name(cell, "All") { return [] }
-  names_in(cell).filter(name => not plan.town_names.any(known => is_same_name(name, known)))
-}
-
-fn names_in(cell: Str) -> List<Text> {
-  cell.split(';').list().map(name => stored_from_sheet(name)).filter(name => not name.is_empty())
+// An unknown size or color is a mistake of its own, and there's no telling what it meant.
+fn can_compare<T>(first: Cell<T>, later: Cell<T>) -> Bool {
+  first is not :unknown(_) and later is :known(_)
 }

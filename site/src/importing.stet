@@ -1,7 +1,7 @@
 // What a sheet of bookings does to the plan.
 import ./bookings { Bookings, check_sheet, is_booked }
 import ./items { Item }
-import ./names { is_same_name, name_key }
+import ./names { is_same_section, name_key }
 import ./plan { Plan, are_set_up_alike }
 import ./sheet { Sheet }
 import ./towns { Town, all_towns }
@@ -260,8 +260,4 @@ fn as_booked(item: Item, bookings: Bookings) -> Item {
 // A file that was written by hand may have them in any order.
 fn are_same_towns(a: [Town], b: [Town]) -> Bool {
   all_towns.all(town => a.has(town) == b.has(town))
-}
-
-fn is_same_section(a: Text?, b: Text?) -> Bool {
-  a == b or (a is some(first) and b is some(second) and is_same_name(first, second))
 }

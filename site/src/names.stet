@@ -6,6 +6,11 @@ import unicode
 
 pub fn is_same_name(a: Str, b: Str) -> Bool { name_key(a) == name_key(b) }
 
+// An item may have no section.
+pub fn is_same_section(a: Text?, b: Text?) -> Bool {
+  a == b or (a is some(first) and b is some(second) and is_same_name(first, second))
+}
+
 // Names are the same if their keys are.
 pub fn name_key(name: Str) -> Text { unicode.name_key(compared_form(name)) }
 
