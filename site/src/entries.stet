@@ -9,20 +9,31 @@ import ./towns { Town, all_towns }
 pub type Cell<T> = blank | known(T) | unknown(Text)
 
 // A row as it was understood, whether or not it's a good one.
-pub data Entry {
-  number: Int,
-  advertiser: Text,
-  towns: List<Town>,
-  unknown_towns: List<Text>,
-  size: Cell<Shape>,
-  section: Text?,
-  color: Cell<Bool>,
+pub type Entry {
+  pub readonly row: Row,
+  pub readonly towns: List<Town>,
+  pub readonly unknown_towns: List<Text>,
+  pub readonly size: Cell<Shape>,
+  pub readonly section: Text?,
+  pub readonly color: Cell<Bool>,
 }
+  claim match @size {
+    :blank => is_blank(@row.size)
+    :known(size) => size_in(@row.size) == size
+    :unknown(_) => not is_size(@row.size)
+  }
+
+  claim if is_blank(@row.section) { @section is none } else { @section == @row.section }
+  claim match @color {
+    :blank => is_blank(@row.color)
+    :known(is_sold) =>
+      not is_blank(@row.color) and is_color(@row.color) and is_sold == is_yes(@row.color)
+    :unknown(_) => not is_color(@row.color)
+  }
 
 pub fn read_entry(plan: Plan, row: Row) -> Entry {
   Entry {
-    number: row.number,
-    advertiser: row.advertiser,
+    row,
     towns: towns_in(plan, row.towns),
     unknown_towns: unknown_towns_in(plan, row.towns),
     size: read_size(row.size),
@@ -36,7 +47,7 @@ pub fn Entry.is_sold_in_color(self) -> Bool { @color == :known(true) }
 pub fn Entry.as_ad(self) -> Item {
   Item {
     kind: :ad,
-    title: @advertiser,
+    title: @row.advertiser,
     towns: @towns,
     is_sold_in_color: @is_sold_in_color(),
     size: if @size is :known(size) { size } else { none },
@@ -77,7 +88,11 @@ pub spec fn is_size(cell: Str) -> Bool {
 }
 
 pub spec fn size_in(cell: Str) -> Shape? {
-  if is_blank(cell) { none } else { Shape.all.first_where(size => is_same_name(size.label, cell)) }
+  if is_blank(cell) {
+    none
+  } else {
+    Shape.all.first_where(size => is_same_name(size.label, cell))
+  }
 }
 
 pub spec fn is_color(cell: Str) -> Bool {

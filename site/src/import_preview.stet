@@ -5,7 +5,8 @@ import icons { Icon }
 import uploads
 import extra/data_table { column }
 import widgets/toasts
-import ./bookings { BadRow, Bookings, Mistake, check_sheet }
+import ./bad_rows { BadRow, Mistake }
+import ./bookings { Bookings, check_sheet }
 import ./controls { Editor }
 import ./desk
 import ./effects { Effects }

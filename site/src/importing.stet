@@ -1,5 +1,6 @@
 // What a sheet of bookings does to the plan.
-import ./bookings { Bookings, check_sheet, is_booked }
+import ./bad_rows { is_booked }
+import ./bookings { Bookings, check_sheet }
 import ./items { Item }
 import ./names { is_same_section, name_key }
 import ./plan { Plan, are_set_up_alike }
