@@ -211,7 +211,7 @@ pub spec fn disagrees(first: Row, later: Row) -> Bool {
     or (has_other_color and not is_blank(later.color))
 }
 
-spec fn has_bad_details(plan: Plan, row: Row) -> Bool {
+pub spec fn has_bad_details(plan: Plan, row: Row) -> Bool {
   opaque
 
   towns_in(plan, row.towns).is_empty()

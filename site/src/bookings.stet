@@ -1,8 +1,8 @@
 // Merges a sheet's rows into one ad for each advertiser, unless any row is bad.
 import ./bad_rows {
-  BadRow, bad_rows_in, disagrees, is_bad, is_booked, is_first_row, lists_bad_rows,
+  BadRow, bad_rows_in, disagrees, has_bad_details, is_bad, is_booked, is_first_row, lists_bad_rows,
 }
-import ./entries { is_color, is_size, is_yes, read_entry, size_in }
+import ./entries { is_color, is_size, is_yes, read_entry, size_in, towns_in }
 import ./items { Item }
 import ./names { is_blank, name_key }
 import ./objections { is_complete }
@@ -44,9 +44,9 @@ pub fn check_sheet(plan: Plan, sheet: Sheet) -> Checked {
     }
   }
 
-  // With one row for each advertiser, every row is an ad as it stands, and nothing else is.
-  claim if result is :accepted(bookings) and are_first_rows(sheet.rows, sheet.rows.size) {
-    has_each_row(plan, sheet.rows, sheet.rows.size, bookings.ads)
+  // An ad has each of its towns once, in the usual order.
+  claim if result is :accepted(bookings) {
+    every _, ad in bookings.ads { are_in_order(ad.towns) }
   }
 
   bad_rows = bad_rows_in(plan, sheet.rows)
@@ -61,7 +61,7 @@ fn merged_ads(plan: Plan, rows: [Row]) -> Map<Text, Item> {
   claim has_all_details(rows, rows.size, result)
   claim has_first_rows(rows, rows.size, result)
   claim has_booked_towns(plan, rows, rows.size, result)
-  claim if are_first_rows(rows, rows.size) { has_each_row(plan, rows, rows.size, result) }
+  claim every _, ad in result { are_in_order(ad.towns) }
 
   var ads = Map<Text, Item>()
   for index, row in rows {
@@ -69,12 +69,13 @@ fn merged_ads(plan: Plan, rows: [Row]) -> Map<Text, Item> {
     invariant has_all_details(rows, index, ads)
     invariant has_first_rows(rows, index, ads)
     invariant has_booked_towns(plan, rows, index, ads)
-    invariant if are_first_rows(rows, index) { has_each_row(plan, rows, index, ads) }
+    invariant every _, ad in ads { are_in_order(ad.towns) }
 
     name = name_key(row.advertiser)
-    booked = read_entry(plan, row).as_ad()
-    prove ads.has(name) == not is_first_row(rows, index)
     prove not is_bad(plan, rows, index)
+    prove not has_bad_details(plan, row)
+    booked = ad_in(plan, row)
+    prove ads.has(name) == not is_first_row(rows, index)
     if ads.get(name) is some(ad) {
       // The ad has its first row's details, and a good row doesn't disagree with those.
       prove every first in 0..index {
@@ -82,6 +83,7 @@ fn merged_ads(plan: Plan, rows: [Row]) -> Map<Text, Item> {
       } by {
         if is_from(rows, first, name, ad) {
           prove not is_bad(plan, rows, first)
+          prove not has_bad_details(plan, rows[first])
           prove is_size(rows[first].size) and is_color(rows[first].color)
           prove is_size(row.size) and is_color(row.color)
           prove not disagrees(rows[first], row)
@@ -92,8 +94,6 @@ fn merged_ads(plan: Plan, rows: [Row]) -> Map<Text, Item> {
       prove is_booking(name, ad)
       ads[name] = with_towns(ad, booked.towns)
     } else {
-      prove has_details_of(booked, row)
-      prove is_booking(name, booked)
       ads[name] = booked
     }
   }
@@ -101,7 +101,25 @@ fn merged_ads(plan: Plan, rows: [Row]) -> Map<Text, Item> {
   ads
 }
 
+fn ad_in(plan: Plan, row: Row) -> Item {
+  proved require not is_blank(row.advertiser) and not has_bad_details(plan, row)
+  claim is_booking(name_key(row.advertiser), result)
+  claim is_as_on(result, row) and has_details_of(result, row)
+  claim result.towns == towns_in(plan, row.towns) and are_in_order(result.towns)
+
+  entry = read_entry(plan, row)
+  Item {
+    kind: :ad,
+    title: row.advertiser,
+    towns: entry.towns,
+    is_sold_in_color: entry.is_sold_in_color(),
+    size: if entry.size is :known(size) { size } else { none },
+    section: entry.section,
+  }
+}
+
 fn with_towns(ad: Item, towns: [Town]) -> Item {
+  claim are_in_order(result.towns)
   claim ad.towns.is_empty() or not result.towns.is_empty()
   claim every town: Town {
     result.towns.has(town) == (ad.towns.has(town) or towns.has(town))
@@ -120,23 +138,16 @@ spec fn has_first_rows(rows: [Row], count: Int, ads: Map<Text, Item>) -> Bool {
 
 // Whether this is the advertiser's first row, and the ad has its spelling and its details.
 spec fn is_from(rows: [Row], first: Int, key: Str, ad: Item) -> Bool {
-  if not is_first_row(rows, first) { return false }
-  row = rows[first]
-  key == name_key(row.advertiser)
-    and ad.title == row.advertiser
+  is_first_row(rows, first)
+    and key == name_key(rows[first].advertiser)
+    and is_as_on(ad, rows[first])
+}
+
+spec fn is_as_on(ad: Item, row: Row) -> Bool {
+  ad.title == row.advertiser
     and ad.size == size_in(row.size)
     and ad.is_sold_in_color == is_yes(row.color)
     and if is_blank(row.section) { ad.section is none } else { ad.section == row.section }
-}
-
-spec fn are_first_rows(rows: [Row], count: Int) -> Bool {
-  every index in 0..count { is_first_row(rows, index) }
-}
-
-spec fn has_each_row(plan: Plan, rows: [Row], count: Int, ads: Map<Text, Item>) -> Bool {
-  0 <= count <= rows.size and ads.size == count and every index in 0..count {
-    ads.get(name_key(rows[index].advertiser)) == read_entry(plan, rows[index]).as_ad()
-  }
 }
 
 // Whether each ad is sold for every town on its rows, and for no other.
@@ -146,6 +157,10 @@ spec fn has_booked_towns(plan: Plan, rows: [Row], count: Int, ads: Map<Text, Ite
       ad.towns.has(town) == is_booked(plan, rows, count, key, town)
     }
   }
+}
+
+spec fn are_in_order(towns: [Town]) -> Bool {
+  every later in 1..towns.size { towns[later - 1] < towns[later] }
 }
 
 spec fn has_all_details(rows: [Row], count: Int, ads: Map<Text, Item>) -> Bool {

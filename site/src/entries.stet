@@ -1,5 +1,4 @@
 // What the cells of a sheet's row mean.
-import ./items { Item }
 import ./layouts { Shape }
 import ./names { is_blank, is_same_name, stored_from_sheet }
 import ./plan { Plan }
@@ -44,17 +43,6 @@ pub fn read_entry(plan: Plan, row: Row) -> Entry {
 
 pub fn Entry.is_sold_in_color(self) -> Bool { @color == :known(true) }
 
-pub fn Entry.as_ad(self) -> Item {
-  Item {
-    kind: :ad,
-    title: @row.advertiser,
-    towns: @towns,
-    is_sold_in_color: @is_sold_in_color(),
-    size: if @size is :known(size) { size } else { none },
-    section: @section,
-  }
-}
-
 fn read_size(cell: Str) -> Cell<Shape> {
   if is_blank(cell) { return :blank }
   size = Shape.all.first_where(size => is_same_name(size.label, cell)) else return :unknown(cell)
@@ -83,9 +71,7 @@ fn names_in(cell: Str) -> List<Text> {
 }
 
 // The claims about sheets go by a cell's text, with these, and not by an Entry.
-pub spec fn is_size(cell: Str) -> Bool {
-  is_blank(cell) or any size in Shape.all { is_same_name(size.label, cell) }
-}
+pub spec fn is_size(cell: Str) -> Bool { is_blank(cell) or size_in(cell) is not none }
 
 pub spec fn size_in(cell: Str) -> Shape? {
   if is_blank(cell) {
