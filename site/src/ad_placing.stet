@@ -1,8 +1,7 @@
 // Place all ads: finds each waiting ad an empty slot that's right for it.
 import ./as_sold { is_as_sold, placing_raises_no_flag, raises_no_flag, runs_alike }
 import ./items { Item, Piece }
-import ./names { is_same_name }
-import ./pages { Page }
+import ./needs { is_right_color, is_right_section, is_right_size }
 import ./placing { is_owed, towns_lacking }
 import ./plan { Plan, Spot }
 import ./towns { Town }
@@ -137,9 +136,12 @@ fn place_ad(edit plan: Plan, id: Int) -> Outcome {
 fn open_spots(plan: Plan, ad: Item, towns: [Town]) -> List<Spot> {
   claim every spot: Spot { result.has(spot) == is_open_to(plan, ad, towns, spot) }
 
+  // There's no telling how much space was sold, so that's left to the designer.
+  if ad.size is none { return [] }
+
   var spots = List<Spot>()
   for index, page in plan.pages {
-    if not suits(page, ad) { continue }
+    if not is_right_color(ad, page) or not is_right_section(ad, page) { continue }
     for at, slot in page.slots {
       invariant every spot: Spot {
         spots.has(spot)
@@ -147,7 +149,7 @@ fn open_spots(plan: Plan, ad: Item, towns: [Town]) -> List<Spot> {
             and is_open_to(plan, ad, towns, spot))
       }
 
-      if ad.size == page.layout.frames()[at].shape
+      if is_right_size(ad, page.layout.frames()[at])
           and not slot.is_pinned
           and towns.all(town => slot.pieces[town] is none) {
         spots.push(Spot { page: index, slot: at })
@@ -156,11 +158,6 @@ fn open_spots(plan: Plan, ad: Item, towns: [Town]) -> List<Spot> {
   }
 
   spots
-}
-
-fn suits(page: Page, ad: Item) -> Bool {
-  if ad.is_sold_in_color and not page.is_color { return false }
-  if ad.section is some(section) { is_same_name(page.section, section) } else { true }
 }
 
 // An ad in empty space moves no turn line, so no other page's plates can change.

@@ -2,7 +2,7 @@
 // the color, size or section that they should have.
 import ./items { Item, Part, Piece }
 import ./names { is_same_name }
-import ./pages { Page }
+import ./needs { is_wrong_color_on, is_wrong_section_on, is_wrong_size_on }
 import ./plan { Plan, Spot }
 import ./towns { Town, all_towns, town_count }
 
@@ -73,6 +73,12 @@ spec fn is_astray(plan: Plan, id: Int, item: Item, town: Town) -> Bool {
   }
 }
 
+fn runs_in_wrong_color(plan: Plan, id: Int, item: Item, town: Town) -> Bool {
+  claim result == lacks_paid_color(plan, id, item, town)
+
+  item.is_sold_in_color and plan.pages.any(page => is_wrong_color_on(page, id, item, town))
+}
+
 fn runs_in_wrong_size(plan: Plan, id: Int, item: Item, town: Town) -> Bool {
   claim result == is_missized(plan, id, item, town)
 
@@ -83,28 +89,6 @@ fn runs_in_wrong_section(plan: Plan, id: Int, item: Item, town: Town) -> Bool {
   claim result == is_astray(plan, id, item, town)
 
   item.section is not none and plan.pages.any(page => is_wrong_section_on(page, id, item, town))
-}
-
-// Whether an edition has an item on this page in a slot of the wrong size.
-pub fn is_wrong_size_on(page: Page, id: Int, item: Item, town: Town) -> Bool {
-  size = item.size else return false
-  for index, frame in page.layout.frames() {
-    if frame.shape != size and page.slots[index].pieces[town] == Piece { item: id } { return true }
-  }
-
-  false
-}
-
-// Whether an edition has an item's start on this page, and the page is in the wrong section.
-pub fn is_wrong_section_on(page: Page, id: Int, item: Item, town: Town) -> Bool {
-  section = item.section else return false
-  page.count(Piece { item: id }, town) > 0 and not is_same_name(page.section, section)
-}
-
-fn runs_in_black(plan: Plan, piece: Piece, town: Town) -> Bool {
-  claim result == any page in plan.pages { not page.is_color and page.has(piece, town) }
-
-  plan.pages.any(page => not page.is_color and page.count(piece, town) > 0)
 }
 
 // Whether the edition has this part and the one before it, and a reader meets this one no later.
@@ -143,10 +127,7 @@ pub fn faults_of(plan: Plan, id: Int, item: Item, town: Town) -> List<Fault> {
     if is_too_early(plan, id, part, town) { faults.push(:too_early(part)) }
   }
 
-  if item.is_sold_in_color and runs_in_black(plan, Piece { item: id }, town) {
-    faults.push(:in_black)
-  }
-
+  if runs_in_wrong_color(plan, id, item, town) { faults.push(:in_black) }
   if runs_in_wrong_size(plan, id, item, town) { faults.push(:wrong_size) }
   if runs_in_wrong_section(plan, id, item, town) { faults.push(:wrong_section) }
   faults

@@ -1,6 +1,7 @@
 // The flags as the designer reads them: each fault once, with all the towns that have it.
-import ./flags { Fault, Flag, flags_of, is_true, is_wrong_section_on, is_wrong_size_on }
+import ./flags { Fault, Flag, flags_of, is_true }
 import ./items { Item, Part, Piece }
+import ./needs { is_wrong_color_on, is_wrong_section_on, is_wrong_size_on }
 import ./pages { Page }
 import ./plan { Plan }
 import ./towns { Town, all_towns }
@@ -96,8 +97,8 @@ fn subject(item: Item, part: Part) -> Text {
 fn Problem.pages_with(self, plan: Plan, item: Item, part: Part) -> Text {
   var numbers = List<Text>()
   for index, page in plan.pages {
-    if @fault == :in_black and page.is_color { continue }
     is_at_fault = @towns.any(town => match @fault {
+      :in_black => is_wrong_color_on(page, @item, item, town)
       :wrong_size => is_wrong_size_on(page, @item, item, town)
       :wrong_section => is_wrong_section_on(page, @item, item, town)
       else => page.count(Piece { item: @item, part }, town) > 0

@@ -1,7 +1,8 @@
 // Looks for swaps that would take the local items off a page. It works on a quick sketch of the
 // plan, and only proposes: swaps.stet decides.
 import ./layouts { Shape }
-import ./names { is_same_name, name_key }
+import ./names { name_key }
+import ./needs { is_right_color, is_right_section }
 import ./plan { Plan, Spot }
 import ./room { pages_open_to }
 import ./swaps { Swap, is_saving }
@@ -71,23 +72,19 @@ fn contents_of(plan: Plan, spot: Spot, section: Section) -> Contents {
     }
   }
 
+  page = plan.pages[spot.page]
   var earliest = 0, latest = plan.pages.size - 1
-  var needed_section: Section? = none
+  var needs_color = false, needed_section: Section? = none
   for town in all_towns {
     piece = plan.slot(spot).pieces[town] else continue
     item = plan.items.get(piece.item) else panic("a slot holds a known item")
     (first, last) = pages_open_to(plan, piece.item, item, piece.part, town)
     (earliest, latest) = (max(earliest, first), min(latest, last))
-    if piece.part == 0
-        and item.section is some(wanted)
-        and is_same_name(plan.pages[spot.page].section, wanted) {
-      needed_section = section
-    }
+    if piece.part > 0 { continue }
+    if item.is_sold_in_color and is_right_color(item, page) { needs_color = true }
+    if item.section is not none and is_right_section(item, page) { needed_section = section }
   }
 
-  needs_color = plan.pages[spot.page].is_color
-    and plan.slot(spot).pieces
-      .any(held => held is some(piece) and plan.is_sold_in_color(piece.item))
   Contents {
     differences,
     earliest,
