@@ -8,7 +8,9 @@ import ./towns { Town }
 
 pub fn is_right_color(item: Item, page: Page) -> Bool { page.is_color or not item.is_sold_in_color }
 
-pub fn is_right_size(item: Item, frame: Frame) -> Bool { item.size is none or item.size == frame.shape }
+pub fn is_right_size(item: Item, frame: Frame) -> Bool {
+  item.size is none or item.size == frame.shape
+}
 
 pub fn is_right_section(item: Item, page: Page) -> Bool {
   section = item.section else return true

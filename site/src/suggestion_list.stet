@@ -1,9 +1,9 @@
 // The suggested swaps, and what each would save.
 import icons { Icon }
 import widgets/toasts
-import ./color { ads_losing_color }
 import ./desk
 import ./gathering { gather_all, suggestions_for }
+import ./losses { ads_losing_color }
 import ./plan { Plan }
 import ./session
 import ./swaps { Suggestion, Swap }

@@ -1,9 +1,8 @@
 // The check that a suggestion has to pass before it's offered.
-import ./color { keeps_paid_color, takes_paid_color }
 import ./flags { flags_of }
+import ./losses { keeps_paid_color, keeps_sections, takes_paid_color_or_section }
 import ./plan { Plan, Spot }
 import ./room { keeps_room, takes_room }
-import ./sections { keeps_sections, takes_from_section }
 import ./towns { all_towns }
 import ./versions { Cost, cost_of }
 
@@ -100,8 +99,7 @@ pub fn check_swaps(plan: Plan, swaps: [Swap]) -> Suggestion? {
   if not is_saving(cost_of(plan), cost) { return none }
   old_flags = flags_of(plan)
   if not flags_of(after).all(flag => old_flags.has(flag)) { return none }
-  if takes_room(plan, after) or takes_paid_color(plan, after) { return none }
-  if takes_from_section(plan, after) { return none }
+  if takes_room(plan, after) or takes_paid_color_or_section(plan, after) { return none }
   Suggestion { swaps, after, cost }
 }
 
