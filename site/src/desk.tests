@@ -38,6 +38,32 @@ test "the designer is told if an older release's plan can't be read, until there
   expect tab.count(css("#unreadable")) == 0 and tab.stored(:local, "plan") == "\{"
 }
 
+test "a tab follows an older release's saves, until this release has saved" {
+  tab = open_tab("/")
+  tab.store(:local, "plan", json.encode(blank_plan(2)))
+  expect tab.count(css(".page")) == 2
+  tab.click("Add a page")
+  tab.store(:local, "plan", json.encode(blank_plan(5)))
+  expect tab.count(css(".page")) == 3 and not tab.is_disabled("Undo")
+}
+
+test "text that can't be read stays in storage after the next change" {
+  tab = open_tab("/")
+  tab.store(:unsent, "plan", "\{")
+  tab.reload()
+  tab.click("Add a page")
+  expect saved_in(tab).pages.size == 9 and tab.stored(:unsent, "plan.unread") == "\{"
+}
+
+test "a tab keeps its plan if another stores what it can't read, and asks at its next change" {
+  tab = open_tab("/")
+  tab.click("Add a page")
+  tab.store(:unsent, "plan", "\{")
+  expect tab.count(css(".page")) == 9 and tab.count(css("#unreadable")) == 1
+  tab.click("Undo")
+  expect is_asking(tab) and tab.stored(:unsent, "plan") == "\{"
+}
+
 test "the browser asks before it leaves changes that it couldn't keep, and only then" {
   tab = open_tab("/")
   tab.set_storage_full(true)
@@ -120,6 +146,21 @@ test "storage that has been cleared to make room isn't taken for another tab's w
   expect tab.count(css(".storage-trouble")) == 0
   tab.reload()
   expect tab.count(css(".page")) == 11
+}
+
+test "if the other tab's plan is cleared away, there's no choice left, but still a warning" {
+  (one, _) = tabs_at_odds()
+  one.store(:unsent, "plan", none)
+  expect not is_asking(one) and one.count(css("#unsaved")) == 1
+  one.click("Add a page")
+  expect one.count(css(".storage-trouble")) == 0 and saved_in(one).pages.size == 11
+}
+
+test "a tab with nothing unsaved goes back to the sample if storage is cleared" {
+  tab = open_tab("/")
+  tab.click("Add a page")
+  tab.store(:unsent, "plan", none)
+  expect tab.count(css(".page")) == 8 and tab.is_disabled("Undo")
 }
 
 // What a tab should have. Each change gives the plan a new title, which stands for it here.
