@@ -19,6 +19,7 @@ import ./page_editor { PageEditor }
 import ./paper_editor { PaperEditor }
 import ./placing_preview { PlacingPreview }
 import ./plate_table { PlateTable }
+import ./saving
 import ./session { Subject, Tab }
 import ./slot_editor { SlotEditor }
 import ./suggestion_list { SuggestionList }
@@ -28,7 +29,7 @@ import ./tray { Tray }
 import ./waiting_list { WaitingList }
 
 // Whatever is stored, and by whichever handler, the tab has first waited to hear from the others.
-claim before Storage.set { desk.wait_for_fresh_storage returned _ }
+claim before Storage.set { saving.wait_for_fresh_storage returned _ }
 
 view Page() {
   <div
@@ -64,22 +65,24 @@ view Page() {
 }
 
 view StorageTrouble() {
-  if desk.has_conflict {
+  if saving.trouble is some(:conflict) {
     <div id="conflict" class="alert danger storage-trouble" role="alert">
       <p>
         "This tab has unsaved changes, and another tab has saved since. Nothing here is stored until you choose a plan, and the other one will then be lost."
       </p>
       <div class="row">
-        <button class="small" on.click={desk.keep_own_plan()}>"Keep this tab's plan"</button>
-        <button class="small" on.click={desk.take_other_plan()}>"Take the other tab's plan"</button>
+        <button class="small" on.click={saving.keep_own_plan()}>"Keep this tab's plan"</button>
+        <button class="small" on.click={saving.take_other_plan()}>
+          "Take the other tab's plan"
+        </button>
         <button class="small" on.click={issues.download()}>"Save a copy of this tab's"</button>
       </div>
     </div>
-  } else if desk.has_failed {
+  } else if saving.trouble is some(:not_kept) {
     <p id="unsaved" class="alert danger storage-trouble" role="alert">
       "This browser couldn't keep your last change. Save a copy from the Issue menu."
     </p>
-  } else if desk.is_unreadable {
+  } else if saving.is_unreadable {
     <p id="unreadable" class="alert warning storage-trouble" role="alert">
       "The plan that was saved in this browser couldn't be read, so this is the sample."
     </p>

@@ -1,5 +1,5 @@
-// Whether a change would take an item out of color, or out of its section. A suggestion may not take
-// away a section or paid color, and has to warn if any other ad loses color.
+// Whether a change would take an item out of color, or out of its section. A suggestion may not
+// take away a section or paid color, and has to warn if any other ad loses color.
 //
 // Every slot counts, since the designer may mean to keep either of two repeats.
 import ./items { Item, Piece }
