@@ -4,7 +4,7 @@ import widgets/toasts
 import widgets/tooltips
 import ./checklist { Checklist }
 import ./desk
-import ./dragged
+import ./dragged { DragArea, Ghost }
 import ./flag_list { FlagList }
 import ./flatplan { Flatplan }
 import ./hand { HandBar }
@@ -32,12 +32,7 @@ import ./waiting_list { WaitingList }
 claim before Storage.set { saving.wait_for_fresh_storage returned _ }
 
 view Page() {
-  <div
-    class="app"
-    class.holding={session.held is not none}
-    on.touchmove={if dragged.is_dragging { event.prevent_default() }}
-    on.keydown={keys.press(event)}
-  >
+  <DragArea class="app" class.holding={session.held is not none} on.keydown={keys.press(event)}>
     <Toolbar/>
     <aside class="tray" aria-label="Stories and ads">
       <WaitingList/>
@@ -55,13 +50,13 @@ view Page() {
     </aside>
     if session.held is some(held) {
       <HandBar held={held}/>
-      <dragged.Ghost held={held}/>
+      <Ghost held={held}/>
     }
     if session.editing is some(subject) { <OpenEditor subject={subject}/> }
     <dialog.ConfirmDialog/>
     <toasts.ToastList/>
     <tooltips.Tooltips/>
-  </div>
+  </DragArea>
 }
 
 view StorageTrouble() {

@@ -1,18 +1,23 @@
-// Dragging, which is picking up and putting down in one gesture.
+// A press on a slot or a waiting item, from the pointer's coming down to its release. One that
+// becomes a drag picks up and puts down in one gesture.
 import browser
 import extra/sortable/dragging { Point }
 import ./hand { held_name, put_down }
+import ./items { Piece }
 import ./plan { Spot }
 import ./session { Held }
 
 // How many pixels a pointer may stray from its press, and still be resting.
 const wobble = 16.0
 
-// Pages may scroll under a resting pointer, so it chooses no slot until it has left this point.
-var resting_at: Point? = none
+// How far a press has got. A finger lifts a thing by staying on it, and a mouse by moving a little.
+type Press =
+  | down(start: Point)     // It hasn't lifted anything.
+  | resting(start: Point)  // It has, but aims at no slot, since pages may scroll under it.
+  | dragging               // It has since moved more than a wobble.
 
-// Whether the latest press has picked something up. It's still true after the release.
-pub var has_lifted = false
+// The latest press. It's kept after the release, which comes before a touch's end.
+var press: Press? = none
 
 live drag = dragging.drag<Held>(
   on.lift: lift(value),
@@ -21,17 +26,47 @@ live drag = dragging.drag<Held>(
   on.cancel: session.let_go(),
 )
 
-pub live is_dragging = @drag.is_lifted
+// All that things can be dragged over. A finger that has lifted one would otherwise scroll the
+// page, and the browser would then call off its drag.
+pub view DragArea(children: view(), ...div) {
+  <div on.touchmove={if @drag.is_lifted { event.prevent_default() }} ...>
+    children()
+  </div>
+}
 
-pub fn begin(held: Held, event: PointerEvent) {
-  @has_lifted = false
+pub view DraggableSlot(spot: Spot, children: view(), ...button) {
+  <button on.pointerdown={press_slot(spot, event)} ...>children()</button>
+}
+
+pub view DraggablePiece(piece: Piece, children: view(), ...button) {
+  <button
+    on.pointerdown={begin(:piece(piece), event)}
+    // A slow tap would otherwise end in a click on whatever has come under the finger.
+    on.touchend={if @press is some(:resting(_) | :dragging) { event.prevent_default() }}
+    ...
+  >
+    children()
+  </button>
+}
+
+// While something is held, a press on a slot is only the start of the click that puts it there.
+fn press_slot(spot: Spot, event: PointerEvent) {
+  if session.held is none {
+    begin(:slot(spot), event)
+  } else if event.touch {
+    // Otherwise a tap aims first, and the bar may grow over the slot and take the click.
+    event.prevent_default()
+  }
+}
+
+fn begin(held: Held, event: PointerEvent) {
   if @drag.begin(held, event.handle) {
-    @resting_at = Point { x: event.client_x, y: event.client_y }
+    @press = :down(Point { x: event.client_x, y: event.client_y })
   }
 }
 
 fn lift(held: Held) {
-  @has_lifted = true
+  if @press is some(:down(start)) { @press = :resting(start) }
   session.pick_up(held)
 
   // The release would otherwise count as a click on whatever was pressed.
@@ -39,9 +74,9 @@ fn lift(held: Held) {
 }
 
 fn follow() {
-  if @resting_at is some(start) {
+  if @press is some(:resting(start)) {
     if (@drag.pointer.x - start.x).hypot(@drag.pointer.y - start.y) <= wobble { return }
-    @resting_at = none
+    @press = :dragging
   }
 
   session.aim_at(spot_under_pointer())
@@ -49,7 +84,7 @@ fn follow() {
 
 fn drop() {
   follow()
-  if @resting_at is not none {
+  if @press is some(:resting(_)) {
     // That was only a slow click, which leaves a waiting item picked up.
     if session.held is some(:slot(_)) { session.let_go() }
   } else if spot_under_pointer() is some(spot) {
@@ -73,7 +108,7 @@ fn index_in(element: Element, attribute: Str) -> Size? {
 }
 
 task scroll_while_dragging {
-  run while @drag.is_lifted and @resting_at is none
+  run while @drag.is_lifted and @press is some(:dragging)
 
   var last_frame = await Window.next_frame()
   loop {

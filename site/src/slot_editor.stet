@@ -57,6 +57,7 @@ view TakeOff(spot: Spot, towns: [Town], piece: Piece) {
   <button
     class="small ghost"
     aria-label="Take off {piece_name(desk.plan, piece)}{@in_town}"
+    // The rows can shift once an item is off, so a double click could take off another as well.
     on.click={if event.click_count <= 1 { desk.change(plan => plan.assign(spot, towns, none)) }}
   >
     "Take off{@in_town}"

@@ -2,7 +2,7 @@
 import icons { Icon }
 import ./badges { ColorMark, TownBadges }
 import ./desk
-import ./dragged
+import ./dragged { DraggableSlot }
 import ./flags { is_flagged }
 import ./hand
 import ./layouts { Frame }
@@ -18,16 +18,8 @@ pub view SlotView(spot: Spot, slot: Slot, frame: Frame) {
   live groups = slot_groups(desk.plan, slot)
   live shown = @groups.filter(towns => towns.any(town => session.shown_towns.has(town)))
 
-  fn press(event: PointerEvent) {
-    if session.held is none {
-      dragged.begin(:slot(spot), event)
-    } else if event.touch {
-      // Otherwise a tap aims first, and the bar may grow over the slot and take the click.
-      event.prevent_default()
-    }
-  }
-
-  <button
+  <DraggableSlot
+    spot={spot}
     id="slot-{spot.page}-{spot.slot}"
     data-page={spot.page}
     data-slot={spot.slot}
@@ -40,7 +32,6 @@ pub view SlotView(spot: Spot, slot: Slot, frame: Frame) {
     style.grid-column="{frame.column} / span {frame.shape.columns}"
     style.grid-row="{frame.row} / span {frame.shape.rows}"
     on.click={hand.click_slot(spot)}
-    on.pointerdown={press(event)}
     // Tab scrolls slots under a resting mouse, which mustn't take the aim from the focused one.
     // This isn't pointermove, since the slot would then capture the pointer during a drag.
     on.mousemove={session.aim_at(spot)}
@@ -63,7 +54,7 @@ pub view SlotView(spot: Spot, slot: Slot, frame: Frame) {
         has_badges={@groups.size > 1}
       />
     }
-  </button>
+  </DraggableSlot>
 }
 
 // A slot as one version of its page prints it.

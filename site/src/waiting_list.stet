@@ -2,7 +2,7 @@
 import icons { Icon }
 import ./badges { ItemMarks, TownBadges }
 import ./desk
-import ./dragged
+import ./dragged { DraggablePiece }
 import ./items { Kind, Piece }
 import ./placing { all_pieces, towns_lacking }
 import ./session { Held }
@@ -34,17 +34,15 @@ view Slip(piece: Piece) {
   live name = piece_name(desk.plan, piece)
   live is_held = session.held == Held.piece(piece)
 
-  <button
+  <DraggablePiece
+    piece={piece}
     class="slip plain"
     aria-label="Place {@name}"
     aria-pressed={@is_held}
-    on.pointerdown={dragged.begin(:piece(piece), event)}
-    // A slow tap would otherwise end in a click on whatever has come under the finger.
-    on.touchend={if dragged.has_lifted { event.prevent_default() }}
     on.click={if @is_held { session.let_go() } else { session.pick_up(:piece(piece)) }}
   >
     <Icon name={icons.grip_vertical}/>
     <span class="slip-name">{@name}<ItemMarks item={piece.item}/></span>
     <TownBadges towns={towns_lacking(desk.plan, piece)}/>
-  </button>
+  </DraggablePiece>
 }
