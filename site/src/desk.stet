@@ -45,5 +45,5 @@ pub fn forget_history() { @history.clear() }
 // What was marked or picked up may no longer be where it was.
 fn make_current(next: Plan) {
   saving.store_soon(next)
-  session.let_go()
+  session.clear_hand_and_marks()
 }

@@ -23,7 +23,7 @@ live drag = dragging.drag<Held>(
   on.lift: lift(value),
   on.follow: follow(),
   on.drop: drop(),
-  on.cancel: session.let_go(),
+  on.cancel: session.clear_hand_and_marks(),
 )
 
 // All that things can be dragged over. A finger that has lifted one would otherwise scroll the
@@ -86,11 +86,11 @@ fn drop() {
   follow()
   if @press is some(:resting(_)) {
     // That was only a slow click, which leaves a waiting item picked up.
-    if session.held is some(:slot(_)) { session.let_go() }
+    if session.held is some(:slot(_)) { session.clear_hand_and_marks() }
   } else if spot_under_pointer() is some(spot) {
     put_down(spot)
   } else {
-    session.let_go()
+    session.clear_hand_and_marks()
   }
 }
 

@@ -14,7 +14,7 @@ pub fn click_slot(spot: Spot) {
 pub fn put_down(spot: Spot) {
   held = copy (session.held else return)
   desk.replace_plan(outcome(desk.plan, held, spot))
-  session.let_go()
+  session.clear_hand_and_marks()
 }
 
 fn outcome(take plan: Plan, held: Held, spot: Spot) -> Plan {
@@ -46,7 +46,7 @@ pub view HandBar(held: Held) {
       <p class="instruction" role="status">{instruction(held, session.aim)}</p>
       if session.aim is some(spot) { <Effects after={outcome(desk.plan, held, spot)}/> }
     </div>
-    <button class="small" on.click={session.let_go()}>"Cancel"</button>
+    <button class="small" on.click={session.clear_hand_and_marks()}>"Cancel"</button>
   </div>
 }
 

@@ -4,14 +4,14 @@ import ./desk
 import ./session
 import ./towns { Town, all_towns }
 
-pub type Shortcut = undo | redo | let_go | help | show(Town?)
+pub type Shortcut = undo | redo | clear | help | show(Town?)
 
 var listener = shortcuts.Listener()
 
 pub live commands: List<Command<Shortcut>> = [
   Command { id: Shortcut.undo, label: "Undo", keys: "mod+z" },
   Command { id: Shortcut.redo, label: "Redo", keys: "mod+shift+z" },
-  Command { id: Shortcut.let_go, label: "Cancel, or clear the marks", keys: "escape" },
+  Command { id: Shortcut.clear, label: "Cancel, or clear the marks", keys: "escape" },
   Command { id: Shortcut.help, label: "Help", keys: "?" },
   Command { id: Shortcut.show(none), label: "Show all editions", keys: "0" },
 ]
@@ -26,7 +26,7 @@ pub fn press(event: KeyEvent) {
   match shortcut {
     :undo => desk.undo_change()
     :redo => desk.redo_change()
-    :let_go => session.let_go()
+    :clear => session.clear_hand_and_marks()
     :help => session.open(:help)
     :show(edition) => session.show_edition(edition)
   }

@@ -100,7 +100,7 @@ fn report(trouble: Trouble) { @unsaved = Unsaved { plan: @latest_plan, trouble }
 // Undo would now erase the other tab's work, and an open dialog may be about something that's gone.
 fn follow_other_tab() {
   desk.forget_history()
-  session.let_go()
+  session.clear_hand_and_marks()
   if session.is_dialog_stale() {
     toasts.show("The plan was changed in another tab.")
     session.close()

@@ -15,7 +15,7 @@ pub table Tab | label: Str {
 pub var tab = Tab.pages
 
 pub fn show_tab(chosen: Tab) {
-  let_go()
+  clear_hand_and_marks()
   @tab = chosen
 }
 
@@ -45,7 +45,7 @@ pub var editing: Subject? = none
 var plan_at_opening: Plan? = none
 
 pub fn open(subject: Subject) {
-  let_go()
+  clear_hand_and_marks()
   @editing = subject
   @plan_at_opening = desk.plan
 }
@@ -128,7 +128,8 @@ pub fn point_out(spots: [Spot]) {
   if spots.first() is some(spot) { Window.scroll_into_view("page-{spot.page}") }
 }
 
-pub fn let_go() {
+// Puts back what's held, and takes the marks of an item or a suggestion off the pages.
+pub fn clear_hand_and_marks() {
   @traced = none
   @pointed_out = []
   @held = none

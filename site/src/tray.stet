@@ -49,7 +49,13 @@ view ItemRow(id: Int, item: Item) {
     <button
       class="plain item-title"
       aria-pressed={session.traced == id}
-      on.click={if session.traced == id { session.let_go() } else { session.trace(id, item.towns) }}
+      on.click={
+        if session.traced == id {
+          session.clear_hand_and_marks()
+        } else {
+          session.trace(id, item.towns)
+        }
+      }
     >
       {item.title}
       if @has_flag {

@@ -39,7 +39,9 @@ view Slip(piece: Piece) {
     class="slip plain"
     aria-label="Place {@name}"
     aria-pressed={@is_held}
-    on.click={if @is_held { session.let_go() } else { session.pick_up(:piece(piece)) }}
+    on.click={
+      if @is_held { session.clear_hand_and_marks() } else { session.pick_up(:piece(piece)) }
+    }
   >
     <Icon name={icons.grip_vertical}/>
     <span class="slip-name">{@name}<ItemMarks item={piece.item}/></span>
