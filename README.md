@@ -1,116 +1,171 @@
 # Common Pages
 
-A page planner for a newspaper that prints five town editions. Every page that differs between towns
-needs its own plates, so it shows which pages can still be printed in common, and how to have more
-of them. It runs in the browser with no server, and opens on a sample issue with three mistakes to
-mend and 17 plates to save.
+Common Pages plans one issue of a newspaper that's printed for five towns. You put stories and ads
+on its pages, for all the towns or for a few. It flags your mistakes, shows which pages the towns
+can still print in common, suggests how to have more of them, and lists the plates to make. It runs
+in the browser, with no server.
 
-It's written in Stet, whose pages are experimental. It has only been tried in Chromium.
+- An **edition** is the paper that one town gets.
+- A **slot** is a named space on a page, such as Lead or Foot left. Its size is large, column, box,
+  strip or full page, and it can hold something different in each edition.
+- An **item** is a story, an ad, or a filler that plugs a hole. A story may be continued in another
+  slot, and a **turn line**, such as "Turn to page 6", leads the reader there.
+- A **version** is one way that a page is printed. A page that all five editions share has one.
+- A **plate** prints one ink of one version, so a version takes four in color and one in black.
+
+## Starting it
+
+It's written in Stet, whose pages are experimental.
 
     stet run --watch    # serves it at http://127.0.0.1:8080
     sh .ci/run          # proves the claims and runs the tests
     stet release        # writes the site to site/dist
 
-## Using it
+### From the sample to a plate order
 
-- **Add** stories and ads with New. Say which towns each is for, any section that it must run in,
-  and an ad's size and whether it was sold in color. They wait under To place.
-- **Import bookings** from the sales sheet, as a CSV file with the columns Advertiser and Towns, and
-  any of Size, Section and Color. An advertiser may have several rows. You see what would change
-  before you agree.
-- **Place all ads** finds each waiting ad a slot as it was sold, and shows you where first.
-- **Place** an item by dragging it to a slot, or by clicking it and then the slot. Or click any slot
-  to choose its contents town by town. You see the plates and any new flags before you commit,
-  unless you tap the slot with a finger.
-- **Swap** two slots by dragging one onto the other. While a single edition is shown, placing,
-  swapping and Take off change that edition alone.
-- **Compare** a page's versions with the button above it, which also sets its layout and color.
-- **Gather** local items by applying a suggestion. Pin the slots that mustn't move.
-- **Check** where everything runs under Checklist, and download the order under Plates.
+It opens on a sample issue with 46 plates, 2 of 8 pages in common and 3 flags. If you've changed
+that, choose Load the sample from the Issue menu.
 
-The plan is kept in the browser. The Issue menu saves a copy, renames the towns and starts a new
-issue. Press ? for the keys.
+1. Under To place, click Dray's Garage, and then click the slot Middle right on page 7.
+2. Click Mill flats approved (ending), and then Foot left on page 6.
+3. Click Middle right on page 7 to open it, and click Take off beside Fun run record. Under Put in
+   this slot, type Crossword and press Enter, and then click Place. There are now 43 plates, 1 of 8
+   pages in common and no flags.
+4. Under Suggestions, click Gather all. That leaves 30 plates, 5 of 8 pages in common and no flags.
+5. Open Plates, which says "30 plates in 15 sets". Download CSV gives the order, with a row for each
+   plate.
 
-## The rules that it keeps
+### Importing bookings
 
-Mistakes are flagged and not refused, since a plan is unfinished for most of its life.
+Save this sheet as bookings.csv.
 
-- **Turn lines are part of a slot,** since they're on the plate. Two towns that start a story in the
-  same slot, and end it on different pages, don't share the page that it starts on.
-- **A masthead makes no page local.** Only slots count. To have it count, give each town an item of
-  its own on that page.
-- **A plate is one ink of one version of one page:** four in color, and one in black.
-- **Names, towns and sections are compared by one rule.** Case and outer spaces don't count, but
-  accents do. The quotes ‘ and ’ count as ', and “ and ” as ". U+200B, U+2060, U+FEFF and U+00AD are
-  ignored, and then any run of white space is one space, including tabs and no-break spaces. A name
-  with nothing else in it is blank. Names keep their spelling.
-- **An ad that's sold in color** is flagged in each edition that it was sold for where it runs on a
-  black page, even if it's also on a color one. No suggestion, nor Gather all, takes it out of color
-  in any edition, even if it's already flagged. Any other ad may be moved to black, with a warning.
-  The mark is off for new ads, the sample's, and those in older plans and copies. An ad loses it on
-  becoming a story or a filler.
-- **An ad may have a size, and an ad or a story a section.** It's flagged in each edition that it's
-  for where it runs in a slot of another size, and separately where it runs in another section, even
-  if a repeat of it is right. Sections are compared as names are, and a story's binds only its
-  start. No suggestion, nor Gather all, takes an item out of its section in any edition, even if
-  it's already flagged. One that's outside its section may be moved anywhere. Fillers, the sample,
-  and older plans and copies have neither, and an item loses what its new kind can't have.
-- **An import takes the whole sheet or none of it,** moves nothing, and deletes only the ads that
-  you tick among those that it leaves out. Importing it again changes nothing. An advertiser's
-  rows update the ad of that name, which keeps its spelling and its slots, or else add one. A blank
-  cell in the first of them means no size, no section or no color, and a missing column leaves that
-  detail alone. A section that no page has is accepted, and one that's only spelled differently is
-  no change.
-- **Rows with the same advertiser make one ad,** wherever they are on the sheet. It's sold for all
-  the towns on those rows, in place of any that it had. Its size, section and color are its first
-  row's, and later rows may repeat them or leave them blank. A new ad also takes its spelling, and
-  its place in the order that ads were added, from its first row.
-- **A sheet is UTF-8, with commas between its cells.** Its first row that isn't blank names the
-  columns, in any order, and is row 1. Blank rows are skipped, but counted. Other columns are
-  ignored, as are cells with no heading, and a short row ends in blank cells. Towns is "All", or
-  names between semicolons. Size is large, column, box, strip or full page, and Color is yes or no.
-  Cells are compared as names are, and a new name is stored with single spaces.
-- **A sheet is refused** if it's unreadable, lacks Advertiser or Towns, has one of its five columns
-  twice, or has bad rows, which are listed with every reason. A row is bad if its name is blank or
-  is a story's or a filler's, if it has no town, or if a town, size or color is unknown.
-- **An advertiser's later row is also bad** if it has a town that an earlier one had, even a bad
-  one, since that may be a second ad. "All" counts as all five, and the reason names each town and
-  the first row that had it. It's bad too if it fills in a size, section or color that isn't the
-  first row's, even where that row's cell is blank. A size or color that's unknown, in either row,
-  isn't compared.
-- **Place all ads fills only empty, unpinned space, and never raises a flag.** It takes the waiting
-  ads one at a time: those with a section first, within each group those sold in color first, and
-  otherwise in the order that they were added. Each takes one slot for all the towns that lack it,
-  right in size, section and any color sold. It takes the one that leaves the fewest plates, and a
-  tie goes to the last page, and then to that page's first such slot. An ad with no size, or no such
-  slot, keeps waiting. No ad is moved to make room for a later one.
-- **An import, or Place all ads, is one Undo,** and covers all editions whichever is shown.
+    Advertiser,Towns,Size,Section,Color
+    Big Sofa Sale,Ashby,large,Front,yes
+    Oak Vets,Ashby;Colne,box,,
+    Oak Vets,Dunmore,,,
+    Valley Buses,All,strip,,
+
+Choose Start an empty issue from the Issue menu, and click Start. Click Import bookings, choose the
+file, and click Import. Three ads now wait under To place. Place all ads shows where each would go,
+and says "Plates go from 20 to 25." Click Place to agree.
+
+### What else you can do
+
+New adds an item. You can drag an item to a slot, or drag one slot onto another to swap them. The
+button above a page compares its versions, and sets its section, layout and color. A slot's dialog
+can pin it, so that suggestions and Place all ads leave it alone. Checklist shows where everything
+runs, and the Issue menu saves a copy and renames the towns. Press ? for the keys.
+
+## Rules that must always hold
+
+The first three are the brief's, from SPEC.md. A plan is unfinished for most of its life, so you can
+put anything in any slot by hand, and a mistake is flagged and not refused.
+
+1. **Two editions share a page only when every slot on it matches.** Turn lines count, since they're
+   on the plate. So two towns that end a story on different pages don't share the page that it
+   starts on. Only slots count, so to make a masthead local, give each town an item on that page.
+2. **A continued story has its ending in the same edition,** or is flagged. Each of its parts runs
+   once in each edition that it's meant for, on a later page than the part before, and in no other.
+3. **Each ad appears exactly once in every edition that it was sold for,** and in no other, or is
+   flagged.
+4. **An item runs in the color, size and section that it was given,** or is flagged. Each of those
+   has its own flag in each edition that the item is for, even if a repeat of it is right. A story's
+   section binds only its start.
+5. **A suggestion, or Gather all, does no harm.** It swaps unpinned slots of one size, raises no new
+   flag, and leaves a story that could be finished the pages for that. In no edition does it take an
+   item out of its section, or out of color that was sold, even if that item is already flagged.
+6. **An import takes the whole sheet or none of it.** It moves nothing, deletes only the ads that
+   you tick among those that the sheet leaves out, and changes nothing the second time.
+7. **Place all ads fills only empty, unpinned space,** and never raises a flag.
+8. **Placing or swapping by hand changes only the slots that you chose.** While one edition is
+   shown, those and Take off change that edition alone.
+9. **Everything can be told apart by name.** There are always five towns. No dialog or file can give
+   two towns or two items one name, leave a name or a section blank, or make a story or an ad for no
+   town.
+10. **A tab never replaces another's saved work without asking,** unless the two saves are within a
+    few milliseconds.
+
+## Other rules
+
+### Items and names
+
+- **Only an ad has a size or is sold in color,** and a filler has no section. A new item starts with
+  none of these, and an item loses whatever its new kind can't have.
+- **A story has up to three parts.** The parts that it loses, by being shortened or changing its
+  kind, come off the pages.
+- **A filler may run in any edition or none,** and is flagged only if it's repeated.
+- **Names, towns, sections and a sheet's cells are compared by one rule.** Case and outer spaces
+  don't count, but accents do. The quotes ‘ and ’ count as ', and “ and ” as ". U+200B, U+2060,
+  U+FEFF and U+00AD are ignored, and then any run of white space is one space, including tabs and
+  no-break spaces. A name with nothing else in it is blank.
+- **A name is stored as it's spelled,** without its outer spaces. One from a sheet also gets single
+  spaces between its words.
+
+### Placing and gathering
+
+- **A placement shows its plates and any new flags first,** unless you tap the slot with a finger.
+  While something is held, that's in a bar, and no click, tap or drop on the bar changes the plan.
+  It never shrinks, and Cancel stays at its foot. It lies over a side column, except on a phone.
+  There it can grow over the slot that you're pointing at, which you then scroll clear.
+- **A press isn't a drag until it has moved more than 16 pixels,** however long it lasts. Short of
+  that, it leaves a waiting item picked up, and swaps no slot.
+- **Place all ads takes the waiting ads one at a time.** Those with a section go first, within each
+  group those sold in color go first, and otherwise they go in the order that they were added. Each
+  takes one right slot for all the towns that lack it, and picks the one that leaves the fewest
+  plates. A tie goes to the last page, and then to that page's first such slot. An ad with no size,
+  or no such slot, keeps waiting, and none is moved to make room for a later one.
+- **Up to five suggestions show at once.** They're alternatives, worked out again after each change.
+  One may move an ad that wasn't sold in color to a black page, with a warning, and may move an item
+  that's outside its section anywhere.
 - **A new layout resizes nothing.** A slot's contents, for all towns, and its pin go to the slot of
   the same name. The others each take the first free slot of their size: pinned ones first, then the
   rest, each in the layout's order. A slot that's unpinned and empty takes no place. Whatever finds
   no slot comes off, and the dialog names it first, even if a repeat of it stays.
-- **A tab never replaces another's saved work without asking,** unless the two saves are within a
-  few milliseconds. A change is unsaved until it has been worked out and drawn, however long that
-  takes, or for as long as the browser has no room for it. If another tab saves meanwhile, this one
-  says so, and stores nothing until you keep its plan or take the other's. You can go on working, or
-  save a copy, before you choose. Undo doesn't bring back the plan that you drop.
-- **Placing or swapping by hand changes only slots that you chose.** While something is held, a bar
-  shows the preview, and no click, tap or drop on it changes the plan. It never shrinks, and Cancel
-  stays at its foot. It lies over a side column, except on a phone. There a longer preview can make
-  it grow over the slot that you're pointing at, which you then scroll clear.
-- **A press isn't a drag until it has moved more than 16 pixels,** however long it lasts. Short of
-  that, it leaves a waiting item picked up, and swaps no slot.
-- **A badly named file is refused** with the reason, even one that was saved here. That's one with a
-  blank or repeated name, a blank section, or a story or an ad for no town. If the browser already
-  holds such a plan, it's kept, with a warning until it's mended in the dialogs. That includes an
-  older plan whose names differ only in their quotes or invisible characters.
-- **An unreadable stored plan gets no download.** The sample opens, with a warning. The text stays
-  in the browser's storage after the next change.
-- **The search may miss a saving.** It's greedy, so it may miss the cheapest plan. Where stories are
-  continued it can also miss a single swap that saves plates, most often while they're flagged.
+
+### Sheets
+
+- **A sheet is UTF-8, with commas between its cells.** Its first row that isn't blank is row 1, and
+  names the columns in any order. It needs Advertiser and Towns, and may have Size, Section and
+  Color. Towns is "All" or names between semicolons, and Color is yes or no. Other columns are
+  ignored, blank rows are skipped but counted, and a short row ends in blank cells.
+- **An advertiser's rows make one ad,** wherever they are on the sheet, and you see the changes
+  before you agree. The ad is sold for all the towns on those rows, in place of any that it had. It
+  has the first row's size, section and color, where a blank cell means none and a missing column
+  leaves that detail alone. An ad that's already in the plan keeps its spelling and its slots, and a
+  new one takes its spelling and its place in the order from its first row. A section that no page
+  has is accepted, and one that's only spelled differently is no change.
+- **A sheet is refused** if it's unreadable, lacks a column that it needs, has one of the five
+  twice, or has bad rows, which are listed with every reason. A row is bad if:
+  - Its name is blank, or is a story's or a filler's.
+  - It has no town, or a town, size or color that's unknown.
+  - It has a town that one of the advertiser's earlier rows had, even a bad one, since that may be a
+    second ad. "All" counts as all five. The reason names each town and the first row that had it.
+  - It fills in a size, section or color that isn't the advertiser's first row's, even where that
+    row's cell is blank. A size or color that's unknown, in either row, isn't compared.
+
+### Undo, saving and tabs
+
+- **Undo goes back 200 steps,** and is cleared by a reload or by a change in another tab. An import,
+  or Place all ads, is one step, and covers all editions whichever is shown.
+- **The plan is kept in the browser.** A change is unsaved until it has been worked out and drawn,
+  however long that takes. If the browser then can't store it, the page says so, keeps the change,
+  and tries again at the next one. The page asks before it's left with anything unsaved.
+- **All tabs show the same plan.** A change in another tab closes a slot's dialog, the preview of
+  Place all ads, and any other dialog whose item, page or names it changed. It closes an import's
+  preview if it changed any item or a town's name.
+- **If another tab saves while this one has unsaved changes,** this one says so, and stores nothing
+  until you keep its plan or take the other's. You can go on working, or save a copy, before you
+  choose. Undo doesn't bring back the plan that you drop.
+- **A file that breaks rule 9 is refused** with the reason, even one that was saved here. If the
+  browser already holds such a plan, it's kept, with a warning until it's mended in the dialogs.
+  That can be an older plan whose names differ only in their quotes or invisible characters.
+- **If the stored plan can't be read,** the sample opens with a warning. The text gets no download,
+  but stays in the browser's storage after the next change.
 
 ## Its limits
 
+- **The search may miss a saving.** It's greedy, so it may miss the cheapest plan. Where stories are
+  continued it can also miss a single swap that saves plates, most often while they're flagged.
 - **Other look-alikes are different names,** such as ʼ or ′ for an apostrophe, a dash for a hyphen,
   or a Cyrillic letter for a Latin one. They make two items, and aren't flagged as a repeat.
   Checklist's search box is the data table's own, and doesn't skip every invisible character.
@@ -118,160 +173,113 @@ Mistakes are flagged and not refused, since a plan is unfinished for most of its
   "Colour".
 - **A suggestion can use up the only empty slot** that suits a waiting ad or story, with no warning.
 - **A preview doesn't show a fault that gets worse,** such as a third run of a repeated story.
-- **Older releases lose work with no warning.** One from before ads could be sold in color loses
-  those marks if it saves the plan, and one from before sizes and sections loses those. A plan from
-  a release that used the browser's ordinary storage still opens. But once this release has saved,
-  neither sees the other's changes, so close its tabs, and save a copy before going back to it.
+- **Older releases lose work with no warning.** Their plans and copies open here, but one that
+  predates color, sizes or sections loses those if it saves the plan. Once this release has saved,
+  it and one that used the browser's ordinary storage don't see each other's changes. So close an
+  older release's tabs, and save a copy before going back to it.
 - **An empty issue has no pins,** though it keeps the pages.
+- **It has only been tried in Chromium.** Printing and touch were emulated there, with no real
+  printer or phone, and screen readers haven't been tried.
 
 ## What's proved and what's tested
 
-**Proved, for every plan:**
+### Proved, for every plan
 
-- **Sharing.** Two editions share a page when every slot on it matches, and only then. "Pages in
-  common" counts the pages that all five share.
-- **Turn lines.** A "Turn to" or "From" line has the page on which that same edition first prints
-  the part, and has none if the edition lacks it. That holds for every town that shares the plate.
-- **Ads.** An ad is flagged in an edition unless it's there exactly once and was sold for it, or is
-  absent and wasn't. One that's sold in color is on a color page, and no black one, in each edition
-  that it was sold for, or is flagged there. An ad that's right is never flagged.
-- **Sizes and sections.** In each edition, an ad runs only in the size that it was sold, and an ad
-  or a story's start only in the section that it was given, or else it's flagged there.
-- **A sheet** is accepted if none of its rows is bad, and is otherwise refused whole. Every bad row
-  is listed, and no good one.
-- **An advertiser's rows** make one booking, with the first row's size, section and color. If a
-  later row fills in any of those three, the booking has that too. After the import, the ad is sold
-  for every town on its rows, and for no other.
-- **An import** gives each ad on the sheet its booked details. A new ad is spelled as on its first
-  row. One that's already in the plan keeps its spelling, and any detail that has no column. Only
-  the ticked ads that the sheet leaves out are deleted, no other item changes, and nothing moves.
-  Nothing is added that isn't on the sheet, no new ad has another item's name, and importing it
-  again changes nothing. Adding new ads in the sheet's order is only tested.
-- **Place all ads** fills only the empty, unpinned space that it lists, and raises no flag. Each
-  waiting ad gets one slot for just the towns that lack it, unless it has no size, or no right slot
-  is free in all of those towns. Which ad goes first, and which right slot it takes, are only
-  tested.
-- **Stories.** Unless a story is flagged in an edition, each part of it runs there once if it's
-  meant to, and not at all if it isn't, and a continued part has its next part on a later page of
-  that edition.
-- **The list of flags** has each fault of each edition, of the right kind, and none that isn't
-  there. A change's preview has just the faults that are new to an edition. The notes on empty space
-  have just the towns with an empty slot on that page.
-- **Plates.** The plate list has exactly one set for each page of each edition. Each set is for the
-  towns of one version, and has four plates in color or one in black. They add up to the plan's
-  total.
-- **A suggestion** makes the swaps that it lists, and no other change. Each is between two slots of
-  one size, and no slot is listed twice.
-- **A suggestion and Gather all** change only where things run. Each edition prints what it did, a
-  slot's contents stay together in a slot of their size, and pinned slots are left alone. So are the
-  items, the names, and each page's place, section, layout and color. The color warning has just the
-  ads that would be in fewer color slots in some edition.
-- **Assigning or swapping** changes those slots for the chosen towns, and nothing else.
-- **Deleting or shortening an item** takes off the parts that it loses, and leaves all else in
-  place, even what other towns have in the same slot. No slot ever holds a deleted item, and a file
-  in which one does is refused.
-- **Adding, moving, setting up or deleting a page** leaves the other pages' contents and order
-  alone.
-- **A new layout** holds only what has come whole, with its pin, from a slot of the same size. A
-  slot whose name and size are in both layouts keeps its contents, and nothing leaves the page while
-  a slot of its size is empty and unpinned. The list of what comes off has just the pieces that some
-  edition would print fewer times on that page. Keeping the layout moves nothing.
-- **To place.** A part of a story, or an ad, is waiting for just the towns that should have it and
-  don't. While all editions are shown, it's offered to just those towns, or if there are none, only
-  to towns that it's for. That doesn't hold while one edition is shown, when a slot's dialog offers
-  that town anything.
-- **Names.** A file opens only if no name in it is blank, no two towns or items have the same name,
-  and each story and ad has a town. A saved copy that keeps those rules opens as it was saved. The
-  checks in the dialogs for items and for towns refuse just what breaks them.
+- **Sharing and plates.** Editions share a page just when every slot matches, and each turn line has
+  the page on which that edition first prints the part, or none if it lacks the part. "Pages in
+  common" counts the pages that all five share. The plate list has one set for each version, with
+  the right towns and number of plates, and adds up to the total.
+- **Flags.** Rules 2, 3 and 4 hold. The list has each fault of each edition, of the right kind, and
+  none that isn't there. A preview has just the faults that are new to an edition, and a note on
+  empty space has just the towns that have some.
+- **Sheets.** A sheet is refused just when it has a bad row, and just the bad rows are listed.
+  Otherwise each advertiser gets one ad, with its first row's spelling and details, any that a later
+  row fills in, and just the towns on its rows.
+- **Imports.** Rule 6 holds. Each ad on the sheet gets its booked details, and an old one keeps its
+  spelling and any detail that has no column. No other item changes, nothing else is added, and no
+  new ad has another item's name.
+- **Place all ads.** Rule 7 holds, and it fills only the slots that it lists. Each waiting ad gets
+  one slot for just the towns that lack it, unless it has no size, or no right slot is free in all
+  of them.
+- **Suggestions.** One makes just the swaps that it lists, each between slots of one size, and lists
+  no slot twice. It and Gather all keep what each edition prints, keep a slot's contents together,
+  and leave pinned slots, items, names and the pages' setup alone. The color warning has just the
+  ads that would have fewer color slots in some edition.
+- **Edits.** Assigning or swapping changes just those slots for those towns. Deleting or shortening
+  an item takes off just the parts that it loses, and no slot holds a deleted item, even in a file.
+  Adding, moving, setting up or deleting a page leaves the other pages' contents and order alone.
+- **A new layout** holds only what came whole, with its pin, from a slot of the same size. A slot
+  with the same name and size keeps its contents, nothing leaves while a slot of its size is empty
+  and unpinned, and the list of what comes off is exact. Keeping the layout moves nothing.
+- **To place** has just the towns that should have a part and don't. While all editions are shown, a
+  story or an ad is offered to just those, or if there are none, only to towns that it's for. While
+  one edition is shown, a slot's dialog offers that town anything.
+- **Names.** A file opens only if it keeps rule 9, and a saved copy that keeps it opens as it was
+  saved. The checks for the dialogs of items and of towns refuse just what breaks it.
 
-**Checked as it runs:**
+The proofs cover what the rules work out. They don't cover what the page draws or stores, or which
+rule a click calls and with which towns. Those about sheets start from the cells' text, and take on
+trust which towns a cell names. All of them take on trust whether two names are the same.
 
-- A suggestion raises no new flag, costs what it says, and takes fewer plates or fewer local pages
-  with no more of the other. Each is checked before it's offered, and what's proved is that none
-  gets past the check. Gather all takes only those, so it raises no flag and costs no more.
-- The same check leaves an ad that's sold in color with at least as many color slots as it had, in
-  every edition, after a suggestion or Gather all.
-- It also leaves an item's start in its section at least as often as it was, in every edition.
-- A story that could be finished in order still can after a suggestion or Gather all, since the same
-  check leaves pages for its unplaced parts. It counts pages, and not their free slots, and goes by
-  a repeated part's first page.
+### Checked as it runs
+
+- Each suggestion is checked before it's offered, and what's proved is that none gets past the
+  check. It has to cost what it says, and take fewer plates or fewer unshared pages with no more of
+  the other. It also has to keep rule 5's promises about flags, color, sections and unfinished
+  stories. Gather all takes only suggestions that pass.
+- That check counts the pages left for a story, and not their free slots, and goes by a repeated
+  part's first page. It lets a repeat, or a story that's already out of order, move anywhere that
+  raises no new flag.
 - No two towns have the same badge. If their initials would clash, they all get numbers.
-- The open plan's names are checked after every change, and a warning shows while they're wrong.
+- The open plan's names are checked after every change.
 
-**Where the proofs stop:**
+### Only tested
 
-- They cover what the rules work out, and not what the page draws or stores, or which rule a click
-  calls and with which towns.
-- Those about sheets and imports start from the cells as they were read. Reading the file, and a
-  cell as towns, a size or a color, is only tested.
-- Whether two names or sections are the same is only tested, with their quotes and invisible
-  characters drawn at random.
-- It isn't proved that the search finds any suggestion, or that Gather all finishes.
-- A suggestion can move a repeat, or a story that's already out of order, anywhere that raises no
-  new flag.
+- **What the page shows.** For random plans, its pages, turn lines, versions, figures, flags,
+  checklist and CSV are compared with a plain model of the brief.
+- **Names.** The tests cover whether two are the same, with quotes and invisible characters drawn at
+  random, and how they're stored. They also check that the dialogs and Open use the proved checks,
+  and that a page's section can't be left blank.
+- **Sheets.** The tests cover reading CSV, the rows' numbers, the towns in a cell, the names of the
+  sizes, the reasons given for a bad row, and the preview. They check that new ads come in the
+  sheet's order, and that the plan's names stay in order. Random sheets are compared with ones
+  merged by hand.
+- **Choices.** Place all ads' order and its pick of slot are compared with a model that tries every
+  slot. For every pair of layouts, the tests check which slot has first pick, and that none is
+  copied. That the search finds suggestions, and that Gather all finishes, is only tested too.
+- **Rule 10.** Three tabs take random turns, and in test/busy_tab.py one saves while another is
+  busy. It's proved only that nothing is stored without a wait for news of other tabs, and not that
+  the wait is long enough. test/killed_browser.py checks that a change outlasts a killed browser.
+- **Everything else on the page.** That includes the wording, the dialogs, presses and drags, the
+  bar, the focus, keys, Undo and printing. It also includes that Apply takes its own suggestion,
+  that changes go by the edition that's shown, and that what's held is still in the plan.
 
-**Only tested:**
-
-- That the page shows what the rules work out. For random plans, the tests compare each edition's
-  pages and turn lines, the versions, the figures, the list of flags, the checklist and the CSV with
-  a plain model of the brief.
-- That Apply takes its own suggestion, and that placing, swapping and Take off go by the edition
-  that's shown.
-- Reading CSV, the numbers of its rows, and the reasons given for a bad one, with the town and the
-  earlier row that they name. That an import leaves the plan's names in order, and what its preview
-  shows. Random sheets with several rows for an advertiser are compared with ones merged by hand.
-- The order of Place all ads, and that it leaves the fewest plates and breaks ties as it should. For
-  random plans, it's compared with a model that tries every slot.
-- Which slot has first pick in a new layout, and that none is copied, for every pair of layouts.
-- That a tab asks before replacing another's work, with three tabs taking random turns, and in
-  test/busy_tab.py with one tab saving while another is busy. It's proved only that nothing is
-  stored without a wait for news of other tabs, and not that the wait is long enough. A browser has
-  no lock on its storage, so one of two saves within a few milliseconds can still be lost.
-- That the dialogs and Open use the checks of names, and that a page's section can't be left blank.
-- The wording of flags, warnings and suggestions.
-- Finding suggestions.
-- That what's picked up is still in the plan, and that the focused slot is in view and is the one
-  that's previewed.
-- That the bar takes every press and drop on it, keeps Cancel still, and lets each slot be reached.
-  That a press which only rests or wobbles places nothing.
-- That Checklist cuts off no page number, on a screen or with the styles for print.
-- That a change outlasts a killed browser, which test/killed_browser.py tries.
-- All else that's drawn, and the dialogs, dragging, keys, Undo, saving and a second tab. The tests
-  go up to 96 pages. Gather all took about 0.6 seconds at 48, and 3 to 6 at 96. Importing 400 ads
-  into 96 pages, and placing them, took under half a second a step, and a sheet of 2,000 rows
-  under 2.
-
-Printing and touch have only been tried in headless Chromium, with no real printer or phone. Screen
-readers haven't been tried.
-
-**Other things that you'd notice:**
-
-- There are always five towns. No two towns, and no two items, can be given the same name, in a
-  dialog or by a file.
-- A story has up to three parts. Making it shorter takes its last part off the pages.
-- A filler may run in any edition or none, and is only flagged if it's repeated.
-- Anything can be put in any slot by hand. The wrong size or section is flagged, and not refused.
-- Up to five suggestions show at once. They're alternatives, worked out again after each change.
-- All tabs show the same plan. A change in another one closes a slot's dialog, and any other dialog
-  whose item, page or names it changed. It always closes the preview of Place all ads, and that of
-  an import if it changed any item or a town's name.
-- Undo goes back 200 steps. It's cleared by a reload or by a change in another tab.
-- If the browser can't store a change, the page says so, and asks before it's left. That tab keeps
-  its own plan meanwhile, and tries again at its next change. It also asks if it's left in the
-  moment between a change and its save.
+The tests go up to 96 pages. Gather all took about 0.6 seconds at 48 pages, and 3 to 6 at 96.
+Importing 400 ads into 96 pages, and placing them, took under half a second a step, and a sheet of
+2,000 rows took under 2.
 
 ## The code
 
-It's all in site/src. The rules have no vars or views: plan.stet has the plan and its changes,
-pages.stet the change of layout, versions.stet the sharing, flags.stet the flags, and plates.stet
-the plates. search.stet proposes swaps, swaps.stet checks them, and gathering.stet joins the two.
-room.stet has the pages that an unfinished story needs, color.stet finds the ads that would lose
-their color, and sections.stet whether an item would leave its section. problems.stet makes the list
-of flags, names.stet checks names, and copies.stet reads and writes files. sheet.stet reads the
-sales sheet, bookings.stet checks its rows, and importing.stet applies them. ad_placing.stet is
-Place all ads, and as_sold.stet proves that it raises no flag. desk.stet keeps the plan and its
-history, and session.stet what's being looked at. model.tests has the plain model, and
-read_back.tests compares the page with it.
+It's all in site/src. These files have the rules, with no vars or views.
+
+| For | Read |
+|-|-|
+| The plan and its changes | plan.stet, with pages.stet, layouts.stet, items.stet and towns.stet |
+| Sharing and plates | versions.stet and plates.stet |
+| Flags | needs.stet tests color, size and section, flags.stet finds faults, and problems.stet lists them |
+| Names | names.stet compares and stores them, objections.stet has rule 9, and copies.stet reads files |
+| Imports | sheet.stet reads the CSV, entries.stet says what its cells mean, bad_rows.stet checks the rows, bookings.stet merges them, and importing.stet applies them |
+| Placing | placing.stet finds what's waiting, ad_placing.stet is Place all ads, and as_sold.stet proves that it raises no flag |
+| Suggestions | search.stet proposes swaps, swaps.stet checks them with room.stet and losses.stet, and gathering.stet joins the two |
+
+desk.stet holds the open plan and its Undo, and session.stet what's being looked at. saving.stet
+decides when a change is stored and deals with other tabs, and plan_storage.stet reads and writes
+the browser's storage. dragged.stet follows a press, and hand.stet puts down what's held. The page
+starts in app.stet, and most of the other files are its views.
+
+A file's tests are beside it. helpers.tests builds plans, tab_helpers.tests has the steps that page
+tests share, model.tests has the plain model, and read_back.tests compares the page with it. The
+model and the spec functions are kept apart from the code that they check, however alike they look.
 
 It uses Stet's look, icons, dialogs, toasts, tabs, menus, tooltips, shortcuts, combobox, file
 button, data table, sortable list, dragging and undo. These parts were left:

@@ -171,3 +171,20 @@ test "an empty issue has no pins, so an ad is offered the front page's lead" {
   expect rows_in(tab) == ["Big Sofa Sale (sold in color) | Page 1, Lead | Ashby"]
   expect tab.texts(css(".effects p")) == ["Plates go from 20 to 24."]
 }
+
+test "README.md's sheet is imported and placed as it says" {
+  tab = with_empty_issue()
+  choose_sheet(tab, """
+    Advertiser,Towns,Size,Section,Color
+    Big Sofa Sale,Ashby,large,Front,yes
+    Oak Vets,Ashby;Colne,box,,
+    Oak Vets,Dunmore,,,
+    Valley Buses,All,strip,,
+    """)
+  tab.click("Import")
+  expect tab.count(css(".slip")) == 3
+  tab.click("Place all ads")
+  expect tab.texts(css(".effects p")) == ["Plates go from 20 to 25."]
+  tab.click("Place")
+  expect figures(tab) == ["25", "6 of 8", "0"]
+}

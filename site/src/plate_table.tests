@@ -68,7 +68,7 @@ fn with_flags_mended() -> BrowserTab {
 }
 
 fn put_in_crossword(tab: BrowserTab) {
-  tab.type("Put in this slot", "cross")
+  tab.type("Put in this slot", "Crossword")
   tab.press("enter")
   tab.click("Place")
 }
@@ -89,6 +89,7 @@ test "with no flags left, it warns of empty slots until they're filled" {
   expect tab.texts(css("#plate-total strong")) == ["43 plates"]
 }
 
+// This is the example in README.md.
 test "the sample is mended and gathered, and its order has 30 plates" {
   set_time_limit(2m)
   tab = with_flags_mended()
