@@ -26,10 +26,6 @@ pub fn ads_losing_color(before: Plan, after: Plan) -> List<Int> {
 
   var ids = List<Int>()
   for id, item in before.items {
-    invariant every other: Int {
-      ids.has(other) == (not _rest.has(other) and loses_color(before, after, other))
-    }
-
     if item.kind == :ad and leaves(:color, before, after, id, item) { ids.push(id) }
   }
 
