@@ -39,15 +39,10 @@ pub fn bad_rows_in(plan: Plan, rows: [Row]) -> List<BadRow> {
     prove other_kinds.has(key)
       == any _, item in plan.items { item.kind != :ad and name_key(item.title) == key }
     prove is_understood(entry) == not has_bad_details(plan, row)
-
-    // The earlier rows that were noted stand for all that came before.
-    prove every town: Town {
-      is_booked(plan, rows, index, key, town)
-        == (advertisers.get(key) is some(earlier) and earlier.by_town[town] is not none)
+    prove has_town_again(advertisers.get(key), entry) == repeats_a_town(plan, rows, index) by {
+      unfold repeats_a_town(plan, rows, index)
     }
 
-    prove entry.towns == towns_in(plan, rows[index].towns)
-    prove has_town_again(advertisers.get(key), entry) == repeats_a_town(plan, rows, index)
     prove has_other_details(advertisers.get(key), entry) == disagrees_with_first_row(rows, index)
     prove mistakes.is_empty() == not is_bad(plan, rows, index)
     if not mistakes.is_empty() { bad_rows.push(BadRow { number: row.number, mistakes }) }
